@@ -1,0 +1,27 @@
+# Notes
+
+## Open questions
+- **Someone reads about a problem the evening before their shift, and it's fixed overnight. Should they be told?** The brief says that a problem raised and fixed during an absence is left out, so it's left out even then. It's still in the log.
+- **Is "last worked with either" one date or two?** We take it as two: one for the station, and one for the vehicle, wherever that was. With one, a day on Engine 4 across town would hide what's new at its station.
+- **Should only the crew on duty post and fix problems?** We let everyone in the department, so that a mechanic can, or someone who remembers on the way home.
+
+## Who may do what
+- A **visitor** sees only the sign-in form. People get in by invitation.
+- A **firefighter** reads every log and the roster, reports problems, adds updates, marks problems fixed and reopens them. They read and acknowledge their own briefings.
+- An **officer** also keeps the roster, the stations and the vehicles, reads anyone's briefing, sees who hasn't acknowledged, and invites and disables firefighters.
+- An **admin** also gives out roles.
+
+## Rules that always hold
+1. Every open problem with my station or my vehicle is in my briefing.
+2. It's "new" unless it was open when I last worked there, and then it "still stands". If I've never worked there, it's new.
+3. A problem that was open when I left, and has been fixed since, is listed as fixed.
+4. A problem that was raised and fixed entirely while I was away is left out.
+5. A vehicle's problems follow it from station to station.
+6. My acknowledgment covers only what was on my screen. Whatever a colleague posted meanwhile stays unread.
+7. Nobody can acknowledge a briefing for me, not even an officer.
+8. Only officers and I can see what I've read and acknowledged.
+9. Only officers change the roster, the stations and the vehicles.
+10. Nobody is on two shifts at once.
+11. Nothing in a log is ever rewritten or removed, and each entry has its real author and time.
+
+## Other rules
