@@ -3,3 +3,12 @@
 
 pub type Name = Text
   where not it.is_blank() and it.char_count() <= 60, "Enter a name of up to 60 characters."
+
+pub table VehicleKind | label: Str {
+  engine              | "Engine"
+  ladder              | "Ladder"
+  rescue              | "Rescue"
+  tanker              | "Tanker"
+  ambulance           | "Ambulance"
+  support             | "Command or support"
+}

@@ -7,6 +7,20 @@
 .brand svg { color: var(--primary-text) }
 .form-dialog { width: 32rem }
 
+/* Stations */
+.station-grid { display: grid; grid-template-columns: repeat(auto-fill, minmax(min(100%, 20rem), 1fr)); gap: 1rem; align-items: start }
+.station { padding: 0; overflow: hidden }
+.station > :is(p, button) { margin: .5rem }
+.station > p { padding: .25rem .5rem }
+.station > :first-child { background: var(--muted) }
+.station > .log-link:not(:last-child) { border-block-end: 1px solid var(--border) }
+.log-link { position: relative; display: flex; align-items: center; gap: .625rem; padding: .75rem 1rem }
+.log-link:hover { background: var(--secondary) }
+.log-link > svg { flex: none; color: var(--muted-foreground) }
+.log-link h2 { font-size: 1rem }
+.log-link a { color: inherit; text-decoration: none }
+.log-link a::after { content: ""; position: absolute; inset: 0 }
+
 /* Signing in */
 .doorway { max-width: 28rem; padding-block-start: 12vh }
 .doorway .brand { display: flex; align-items: center; justify-content: center; gap: .5rem; font-size: 1.5rem; font-weight: 700; color: inherit; text-decoration: none }

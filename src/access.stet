@@ -7,3 +7,7 @@ part of state
 pub fn State.station(self, id: Str) -> Station {
   @stations.get(id) else fail calls.not_found("There's no such station.")
 }
+
+pub fn State.vehicle(self, id: Str) -> Vehicle {
+  @vehicles.get(id) else fail calls.not_found("There's no such vehicle.")
+}

@@ -12,6 +12,7 @@ test "each route keeps users apart" with scenarios {
   set_time_limit(5m)
   access_test.run(play, set_up_users, [
     :shared("/_calls/account/join"), :shared("/_calls/reset/*"), :shared("/_calls/stations/*"),
+    :shared("/_calls/vehicles/*"),
   ])
 }
 
@@ -47,7 +48,10 @@ fn set_up_users(name: Str) -> Customer {
   Customer {
     people: [user],
     staff: [copy admin, copy clerk],  // They may see every user's data.
-    staff_only: ["/_calls/people/*", "/_calls/stations/add", "/_calls/stations/rename"],
+    staff_only: [
+      "/_calls/people/*", "/_calls/stations/add", "/_calls/stations/rename", "/_calls/vehicles/add",
+      "/_calls/vehicles/update", "/_calls/vehicles/move",
+    ],
     refused: [(signed_out, "/_calls/account/my_name"), (clerk, only_for_admins)],
     leavers: [(leaver, admin.new_call(Server.people.set_disabled(leaver_id, true)))],
   }

@@ -6,7 +6,7 @@ import calls
 import server/members
 import server/saved_state
 import server/store
-import ./records { Station, StationIndexes }
+import ./records { Station, StationIndexes, Vehicle, VehicleIndexes }
 import ./roles { Role }
 
 // A form shows the message that follows each `where`.
@@ -17,6 +17,7 @@ pub type State {
   // By user id. Show these to others, and not email addresses.
   pub names: store.Table<Text, UserName> = store.Table(),
   pub stations: store.Table<Text, Station, store.InMemory, StationIndexes> = store.Table(),
+  pub vehicles: store.Table<Text, Vehicle, store.InMemory, VehicleIndexes> = store.Table(),
 }
 
 pub State is store.Tables
@@ -43,7 +44,7 @@ pub State is saved_state.Stored {
   // nothing is saved. state.tests breaks each one on purpose.
   fn rules(before: State, after: State, edit tx: saved_state.Tx) {
     // A new table won't compile until it's listed here. Give it a rule, or write `name: _`.
-    State { names, stations } = after
+    State { names, stations, vehicles } = after
 
     only_own_name = names.all_changes(before.names, (member_id, _, _) => member_id == tx.user_id)
     tx.guard_rule(
@@ -52,8 +53,10 @@ pub State is saved_state.Stored {
     )
 
     is_officer = tx.role >= Role.officer.rank()
-    same_stations = stations.all_changes(before.stations, (_, _, _) => false)
-    kept_stations = tx.keeps_rule("only officers change the stations", is_officer or same_stations)
-    proved require kept_stations
+    same_fleet = stations.all_changes(before.stations, (_, _, _) => false)
+      and vehicles.all_changes(before.vehicles, (_, _, _) => false)
+    kept_fleet =
+      tx.keeps_rule("only officers change the stations and vehicles", is_officer or same_fleet)
+    proved require kept_fleet
   }
 }

@@ -28,3 +28,9 @@ test "only officers change the stations" {
   expect is_allowed("olga", current => current.stations.put("harbor", Station { name: "Docks" }))
   expect not is_allowed("ann", current => current.stations.put("harbor", Station { name: "Docks" }))
 }
+
+test "only officers change the vehicles" {
+  engine = Vehicle { name: "Engine 1", kind: :engine, station_id: "harbor" }
+  expect is_allowed("olga", current => current.vehicles.put("engine", engine))
+  expect not is_allowed("ann", current => current.vehicles.put("engine", engine))
+}

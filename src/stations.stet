@@ -13,6 +13,10 @@ export query list(_user: User, db: State) -> List<Station> {
   db.stations.all().map(row => Station { id: row.key(), name: row.value().name })
 }
 
+export query one(_user: User, db: State, id: Text) -> Station {
+  Station { id, name: db.station(id).name }
+}
+
 export mutation add(_: Staff, edit db: State, edit tx: Tx, name: Name) -> Text {
   id = tx.new_id()
   check_name_is_free(db, id, name)

@@ -7,6 +7,8 @@ import ./account_screen
 import ./people_screen
 import ./reset_screens
 import ./stations_screen
+import ./vehicle_screen
+import ./station_screen
 import ./sign_in { SignInForm }
 
 // The page's settings, which an ordinary app leaves as they are.

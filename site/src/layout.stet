@@ -32,7 +32,6 @@ pub view Doorway(children: view()) in Layout {
 pub view Shell(children: view()) in Layout {
   live name = await Server.account.my_name()
   live is_officer = await Server.account.is_officer()
-  live section = router.segments().first() else ""
 
   task live { await Server.follow_changes() }
 
@@ -40,13 +39,11 @@ pub view Shell(children: view()) in Layout {
     <header>
       <Brand/>
       <nav>
-        <a href="/" aria-current={if @section == "" { "page" }}>
+        <NavLink href="/stations" sections={["stations", "vehicles"]}>
           <Icon name={icons.warehouse}/>"Stations"
-        </a>
+        </NavLink>
         if @is_officer {
-          <a href="/people" aria-current={if @section == "people" { "page" }}>
-            <Icon name={icons.users}/>"People"
-          </a>
+          <NavLink href="/people" sections={["people"]}><Icon name={icons.users}/>"People"</NavLink>
         }
       </nav>
       <div class="row">
@@ -67,4 +64,13 @@ pub view Shell(children: view()) in Layout {
 
 view Brand() {
   <a class="brand" href="/"><Icon name={icons.flame}/>"Shift Briefing"</a>
+}
+
+// The link is marked as current while the address begins with one of its sections.
+view NavLink(sections: [Str], children: view(), ...a) {
+  live is_current = sections.has(router.segments().first() else "")
+
+  <a aria-current={if @is_current { "page" }} ...>
+    children()
+  </a>
 }

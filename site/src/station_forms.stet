@@ -1,5 +1,6 @@
 // The officers' forms for stations.
-import ../../src/stations
+import editing { Draft }
+import ../../src/stations { Station }
 import ./forms { Field, FormButtons, FormDialog }
 
 pub view NewStationDialog(on.close) {
@@ -18,6 +19,24 @@ pub view NewStationDialog(on.close) {
         autocomplete="off"
       />
       <FormButtons submit="Add" on.cancel={on.close()}/>
+    </form>
+  </FormDialog>
+}
+
+pub view RenameStationDialog(station: Station, on.close) {
+  var draft = Draft.of(station.name)
+
+  <FormDialog title="Rename this station" on.close={on.close()}>
+    <form
+      edits={edit @draft}
+      key={station.id}
+      on.submit={
+        await Server.stations.rename(station.id, form)
+        on.close()
+      }
+    >
+      <Field label="Name" value={edit @draft} required autocomplete="off"/>
+      <FormButtons submit="Save" on.cancel={on.close()}/>
     </form>
   </FormDialog>
 }

@@ -1,12 +1,16 @@
 // Every station at a glance.
 import icons { Icon }
 import ../../src/account
-import ../../src/stations
+import ../../src/stations { Station }
+import ../../src/vehicles { Vehicle }
+import ./symbols { SubjectIcon }
+import ./vehicle_forms { NewVehicleDialog }
 import ./layout { Shell }
 import ./station_forms { NewStationDialog }
 
-view StationsScreen() at "/" in Shell {
+view StationsScreen() at "/stations" in Shell {
   live all = await Server.stations.list()
+  live fleet = await Server.vehicles.list()
   live is_officer = await Server.account.is_officer()
   var is_adding = false
 
@@ -22,8 +26,46 @@ view StationsScreen() at "/" in Shell {
   if @all.is_empty() {
     <p class="empty">"There are no stations yet. An officer adds them here."</p>
   }
-  for station in @all {
-    <article class="card station"><h2>{station.name}</h2></article>
-  }
+  <div class="station-grid">
+    for station in @all {
+      <StationCard
+        station={station}
+        based_here={@fleet.filter(vehicle => vehicle.station_id == station.id)}
+        is_officer={@is_officer}
+      />
+    }
+  </div>
   if @is_adding { <NewStationDialog on.close={@is_adding = false}/> }
+}
+
+view StationCard(station: Station, based_here: List<Vehicle>, is_officer: Bool) {
+  var is_adding = false
+
+  <article class="card station">
+    <div class="log-link">
+      <SubjectIcon kind={none}/>
+      <h2><a href="/stations/{station.id}">{station.name}</a></h2>
+    </div>
+    for vehicle in based_here { <VehicleLink vehicle={vehicle}/> }
+    if based_here.is_empty() { <p class="muted">"No vehicles are based here."</p> }
+    if is_officer {
+      <button
+        class="ghost small"
+        aria-label="Add a vehicle to {station.name}"
+        on.click={@is_adding = true}
+      >
+        <Icon name={icons.plus}/>"Add a vehicle"
+      </button>
+    }
+  </article>
+  if @is_adding {
+    <NewVehicleDialog station={station} on.close={@is_adding = false}/>
+  }
+}
+
+pub view VehicleLink(vehicle: Vehicle) {
+  <div class="log-link">
+    <SubjectIcon kind={vehicle.details.kind}/>
+    <a href="/vehicles/{vehicle.id}">{vehicle.details.name}</a>
+  </div>
 }
