@@ -25,3 +25,7 @@
 11. Nothing in a log is ever rewritten or removed, and each entry has its real author and time.
 
 ## Other rules
+- Two stations can't share a name, nor two vehicles a call sign, whatever their case or spacing. Neither can be deleted, since logs and shifts refer to them.
+- A problem's title and urgency stay as they were reported. A mistake is corrected by an update, or by marking the problem fixed.
+- An update and a reopening need a few words, and a fix doesn't. A fixed problem takes no updates until it's reopened.
+- Marking a problem fixed, or reopening it, is refused if someone has added to it since it was shown.

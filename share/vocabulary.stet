@@ -12,3 +12,27 @@ pub table VehicleKind | label: Str {
   ambulance           | "Ambulance"
   support             | "Command or support"
 }
+
+// What a problem is with, by its id.
+pub type Subject = station(Text) | vehicle(Text)
+
+// No station has the same id as a vehicle.
+pub fn Subject.id(self) -> Text {
+  match self {
+    :station(id) | :vehicle(id) => id
+  }
+}
+
+// These are in the order that problems are listed.
+pub table Urgency | label: Str  | hint: Str {
+  safety          | "Safety"    | "Could hurt someone, or stop a response"
+  important       | "Important" | "Changes how the crew works"
+  minor           | "Minor"     | "Good to know"
+}
+
+pub type EntryKind = reported | updated | fixed | reopened
+
+pub type Title = Text
+  where not it.is_blank() and it.char_count() <= 120, "Say what's wrong, in up to 120 characters."
+
+pub type Remark = Text where it.char_count() <= 2_000, "Keep it to 2,000 characters."

@@ -11,3 +11,7 @@ pub fn State.station(self, id: Str) -> Station {
 pub fn State.vehicle(self, id: Str) -> Vehicle {
   @vehicles.get(id) else fail calls.not_found("There's no such vehicle.")
 }
+
+pub fn State.problem(self, id: Str) -> Problem {
+  @problems.get(id) else fail calls.not_found("There's no such problem.")
+}

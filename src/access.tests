@@ -11,8 +11,8 @@ import ./people { invited }
 test "each route keeps users apart" with scenarios {
   set_time_limit(5m)
   access_test.run(play, set_up_users, [
-    :shared("/_calls/account/join"), :shared("/_calls/reset/*"), :shared("/_calls/stations/*"),
-    :shared("/_calls/vehicles/*"),
+    :shared("/_calls/account/join"), :shared("/_calls/reset/*"), :shared("/_calls/problems/*"),
+    :shared("/_calls/stations/*"), :shared("/_calls/vehicles/*"),
   ])
 }
 

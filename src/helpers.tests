@@ -1,6 +1,8 @@
 // A small department, which most scenes start from.
-import calls { Seen }
+import calls { ExportCall, Seen }
 import server/scenarios { TestClient }
+import ../share/vocabulary { Subject, Title, Urgency }
+import ./problems
 import ./people { invited }
 import ./stations
 import ./vehicles
@@ -34,4 +36,27 @@ pub fn Department.new() -> Department {
 pub fn Department.move(self, vehicle_id: Str, station_id: Str) {
   seen = Seen.of(@olga.send(Server.vehicles.one(vehicle_id)))
   @olga.send(Server.vehicles.move(seen, station_id))
+}
+
+// Has Bo report a problem with the station or the vehicle that has this id.
+pub fn Department.report(
+  self,
+  subject_id: Str,
+  title: Title,
+  urgency: Urgency = :important,
+) -> Text {
+  is_station = subject_id == @harbor or subject_id == @hilltop
+  subject: Subject = if is_station { :station(subject_id) } else { :vehicle(subject_id) }
+  @bo.send(Server.problems.report(subject, problems.Report { title, details: "", urgency }))
+}
+
+// Has Bo mark a problem fixed.
+pub fn Department.fix(self, problem_id: Str, revision: Int = 1) {
+  @bo.send(Server.problems.mark_fixed(problem_id, Seen.of(revision), ""))
+}
+
+// Returns what the person is told when this call is refused.
+pub fn refusal<T: Owned>(person: TestClient, call: ExportCall<T>) -> Text {
+  _ = person.send(call) catch error { return error.message }
+  "It wasn't refused."
 }

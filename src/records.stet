@@ -1,7 +1,7 @@
 // The rows that the server saves. state.stet has their tables and their rules.
 import unicode
 import server/store
-import ../share/vocabulary { Name, VehicleKind }
+import ../share/vocabulary { EntryKind, Name, Remark, Subject, Title, Urgency, VehicleKind }
 
 pub data Station { name: Name }
 pub data StationIndexes { name: store.Index<Text> }
@@ -19,5 +19,34 @@ pub data VehicleIndexes { name: store.Index<Text> }
 pub VehicleIndexes is store.Indexes<Text, Vehicle> {
   fn add_keys(edit self, _id: Text, vehicle: Vehicle) {
     @name.add_unique(unicode.name_key(vehicle.name))
+  }
+}
+
+pub data Entry { kind: EntryKind, text: Remark, author_id: Text, at: Moment }
+
+// A problem's entries are its whole history, starting with the report. They're only ever added to,
+// so their number serves as its revision. `station_id` is where its subject was when it was
+// reported.
+pub data Problem {
+  subject: Subject,
+  station_id: Text,
+  title: Title,
+  urgency: Urgency,
+  entries: List<Entry>,
+} where entries.size >= 1
+
+pub fn Problem.latest(self) -> read Entry { @entries[@entries.size - 1] }
+pub fn Problem.is_open(self) -> Bool { @latest().kind != :fixed }
+
+// Both begin with the subject's id.
+pub data ProblemIndexes { open: store.Index<Text>, fixed: store.Index<(Text, Moment)> }
+
+pub ProblemIndexes is store.Indexes<Text, Problem> {
+  fn add_keys(edit self, _id: Text, problem: Problem) {
+    if problem.is_open() {
+      @open.add(problem.subject.id())
+    } else {
+      @fixed.add((problem.subject.id(), problem.latest().at))
+    }
   }
 }

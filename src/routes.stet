@@ -4,6 +4,7 @@ import server/http
 import ./account
 import ./account_mail
 import ./people
+import ./problems
 import ./vehicles
 import ./stations
 import ./reset
@@ -23,6 +24,7 @@ pub fn add(edit router: backend.Router) {
   reset.add_routes(edit router)
   stations.add_routes(edit router)
   vehicles.add_routes(edit router)
+  problems.add_routes(edit router)
   backend.add_sign_out(edit router, database)
   router.background(() => account_mail.send_codes(database))
   router.background(() => account_mail.send_links(database))

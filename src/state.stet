@@ -6,7 +6,7 @@ import calls
 import server/members
 import server/saved_state
 import server/store
-import ./records { Station, StationIndexes, Vehicle, VehicleIndexes }
+import ./records { Problem, ProblemIndexes, Station, StationIndexes, Vehicle, VehicleIndexes }
 import ./roles { Role }
 
 // A form shows the message that follows each `where`.
@@ -18,6 +18,7 @@ pub type State {
   pub names: store.Table<Text, UserName> = store.Table(),
   pub stations: store.Table<Text, Station, store.InMemory, StationIndexes> = store.Table(),
   pub vehicles: store.Table<Text, Vehicle, store.InMemory, VehicleIndexes> = store.Table(),
+  pub problems: store.Table<Text, Problem, store.InMemory, ProblemIndexes> = store.Table(),
 }
 
 pub State is store.Tables
@@ -44,7 +45,7 @@ pub State is saved_state.Stored {
   // nothing is saved. state.tests breaks each one on purpose.
   fn rules(before: State, after: State, edit tx: saved_state.Tx) {
     // A new table won't compile until it's listed here. Give it a rule, or write `name: _`.
-    State { names, stations, vehicles } = after
+    State { names, stations, vehicles, problems } = after
 
     only_own_name = names.all_changes(before.names, (member_id, _, _) => member_id == tx.user_id)
     tx.guard_rule(
@@ -58,5 +59,28 @@ pub State is saved_state.Stored {
     kept_fleet =
       tx.keeps_rule("only officers change the stations and vehicles", is_officer or same_fleet)
     proved require kept_fleet
+
+    log_only_grows = problems.all_changes(before.problems, (_, old_problem, new_problem) => {
+      new_problem is some(problem) and is_added_to(old_problem, problem, tx.user_id, tx.now)
+    })
+
+    kept_log = tx.keeps_rule("a log is only added to, in the writer's own name", log_only_grows)
+    proved require kept_log
   }
+}
+
+// Whether `later` is `earlier` with nothing changed, apart from entries that this author added now.
+fn is_added_to(earlier: Problem?, later: Problem, author_id: Str, now: Moment) -> Bool {
+  kept = earlier?.entries.size else 0
+  if kept > later.entries.size { return false }
+  if earlier is some(problem) {
+    is_same = problem.subject == later.subject
+      and problem.station_id == later.station_id
+      and problem.title == later.title
+      and problem.urgency == later.urgency
+      and problem.entries == later.entries[..kept]
+    if not is_same { return false }
+  }
+
+  later.entries[kept..].all(entry => entry.author_id == author_id and entry.at == now)
 }

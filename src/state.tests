@@ -1,19 +1,36 @@
 // These tests break each rule in `State.rules` on purpose. The mutations never do, so nothing else
 // would notice if a rule were weakened or removed.
 
-const now = Moment.epoch() + 1000h
+import ./records { Entry }
+
+const test_time = Moment.epoch() + 1000h
 
 fn sample_state() -> State {
   var sample = State {}
   sample.stations.insert("harbor", Station { name: "Harbor" })
+  sample.problems.insert("door", door([first_entry()]))
   sample
+}
+
+fn first_entry() -> Entry {
+  Entry { kind: :reported, text: "", author_id: "ann", at: test_time - 1h }
+}
+
+fn door(take entries: List<Entry>) -> Problem {
+  Problem {
+    subject: :station("harbor"),
+    station_id: "harbor",
+    title: "Door sticks",
+    urgency: :minor,
+    entries,
+  }
 }
 
 // Returns whether the rules let `user_id` make this edit to the sample. Only Olga is an officer.
 fn is_allowed(user_id: Str, make_edit: fn(edit State)) -> Bool {
   role: Role = if user_id == "olga" { :officer } else { :firefighter }
   before = sample_state()
-  var after = copy before, tx = saved_state.fake_tx(user_id, now, role.rank())
+  var after = copy before, tx = saved_state.fake_tx(user_id, test_time, role.rank())
   make_edit(edit after)
   saved_state.run_rules(before, after, edit tx)
   tx.broken_rule is none
@@ -33,4 +50,24 @@ test "only officers change the vehicles" {
   engine = Vehicle { name: "Engine 1", kind: :engine, station_id: "harbor" }
   expect is_allowed("olga", current => current.vehicles.put("engine", engine))
   expect not is_allowed("ann", current => current.vehicles.put("engine", engine))
+}
+
+test "an entry has its real author and time" {
+  fix = Entry { kind: :fixed, text: "", author_id: "bo", at: test_time }
+  expect is_allowed("bo", current => current.problems.put("door", door([first_entry(), fix])))
+  expect not is_allowed("olga", current => current.problems.put("door", door([first_entry(), fix])))
+  expect not is_allowed("ann", current => current.problems.put("backdated", door([first_entry()])))
+}
+
+test "nothing in a log is rewritten or removed" {
+  (writer, saved) = (each("ann", "olga"), door([first_entry()]))
+  rewritten = each(
+    Problem { ..saved, title: "Nothing" },
+    Problem { ..saved, urgency: :safety },
+    Problem { ..saved, subject: :vehicle("engine") },
+    Problem { ..saved, station_id: "hilltop" },
+    door([Entry { kind: :reported, text: "Other words", author_id: writer, at: test_time }]),
+  )
+  expect not is_allowed(writer, current => current.problems.put("door", rewritten))
+  expect not is_allowed(writer, current => current.problems.remove("door"))
 }

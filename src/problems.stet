@@ -1,0 +1,156 @@
+// The log of each station and vehicle. Everyone in the department reads them and writes in them.
+import calls { Seen }
+import server/backend { Tx, User }
+import ../share/vocabulary { EntryKind, Remark, Subject, Title, Urgency }
+import ./account
+import ./records
+import ./state { State }
+
+pub data Report { title: Title, details: Remark, urgency: Urgency }
+pub data Entry { kind: EntryKind, text: Text, author: Text, at: Moment }
+
+// `earlier_station` is where a vehicle was based when this was reported, if it has moved since.
+pub data Problem {
+  key id: Text,
+  title: Text,
+  urgency: Urgency,
+  is_open: Bool,
+  earlier_station: Text?,
+  entries: List<Entry>,
+}
+
+// `older` is what to pass as `before` for the next page of fixed problems, if there is one.
+pub data Logbook { open: List<Problem>, fixed: List<Problem>, older: Text? }
+
+pub data Tally { subject_id: Text, open: Int, safety: Int }
+
+const page_size = 20
+
+pub fn shown(db: State, id: Str, saved: records.Problem) -> Problem {
+  has_moved = station_of(db, saved.subject) != saved.station_id
+  Problem {
+    id,
+    title: saved.title,
+    urgency: saved.urgency,
+    is_open: saved.is_open(),
+    earlier_station: if has_moved { db.station(saved.station_id).name } else { none },
+    entries: saved.entries.map(entry => Entry {
+      kind: entry.kind,
+      text: entry.text,
+      author: account.name_of(db, entry.author_id),
+      at: entry.at,
+    }),
+  }
+}
+
+// Returns the id of the station that the subject is at now, and fails if there's no such subject.
+fn station_of(db: State, subject: Subject) -> Text {
+  match subject {
+    :station(id) => {
+      _ = db.station(id)
+      id
+    }
+    :vehicle(id) => db.vehicle(id).station_id
+  }
+}
+
+// ## Reading
+
+// Gives the open problems by urgency and then newest first, and the latest fixes first.
+export query logbook(_user: User, db: State, subject: Subject, before: Text?) -> Logbook {
+  _ = station_of(db, subject)
+  open = db.problems
+    .all_with_key(it => it.open, subject.id())
+    .reversed()
+    .to_list()
+    .map(((id, saved)) => shown(db, id, saved))
+  fixed = db.problems
+    .all_by(it => it.fixed)
+    .under(subject.id())
+    .reversed()
+    .page(before else "", page_size, (id, saved) => shown(db, id, saved))
+  Logbook {
+    open: open.sorted_by(problem => Int(problem.urgency)),
+    fixed: fixed.items,
+    older: fixed.next,
+  }
+}
+
+// Counts the open problems of every station and vehicle.
+export query tallies(_user: User, db: State) -> List<Tally> {
+  (db.stations.all().keys() + db.vehicles.all().keys()).map(subject_id => {
+    open = db.problems.all_with_key(it => it.open, subject_id).values()
+    Tally { subject_id, open: open.size, safety: open.count(problem => problem.urgency is :safety) }
+  })
+}
+
+// ## Writing
+
+export mutation report(
+  _user: User,
+  edit db: State,
+  edit tx: Tx,
+  subject: Subject,
+  given: Report,
+) -> Text {
+  id = tx.new_id()
+  db.problems.insert(id, records.Problem {
+    subject,
+    station_id: station_of(db, subject),
+    title: given.title,
+    urgency: given.urgency,
+    entries: [signed(tx, :reported, given.details)],
+  })
+
+  id
+}
+
+export mutation add_update(_user: User, edit db: State, edit tx: Tx, id: Text, text: Remark) {
+  if text.is_blank() { fail calls.invalid("Say what has changed.", field: "text") }
+  if not db.problem(id).is_open() {
+    fail calls.invalid("This has been marked fixed. If it's still a problem, reopen it.")
+  }
+
+  append(edit db, id, signed(tx, :updated, text))
+}
+
+// `seen` is how many entries they were shown, so that nobody closes a problem that a colleague has
+// just said is worse.
+export mutation mark_fixed(
+  _user: User,
+  edit db: State,
+  edit tx: Tx,
+  id: Text,
+  seen: Seen<Int>,
+  text: Remark,
+) {
+  problem = db.problem(id)
+  if not problem.is_open() { fail calls.invalid("Someone has already marked this fixed.") }
+  seen.check_unchanged(problem.entries.size)
+  append(edit db, id, signed(tx, :fixed, text))
+}
+
+export mutation reopen(
+  _user: User,
+  edit db: State,
+  edit tx: Tx,
+  id: Text,
+  seen: Seen<Int>,
+  text: Remark,
+) {
+  if text.is_blank() { fail calls.invalid("Say what's still wrong.", field: "text") }
+  problem = db.problem(id)
+  if problem.is_open() { fail calls.invalid("This problem is already open.") }
+  seen.check_unchanged(problem.entries.size)
+  append(edit db, id, signed(tx, :reopened, text))
+}
+
+fn signed(tx: Tx, kind: EntryKind, text: Remark) -> records.Entry {
+  records.Entry { kind, text, author_id: tx.user_id, at: tx.now }
+}
+
+fn append(edit db: State, id: Str, take entry: records.Entry) {
+  var problem = db.problem(id)
+  problem.entries.push(entry)
+  db.problems.put(id, problem)
+}
