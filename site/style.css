@@ -20,6 +20,28 @@
 .log-link h2 { font-size: 1rem }
 .log-link a { color: inherit; text-decoration: none }
 .log-link a::after { content: ""; position: absolute; inset: 0 }
+.tally { display: flex; flex: none; gap: .375rem; margin-inline-start: auto; font-size: .8125rem }
+
+/* Problems */
+.problems { display: grid; grid-template-columns: minmax(0, 1fr); gap: .625rem; border: 0; padding: 0 }
+.problems > h2 { display: flex; align-items: center; gap: .5rem; font-size: 1.125rem }
+.count { color: var(--muted-foreground); font-weight: 400 }
+.nothing { padding: .875rem 1rem; border: 1px dashed var(--border); border-radius: var(--radius); color: var(--muted-foreground) }
+.problem { display: flex; flex-wrap: wrap; align-items: end; gap: .25rem 1rem; padding: .875rem 1rem; border-inline-start: 4px solid var(--edge, var(--border)); overflow-wrap: anywhere; break-inside: avoid }
+.problem.urgency-safety { --edge: var(--destructive-fill) }
+.problem.urgency-important { --edge: var(--warning-mark) }
+.problem.is-fixed { --edge: var(--success-mark) }
+.problem-heading { display: flex; flex: 1 0 100%; flex-wrap: wrap; align-items: center; gap: .25rem .375rem }
+.problem-heading h3 { margin-inline-end: auto; padding-inline-end: .5rem; font-size: 1rem }
+.history { flex: 1 1 20rem; display: grid; gap: .5rem; margin: 0; padding: 0; list-style: none }
+.history li { margin: 0 }
+.history li + li { padding-inline-start: .75rem; border-inline-start: 2px solid var(--border) }
+.history p { white-space: pre-line }
+.problem-steps { display: flex; margin: 0 -.5rem -.25rem }
+.latest-entry { margin-block-end: 1rem; overflow-wrap: anywhere }
+.urgencies { display: grid; gap: .5rem }
+.urgencies strong { flex: none; min-width: 5rem }
+@media print { button { display: none } }
 
 /* Signing in */
 .doorway { max-width: 28rem; padding-block-start: 12vh }

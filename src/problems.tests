@@ -1,4 +1,5 @@
 import tasks
+import test_tabs { css }
 import server/scenarios { anonymous, kill, start, wait }
 import ./helpers { Department, refusal }
 import ./main { play }
@@ -92,5 +93,90 @@ test "fixed problems come a page at a time, with the latest fix first" {
     first = engine_log(town)
     expect first.fixed.size == 20 and first.fixed[0].title == "Fault 0"
     expect engine_log(town, first.older).fixed.map(it => it.title) == ["Fault 20", "Fault 21"]
+  })
+}
+
+// ## Through the page
+
+test "a firefighter reports a problem, updates it, fixes it and reopens it" with test_tabs {
+  play(() => {
+    town = Department()
+    tab = town.ann.open_tab("/stations/{town.harbor}")
+    expect tab.is_visible("There are no open problems.")
+    tab.click("Report a problem with Harbor")
+    tab.type("What's wrong?", " ")
+    tab.type("Details", "Use bay 2")
+    tab.click("Post")
+    expect tab.is_visible("Say what's wrong, in up to 120 characters.")
+    tab.type("What's wrong?", "Door sticks")
+    tab.click(css("[value=safety]"))
+    tab.click("Post")
+    expect tab.texts(css("#open .problem-heading > *")) == ["Door sticks", "Safety"]
+
+    tab.click("Add update: Door sticks")
+    tab.type("What has changed?", "Fitter called")
+    tab.click("Add update")
+    tab.click("Mark fixed: Door sticks")
+    tab.click("Mark fixed")
+    expect tab.texts(css("#fixed h3")) == ["Door sticks"] and tab.count(css("#open h3")) == 0
+
+    tab.click("Reopen: Door sticks")
+    tab.type("What's still wrong?", "Stuck again")
+    tab.click("Reopen")
+    expect tab.texts(css("#open .history p")) == ["Use bay 2", "Fitter called", "Stuck again"]
+    expect tab.texts(css("#open .history small"))
+      == ["Reported by ann now", "Update by ann now", "Fixed by ann now", "Reopened by ann now"]
+  })
+}
+
+test "a report is posted once, whatever the network does" with test_tabs {
+  play(() => {
+    town = Department()
+    tab = town.ann.open_tab("/vehicles/{town.engine}")
+    tab.click("Report a problem with Engine 1")
+    tab.type("What's wrong?", "Pump leaks")
+    tab.set_network(each(:lost_request(1), :lost_reply(1), :repeat(5s)))
+    tab.click("Post")
+    wait(45s)
+    expect tab.texts(css("#open h3")) == ["Pump leaks"]
+  })
+}
+
+test "an update that arrives while someone is marking a problem fixed stops them once"
+    with test_tabs {
+  play(() => {
+    town = Department()
+    pump = town.report(town.engine, "Pump leaks")
+    tab = town.ann.open_tab("/vehicles/{town.engine}")
+    tab.click("Mark fixed: Pump leaks")
+    town.bo.send(Server.problems.add_update(pump, "The other side too"))
+    wait(5s)
+    tab.click("Mark fixed")
+    expect tab.is_visible("bo: The other side too") and engine_log(town).fixed.is_empty()
+    tab.click("Mark fixed")
+    expect engine_log(town).open.is_empty()
+  })
+}
+
+test "a vehicle's problems are listed by urgency, counted, and move with it" with test_tabs {
+  play(() => {
+    town = Department()
+    _ = town.report(town.engine, "Brakes pull", :safety)
+    _ = town.report(town.engine, "Torn seat", :minor)
+    _ = town.report(town.engine, "Pump leaks")
+    _ = town.report(town.engine, "Radio hums")
+    _ = town.report(town.harbor, "Door sticks")
+    town.fix(town.report(town.engine, "Flat tire", :safety))
+    town.move(town.engine, town.hilltop)
+
+    tab = town.ann.open_tab("/stations")
+    expect tab.texts(css(".station a, .station .badge, .station .status")) == [
+      "Harbor", "1 open", "Hilltop", "All clear", "Engine 1", "1 safety", "4 open", "Ladder 2",
+      "All clear",
+    ]
+    tab.click("Engine 1")
+    expect tab.texts(css("#open .count, #open h3"))
+      == ["4", "Brakes pull", "Radio hums", "Pump leaks", "Torn seat"]
+    expect tab.has_text(css("#open"), "while based at Harbor")
   })
 }

@@ -2,11 +2,15 @@
 import icons { Icon }
 import ../../src/account
 import ../../src/stations
+import ../../src/problems
 import ./layout { Shell }
+import ./logbook { LogbookSections }
+import ./problem_forms { ReportButton }
 import ./station_forms { RenameStationDialog }
 
-view StationScreen(id: Text) at "/stations/{id}" in Shell {
+view StationScreen(id: Text, before: Text? = none) at "/stations/{id}" in Shell {
   live station = await Server.stations.one(id)
+  live log = await Server.problems.logbook(:station(id), before)
   live is_officer = await Server.account.is_officer()
   var is_renaming = false
 
@@ -18,7 +22,9 @@ view StationScreen(id: Text) at "/stations/{id}" in Shell {
         <Icon name={icons.pencil}/>"Rename"
       </button>
     }
+    <ReportButton class="primary" subject={:station(id)} subject_name={@station.name}/>
   </header>
+  <LogbookSections logbook={@log} is_first_page={before is none}/>
   if @is_renaming {
     <RenameStationDialog station={@station} on.close={@is_renaming = false}/>
   }

@@ -5,18 +5,23 @@ import ../../src/stations { Station }
 import ../../src/vehicles { Vehicle }
 import ./symbols { SubjectIcon }
 import ./vehicle_forms { NewVehicleDialog }
+import ../../src/problems { Tally }
 import ./layout { Shell }
 import ./station_forms { NewStationDialog }
 
 view StationsScreen() at "/stations" in Shell {
   live all = await Server.stations.list()
   live fleet = await Server.vehicles.list()
+  live tallies = await Server.problems.tallies()
   live is_officer = await Server.account.is_officer()
   var is_adding = false
 
   <title>"Stations"</title>
   <header>
-    <h1>"Stations"</h1>
+    <hgroup>
+      <h1>"Stations"</h1>
+      <p>"Open a station or a vehicle to read its log, or to report a problem."</p>
+    </hgroup>
     if @is_officer {
       <button class="primary" on.click={@is_adding = true}>
         <Icon name={icons.plus}/>"Add station"
@@ -31,6 +36,7 @@ view StationsScreen() at "/stations" in Shell {
       <StationCard
         station={station}
         based_here={@fleet.filter(vehicle => vehicle.station_id == station.id)}
+        tallies={@tallies}
         is_officer={@is_officer}
       />
     }
@@ -38,15 +44,21 @@ view StationsScreen() at "/stations" in Shell {
   if @is_adding { <NewStationDialog on.close={@is_adding = false}/> }
 }
 
-view StationCard(station: Station, based_here: List<Vehicle>, is_officer: Bool) {
+view StationCard(
+  station: Station,
+  based_here: List<Vehicle>,
+  tallies: List<Tally>,
+  is_officer: Bool,
+) {
   var is_adding = false
 
   <article class="card station">
     <div class="log-link">
       <SubjectIcon kind={none}/>
       <h2><a href="/stations/{station.id}">{station.name}</a></h2>
+      <OpenProblems tallies={tallies} subject_id={station.id}/>
     </div>
-    for vehicle in based_here { <VehicleLink vehicle={vehicle}/> }
+    for vehicle in based_here { <VehicleLink vehicle={vehicle} tallies={tallies}/> }
     if based_here.is_empty() { <p class="muted">"No vehicles are based here."</p> }
     if is_officer {
       <button
@@ -63,9 +75,23 @@ view StationCard(station: Station, based_here: List<Vehicle>, is_officer: Bool) 
   }
 }
 
-pub view VehicleLink(vehicle: Vehicle) {
+view VehicleLink(vehicle: Vehicle, tallies: List<Tally>) {
   <div class="log-link">
     <SubjectIcon kind={vehicle.details.kind}/>
     <a href="/vehicles/{vehicle.id}">{vehicle.details.name}</a>
+    <OpenProblems tallies={tallies} subject_id={vehicle.id}/>
   </div>
+}
+
+view OpenProblems(tallies: List<Tally>, subject_id: Str) {
+  tally = tallies.first_where(it => it.subject_id == subject_id) else return
+
+  <span class="tally">
+    if tally.safety > 0 { <span class="badge danger">"{tally.safety} safety"</span> }
+    if tally.open > 0 {
+      <span class="badge">"{tally.open} open"</span>
+    } else {
+      <span class="status success">"All clear"</span>
+    }
+  </span>
 }

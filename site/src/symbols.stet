@@ -1,6 +1,6 @@
 // The icons and badges that mean the same on every screen.
 import icons { Icon }
-import ../../share/vocabulary { VehicleKind }
+import ../../share/vocabulary { Urgency, VehicleKind }
 
 // Draws a vehicle of this kind, or a station if there's none.
 pub view SubjectIcon(kind: VehicleKind?) {
@@ -15,4 +15,11 @@ pub view SubjectIcon(kind: VehicleKind?) {
       some(:support) => icons.car
     }}
   />
+}
+
+pub view UrgencyBadge(urgency: Urgency) {
+  <span class="badge" class.danger={urgency is :safety} class.warning={urgency is :important}>
+    if urgency is :safety { <Icon name={icons.triangle_alert}/> }
+    {urgency.label}
+  </span>
 }

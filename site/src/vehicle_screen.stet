@@ -6,12 +6,16 @@ import widgets/menus
 import ../../src/account
 import ../../src/stations
 import ../../src/vehicles
+import ../../src/problems
 import ./layout { Shell }
+import ./logbook { LogbookSections }
+import ./problem_forms { ReportButton }
 import ./vehicle_forms { EditVehicleDialog }
 
-view VehicleScreen(id: Text) at "/vehicles/{id}" in Shell {
+view VehicleScreen(id: Text, before: Text? = none) at "/vehicles/{id}" in Shell {
   live vehicle = await Server.vehicles.one(id)
   live all_stations = await Server.stations.list()
+  live log = await Server.problems.logbook(:vehicle(id), before)
   live is_officer = await Server.account.is_officer()
   live decision = calls.deciding_on(@vehicle)
   var is_editing = false
@@ -39,7 +43,9 @@ view VehicleScreen(id: Text) at "/vehicles/{id}" in Shell {
         }
       </menus.Menu>
     }
+    <ReportButton class="primary" subject={:vehicle(id)} subject_name={@vehicle.details.name}/>
   </header>
+  <LogbookSections logbook={@log} is_first_page={before is none}/>
   if @is_editing {
     <EditVehicleDialog vehicle={@vehicle} on.close={@is_editing = false}/>
   }

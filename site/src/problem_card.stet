@@ -1,0 +1,88 @@
+// A problem with its history, as it's shown in a log or a briefing.
+import calls
+import icons { Icon }
+import widgets/relative_time { RelativeTime }
+import ../../share/vocabulary { EntryKind, Remark }
+import ../../src/problems { Entry, Problem }
+import ./problem_forms { Step, StepDialog }
+import ./symbols { UrgencyBadge }
+
+pub view ProblemCard(problem: Problem) {
+  live decision = calls.deciding_on(problem.entries.size)
+  live steps: List<Step> = if problem.is_open { [:update, :fix] } else { [:reopen] }
+  var chosen: Step? = none
+
+  fn save(step: Step, text: Remark) {
+    match step {
+      :update => await Server.problems.add_update(problem.id, text)
+      :fix => await Server.problems.mark_fixed(problem.id, @decision.seen, text)
+      :reopen => await Server.problems.reopen(problem.id, @decision.seen, text)
+    }
+  }
+
+  <article class="card problem urgency-{problem.urgency.name}" class.is-fixed={not problem.is_open}>
+    <div class="problem-heading">
+      <h3>{problem.title}</h3>
+      if problem.is_open {
+        <UrgencyBadge urgency={problem.urgency}/>
+      } else {
+        <span class="badge success"><Icon name={icons.check}/>"Fixed"</span>
+      }
+    </div>
+    <ol class="history">
+      for i, entry in problem.entries key i {
+        <HistoryEntry
+          entry={entry}
+          earlier_station={if i == 0 { problem.earlier_station } else { none }}
+        />
+      }
+    </ol>
+    <div class="problem-steps">
+      for step in @steps {
+        <button
+          class="ghost small"
+          aria-label="{step.label}: {problem.title}"
+          on.click={@chosen = step}
+        >
+          <StepIcon step={step}/>{step.label}
+        </button>
+      }
+    </div>
+  </article>
+  if @chosen is some(step) {
+    <StepDialog
+      step={step}
+      problem={problem}
+      on.save={await save(step, value)}
+      on.close={@chosen = none}
+    />
+  }
+}
+
+view HistoryEntry(entry: Entry, earlier_station: Text?) {
+  <li>
+    if not entry.text.is_blank() { <p>{entry.text.trim()}</p> }
+    <small class="muted">
+      "{verb(entry.kind)} by {entry.author} "
+      <RelativeTime at={entry.at} is_past={true}/>
+      if earlier_station is some(station) { ", while based at {station}" }
+    </small>
+  </li>
+}
+
+table verb(kind: EntryKind) -> Str {
+  :reported => "Reported"
+  :updated  => "Update"
+  :fixed    => "Fixed"
+  :reopened => "Reopened"
+}
+
+view StepIcon(step: Step) {
+  <Icon
+    name={match step {
+      :update => icons.message_square_plus
+      :fix => icons.wrench
+      :reopen => icons.rotate_ccw
+    }}
+  />
+}

@@ -1,0 +1,87 @@
+// The forms that write in a log.
+import icons { Icon }
+import widgets/toasts
+import ../../share/vocabulary { Remark, Subject, Urgency }
+import ../../src/problems { Problem }
+import ./forms { Field, FormButtons, FormDialog }
+
+pub view ReportButton(subject: Subject, subject_name: Str, ...button) {
+  var is_reporting = false
+
+  <button aria-label="Report a problem with {subject_name}" on.click={@is_reporting = true} ...>
+    <Icon name={icons.plus}/>"Report a problem"
+  </button>
+  if @is_reporting {
+    <FormDialog title="New problem with {subject_name}" on.close={@is_reporting = false}>
+      <ReportForm subject={subject} on.close={@is_reporting = false}/>
+    </FormDialog>
+  }
+}
+
+view ReportForm(subject: Subject, on.close) {
+  <form
+    key={subject.id()}
+    on.submit={
+      _ = await Server.problems.report(subject, form)
+      toasts.show("Posted. It's in the crew's briefings now.", kind: :success)
+      on.close()
+    }
+  >
+    <Field label="What's wrong?" name="title" required autocomplete="off"/>
+    <label>
+      "Details"
+      <textarea
+        name="details"
+        rows="3"
+        placeholder="What should the next crew know, or do about it?"
+      ></textarea>
+    </label>
+    <fieldset class="urgencies" name="urgency">
+      <legend>"How much does it matter?"</legend>
+      for urgency in Urgency.all {
+        <label>
+          <input type="radio" name="urgency" value={urgency.name} checked={urgency is :important}/>
+          <strong>{urgency.label}</strong>
+          <span class="muted">{urgency.hint}</span>
+        </label>
+      }
+    </fieldset>
+    <FormButtons submit="Post" on.cancel={on.close()}/>
+  </form>
+}
+
+// What can be done next with a problem that has been reported.
+pub table Step | label: Str   | question: Str {
+  update       | "Add update" | "What has changed?"
+  fix          | "Mark fixed" | "What was done? (optional)"
+  reopen       | "Reopen"     | "What's still wrong?"
+}
+
+// This repeats the latest entry, since the dialog may hide one that arrives while it's open.
+pub view StepDialog(step: Step, problem: Problem, on.save: Remark, on.close) {
+  <FormDialog title={problem.title} on.close={on.close()}>
+    if problem.entries.last() is some(latest) and not latest.text.is_blank() {
+      <p class="muted latest-entry">"{latest.author}: {latest.text}"</p>
+    }
+    <StepForm
+      step={step}
+      key={(problem.id, step)}
+      on.save={await on.save(value)}
+      on.close={on.close()}
+    />
+  </FormDialog>
+}
+
+view StepForm(step: Step, on.save: Remark, on.close) {
+  fn send(text: Remark) {
+    await on.save(text)
+    on.close()
+  }
+
+  <form on.submit={await send(form)}>
+    <label>
+      {step.question} <textarea name="text" rows="3" required={step != :fix}></textarea>
+    </label>
+    <FormButtons submit={step.label} on.cancel={on.close()}/>
+  </form>
+}
