@@ -1,10 +1,13 @@
 @import "stet/look";
 
-/* The build works out the page's colors from this one. `stet doc PAGE-PARTS.look` has the other settings, and the classes. */
-@palette { color: #c62d1f; gray: cool; buttons: ink }
+/* The controls are uniform navy, which leaves red for the badge and for danger. */
+@palette { color: #1e4a8a }
+:root { --font-size: .9375rem }
 
 /* The frame */
-.brand svg { color: var(--primary-text) }
+.shell > header { background: #14213a }
+.brand svg { background: #d5281b; color: #fff }
+:where(.station, .problems) :where(div, article, h2, h3, p, ol, li, nav) { margin-block: 0 }
 .form-dialog { width: 32rem }
 
 /* Stations */
@@ -34,12 +37,12 @@
 .problem-heading { display: flex; flex: 1 0 100%; flex-wrap: wrap; align-items: center; gap: .25rem .375rem }
 .problem-heading h3 { margin-inline-end: auto; padding-inline-end: .5rem; font-size: 1rem }
 .history { flex: 1 1 20rem; display: grid; gap: .5rem; margin: 0; padding: 0; list-style: none }
-.history li { margin: 0 }
 .history li + li { padding-inline-start: .75rem; border-inline-start: 2px solid var(--border) }
 .history p { white-space: pre-line }
 .problem-steps { display: flex; margin: 0 -.5rem -.25rem }
 .latest-entry { margin-block-end: 1rem; overflow-wrap: anywhere }
 .urgencies { display: grid; gap: .5rem }
+.urgencies label { display: flex; align-items: center; gap: .5rem }
 .urgencies strong { flex: none; min-width: 5rem }
 @media print { button { display: none } }
 

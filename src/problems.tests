@@ -124,8 +124,12 @@ test "a firefighter reports a problem, updates it, fixes it and reopens it" with
     tab.type("What's still wrong?", "Stuck again")
     tab.click("Reopen")
     expect tab.texts(css("#open .history p")) == ["Use bay 2", "Fitter called", "Stuck again"]
-    expect tab.texts(css("#open .history small"))
-      == ["Reported by ann now", "Update by ann now", "Fixed by ann now", "Reopened by ann now"]
+    expect tab.texts(css("#open .history small")) == [
+      "Reported by ann · now",
+      "Update by ann · now",
+      "Fixed by ann · now",
+      "Reopened by ann · now",
+    ]
   })
 }
 

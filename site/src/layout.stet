@@ -36,7 +36,7 @@ pub view Shell(children: view()) in Layout {
   task live { await Server.follow_changes() }
 
   <div class="shell">
-    <header>
+    <header class="dark">
       <Brand/>
       <nav>
         <NavLink href="/stations" sections={["stations", "vehicles"]}>

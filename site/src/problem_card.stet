@@ -63,7 +63,7 @@ view HistoryEntry(entry: Entry, earlier_station: Text?) {
   <li>
     if not entry.text.is_blank() { <p>{entry.text.trim()}</p> }
     <small class="muted">
-      "{verb(entry.kind)} by {entry.author} "
+      "{verb(entry.kind)} by {entry.author} · "
       <RelativeTime at={entry.at} is_past={true}/>
       if earlier_station is some(station) { ", while based at {station}" }
     </small>
