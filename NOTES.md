@@ -29,3 +29,7 @@
 - A problem's title and urgency stay as they were reported. A mistake is corrected by an update, or by marking the problem fixed.
 - An update and a reopening need a few words, and a fix doesn't. A fixed problem takes no updates until it's reopened.
 - Marking a problem fixed, or reopening it, is refused if someone has added to it since it was shown.
+- A shift lasts at most four days, and starts within two years of today. Past shifts can be recorded and corrected, which changes when someone last worked somewhere.
+- A shift may have no vehicle, or one that's based at another station. That doesn't move the vehicle.
+- Up to 20 people can be given up to 60 shifts at a time. If one of those clashes, none is saved.
+- Someone who is disabled can't be given a shift, and keeps those that they have until an officer removes them. Withdrawing an invitation removes that person's shifts.

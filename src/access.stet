@@ -15,3 +15,7 @@ pub fn State.vehicle(self, id: Str) -> Vehicle {
 pub fn State.problem(self, id: Str) -> Problem {
   @problems.get(id) else fail calls.not_found("There's no such problem.")
 }
+
+pub fn State.shift(self, id: Str) -> Shift {
+  @shifts.get(id) else fail calls.not_found("That shift is no longer on the roster.")
+}

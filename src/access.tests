@@ -12,7 +12,7 @@ test "each route keeps users apart" with scenarios {
   set_time_limit(5m)
   access_test.run(play, set_up_users, [
     :shared("/_calls/account/join"), :shared("/_calls/reset/*"), :shared("/_calls/problems/*"),
-    :shared("/_calls/stations/*"), :shared("/_calls/vehicles/*"),
+    :shared("/_calls/roster/*"), :shared("/_calls/stations/*"), :shared("/_calls/vehicles/*"),
   ])
 }
 
@@ -49,7 +49,8 @@ fn set_up_users(name: Str) -> Customer {
     people: [user],
     staff: [copy admin, copy clerk],  // They may see every user's data.
     staff_only: [
-      "/_calls/people/*", "/_calls/stations/add", "/_calls/stations/rename", "/_calls/vehicles/add",
+      "/_calls/people/*", "/_calls/roster/add", "/_calls/roster/update", "/_calls/roster/remove",
+      "/_calls/stations/add", "/_calls/stations/rename", "/_calls/vehicles/add",
       "/_calls/vehicles/update", "/_calls/vehicles/move",
     ],
     refused: [(signed_out, "/_calls/account/my_name"), (clerk, only_for_admins)],

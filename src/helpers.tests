@@ -1,9 +1,12 @@
 // A small department, which most scenes start from.
 import calls { ExportCall, Seen }
+import time
 import server/scenarios { TestClient }
+import ../share/postings { Posting }
 import ../share/vocabulary { Subject, Title, Urgency }
 import ./problems
 import ./people { invited }
+import ./roster
 import ./stations
 import ./vehicles
 
@@ -59,4 +62,20 @@ pub fn Department.fix(self, problem_id: Str, revision: Int = 1) {
 pub fn refusal<T: Owned>(person: TestClient, call: ExportCall<T>) -> Text {
   _ = person.send(call) catch error { return error.message }
   "It wasn't refused."
+}
+
+// Returns the moment this long after a scene begins, which is at 09:00 UTC on Monday, March 1.
+pub fn scene_time(offset: Duration) -> Moment {
+  (time.parse("2027-03-01T09:00:00Z") else panic("that's a valid time")) + offset
+}
+
+pub fn posting(station_id: Str, vehicle_id: Text?, starts: Duration, ends: Duration) -> Posting {
+  Posting { station_id, vehicle_id, starts: scene_time(starts), ends: scene_time(ends) }
+}
+
+// Has Olga record a shift, and returns it as the roster shows it.
+pub fn Department.assign(self, person_id: Str, wanted: Posting) -> roster.Shift {
+  @olga.send(Server.roster.add([person_id], [wanted]))
+  shifts = @olga.send(Server.roster.between(wanted.starts, wanted.ends))
+  copy (shifts.max_by(shift => shift.id) else panic("it has just been added"))
 }

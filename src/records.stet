@@ -1,6 +1,7 @@
 // The rows that the server saves. state.stet has their tables and their rules.
 import unicode
 import server/store
+import ../share/postings { Posting, longest_shift }
 import ../share/vocabulary { EntryKind, Name, Remark, Subject, Title, Urgency, VehicleKind }
 
 pub data Station { name: Name }
@@ -48,5 +49,23 @@ pub ProblemIndexes is store.Indexes<Text, Problem> {
     } else {
       @fixed.add((problem.subject.id(), problem.latest().at))
     }
+  }
+}
+
+// A person's shifts that were recorded together, as a rotation is, share a `series_id`.
+pub data Shift { person_id: Text, series_id: Text, posting: Posting }
+  where posting.starts < posting.ends and posting.ends - posting.starts <= longest_shift
+
+pub data ShiftIndexes {
+  person: store.Index<Text>,
+  series: store.Index<Text>,
+  starts: store.Index<Moment>,
+}
+
+pub ShiftIndexes is store.Indexes<Text, Shift> {
+  fn add_keys(edit self, _id: Text, shift: Shift) {
+    @person.add(shift.person_id)
+    @series.add(shift.series_id)
+    @starts.add(shift.posting.starts)
   }
 }

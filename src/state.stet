@@ -6,7 +6,9 @@ import calls
 import server/members
 import server/saved_state
 import server/store
-import ./records { Problem, ProblemIndexes, Station, StationIndexes, Vehicle, VehicleIndexes }
+import ./records {
+  Problem, ProblemIndexes, Shift, ShiftIndexes, Station, StationIndexes, Vehicle, VehicleIndexes,
+}
 import ./roles { Role }
 
 // A form shows the message that follows each `where`.
@@ -19,6 +21,7 @@ pub type State {
   pub stations: store.Table<Text, Station, store.InMemory, StationIndexes> = store.Table(),
   pub vehicles: store.Table<Text, Vehicle, store.InMemory, VehicleIndexes> = store.Table(),
   pub problems: store.Table<Text, Problem, store.InMemory, ProblemIndexes> = store.Table(),
+  pub shifts: store.Table<Text, Shift, store.InMemory, ShiftIndexes> = store.Table(),
 }
 
 pub State is store.Tables
@@ -45,7 +48,7 @@ pub State is saved_state.Stored {
   // nothing is saved. state.tests breaks each one on purpose.
   fn rules(before: State, after: State, edit tx: saved_state.Tx) {
     // A new table won't compile until it's listed here. Give it a rule, or write `name: _`.
-    State { names, stations, vehicles, problems } = after
+    State { names, stations, vehicles, problems, shifts } = after
 
     only_own_name = names.all_changes(before.names, (member_id, _, _) => member_id == tx.user_id)
     tx.guard_rule(
@@ -59,6 +62,17 @@ pub State is saved_state.Stored {
     kept_fleet =
       tx.keeps_rule("only officers change the stations and vehicles", is_officer or same_fleet)
     proved require kept_fleet
+
+    same_roster = shifts.all_changes(before.shifts, (_, _, _) => false)
+    kept_roster = tx.keeps_rule("only officers change the roster", is_officer or same_roster)
+    proved require kept_roster
+
+    no_clashes = shifts.all_changes(before.shifts, (id, _, new_shift) => {
+      shift = new_shift else return true
+      after.clash_with(id, shift) is none
+    })
+
+    tx.guard_rule("nobody is on two shifts at once", no_clashes)
 
     log_only_grows = problems.all_changes(before.problems, (_, old_problem, new_problem) => {
       new_problem is some(problem) and is_added_to(old_problem, problem, tx.user_id, tx.now)
@@ -83,4 +97,15 @@ fn is_added_to(earlier: Problem?, later: Problem, author_id: Str, now: Moment) -
   }
 
   later.entries[kept..].all(entry => entry.author_id == author_id and entry.at == now)
+}
+
+// Returns another of this person's shifts that overlaps this one, if they have any.
+pub fn State.clash_with(self, id: Str, shift: Shift) -> Shift? {
+  for row in @shifts.all_with_key(it => it.person, shift.person_id) {
+    if row.read(other => other.posting.overlaps(shift.posting)) and row.key() != id {
+      return row.value()
+    }
+  }
+
+  none
 }

@@ -1,6 +1,7 @@
 // These tests break each rule in `State.rules` on purpose. The mutations never do, so nothing else
 // would notice if a rule were weakened or removed.
 
+import ../share/postings { Posting }
 import ./records { Entry }
 
 const test_time = Moment.epoch() + 1000h
@@ -9,7 +10,13 @@ fn sample_state() -> State {
   var sample = State {}
   sample.stations.insert("harbor", Station { name: "Harbor" })
   sample.problems.insert("door", door([first_entry()]))
+  sample.shifts.insert("monday", day_shift("ann", test_time))
   sample
+}
+
+fn day_shift(person_id: Str, starts: Moment) -> Shift {
+  posting = Posting { station_id: "harbor", vehicle_id: none, starts, ends: starts + 12h }
+  Shift { person_id, series_id: "", posting }
 }
 
 fn first_entry() -> Entry {
@@ -70,4 +77,21 @@ test "nothing in a log is rewritten or removed" {
   )
   expect not is_allowed(writer, current => current.problems.put("door", rewritten))
   expect not is_allowed(writer, current => current.problems.remove("door"))
+}
+
+test "only officers change the roster" {
+  expect is_allowed("olga", current => current.shifts.remove("monday"))
+  expect not is_allowed("ann", current => current.shifts.remove("monday"))
+}
+
+test "nobody is on two shifts at once" {
+  expect is_allowed("olga", current => current.shifts.put("more", day_shift("bo", test_time)))
+  expect is_allowed(
+    "olga",
+    current => current.shifts.put("more", day_shift("ann", test_time + 12h)),
+  )
+  expect not is_allowed(
+    "olga",
+    current => current.shifts.put("more", day_shift("ann", test_time + 11h)),
+  )
 }

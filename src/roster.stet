@@ -1,0 +1,118 @@
+// Who works each shift, at which station and on which vehicle. Everyone reads the roster, and
+// officers keep it.
+import calls { Edit, Seen }
+import server/backend { Staff, Tx, User }
+import ../share/postings { Posting, longest_shift }
+import ./account
+import ./records
+import ./state { State }
+
+// `later_repeats` is how many more shifts follow this one in its series.
+pub data Shift {
+  key id: Text,
+  person: Text,
+  station: Text,
+  vehicle: Text?,
+  posting: Posting,
+  later_repeats: Int,
+}
+
+pub type Crew = List<Text> where 1 <= it.size <= 20, "Choose from 1 to 20 people."
+pub type Series = List<Posting> where 1 <= it.size <= 60, "Record from 1 to 60 shifts at a time."
+
+// A date that's further off than this is surely a slip in the year.
+const furthest_date = 24h * 731
+const longest_view = 24h * 8
+
+pub fn shown(db: State, id: Str) -> Shift {
+  saved = db.shift(id)
+  Shift {
+    id,
+    person: account.name_of(db, saved.person_id),
+    station: db.station(saved.posting.station_id).name,
+    vehicle: saved.posting.vehicle_id.map(vehicle_id => Text(db.vehicle(vehicle_id).name)),
+    posting: saved.posting,
+    later_repeats: later_in_series(db, saved).size,
+  }
+}
+
+fn later_in_series(db: State, shift: records.Shift) -> List<Text> {
+  series = db.shifts.all_with_key(it => it.series, shift.series_id).to_list()
+  series.filter(((_, other)) => other.posting.starts > shift.posting.starts).map(((id, _)) => id)
+}
+
+// Returns the shifts that take up any of this time, in the order that they start.
+pub fn shifts_between(db: State, from: Moment, until: Moment) -> List<Shift> {
+  ids = db.shifts.all_by(it => it.starts).from(from - longest_shift).before(until).keys()
+  ids.filter(id => db.shift(id).posting.ends > from).map(id => shown(db, id))
+}
+
+export query between(_user: User, db: State, from: Moment, until: Moment) -> List<Shift> {
+  if until - from > longest_view {
+    fail calls.invalid("Ask for a week of the roster at a time.")
+  }
+
+  shifts_between(db, from, until)
+}
+
+// Gives each of the crew every one of these shifts, or saves nothing if any can't be given.
+export mutation add(_: Staff, edit db: State, edit tx: Tx, crew: Crew, series: Series) {
+  for person_id in crew {
+    if tx.members.get(person_id)?.disabled != false {
+      fail calls.invalid("Someone in that crew is no longer in the department.")
+    }
+
+    series_id = tx.new_id()
+    for posting in series {
+      id = tx.new_id()
+      save(edit db, id, person_id, series_id, posting, tx.now)
+    }
+  }
+}
+
+export mutation update(
+  _: Staff,
+  edit db: State,
+  edit tx: Tx,
+  id: Text,
+  change: Edit<Posting>,
+) -> Posting {
+  saved = db.shift(id)
+  posting = change.over(saved.posting)
+  save(edit db, id, saved.person_id, saved.series_id, posting, tx.now)
+  posting
+}
+
+export mutation remove(_: Staff, edit db: State, seen: Seen<Shift>, with_repeats: Bool) {
+  id = seen.value.id
+  seen.check_unchanged(shown(db, id))
+  if with_repeats {
+    for later_id in later_in_series(db, db.shift(id)) { db.shifts.remove(later_id) }
+  }
+
+  db.shifts.remove(id)
+}
+
+fn save(edit db: State, id: Str, person_id: Str, series_id: Str, posting: Posting, now: Moment) {
+  check_posting(db, posting, now)
+  shift = records.Shift { person_id, series_id, posting }
+  if db.clash_with(id, shift) is some(other) {
+    (name, station) = (account.name_of(db, person_id), db.station(other.posting.station_id))
+    fail calls.invalid("{name} already has a shift at {station.name} that overlaps this.")
+  }
+
+  db.shifts.put(id, shift)
+}
+
+fn check_posting(db: State, posting: Posting, now: Moment) {
+  _ = db.station(posting.station_id)
+  if posting.vehicle_id is some(vehicle_id) { _ = db.vehicle(vehicle_id) }
+  if posting.ends <= posting.starts { fail calls.invalid("A shift has to end after it starts.") }
+  if posting.ends - posting.starts > longest_shift {
+    fail calls.invalid("A shift can't be longer than four days.")
+  }
+
+  if not (now - furthest_date <= posting.starts <= now + furthest_date) {
+    fail calls.invalid("That's more than two years from today. Check the year.")
+  }
+}
