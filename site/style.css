@@ -8,7 +8,8 @@
 .shell > header { background: #14213a }
 .brand svg { background: #d5281b; color: #fff }
 :where(.station, .problems) :where(div, article, h2, h3, p, ol, li, nav) { margin-block: 0 }
-.form-dialog { width: 32rem }
+.form-dialog { width: 36rem }
+.field-pair { display: grid; grid-template-columns: repeat(auto-fit, minmax(14rem, 1fr)); gap: 1rem }
 
 /* Stations */
 .station-grid { display: grid; grid-template-columns: repeat(auto-fill, minmax(min(100%, 20rem), 1fr)); gap: 1rem; align-items: start }
@@ -24,6 +25,20 @@
 .log-link a { color: inherit; text-decoration: none }
 .log-link a::after { content: ""; position: absolute; inset: 0 }
 .tally { display: flex; flex: none; gap: .375rem; margin-inline-start: auto; font-size: .8125rem }
+
+/* The roster */
+.week { display: grid; grid-auto-flow: column; grid-auto-columns: minmax(0, 1fr); gap: .25rem; max-width: 38rem }
+.week a { display: grid; place-items: center; align-content: center; padding-block: .375rem; border-radius: var(--radius); color: inherit; text-decoration: none; line-height: 1.3 }
+.week a:hover { background: var(--secondary) }
+.week .today { box-shadow: inset 0 0 0 1px var(--primary-text) }
+.week a[aria-current] { background: var(--primary); color: var(--primary-foreground) }
+.week small { color: inherit }
+.crew { display: flex; flex-wrap: wrap; align-items: baseline; justify-content: space-between; gap: .5rem; padding: .75rem 1rem }
+.crew:not(:last-child) { border-block-end: 1px solid var(--border) }
+.crew > h3 { font-size: .9375rem }
+.crew > ul { flex: 1 0 100%; display: grid; gap: .375rem; margin: 0; padding: 0; list-style: none }
+.crew > ul > li { display: flex; align-items: center; gap: .5rem }
+.crew .person { flex: 1; overflow-wrap: anywhere }
 
 /* Problems */
 .problems { display: grid; grid-template-columns: minmax(0, 1fr); gap: .625rem; border: 0; padding: 0 }

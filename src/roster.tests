@@ -1,5 +1,7 @@
 import tasks
-import server/scenarios
+import test_tabs { BrowserTab, css, open_blank_tab, role }
+import server/scenarios { wait }
+import ./account { sign_in_by_form }
 import ./helpers { Department, posting, refusal, scene_time }
 import ./main { play }
 import ./people
@@ -102,5 +104,78 @@ test "withdrawing an invitation takes that person off the roster" {
     _ = town.assign(town.bo_id, posting(town.harbor, none, 0h, 24h))
     town.olga.send(Server.people.withdraw(cy))
     expect this_week(town).map(shift => shift.person) == ["bo"]
+  })
+}
+
+// ## Through the page
+
+fn roster_lines(tab: BrowserTab) -> List<Text> {
+  tab.texts(css(".station h2, .crew > h3, .crew > small, .crew .person"))
+}
+
+fn start_crew(tab: BrowserTab, station: Str, names: [Str]) {
+  tab.click("Add a crew to {station}")
+  for name in names {
+    tab.type(css("#crew"), name)
+    tab.click(role(:option, name))
+  }
+}
+
+test "an officer adds a crew and sends one of them elsewhere, and everyone sees it" with test_tabs {
+  play(() => {
+    town = Department()
+    (office, kitchen) = (town.olga.open_tab("/roster"), town.ann.open_tab("/roster"))
+    start_crew(office, "Harbor", [])
+    office.click("Add")
+    expect office.has_text(css("form"), "Choose from 1 to 20 people.")
+    office.click("Cancel")
+    start_crew(office, "Harbor", ["ann", "bo"])
+    office.click("Add")
+
+    office.click("Options for bo")
+    office.click("Change this shift")
+    office.type("Station", "Hilltop")
+    office.type("Vehicle", "None (station duties)")
+    office.type("Ends", "2027-03-01T19:00")
+    office.click("Save")
+    wait(5s)
+    expect roster_lines(kitchen) == [
+      "Harbor", "Engine 1", "Mon 7:00 AM – Tue 7:00 AM", "ann",
+      "Hilltop", "Station duties", "Mon 7:00 AM – 7:00 PM", "bo",
+    ]
+    expect kitchen.count(css(".station button")) == 0
+
+    kitchen.click("Tuesday, March 2, 2027")
+    expect kitchen.texts(css(".person")) == ["ann"]
+  })
+}
+
+test "a rotation keeps its hours when the clocks change, and can be ended partway" with test_tabs {
+  play(() => {
+    (_, tab) = (Department(), open_blank_tab())
+    tab.set_time_zone("America/New_York")
+    tab.visit("/roster?day=2027-03-10")
+    sign_in_by_form(tab, "olga", "a-password")
+    start_crew(tab, "Harbor", ["ann", "bo"])
+    tab.click("Repeat as a rotation")
+    tab.type("Shifts in all", "3")
+    tab.click("Add")
+
+    // New York's clocks go forward early on March 14.
+    tab.click("Saturday, March 13, 2027")
+    expect tab.texts(css(".crew > small")) == ["Sat 7:00 AM – Sun 7:00 AM"]
+    tab.click("Options for ann")
+    tab.click("Remove this and its repeats")
+    expect tab.is_visible("Take ann off 2 shifts?")
+    tab.click("Remove")
+    tab.click("Options for bo")
+    tab.click("Remove this shift")
+    tab.click("Remove")
+    expect roster_lines(tab) == ["Harbor", "Hilltop"]
+
+    tab.visit("/roster?day=2027-03-16")
+    expect tab.texts(css(".crew > small, .person")) == ["Tue 7:00 AM – Wed 7:00 AM", "bo"]
+    tab.visit("/roster?day=2027-03-10")
+    expect tab.texts(css(".person")) == ["ann", "bo"]
   })
 }

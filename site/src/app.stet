@@ -9,6 +9,7 @@ import ./reset_screens
 import ./stations_screen
 import ./vehicle_screen
 import ./station_screen
+import ./roster_screen
 import ./sign_in { SignInForm }
 
 // The page's settings, which an ordinary app leaves as they are.

@@ -39,6 +39,9 @@ pub view Shell(children: view()) in Layout {
     <header class="dark">
       <Brand/>
       <nav>
+        <NavLink href="/roster" sections={["roster"]}>
+          <Icon name={icons.calendar_days}/>"Roster"
+        </NavLink>
         <NavLink href="/stations" sections={["stations", "vehicles"]}>
           <Icon name={icons.warehouse}/>"Stations"
         </NavLink>

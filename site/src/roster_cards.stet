@@ -1,0 +1,89 @@
+// One station's crews for a day.
+import avatar { Avatar }
+import calls
+import icons { Icon }
+import time
+import widgets/dialog
+import widgets/menus
+import ../../src/roster { Shift }
+import ../../src/stations { Station }
+import ./shift_forms { EditShiftDialog, NewCrewDialog }
+import ./symbols { SubjectIcon }
+import ./times
+
+pub view StationRoster(station: Station, day: time.Date, shifts: List<Shift>, is_officer: Bool) {
+  var is_adding = false
+
+  <article class="card station">
+    <div class="log-link">
+      <SubjectIcon kind={none}/>
+      <h2><a href="/stations/{station.id}">{station.name}</a></h2>
+    </div>
+    for crew in crews(shifts) key crew_key(crew[0]) {
+      <div class="crew">
+        <h3>{crew[0].vehicle else "Station duties"}</h3>
+        <small class="muted">{times.hours(crew[0].posting)}</small>
+        <ul>
+          for shift in crew { <CrewMember shift={shift} is_officer={is_officer}/> }
+        </ul>
+      </div>
+    }
+    if shifts.is_empty() { <p class="muted">"Nobody is on the roster."</p> }
+    if is_officer {
+      <button
+        class="ghost small"
+        aria-label="Add a crew to {station.name}"
+        on.click={@is_adding = true}
+      >
+        <Icon name={icons.plus}/>"Add a crew"
+      </button>
+    }
+  </article>
+  if @is_adding {
+    <NewCrewDialog station={station} day={day} on.close={@is_adding = false}/>
+  }
+}
+
+// A crew is the people who share a vehicle and the same hours.
+fn crew_key(shift: Shift) -> Text {
+  "{shift.posting.starts} {shift.posting.ends} {shift.posting.vehicle_id else ""}"
+}
+
+fn crews(shifts: [Shift]) -> List<List<Shift>> {
+  var found = Map<Text, List<Shift>>()
+  for shift in shifts { found.get_or_insert(crew_key(shift), []).push(shift) }
+  found.values()
+}
+
+view CrewMember(shift: Shift, is_officer: Bool) {
+  live decision = calls.deciding_on(shift)
+  var is_editing = false
+
+  fn remove(with_repeats: Bool) {
+    which = if with_repeats { "{shift.later_repeats + 1} shifts" } else { "this shift" }
+    question = "Take {shift.person} off {which}?"
+    if await dialog.confirm(question, accept: "Remove", is_destructive: true) {
+      await Server.roster.remove(@decision.seen, with_repeats)
+    }
+  }
+
+  <li>
+    <Avatar name={shift.person}/>
+    <span class="person">{shift.person}</span>
+    if is_officer {
+      <menus.Menu class="ghost icon small" aria-label="Options for {shift.person}">
+        view label() { <Icon name={icons.ellipsis}/> }
+        <menus.MenuItem on.click={@is_editing = true}>"Change this shift"</menus.MenuItem>
+        <menus.MenuItem on.click={await remove(false)}>"Remove this shift"</menus.MenuItem>
+        if shift.later_repeats > 0 {
+          <menus.MenuItem on.click={await remove(true)}>
+            "Remove this and its repeats"
+          </menus.MenuItem>
+        }
+      </menus.Menu>
+    }
+    if @is_editing {
+      <EditShiftDialog shift={shift} on.close={@is_editing = false}/>
+    }
+  </li>
+}

@@ -1,0 +1,75 @@
+// Who works where, a day at a time.
+import calls
+import icons { Icon }
+import locale
+import time
+import ../../src/account
+import ../../src/roster
+import ../../src/stations
+import ./layout { Shell }
+import ./roster_cards { StationRoster }
+import ./times
+
+view RosterScreen(day: time.Date? = none) at "/roster" in Shell {
+  live all_stations = await Server.stations.list()
+  live is_officer = await Server.account.is_officer()
+  var today = times.day_of(Clock.now())
+  live chosen = day else @today
+  live midnight = times.at_hour(@chosen, 0)
+  live shifts = Server.roster.between(@midnight, times.days_later(@midnight, 1))
+
+  // A station's screen may stay open overnight.
+  task follow_date {
+    loop {
+      await sleep(1m)
+      @today = times.day_of(Clock.now())
+    }
+  }
+
+  <title>"Roster"</title>
+  <header>
+    <hgroup><h1>"Roster"</h1><p>{locale.date(@chosen, :full)}</p></hgroup>
+    if @chosen != @today { <a class="button" href="/roster">"Today"</a> }
+  </header>
+  <WeekStrip chosen={@chosen} today={@today}/>
+  if @all_stations.is_empty() {
+    <p class="empty">"The roster starts once an officer has added a station."</p>
+  }
+  if @shifts is some(shifts) {
+    <div class="station-grid">
+      for station in @all_stations {
+        <StationRoster
+          station={station}
+          day={@chosen}
+          shifts={shifts.filter(shift => shift.posting.station_id == station.id)}
+          is_officer={@is_officer}
+        />
+      }
+    </div>
+  }
+}
+
+view WeekStrip(chosen: time.Date, today: time.Date) {
+  <nav class="week" aria-label="Days">
+    if chosen.plus_days(-7) is some(earlier) {
+      <a href="/roster?day={earlier}" aria-label="Previous week">
+        <Icon name={icons.chevron_left}/>
+      </a>
+    }
+    for offset in 0..7 {
+      day = chosen.monday().plus_days(offset) else continue
+      <a
+        href="/roster?day={day}"
+        class.today={day == today}
+        aria-label={locale.date(day, :full)}
+        aria-current={if day == chosen { "date" }}
+      >
+        <small>{locale.date(day, :short_weekday)}</small>
+        <strong>"{day.day}"</strong>
+      </a>
+    }
+    if chosen.plus_days(7) is some(later) {
+      <a href="/roster?day={later}" aria-label="Next week"><Icon name={icons.chevron_right}/></a>
+    }
+  </nav>
+}
