@@ -1,4 +1,5 @@
 // Where and when a shift is worked.
+import ./vocabulary { Subject }
 
 pub const longest_shift = 96h
 
@@ -12,4 +13,19 @@ pub fn Posting.overlaps(self, other: Posting) -> Bool {
   }
 
   @starts < other.ends and other.starts < @ends
+}
+
+pub fn Posting.involves(self, subject: Subject) -> Bool {
+  match subject {
+    :station(id) => @station_id == id
+    :vehicle(id) => @vehicle_id == id
+  }
+}
+
+pub fn Posting.subjects(self) -> List<Subject> {
+  claim every subject: Subject { result.has(subject) == @involves(subject) }
+
+  var subjects: List<Subject> = [:station(@station_id)]
+  if @vehicle_id is some(id) { subjects.push(:vehicle(id)) }
+  subjects
 }

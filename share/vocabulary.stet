@@ -36,3 +36,10 @@ pub type Title = Text
   where not it.is_blank() and it.char_count() <= 120, "Say what's wrong, in up to 120 characters."
 
 pub type Remark = Text where it.char_count() <= 2_000, "Keep it to 2,000 characters."
+
+// The parts of a briefing, in order.
+pub table Section | title: Str {
+  new             | "New"
+  standing        | "Still stands"
+  fixed           | "Fixed meanwhile"
+}
