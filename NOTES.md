@@ -34,3 +34,7 @@
 - Up to 20 people can be given up to 60 shifts at a time. If one of those clashes, none is saved.
 - Someone who is disabled can't be given a shift, and keeps those that they have until an officer removes them. Withdrawing an invitation removes that person's shifts.
 - Times are shown and entered in the device's time zone. A new crew's hours start out as 07:00 to 07:00, and a rotation keeps its hours when the clocks change.
+- The first screen is the briefing for the shift that you're on, or else your next. A shift that's over has none.
+- An absence runs from the end of your last shift with that station or vehicle to the start of this one. A shift that hasn't begun doesn't count as worked.
+- A problem that's fixed after your shift has begun is listed as fixed, even if it was raised while you were away.
+- A problem that was fixed when you left, and has been reopened since, is new.

@@ -11,6 +11,26 @@
 .form-dialog { width: 36rem }
 .field-pair { display: grid; grid-template-columns: repeat(auto-fit, minmax(14rem, 1fr)); gap: 1rem }
 
+/* The briefing */
+.eyebrow { color: var(--muted-foreground); font-size: .75rem; font-weight: 600; letter-spacing: .06em; text-transform: uppercase }
+#briefing-top { outline: none; scroll-margin-block-start: 6rem }
+.places { display: grid; grid-template-columns: repeat(auto-fit, minmax(min(100%, 24rem), 1fr)); gap: .75rem }
+.place { display: flex; flex-wrap: wrap; align-items: center; gap: .5rem .75rem; padding: .75rem 1rem }
+.place > svg { box-sizing: content-box; width: 1.5rem; height: 1.5rem; padding: .5rem; border-radius: var(--radius); background: var(--selected); color: var(--primary-text) }
+.place > div { flex: 1 1 12rem; overflow-wrap: anywhere }
+.place > div a { color: inherit; font-weight: 600; text-decoration: none }
+.place > div a:hover { text-decoration: underline }
+.place > div p { color: var(--muted-foreground); font-size: .875rem }
+.place.unfamiliar > svg { background: var(--warning-soft); color: var(--warning) }
+.place.unfamiliar > div p:first-of-type { color: var(--warning); font-weight: 500 }
+.briefing { display: grid; grid-template-columns: minmax(0, 1fr); gap: 2.5rem; align-items: start }
+@media (min-width: 56rem) { .briefing { grid-template-columns: minmax(0, 1fr) 15rem } }
+.briefing > * { display: grid; gap: 1.75rem }
+.briefing > aside h2 { margin-block: .5rem }
+#new > h2 svg { color: var(--destructive) }
+#standing > h2 svg { color: var(--warning) }
+#fixed > h2 svg { color: var(--success) }
+
 /* Stations */
 .station-grid { display: grid; grid-template-columns: repeat(auto-fill, minmax(min(100%, 20rem), 1fr)); gap: 1rem; align-items: start }
 .station { padding: 0; overflow: hidden }

@@ -4,6 +4,7 @@ import server/http
 import ./account
 import ./account_mail
 import ./people
+import ./briefings
 import ./roster
 import ./problems
 import ./vehicles
@@ -27,6 +28,7 @@ pub fn add(edit router: backend.Router) {
   vehicles.add_routes(edit router)
   problems.add_routes(edit router)
   roster.add_routes(edit router)
+  briefings.add_routes(edit router)
   backend.add_sign_out(edit router, database)
   router.background(() => account_mail.send_codes(database))
   router.background(() => account_mail.send_links(database))

@@ -3,6 +3,7 @@
 part access
 
 import calls
+import server/backend { User }
 import server/members
 import server/saved_state
 import server/store

@@ -10,6 +10,7 @@ import ./stations_screen
 import ./vehicle_screen
 import ./station_screen
 import ./roster_screen
+import ./briefing_screens
 import ./sign_in { SignInForm }
 
 // The page's settings, which an ordinary app leaves as they are.

@@ -35,10 +35,21 @@ pub view Shell(children: view()) in Layout {
 
   task live { await Server.follow_changes() }
 
+  // Shifts begin and end without anything being saved.
+  task follow_clock {
+    loop {
+      await sleep(1m)
+      Server.refresh()
+    }
+  }
+
   <div class="shell">
     <header class="dark">
       <Brand/>
       <nav>
+        <NavLink href="/" sections={["", "briefings"]}>
+          <Icon name={icons.clipboard_list}/>"Briefing"
+        </NavLink>
         <NavLink href="/roster" sections={["roster"]}>
           <Icon name={icons.calendar_days}/>"Roster"
         </NavLink>

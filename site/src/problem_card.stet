@@ -7,7 +7,7 @@ import ../../src/problems { Entry, Problem }
 import ./problem_forms { Step, StepDialog }
 import ./symbols { UrgencyBadge }
 
-pub view ProblemCard(problem: Problem) {
+pub view ProblemCard(problem: Problem, subject_name: Text? = none) {
   live decision = calls.deciding_on(problem.entries.size)
   live steps: List<Step> = if problem.is_open { [:update, :fix] } else { [:reopen] }
   var chosen: Step? = none
@@ -23,6 +23,7 @@ pub view ProblemCard(problem: Problem) {
   <article class="card problem urgency-{problem.urgency.name}" class.is-fixed={not problem.is_open}>
     <div class="problem-heading">
       <h3>{problem.title}</h3>
+      if subject_name is some(name) { <span class="badge subject">{name}</span> }
       if problem.is_open {
         <UrgencyBadge urgency={problem.urgency}/>
       } else {

@@ -1,0 +1,108 @@
+// A briefing isn't saved. It's worked out from the roster and the logs whenever it's asked for.
+import calls
+import server/backend { Now, User }
+import ../share/postings { Posting }
+import ../share/vocabulary { Section, Subject }
+import ./problems
+import ./records
+import ./roster
+import ./sorting
+import ./state { State }
+import ./vehicles
+
+pub data LastWorked { station: Text, ends: Moment, is_under_way: Bool }
+
+// The station or the vehicle that a briefing is about.
+pub data Place {
+  subject: Subject,
+  name: Text,
+  vehicle: vehicles.Vehicle?,
+  last_worked: LastWorked?,
+}
+
+pub data Item { problem: problems.Problem, subject_name: Text, section: Section }
+
+// `colleagues` are the other shifts at that station meanwhile, and `upcoming` are this person's.
+pub data Briefing {
+  shift: roster.Shift,
+  is_own: Bool,
+  has_started: Bool,
+  places: List<Place>,
+  items: List<Item>,
+  colleagues: List<roster.Shift>,
+  upcoming: List<roster.Shift>,
+}
+
+const upcoming_shown = 5
+
+// Gives the briefing for the shift that the user is on, or else for their next.
+export query current(user: User, db: State, now: Now) -> Briefing? {
+  briefing_for(db, user, try unfinished_shifts(db, user.id, now).first(), now)
+}
+
+export query for_shift(user: User, db: State, now: Now, id: Text) -> Briefing {
+  briefing_for(db, user, id, now)
+}
+
+fn briefing_for(db: State, user: User, id: Str, now: Moment) -> Briefing {
+  shift = db.shift_to_brief(user, id)
+  posting = shift.posting
+  if posting.ends <= now { fail calls.not_found("That shift is over.") }
+
+  history = sorting.history_of(db, shift.person_id)
+  var upcoming = unfinished_shifts(db, shift.person_id, now)
+  upcoming.truncate(upcoming_shown)
+  Briefing {
+    shift: roster.shown(db, id),
+    is_own: shift.person_id == user.id,
+    has_started: posting.starts <= now,
+    places: posting.subjects().map(subject => {
+      place(db, subject, sorting.last_worked(history, subject, posting.starts, now), now)
+    }),
+    items: items_for(db, shift, now),
+    colleagues: roster.shifts_between(db, max(posting.starts, now), posting.ends)
+      .filter(other => other.id != id and other.posting.station_id == posting.station_id),
+    upcoming: upcoming.map(next_id => roster.shown(db, next_id)),
+  }
+}
+
+// Returns their ids, with the earliest first.
+fn unfinished_shifts(db: State, person_id: Str, now: Moment) -> List<Text> {
+  db.shifts
+    .all_with_key(it => it.person, person_id)
+    .to_list()
+    .filter(((_, shift)) => shift.posting.ends > now)
+    .sorted_by(((_, shift)) => shift.posting.starts)
+    .map(((id, _)) => id)
+}
+
+fn place(db: State, subject: Subject, last: Posting?, now: Moment) -> Place {
+  Place {
+    subject,
+    name: name_of(db, subject),
+    vehicle: if subject is :vehicle(id) { vehicles.shown(db, id) } else { none },
+    last_worked: last.map(past => LastWorked {
+      station: db.station(past.station_id).name,
+      ends: past.ends,
+      is_under_way: past.ends > now,
+    }),
+  }
+}
+
+// The most urgent come first, and then those with the latest news.
+fn items_for(db: State, shift: records.Shift, now: Moment) -> List<Item> {
+  sorting.lines_for(db, shift, now)
+    .sorted_by(line => (Int(line.problem.urgency), now - line.problem.latest().at))
+    .map(line => Item {
+      problem: problems.shown(db, line.id, line.problem),
+      subject_name: name_of(db, line.problem.subject),
+      section: line.section,
+    })
+}
+
+fn name_of(db: State, subject: Subject) -> Text {
+  match subject {
+    :station(id) => db.station(id).name
+    :vehicle(id) => db.vehicle(id).name
+  }
+}

@@ -1,0 +1,98 @@
+import test_tabs { BrowserTab, css }
+import server/scenarios { anonymous, wait }
+import ./helpers { Department, posting, refusal }
+import ./main { play }
+
+with scenarios
+
+// Returns each section's count, followed by its problems.
+fn sections(tab: BrowserTab) -> List<Text> {
+  ["new", "standing", "fixed"].map(id => tab.texts(css("#{id} .count, #{id} h3")).join(", "))
+}
+
+test "a briefing sorts what happened while its reader was away" with test_tabs {
+  play(() => {
+    town = Department()
+    _ = town.assign(town.ann_id, posting(town.harbor, town.engine, 0h, 1h))
+    _ = town.report(town.harbor, "Door sticks")
+    radio = town.report(town.engine, "Radio hums")
+    town.fix(town.report(town.engine, "Fixed before she left"))
+
+    wait(2h)
+    town.fix(radio)
+    town.fix(town.report(town.harbor, "Came and went"))
+    _ = town.report(town.engine, "Brakes pull", :safety)
+    _ = town.report(town.harbor, "Kettle leaks", :minor)
+    _ = town.report(town.hilltop, "Another station's")
+    _ = town.report(town.ladder, "Another vehicle's")
+    _ = town.assign(town.ann_id, posting(town.harbor, town.engine, 3h, 8h))
+
+    tab = town.ann.open_tab("/")
+    expect tab.texts(css("hgroup > *"))
+      == ["Your briefing · Mon, Mar 1", "Engine 1 at Harbor", "Mon 12:00 PM – 5:00 PM"]
+    expect sections(tab) == ["2, Brakes pull, Kettle leaks", "1, Door sticks", "1, Radio hums"]
+    expect tab.texts(css("#new .subject")) == ["Engine 1", "Harbor"]
+    expect not tab.received_text().contains("Came and went")
+  })
+}
+
+test "a familiar vehicle brings its problems to an unfamiliar station" with test_tabs {
+  play(() => {
+    town = Department()
+    _ = town.assign(town.ann_id, posting(town.harbor, town.engine, -240h, -216h))
+    _ = town.assign(town.ann_id, posting(town.harbor, town.engine, 0h, 1h))
+    _ = town.report(town.engine, "Pump leaks")
+    _ = town.report(town.harbor, "Door sticks")
+    _ = town.report(town.hilltop, "Icy ramp")
+
+    wait(2h)
+    town.move(town.engine, town.hilltop)
+    _ = town.assign(town.ann_id, posting(town.hilltop, town.engine, 2h, 8h))
+    _ = town.assign(town.bo_id, posting(town.harbor, town.ladder, 2h, 8h))
+
+    (ann, bo) = (town.ann.open_tab("/"), town.bo.open_tab("/"))
+    expect sections(ann) == ["1, Icy ramp", "1, Pump leaks", "0"]
+    expect ann.texts(css(".place p")) == [
+      "First shift here",
+      "Last worked on it Mar 1, 2027, at Harbor",
+      "Moved here from Harbor on Mar 1, 2027",
+    ]
+    expect sections(bo) == ["1, Door sticks", "0", "0"]
+    expect bo.texts(css(".place p"))
+      == ["First shift here", "First shift on it", "On loan from Hilltop"]
+  })
+}
+
+test "a briefing lists the station's crew, and gives way to the next when its shift ends"
+    with test_tabs {
+  play(() => {
+    town = Department()
+    tab = town.ann.open_tab("/")
+    expect tab.is_visible("You have no shift coming up")
+    _ = town.assign(town.ann_id, posting(town.hilltop, none, 48h, 60h))
+    _ = town.assign(town.ann_id, posting(town.harbor, town.engine, -1h, 5m))
+    _ = town.assign(town.bo_id, posting(town.harbor, none, 0h, 1h))
+    _ = town.assign(town.bo_id, posting(town.harbor, town.engine, 48h, 60h))
+    wait(5s)
+    expect tab.is_visible("Your briefing · On duty now")
+    expect tab.texts(css("#colleagues li div > *")) == ["bo", "Station duties"]
+    expect tab.texts(css("#upcoming li div > *")) == ["Wed, Mar 3", "Station duties at Hilltop"]
+
+    wait(7m)
+    expect tab.texts(css("h1")) == ["Station duties at Hilltop"]
+    expect tab.is_visible("Nobody else is on the roster.")
+  })
+}
+
+test "a briefing is for its own reader and for officers, until its shift is over" {
+  play(() => {
+    town = Department()
+    reading =
+      Server.briefings.for_shift(town.assign(town.ann_id, posting(town.harbor, none, 0h, 1h)).id)
+    expect town.ann.send(reading).is_own and not town.olga.send(reading).is_own
+    expect refusal(town.bo, reading) == "That's someone else's briefing."
+    expect anonymous().send(reading) fails e and e.kind is :signed_out
+    wait(1h)
+    expect refusal(town.ann, reading) == "That shift is over."
+  })
+}
