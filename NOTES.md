@@ -38,3 +38,6 @@
 - An absence runs from the end of your last shift with that station or vehicle to the start of this one. A shift that hasn't begun doesn't count as worked.
 - A problem that's fixed after your shift has begun is listed as fixed, even if it was raised while you were away.
 - A problem that was fixed when you left, and has been reopened since, is new.
+- A briefing can be acknowledged from 12 hours before its shift until that ends. Each shift needs its own acknowledgment, even if its briefing is empty.
+- An acknowledgment stops counting if an officer changes the shift's station, vehicle or start.
+- A colleague's update, fix or reopening makes a problem unread again, and your own doesn't. What's unread stays so from one shift to the next.

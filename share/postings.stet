@@ -3,6 +3,9 @@ import ./vocabulary { Subject }
 
 pub const longest_shift = 96h
 
+// How long before a shift its briefing can first be acknowledged.
+pub const acknowledging_opens = 12h
+
 // A shift includes the moment that it starts, but not the one that it ends. Someone who is on
 // station duties has no vehicle.
 pub data Posting { station_id: Text, vehicle_id: Text?, starts: Moment, ends: Moment }
@@ -28,4 +31,9 @@ pub fn Posting.subjects(self) -> List<Subject> {
   var subjects: List<Subject> = [:station(@station_id)]
   if @vehicle_id is some(id) { subjects.push(:vehicle(id)) }
   subjects
+}
+
+// Changing only when a shift ends leaves its briefing as it was.
+pub fn Posting.has_same_briefing(self, other: Posting) -> Bool {
+  @station_id == other.station_id and @vehicle_id == other.vehicle_id and @starts == other.starts
 }

@@ -43,3 +43,6 @@ pub table Section | title: Str {
   standing        | "Still stands"
   fixed           | "Fixed meanwhile"
 }
+
+// Says that a problem was on someone's screen, with this many of its entries.
+pub data Receipt { problem_id: Text, entries: Size }

@@ -22,17 +22,25 @@ pub fn State.shift(self, id: Str) -> Shift {
 
 // ## Briefings
 
-fn may_follow(user: User, person_id: Str) -> Bool {
-  claim if user.role < Role.officer.rank() { result == (user.id == person_id) }
+// Permission to see one person's briefings, and what they've read and acknowledged. Only this
+// module can make one, so a query can't skip the check.
+pub check ReadingPass { pub readonly person_id: Text }
 
-  user.id == person_id or user.role >= Role.officer.rank()
+pub fn reading_pass(user: User, person_id: Str) -> ReadingPass {
+  claim succeeds == (user.id == person_id or user.role >= Role.officer.rank())
+  claim if succeeds { result.person_id == person_id }
+
+  if user.id != person_id and user.role < Role.officer.rank() {
+    fail calls.forbidden("That's someone else's briefing.")
+  }
+
+  ReadingPass { person_id }
 }
 
-// Returns the shift if `user` may read its briefing.
-pub fn State.shift_to_brief(self, user: User, id: Str) -> Shift {
+pub fn State.shift_to_acknowledge(self, user: User, id: Str) -> Shift {
   shift = @shift(id)
-  if not may_follow(user, shift.person_id) {
-    fail calls.forbidden("That's someone else's briefing.")
+  if shift.person_id != user.id {
+    fail calls.forbidden("You can only acknowledge your own briefing.")
   }
 
   shift

@@ -1,13 +1,13 @@
 // A briefing isn't saved. It's worked out from the roster and the logs whenever it's asked for.
 import calls
 import server/backend { Now, User }
-import ../share/postings { Posting }
+import ../share/postings { Posting, acknowledging_opens }
 import ../share/vocabulary { Section, Subject }
 import ./problems
 import ./records
 import ./roster
 import ./sorting
-import ./state { State }
+import ./state { ReadingPass, State }
 import ./vehicles
 
 pub data LastWorked { station: Text, ends: Moment, is_under_way: Bool }
@@ -20,13 +20,21 @@ pub data Place {
   last_worked: LastWorked?,
 }
 
-pub data Item { problem: problems.Problem, subject_name: Text, section: Section }
+// `unread` says of each of the problem's entries whether it has yet to be acknowledged.
+pub data Item {
+  problem: problems.Problem,
+  subject_name: Text,
+  section: Section,
+  unread: List<Bool>,
+}
 
 // `colleagues` are the other shifts at that station meanwhile, and `upcoming` are this person's.
 pub data Briefing {
   shift: roster.Shift,
   is_own: Bool,
   has_started: Bool,
+  is_due: Bool,
+  acknowledged_at: Moment?,
   places: List<Place>,
   items: List<Item>,
   colleagues: List<roster.Shift>,
@@ -45,7 +53,8 @@ export query for_shift(user: User, db: State, now: Now, id: Text) -> Briefing {
 }
 
 fn briefing_for(db: State, user: User, id: Str, now: Moment) -> Briefing {
-  shift = db.shift_to_brief(user, id)
+  shift = db.shift(id)
+  pass = state.reading_pass(user, shift.person_id)
   posting = shift.posting
   if posting.ends <= now { fail calls.not_found("That shift is over.") }
 
@@ -56,10 +65,12 @@ fn briefing_for(db: State, user: User, id: Str, now: Moment) -> Briefing {
     shift: roster.shown(db, id),
     is_own: shift.person_id == user.id,
     has_started: posting.starts <= now,
+    is_due: posting.starts - acknowledging_opens <= now,
+    acknowledged_at: db.acknowledged_at(pass, id),
     places: posting.subjects().map(subject => {
       place(db, subject, sorting.last_worked(history, subject, posting.starts, now), now)
     }),
-    items: items_for(db, shift, now),
+    items: items_for(db, pass, shift, now),
     colleagues: roster.shifts_between(db, max(posting.starts, now), posting.ends)
       .filter(other => other.id != id and other.posting.station_id == posting.station_id),
     upcoming: upcoming.map(next_id => roster.shown(db, next_id)),
@@ -90,13 +101,14 @@ fn place(db: State, subject: Subject, last: Posting?, now: Moment) -> Place {
 }
 
 // The most urgent come first, and then those with the latest news.
-fn items_for(db: State, shift: records.Shift, now: Moment) -> List<Item> {
+fn items_for(db: State, pass: ReadingPass, shift: records.Shift, now: Moment) -> List<Item> {
   sorting.lines_for(db, shift, now)
     .sorted_by(line => (Int(line.problem.urgency), now - line.problem.latest().at))
     .map(line => Item {
       problem: problems.shown(db, line.id, line.problem),
       subject_name: name_of(db, line.problem.subject),
       section: line.section,
+      unread: db.unread_entries(pass, line.id, line.problem),
     })
 }
 

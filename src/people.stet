@@ -72,7 +72,7 @@ Invitation is backend.Change {
 export mutation withdraw(staff: Staff, edit db: State, edit tx: Tx, id: Text) {
   members.withdraw_invitation(edit tx, id, members.as_staff(staff), database)
   db.names.remove(id)
-  for shift_id in db.shifts.all_with_key(it => it.person, id).keys() { db.shifts.remove(shift_id) }
+  for shift_id in db.shifts.all_with_key(it => it.person, id).keys() { db.remove_shift(shift_id) }
 }
 
 export mutation set_role(staff: Staff, edit _db: State, edit tx: Tx, id: Text, role: Role) {

@@ -69,3 +69,6 @@ pub ShiftIndexes is store.Indexes<Text, Shift> {
     @starts.add(shift.posting.starts)
   }
 }
+
+// `posting` is the shift as it was then, since an officer may change it afterward.
+pub data Acknowledgment { posting: Posting, at: Moment }

@@ -87,10 +87,10 @@ export mutation remove(_: Staff, edit db: State, seen: Seen<Shift>, with_repeats
   id = seen.value.id
   seen.check_unchanged(shown(db, id))
   if with_repeats {
-    for later_id in later_in_series(db, db.shift(id)) { db.shifts.remove(later_id) }
+    for later_id in later_in_series(db, db.shift(id)) { db.remove_shift(later_id) }
   }
 
-  db.shifts.remove(id)
+  db.remove_shift(id)
 }
 
 fn save(edit db: State, id: Str, person_id: Str, series_id: Str, posting: Posting, now: Moment) {

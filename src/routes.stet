@@ -4,6 +4,7 @@ import server/http
 import ./account
 import ./account_mail
 import ./people
+import ./acknowledgments
 import ./briefings
 import ./roster
 import ./problems
@@ -29,6 +30,7 @@ pub fn add(edit router: backend.Router) {
   problems.add_routes(edit router)
   roster.add_routes(edit router)
   briefings.add_routes(edit router)
+  acknowledgments.add_routes(edit router)
   backend.add_sign_out(edit router, database)
   router.background(() => account_mail.send_codes(database))
   router.background(() => account_mail.send_links(database))

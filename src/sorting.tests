@@ -102,7 +102,7 @@ fn modeled(steps: [Step]) -> List<Fact> {
 
 // Each step takes an hour, so an entry can fall at the very moment that a shift ends.
 fn recorded(steps: [Step]) -> State {
-  var db = State {}
+  var db = state.empty_state()
   for time, step in steps {
     match step {
       :work(house, rig) => db.shifts.insert("{time}", shift_at(house, rig, time))

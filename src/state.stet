@@ -1,14 +1,18 @@
 // What the server saves, and the rules that it follows. Rows are held in memory, and each change is
 // synced to a log on disk before the reply is sent.
 part access
+part reading
 
 import calls
 import server/backend { User }
 import server/members
 import server/saved_state
 import server/store
+import ../share/postings { Posting }
+import ../share/vocabulary { Receipt }
 import ./records {
-  Problem, ProblemIndexes, Shift, ShiftIndexes, Station, StationIndexes, Vehicle, VehicleIndexes,
+  Acknowledgment, Problem, ProblemIndexes, Shift, ShiftIndexes, Station, StationIndexes, Vehicle,
+  VehicleIndexes,
 }
 import ./roles { Role }
 
@@ -16,6 +20,7 @@ import ./roles { Role }
 pub type UserName = Text
   where not it.is_blank() and it.char_count() <= 100, "Enter a name of up to 100 characters."
 
+// The whole department may see the rows of the public tables, each of which is keyed by id.
 pub type State {
   // By user id. Show these to others, and not email addresses.
   pub names: store.Table<Text, UserName> = store.Table(),
@@ -23,6 +28,11 @@ pub type State {
   pub vehicles: store.Table<Text, Vehicle, store.InMemory, VehicleIndexes> = store.Table(),
   pub problems: store.Table<Text, Problem, store.InMemory, ProblemIndexes> = store.Table(),
   pub shifts: store.Table<Text, Shift, store.InMemory, ShiftIndexes> = store.Table(),
+
+  // Even whether one of these rows exists is a secret, which a `Private` row wouldn't keep. So the
+  // tables themselves are private. Each key is a person's id, and then a problem's or a shift's.
+  entries_seen: store.Table<(Text, Text), Size> = store.Table(),
+  acknowledgments: store.Table<(Text, Text), Acknowledgment> = store.Table(),
 }
 
 pub State is store.Tables
@@ -49,7 +59,7 @@ pub State is saved_state.Stored {
   // nothing is saved. state.tests breaks each one on purpose.
   fn rules(before: State, after: State, edit tx: saved_state.Tx) {
     // A new table won't compile until it's listed here. Give it a rule, or write `name: _`.
-    State { names, stations, vehicles, problems, shifts } = after
+    State { names, stations, vehicles, problems, shifts, entries_seen, acknowledgments } = after
 
     only_own_name = names.all_changes(before.names, (member_id, _, _) => member_id == tx.user_id)
     tx.guard_rule(
@@ -81,6 +91,17 @@ pub State is saved_state.Stored {
 
     kept_log = tx.keeps_rule("a log is only added to, in the writer's own name", log_only_grows)
     proved require kept_log
+
+    only_own_reading = entries_seen.all_changes(
+      before.entries_seen,
+      (key, _, _) => key.0 == tx.user_id,
+    )
+      and acknowledgments.all_changes(before.acknowledgments, (key, _, saved) => {
+        if saved is none { not shifts.has(key.1) } else { key.0 == tx.user_id }
+      })
+
+    kept_reading = tx.keeps_rule("nobody acknowledges for someone else", only_own_reading)
+    proved require kept_reading
   }
 }
 

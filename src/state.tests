@@ -1,17 +1,24 @@
 // These tests break each rule in `State.rules` on purpose. The mutations never do, so nothing else
 // would notice if a rule were weakened or removed.
 
-import ../share/postings { Posting }
 import ./records { Entry }
 
 const test_time = Moment.epoch() + 1000h
+
+// Other modules' tests can't build one, since it has private tables.
+pub fn empty_state() -> State { State {} }
 
 fn sample_state() -> State {
   var sample = State {}
   sample.stations.insert("harbor", Station { name: "Harbor" })
   sample.problems.insert("door", door([first_entry()]))
   sample.shifts.insert("monday", day_shift("ann", test_time))
+  sample.acknowledgments.insert(("ann", "monday"), signed_at(test_time - 1h))
   sample
+}
+
+fn signed_at(at: Moment) -> Acknowledgment {
+  Acknowledgment { posting: day_shift("ann", test_time).posting, at }
 }
 
 fn day_shift(person_id: Str, starts: Moment) -> Shift {
@@ -94,4 +101,18 @@ test "nobody is on two shifts at once" {
     "olga",
     current => current.shifts.put("more", day_shift("ann", test_time + 11h)),
   )
+}
+
+test "nobody reads or acknowledges for someone else" {
+  who = each("ann", "bo", "olga")
+  expect is_allowed(who, current => current.entries_seen.put(("ann", "door"), 1)) == (who == "ann")
+  expect is_allowed(
+    who,
+    current => current.acknowledgments.put(("ann", "monday"), signed_at(test_time)),
+  ) == (who == "ann")
+}
+
+test "an acknowledgment is only removed along with its shift" {
+  expect is_allowed("olga", current => current.remove_shift("monday"))
+  expect not is_allowed("olga", current => current.acknowledgments.remove(("ann", "monday")))
 }

@@ -1,0 +1,75 @@
+// What each person has read and acknowledged. Those tables are private to this module, and looking
+// in them takes a ReadingPass.
+part of state
+
+fn State.entries_read(self, person_id: Str, problem_id: Str) -> Size {
+  claim result == (@entries_seen.row((person_id, problem_id)) else 0)
+
+  @entries_seen.get((person_id, problem_id)) else 0
+}
+
+// Says of each of a problem's entries whether it's unread. Someone's own never are.
+pub fn State.unread_entries(
+  self,
+  pass: ReadingPass,
+  problem_id: Str,
+  problem: Problem,
+) -> List<Bool> {
+  claim result.size == problem.entries.size
+  claim every i, entry in problem.entries {
+    result[i]
+      == (i >= @entries_read(pass.person_id, problem_id) and entry.author_id != pass.person_id)
+  }
+
+  count = @entries_read(pass.person_id, problem_id)
+  List.filled_by(
+    problem.entries.size,
+    i => i >= count and problem.entries[i].author_id != pass.person_id,
+  )
+}
+
+// Returns when they last acknowledged this shift's briefing, unless it has become another since.
+pub fn State.acknowledged_at(self, pass: ReadingPass, shift_id: Str) -> Moment? {
+  (saved, shift) = (try @acknowledgments.get((pass.person_id, shift_id)), try @shifts.get(shift_id))
+  if saved.posting.has_same_briefing(shift.posting) { saved.at } else { none }
+}
+
+pub fn State.acknowledge(
+  edit self,
+  tx: saved_state.Tx,
+  shift_id: Str,
+  posting: Posting,
+  shown: [Receipt],
+) {
+  // All that was on their screen is read.
+  claim every receipt in shown {
+    @entries_read(tx.user_id, receipt.problem_id) >= receipt.entries
+  }
+
+  // Nothing else is, for them or for anyone else, and nothing that was read becomes unread.
+  claim every person_id: Text {
+    every problem_id: Text {
+      count = @entries_read(person_id, problem_id)
+      count == old @entries_read(person_id, problem_id)
+        or (person_id == tx.user_id
+          and count > old @entries_read(person_id, problem_id)
+          and any receipt in shown {
+            receipt.problem_id == problem_id and receipt.entries == count
+          })
+    }
+  }
+
+  @acknowledgments.put((tx.user_id, shift_id), Acknowledgment { posting, at: tx.now })
+  for receipt in shown {
+    if receipt.entries > @entries_read(tx.user_id, receipt.problem_id) {
+      @entries_seen.put((tx.user_id, receipt.problem_id), receipt.entries)
+    }
+  }
+}
+
+// Its acknowledgment goes with it, but what its person has read stays read.
+pub fn State.remove_shift(edit self, id: Str) {
+  shift = @shifts.get(id) else return
+  @acknowledgments.remove((shift.person_id, id))
+  @shifts.remove(id)
+}
