@@ -30,6 +30,13 @@
 #new > h2 svg { color: var(--destructive) }
 #standing > h2 svg { color: var(--warning) }
 #fixed > h2 svg { color: var(--success) }
+#briefing-top .progress { padding: .25rem .75rem; font-size: .875rem }
+.sign-off { display: flex; flex-wrap: wrap; align-items: center; gap: .75rem 1rem; padding: 1.25rem; border-radius: var(--radius); background: var(--selected) }
+.sign-off.interrupted { background: var(--warning-soft) }
+.sign-off.finished { background: var(--success-soft); color: var(--success) }
+.sign-off > div { flex: 99 1 14rem }
+.sign-off > svg { width: 2rem; height: 2rem }
+.sign-off button { flex: 1 0 auto; min-height: 3rem; padding-inline: 1.25rem }
 
 /* Stations */
 .station-grid { display: grid; grid-template-columns: repeat(auto-fill, minmax(min(100%, 20rem), 1fr)); gap: 1rem; align-items: start }
@@ -73,6 +80,8 @@
 .problem-heading h3 { margin-inline-end: auto; padding-inline-end: .5rem; font-size: 1rem }
 .history { flex: 1 1 20rem; display: grid; gap: .5rem; margin: 0; padding: 0; list-style: none }
 .history li + li { padding-inline-start: .75rem; border-inline-start: 2px solid var(--border) }
+.history li + li.unread { border-color: var(--primary); background: var(--selected) }
+.flag { background: var(--primary); color: var(--primary-foreground) }
 .history p { white-space: pre-line }
 .problem-steps { display: flex; margin: 0 -.5rem -.25rem }
 .latest-entry { margin-block-end: 1rem; overflow-wrap: anywhere }

@@ -1,5 +1,6 @@
 import calls { Edit }
 import tasks
+import test_tabs { css }
 import server/scenarios { TestClient, kill, start, wait }
 import ./briefings { Briefing }
 import ./helpers { Department, posting, refusal }
@@ -135,5 +136,76 @@ test "each shift needs its own acknowledgment, and what was missed last time is 
     next = briefing_of(town.ann)
     expect next.acknowledged_at is none and next.items.all(item => item.section is :standing)
     expect unread(town.ann) == ["Radio"]
+  })
+}
+
+// ## Through the page
+
+test "a note that's posted while someone reads is shown, but isn't acknowledged with the rest"
+    with test_tabs {
+  play(() => {
+    town = with_ann_on_duty()
+    _ = town.report(town.harbor, "Door")
+    pump = town.report(town.engine, "Pump")
+    tab = town.ann.open_tab("/")
+    expect tab.texts(css(".progress, .flag")) == ["Not acknowledged", "Unread", "Unread"]
+
+    _ = town.report(town.engine, "Brakes", :safety)
+    town.bo.send(Server.problems.add_update(pump, "Worse now"))
+    wait(5s)
+    expect tab.is_visible("2 notes came in after you opened this, and will stay unread.")
+    tab.click("Acknowledge briefing")
+    expect unread(town.ann) == ["Brakes", "Pump"]
+    expect tab.texts(css(".progress, .problem h3, .flag"))
+      == ["2 unread", "Brakes", "Just in", "Pump", "Just in", "Door"]
+    expect tab.texts(css(".history .unread p")) == ["Worse now"]
+
+    tab.click("Show me")
+    expect tab.is_focused(css(".problem.urgency-safety"))
+    tab.click("Acknowledge briefing")
+    expect tab.texts(css(".progress, .flag")) == ["Acknowledged"]
+    expect tab.is_visible("Acknowledged Mon 9:00 AM.")
+  })
+}
+
+test "an acknowledgment that's slow, or sent again, doesn't take in a later note" with test_tabs {
+  play(() => {
+    town = with_ann_on_duty()
+    _ = town.report(town.harbor, "Door")
+    tab = town.ann.open_tab("/")
+    tab.set_network(each(:late_request(5s), :lost_request(1), :lost_reply(1)))
+    tab.click("Acknowledge briefing")
+    _ = town.report(town.engine, "Brakes")
+    wait(45s)
+    expect unread(town.ann) == ["Brakes"] and tab.texts(css(".progress")) == ["1 unread"]
+  })
+}
+
+test "someone who is put on another vehicle while they read has to start again" with test_tabs {
+  play(() => {
+    town = with_ann_on_duty()
+    _ = town.report(town.ladder, "Outrigger")
+    (tab, reading) = (town.ann.open_tab("/"), reading_of(town.ann))
+    swap = Edit.of(reading.posting, posting(town.harbor, town.ladder, 0h, 1h))
+    _ = town.olga.send(Server.roster.update(reading.shift_id, swap))
+    wait(5s)
+    expect not tab.is_visible("Acknowledge briefing")
+    tab.click("Read from the top")
+    tab.click("Acknowledge briefing")
+    expect tab.is_visible("You're up to date") and unread(town.ann).is_empty()
+  })
+}
+
+test "there's no button on a preview, or on someone else's briefing" with test_tabs {
+  play(() => {
+    town = with_ann_on_duty()
+    _ = town.assign(town.ann_id, posting(town.harbor, none, 48h, 60h))
+    tab = town.ann.open_tab("/")
+    tab.click("Wed, Mar 3")
+    expect tab.texts(css(".place p, .sign-off p, .sign-off button"))
+      == ["Working here now", "You can acknowledge it from Tue, Mar 2 at 9:00 PM."]
+
+    office = town.olga.open_tab("/briefings/{reading_of(town.ann).shift_id}")
+    expect office.is_visible("ann's briefing · On duty now") and office.count(css(".sign-off")) == 0
   })
 }

@@ -1,11 +1,15 @@
 // The briefing for someone's current shift, or for one that they've picked.
 import icons { Icon }
+import ../../share/status { status_of }
 import ../../share/vocabulary { Section }
 import ../../src/account
+import ../../src/acknowledgments { Reading }
 import ../../src/briefings { Briefing, Item }
 import ./briefing_context { Colleagues, PlaceCard, UpcomingShifts }
 import ./layout { Shell }
 import ./problem_card { ProblemCard }
+import ./sign_off { SignOff }
+import ./symbols { StatusBadge }
 import ./times
 
 view CurrentBriefing() at "/" in Shell {
@@ -48,6 +52,8 @@ view NoShift(is_officer: Bool) {
 }
 
 view BriefingSheet(briefing: Briefing) {
+  var opened = sign_off.reading_of(briefing)
+
   <BriefingHeader briefing={briefing}/>
   <div class="places">
     for place in briefing.places key place.subject.id() {
@@ -56,12 +62,8 @@ view BriefingSheet(briefing: Briefing) {
   </div>
   <div class="briefing">
     <div class="briefing-sections">
-      for section in Section.all {
-        <BriefingSection
-          section={section}
-          items={briefing.items.filter(item => item.section == section)}
-        />
-      }
+      for section in Section.all { <BriefingSection briefing={briefing} section={section} opened={@opened}/> }
+      if briefing.is_own { <SignOff briefing={briefing} opened={edit @opened}/> }
     </div>
     <aside>
       <Colleagues shifts={briefing.colleagues}/>
@@ -75,23 +77,26 @@ view BriefingHeader(briefing: Briefing) {
   whose = if briefing.is_own { "Your" } else { "{shift.person}'s" }
   when = if briefing.has_started { "On duty now" } else { times.short_day(shift.posting.starts) }
 
+  unread = briefing.items.count(item => item.unread.has(true))
   <header id="briefing-top" tabindex="-1">
     <hgroup>
       <p class="eyebrow">"{whose} briefing · {when}"</p>
       <h1>"{shift.vehicle else "Station duties"} at {shift.station}"</h1>
       <p>{times.hours(shift.posting)}</p>
     </hgroup>
+    <StatusBadge status={status_of(briefing.is_due, briefing.acknowledged_at is not none, unread)} unread={unread}/>
   </header>
 }
 
-view BriefingSection(section: Section, items: List<Item>) {
+view BriefingSection(briefing: Briefing, section: Section, opened: Reading) {
+  items = briefing.items.filter(item => item.section == section)
   <section id={section.name} class="problems">
     <h2>
       <SectionIcon section={section}/>{section.title}<span class="count">"{items.size}"</span>
     </h2>
     if items.is_empty() { <p class="nothing">{when_empty(section)}</p> }
     for item in items key item.problem.id {
-      <ProblemCard problem={item.problem} subject_name={item.subject_name}/>
+      <ProblemCard problem={item.problem} subject_name={item.subject_name} unread={item.unread} has_just_arrived={briefing.is_own and sign_off.has_just_arrived(opened, item)}/>
     }
   </section>
 }

@@ -7,7 +7,8 @@ import ../../src/problems { Entry, Problem }
 import ./problem_forms { Step, StepDialog }
 import ./symbols { UrgencyBadge }
 
-pub view ProblemCard(problem: Problem, subject_name: Text? = none) {
+// Only a briefing passes the parameters that have defaults.
+pub view ProblemCard(problem: Problem, subject_name: Text? = none, unread: List<Bool> = [], has_just_arrived: Bool = false) {
   live decision = calls.deciding_on(problem.entries.size)
   live steps: List<Step> = if problem.is_open { [:update, :fix] } else { [:reopen] }
   var chosen: Step? = none
@@ -20,9 +21,12 @@ pub view ProblemCard(problem: Problem, subject_name: Text? = none) {
     }
   }
 
-  <article class="card problem urgency-{problem.urgency.name}" class.is-fixed={not problem.is_open}>
+  <article id="problem-{problem.id}" tabindex="-1" class="card problem urgency-{problem.urgency.name}" class.is-fixed={not problem.is_open}>
     <div class="problem-heading">
       <h3>{problem.title}</h3>
+      if unread.has(true) {
+        <span class="badge flag">if has_just_arrived { "Just in" } else { "Unread" }</span>
+      }
       if subject_name is some(name) { <span class="badge subject">{name}</span> }
       if problem.is_open {
         <UrgencyBadge urgency={problem.urgency}/>
@@ -33,7 +37,7 @@ pub view ProblemCard(problem: Problem, subject_name: Text? = none) {
     <ol class="history">
       for i, entry in problem.entries key i {
         <HistoryEntry
-          entry={entry}
+          entry={entry} is_unread={unread.get(i) == true}
           earlier_station={if i == 0 { problem.earlier_station } else { none }}
         />
       }
@@ -60,8 +64,8 @@ pub view ProblemCard(problem: Problem, subject_name: Text? = none) {
   }
 }
 
-view HistoryEntry(entry: Entry, earlier_station: Text?) {
-  <li>
+view HistoryEntry(entry: Entry, is_unread: Bool, earlier_station: Text?) {
+  <li class.unread={is_unread}>
     if not entry.text.is_blank() { <p>{entry.text.trim()}</p> }
     <small class="muted">
       "{verb(entry.kind)} by {entry.author} · "

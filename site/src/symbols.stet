@@ -1,5 +1,6 @@
 // The icons and badges that mean the same on every screen.
 import icons { Icon }
+import ../../share/status { Status }
 import ../../share/vocabulary { Urgency, VehicleKind }
 
 // Draws a vehicle of this kind, or a station if there's none.
@@ -21,5 +22,16 @@ pub view UrgencyBadge(urgency: Urgency) {
   <span class="badge" class.danger={urgency is :safety} class.warning={urgency is :important}>
     if urgency is :safety { <Icon name={icons.triangle_alert}/> }
     {urgency.label}
+  </span>
+}
+
+pub view StatusBadge(status: Status, unread: Int) {
+  <span
+    class="badge progress"
+    class.danger={status is :missing}
+    class.warning={status is :behind}
+    class.success={status is :done}
+  >
+    if status is :behind { "{unread} unread" } else { {status.label} }
   </span>
 }
