@@ -42,3 +42,4 @@
 - An acknowledgment stops counting if an officer changes the shift's station, vehicle or start.
 - A colleague's update, fix or reopening makes a problem unread again, and your own doesn't. What's unread stays so from one shift to the next.
 - A note that arrives while a briefing is open shows at once as "Just in". Acknowledging leaves it unread until the reader presses "Show me", or opens the briefing again.
+- The roll call lists those on duty and those who start within 12 hours. A shift that ended with no acknowledgment stays there for a day.

@@ -67,6 +67,11 @@
 .crew > ul > li { display: flex; align-items: center; gap: .5rem }
 .crew .person { flex: 1; overflow-wrap: anywhere }
 
+/* The roll call */
+.station-choice { width: auto }
+.roll { padding: 0; border: 0 }
+.cell { display: inline-flex; flex-wrap: wrap; align-items: center; gap: .125rem .5rem }
+
 /* Problems */
 .problems { display: grid; grid-template-columns: minmax(0, 1fr); gap: .625rem; border: 0; padding: 0 }
 .problems > h2 { display: flex; align-items: center; gap: .5rem; font-size: 1.125rem }

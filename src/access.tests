@@ -49,7 +49,7 @@ fn set_up_users(name: Str) -> Customer {
     people: [user],
     staff: [copy admin, copy clerk],  // They may see every user's data.
     staff_only: [
-      "/_calls/people/*", "/_calls/roster/add", "/_calls/roster/update", "/_calls/roster/remove",
+      "/_calls/people/*", "/_calls/roll_call/*", "/_calls/roster/add", "/_calls/roster/update", "/_calls/roster/remove",
       "/_calls/stations/add", "/_calls/stations/rename", "/_calls/vehicles/add",
       "/_calls/vehicles/update", "/_calls/vehicles/move",
     ],

@@ -4,6 +4,7 @@ import server/http
 import ./account
 import ./account_mail
 import ./people
+import ./roll_call
 import ./acknowledgments
 import ./briefings
 import ./roster
@@ -31,6 +32,7 @@ pub fn add(edit router: backend.Router) {
   roster.add_routes(edit router)
   briefings.add_routes(edit router)
   acknowledgments.add_routes(edit router)
+  roll_call.add_routes(edit router)
   backend.add_sign_out(edit router, database)
   router.background(() => account_mail.send_codes(database))
   router.background(() => account_mail.send_links(database))

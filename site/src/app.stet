@@ -11,6 +11,7 @@ import ./vehicle_screen
 import ./station_screen
 import ./roster_screen
 import ./briefing_screens
+import ./roll_call_screen
 import ./sign_in { SignInForm }
 
 // The page's settings, which an ordinary app leaves as they are.

@@ -1,0 +1,71 @@
+import test_tabs { css }
+import server/scenarios { wait }
+import ./acknowledgments { read_and_acknowledge }
+import ./helpers { Department, posting, refusal }
+import ./main { play }
+
+with scenarios
+
+test "an officer watches people acknowledge, and sees when a later note is unread" with test_tabs {
+  play(() => {
+    town = Department()
+    _ = town.assign(town.ann_id, posting(town.harbor, town.engine, -72h, -48h))
+    _ = town.assign(town.bo_id, posting(town.hilltop, town.engine, -72h, -48h))
+    _ = town.assign(town.ann_id, posting(town.harbor, town.engine, 0h, 8h))
+    _ = town.assign(town.bo_id, posting(town.hilltop, town.ladder, 0h, 9h))
+    _ = town.report(town.harbor, "Loose rail", :safety)
+    tab = town.olga.open_tab("/roll-call")
+    expect tab.texts(css(".stats dd")) == ["2", "0", "0"]
+
+    read_and_acknowledge(town.ann)
+    wait(5s)
+    expect tab.texts(css(".stats dd")) == ["1", "0", "1"]
+    expect tab.texts(css(".cell > *"))
+      == ["bo", "First time", "Not acknowledged", "ann", "Acknowledged", "Mon 9:00 AM"]
+
+    _ = town.report(town.engine, "Brakes", :safety)
+    _ = town.report(town.harbor, "Door")
+    wait(5s)
+    tab.type("Station", "Harbor")
+    expect tab.texts(css(".stats dd")) == ["0", "1", "0"]
+    expect tab.texts(css(".cell > *")) == ["ann", "2 unread", "1 safety"]
+    expect tab.texts(css("td"))[2..] == ["Harbor", "Engine 1", "Mon 9:00 AM – 5:00 PM"]
+    tab.click("ann")
+    expect tab.texts(css(".problem h3, .flag"))
+      == ["Brakes", "Unread", "Loose rail", "Door", "Unread"]
+  })
+}
+
+test "a shift joins the roll call 12 hours ahead, and stays a day if it was missed" with test_tabs {
+  play(() => {
+    town = Department()
+    for person_id in [town.ann_id, town.bo_id] {
+      _ = town.assign(person_id, posting(town.harbor, none, 13h, 14h))
+    }
+
+    expect town.olga.send(Server.roll_call.current()).due.is_empty()
+
+    wait(2h)
+    read_and_acknowledge(town.ann)
+    early = town.olga.open_tab("/roll-call")
+    expect early.texts(css("#starting a")) == ["bo", "ann"]
+      and early.texts(css(".stats dd")) == ["0", "0", "0"]
+    expect early.count(css("#missed")) == 0
+    early.close()
+
+    wait(35h)
+    late = town.olga.open_tab("/roll-call")
+    expect late.texts(css("#missed span, td a")) == ["bo"]
+    late.close()
+    wait(1h)
+    expect town.olga.send(Server.roll_call.current()).missed.is_empty()
+  })
+}
+
+test "the roll call is only for officers" with test_tabs {
+  play(() => {
+    ann = Department().ann
+    expect not ann.open_tab("/").is_visible("Roll call")
+    expect refusal(ann, Server.roll_call.current()) == "You don't have permission to do that."
+  })
+}
