@@ -2,12 +2,16 @@ import server/access_test { Customer }
 import server/scenarios { anonymous }
 import server/two_worlds
 import ./account { joined, signed_in }
+import ./acknowledgments { read_and_acknowledge, reading_of }
+import ./helpers { Department, posting }
+import ./roster
+import ./stations
+import ../share/vocabulary { Name }
 import ./main { play }
 import ./people { invited }
 
-// This fails if a user can see or change what's another's, or use what's only for staff. It finds
-// each export by itself, so keep it when you replace the example. If the app is meant to share
-// something, list that here.
+// This fails if a user can see or change what's another's, or use what's only for officers. It
+// finds each export by itself. What the whole department shares is listed here.
 test "each route keeps users apart" with scenarios {
   set_time_limit(5m)
   access_test.run(play, set_up_users, [
@@ -17,8 +21,7 @@ test "each route keeps users apart" with scenarios {
 }
 
 // The test above lets a `:shared` route send anything. This one plays a scene twice, changing only
-// a secret, and fails if any route then sends an outsider something different. Copy it for each
-// thing that your app hides, such as a private title or a bid.
+// a secret, and fails if any route then sends an outsider something different.
 test "only officers can tell what a member's email address is" with scenarios {
   set_time_limit(5m)
   two_worlds.run(play, worlds => {
@@ -32,6 +35,25 @@ test "only officers can tell what a member's email address is" with scenarios {
   })
 }
 
+test "a colleague can't tell whether someone has acknowledged" with scenarios {
+  set_time_limit(5m)
+  two_worlds.run(play, worlds => {
+    town = Department()
+    for person_id in [town.ann_id, town.bo_id] {
+      _ = town.assign(person_id, posting(town.harbor, town.engine, 0h, 24h))
+    }
+
+    _ = town.report(town.engine, "Pump leaks")
+    acknowledging = Server.acknowledgments.acknowledge(reading_of(town.ann))
+    _ = worlds.secretly(
+      owner: town.ann,
+      outsiders: [town.bo, anonymous()],
+      () => town.ann.post_call(acknowledging),
+    )
+    read_and_acknowledge(town.bo)
+  })
+}
+
 // List what a lower role may use after `except`, so that a route that's added later is refused too.
 const only_for_admins = """
   /_calls/people/* except /_calls/people/list /_calls/people/invite /_calls/people/withdraw
@@ -41,17 +63,22 @@ const only_for_admins = """
 // This is called for each of two users, on one server. If the test can't make an export work, it
 // prints a line to add here, and a release waits for that.
 fn set_up_users(name: Str) -> Customer {
-  (user, signed_out, admin) = (joined(name), joined("old-{name}"), signed_in("admin"))
+  ((user, user_id), signed_out, admin) = (invited(name), joined("old-{name}"), signed_in("admin"))
   expect signed_out.post("/_calls/sign_out", "").status() == 204
   ((clerk, _), (leaver, leaver_id)) =
     (invited("clerk-{name}", :officer), invited("left-{name}", :officer))
+
+  station =
+    admin.send(Server.stations.add(Name.of("Station {user_id}") else panic("ids are short")))
+  admin.send(Server.roster.add([user_id, leaver_id], [posting(station, none, 0h, 96h)]))
+  read_and_acknowledge(user)
   Customer {
     people: [user],
     staff: [copy admin, copy clerk],  // They may see every user's data.
     staff_only: [
-      "/_calls/people/*", "/_calls/roll_call/*", "/_calls/roster/add", "/_calls/roster/update", "/_calls/roster/remove",
-      "/_calls/stations/add", "/_calls/stations/rename", "/_calls/vehicles/add",
-      "/_calls/vehicles/update", "/_calls/vehicles/move",
+      "/_calls/people/*", "/_calls/roll_call/*", "/_calls/roster/add", "/_calls/roster/update",
+      "/_calls/roster/remove", "/_calls/stations/add", "/_calls/stations/rename",
+      "/_calls/vehicles/add", "/_calls/vehicles/update", "/_calls/vehicles/move",
     ],
     refused: [(signed_out, "/_calls/account/my_name"), (clerk, only_for_admins)],
     leavers: [(leaver, admin.new_call(Server.people.set_disabled(leaver_id, true)))],
