@@ -2,10 +2,10 @@
 
 // These are in the order that an officer should look at them.
 pub table Status | label: Str {
-  missing | "Not acknowledged"
-  behind | "Has unread notes"
-  done | "Acknowledged"
-  not_due | "Not due yet"
+  missing        | "Not acknowledged"
+  behind         | "Has unread notes"
+  done           | "Acknowledged"
+  not_due        | "Not due yet"
 }
 
 pub fn status_of(is_due: Bool, is_acknowledged: Bool, unread: Size) -> Status {

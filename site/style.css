@@ -95,7 +95,8 @@
 .urgencies strong { flex: none; min-width: 5rem }
 @media print { button { display: none } }
 
-/* Signing in */
+/* Accounts */
+.account { display: grid; gap: 1rem; max-width: 28rem }
 .doorway { max-width: 28rem; padding-block-start: 12vh }
 .doorway .brand { display: flex; align-items: center; justify-content: center; gap: .5rem; font-size: 1.5rem; font-weight: 700; color: inherit; text-decoration: none }
 .sign-in { width: 100%; max-width: 24rem; margin-inline: auto }

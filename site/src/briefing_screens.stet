@@ -62,7 +62,9 @@ view BriefingSheet(briefing: Briefing) {
   </div>
   <div class="briefing">
     <div class="briefing-sections">
-      for section in Section.all { <BriefingSection briefing={briefing} section={section} opened={@opened}/> }
+      for section in Section.all {
+        <BriefingSection briefing={briefing} section={section} opened={@opened}/>
+      }
       if briefing.is_own { <SignOff briefing={briefing} opened={edit @opened}/> }
     </div>
     <aside>
@@ -78,25 +80,35 @@ view BriefingHeader(briefing: Briefing) {
   when = if briefing.has_started { "On duty now" } else { times.short_day(shift.posting.starts) }
 
   unread = briefing.items.count(item => item.unread.has(true))
+
   <header id="briefing-top" tabindex="-1">
     <hgroup>
       <p class="eyebrow">"{whose} briefing · {when}"</p>
       <h1>"{shift.vehicle else "Station duties"} at {shift.station}"</h1>
       <p>{times.hours(shift.posting)}</p>
     </hgroup>
-    <StatusBadge status={status_of(briefing.is_due, briefing.acknowledged_at is not none, unread)} unread={unread}/>
+    <StatusBadge
+      status={status_of(briefing.is_due, briefing.acknowledged_at is not none, unread)}
+      unread={unread}
+    />
   </header>
 }
 
 view BriefingSection(briefing: Briefing, section: Section, opened: Reading) {
   items = briefing.items.filter(item => item.section == section)
+
   <section id={section.name} class="problems">
     <h2>
       <SectionIcon section={section}/>{section.title}<span class="count">"{items.size}"</span>
     </h2>
     if items.is_empty() { <p class="nothing">{when_empty(section)}</p> }
     for item in items key item.problem.id {
-      <ProblemCard problem={item.problem} subject_name={item.subject_name} unread={item.unread} has_just_arrived={briefing.is_own and sign_off.has_just_arrived(opened, item)}/>
+      <ProblemCard
+        problem={item.problem}
+        subject_name={item.subject_name}
+        unread={item.unread}
+        has_just_arrived={briefing.is_own and sign_off.has_just_arrived(opened, item)}
+      />
     }
   </section>
 }

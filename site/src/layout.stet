@@ -57,7 +57,9 @@ pub view Shell(children: view()) in Layout {
           <Icon name={icons.warehouse}/>"Stations"
         </NavLink>
         if @is_officer {
-          <NavLink href="/roll-call" sections={["roll-call"]}><Icon name={icons.list_checks}/>"Roll call"</NavLink>
+          <NavLink href="/roll-call" sections={["roll-call"]}>
+            <Icon name={icons.list_checks}/>"Roll call"
+          </NavLink>
           <NavLink href="/people" sections={["people"]}><Icon name={icons.users}/>"People"</NavLink>
         }
       </nav>

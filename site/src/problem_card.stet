@@ -8,7 +8,12 @@ import ./problem_forms { Step, StepDialog }
 import ./symbols { UrgencyBadge }
 
 // Only a briefing passes the parameters that have defaults.
-pub view ProblemCard(problem: Problem, subject_name: Text? = none, unread: List<Bool> = [], has_just_arrived: Bool = false) {
+pub view ProblemCard(
+  problem: Problem,
+  subject_name: Text? = none,
+  unread: List<Bool> = [],
+  has_just_arrived: Bool = false,
+) {
   live decision = calls.deciding_on(problem.entries.size)
   live steps: List<Step> = if problem.is_open { [:update, :fix] } else { [:reopen] }
   var chosen: Step? = none
@@ -21,11 +26,18 @@ pub view ProblemCard(problem: Problem, subject_name: Text? = none, unread: List<
     }
   }
 
-  <article id="problem-{problem.id}" tabindex="-1" class="card problem urgency-{problem.urgency.name}" class.is-fixed={not problem.is_open}>
+  <article
+    id="problem-{problem.id}"
+    tabindex="-1"
+    class="card problem urgency-{problem.urgency.name}"
+    class.is-fixed={not problem.is_open}
+  >
     <div class="problem-heading">
       <h3>{problem.title}</h3>
       if unread.has(true) {
-        <span class="badge flag">if has_just_arrived { "Just in" } else { "Unread" }</span>
+        <span class="badge flag">
+          if has_just_arrived { "Just in" } else { "Unread" }
+        </span>
       }
       if subject_name is some(name) { <span class="badge subject">{name}</span> }
       if problem.is_open {
@@ -37,7 +49,8 @@ pub view ProblemCard(problem: Problem, subject_name: Text? = none, unread: List<
     <ol class="history">
       for i, entry in problem.entries key i {
         <HistoryEntry
-          entry={entry} is_unread={unread.get(i) == true}
+          entry={entry}
+          is_unread={unread.get(i) == true}
           earlier_station={if i == 0 { problem.earlier_station } else { none }}
         />
       }

@@ -36,12 +36,18 @@ view RollCallScreen(edit station: Text = "") at "/roll-call" in Shell {
   </section>
   <section id="starting" class="roll">
     <h2>"Starting within 12 hours"</h2>
-    <RollTable rows={@due.filter(row => not row.has_started)} label="Starting soon" empty="Nobody is about to start."/>
+    <RollTable
+      rows={@due.filter(row => not row.has_started)}
+      label="Starting soon"
+      empty="Nobody is about to start."
+    />
   </section>
   if not @missed.is_empty() { <MissedShifts shifts={@missed}/> }
 }
 
-fn is_at(shift: Shift, station_id: Str) -> Bool { station_id.is_empty() or shift.posting.station_id == station_id }
+fn is_at(shift: Shift, station_id: Str) -> Bool {
+  station_id.is_empty() or shift.posting.station_id == station_id
+}
 
 // What the table sorts a row by.
 data Line { id: Text, person: Text, station: Text, vehicle: Text, starts: Moment, status: Int }
@@ -50,7 +56,14 @@ Line is fields.Fields
 
 fn line_for(row: Row) -> Line {
   Shift { id, person, station, vehicle, posting, .. } = row.shift
-  Line { id, person, station, vehicle: vehicle else "Station duties", starts: posting.starts, status: Int(row.status) }
+  Line {
+    id,
+    person,
+    station,
+    vehicle: vehicle else "Station duties",
+    starts: posting.starts,
+    status: Int(row.status),
+  }
 }
 
 view RollTable(rows: List<Row>, label: Str, empty: Str) {
@@ -63,7 +76,9 @@ view RollTable(rows: List<Row>, label: Str, empty: Str) {
   ]
   live table = data_table.table(rows.map(line_for), line => line.id, @columns)
 
-  if rows.is_empty() { <p class="nothing">{empty}</p> } else {
+  if rows.is_empty() {
+    <p class="nothing">{empty}</p>
+  } else {
     <data_table.Table table={@table} label={label}>
       view cell(line, field) {
         row = rows.first_where(it => it.shift.id == line.id) else return
@@ -105,7 +120,9 @@ view MissedShifts(shifts: List<Shift>) {
         <li>
           <div>
             <span>{shift.person}</span>
-            <small>"{shift.vehicle else "Station duties"} at {shift.station}, {times.hours(shift.posting)}"</small>
+            <small>
+              "{shift.vehicle else "Station duties"} at {shift.station}, {times.hours(shift.posting)}"
+            </small>
           </div>
         </li>
       }

@@ -8,7 +8,10 @@ pub view SignInForm() {
   var is_joining = false
 
   <div class="card stack sign-in">
-    <h1>"Welcome"</h1>
+    <hgroup>
+      <h1>"Welcome"</h1>
+      <p>"See what has changed at your station and on your vehicle since you were last there."</p>
+    </hgroup>
     if @is_joining {
       <JoinForm/>
     } else {

@@ -10,7 +10,11 @@ import ../../src/briefings { Briefing, Item }
 import ./times
 
 pub fn reading_of(briefing: Briefing) -> Reading {
-  receipts = briefing.items.map(item => Receipt { problem_id: item.problem.id, entries: item.problem.entries.size })
+  receipts = briefing.items.map(item => Receipt {
+    problem_id: item.problem.id,
+    entries: item.problem.entries.size,
+  })
+
   Reading { shift_id: briefing.shift.id, posting: briefing.shift.posting, receipts }
 }
 
@@ -27,12 +31,16 @@ type Stage = too_early | replaced | ready | has_arrivals | finished(Moment)
 
 fn stage_of(briefing: Briefing, opened: Reading) -> Stage {
   if not briefing.is_due { return :too_early }
-  if opened.shift_id != briefing.shift.id or not opened.posting.has_same_briefing(briefing.shift.posting) {
+  if opened.shift_id != briefing.shift.id
+      or not opened.posting.has_same_briefing(briefing.shift.posting) {
     return :replaced
   }
 
   acknowledged_at = briefing.acknowledged_at else return :ready
-  if briefing.items.any(item => item.unread[..entries_covered(opened, item)].has(true)) { return :ready }
+  if briefing.items.any(item => item.unread[..entries_covered(opened, item)].has(true)) {
+    return :ready
+  }
+
   if briefing.items.any(item => has_just_arrived(opened, item)) { return :has_arrivals }
   :finished(acknowledged_at)
 }
@@ -44,7 +52,10 @@ pub view SignOff(briefing: Briefing, edit opened: Reading) {
   live came_in = "{@arrivals.size.with_noun("note", "notes")} came in after you opened this"
 
   fn show_arrivals() {
-    if @arrivals.min_by(item => Int(item.section)) is some(first) { Window.focus("problem-{first.problem.id}") }
+    if @arrivals.min_by(item => Int(item.section)) is some(first) {
+      Window.focus("problem-{first.problem.id}")
+    }
+
     @opened = reading_of(briefing)
   }
 
@@ -53,7 +64,12 @@ pub view SignOff(briefing: Briefing, edit opened: Reading) {
     @opened = reading_of(briefing)
   }
 
-  <div class="sign-off" class.finished={@stage is :finished(_)} class.interrupted={@stage is :replaced | :has_arrivals} role="status">
+  <div
+    class="sign-off"
+    class.finished={@stage is :finished(_)}
+    class.interrupted={@stage is :replaced | :has_arrivals}
+    role="status"
+  >
     match @stage {
       :too_early => <Prompt title="This is a preview">
         opens = briefing.shift.posting.starts - acknowledging_opens
@@ -65,7 +81,11 @@ pub view SignOff(briefing: Briefing, edit opened: Reading) {
       }
       :ready => {
         <Prompt title="Read everything above?">
-          if @arrivals.is_empty() { "Your officer will see that you have." } else { "{@came_in}, and will stay unread." }
+          if @arrivals.is_empty() {
+            "Your officer will see that you have."
+          } else {
+            "{@came_in}, and will stay unread."
+          }
         </Prompt>
         <button class="primary" on.click={await Server.acknowledgments.acknowledge(@opened)}>
           <Icon name={icons.check}/>"Acknowledge briefing"
@@ -83,4 +103,4 @@ pub view SignOff(briefing: Briefing, edit opened: Reading) {
   </div>
 }
 
-view Prompt(title: Str, children: view()) {<div><strong>{title}</strong><p>children()</p></div>}
+view Prompt(title: Str, children: view()) { <div><strong>{title}</strong><p>children()</p></div> }
