@@ -57,13 +57,18 @@ export query between(_user: User, db: State, from: Moment, until: Moment) -> Lis
 
 // Gives each of the crew every one of these shifts, or saves nothing if any can't be given.
 export mutation add(_: Staff, edit db: State, edit tx: Tx, crew: Crew, series: Series) {
+  spec before = db
   for person_id in crew {
+    invariant has_no_new_clash(db, before)
+
     if tx.members.get(person_id)?.disabled != false {
       fail calls.invalid("Someone in that crew is no longer in the department.")
     }
 
     series_id = tx.new_id()
     for posting in series {
+      invariant has_no_new_clash(db, before)
+
       id = tx.new_id()
       save(edit db, id, person_id, series_id, posting, tx.now)
     }
@@ -114,5 +119,19 @@ fn check_posting(db: State, posting: Posting, now: Moment) {
 
   if not (now - furthest_date <= posting.starts <= now + furthest_date) {
     fail calls.invalid("That's more than two years from today. Check the year.")
+  }
+}
+
+spec fn has_no_new_clash(db: State, before: State) -> Bool {
+  every id: Text {
+    every other_id: Text {
+      if db.shifts.row(id) is some(shift)
+          and before.shifts.row(id) != some(shift)
+          and other_id != id
+          and db.shifts.row(other_id) is some(other)
+          and other.person_id == shift.person_id {
+        not shift.posting.overlaps(other.posting)
+      }
+    }
   }
 }

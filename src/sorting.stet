@@ -12,12 +12,20 @@ pub data Line { id: Text, problem: Problem, section: Section }
 
 // Returns the problems in the briefing for this shift.
 pub fn lines_for(db: State, shift: Shift, now: Moment) -> List<Line> {
+  // However long they've been away, no open problem with their station or vehicle is left out.
+  claim every id: Text {
+    if db.problems.row(id) is some(problem)
+        and problem.is_open()
+        and shift.posting.involves(problem.subject) {
+      any line in result { line.id == id and line.section != :fixed }
+    }
+  }
+
   history = history_of(db, shift.person_id)
   back = shift.posting.starts
-  shift.posting.subjects().flat_map(subject => {
-    left = last_worked(history, subject, back, now)?.ends
-    lines_about(db, subject, Absence { left, back })
-  })
+  station_lines = lines_about(db, :station(shift.posting.station_id), history, back, now)
+  vehicle_id = shift.posting.vehicle_id else return station_lines
+  station_lines + lines_about(db, :vehicle(vehicle_id), history, back, now)
 }
 
 pub fn history_of(db: State, person_id: Str) -> List<Posting> {
@@ -42,18 +50,49 @@ pub fn last_worked(history: [Posting], subject: Subject, back: Moment, now: Mome
   worked.max_by(past => past.ends)
 }
 
-fn lines_about(db: State, subject: Subject, absence: Absence) -> List<Line> {
+fn lines_about(
+  db: State,
+  subject: Subject,
+  history: [Posting],
+  back: Moment,
+  now: Moment,
+) -> List<Line> {
+  claim every id: Text {
+    if db.problems.row(id) is some(problem) and problem.is_open() and problem.subject == subject {
+      any line in result { line.id == id and line.section != :fixed }
+    }
+  }
+
+  absence = Absence { left: last_worked(history, subject, back, now)?.ends, back }
   open = db.problems.all_with_key(it => it.open, subject.id()).to_list()
 
   // No earlier fix can matter, so a log that goes back years costs nothing.
-  since = min(absence.left else absence.back, absence.back)
+  since = min(absence.left else back, back)
   fixed =
     db.problems.all_by(it => it.fixed).under(subject.id()).from((subject.id(), since)).to_list()
-  (open + fixed).filter_map(((id, problem)) => some(Line {
-    id,
-    problem,
-    section: try section_for(problem, absence),
-  }))
+  into_lines(open, absence) + into_lines(fixed, absence)
+}
+
+fn into_lines(rows: [(Text, Problem)], absence: Absence) -> List<Line> {
+  claim every row in rows {
+    if row.1.is_open() {
+      any line in result { line.id == row.0 and line.section != :fixed }
+    }
+  }
+
+  var lines = List<Line>()
+  for done, (id, problem) in rows {
+    invariant every row in rows[..done] {
+      if row.1.is_open() {
+        any line in lines { line.id == row.0 and line.section != :fixed }
+      }
+    }
+
+    section = section_for(problem, absence) else continue
+    lines.push(Line { id, problem, section })
+  }
+
+  lines
 }
 
 // Returns none for a problem that's left out.

@@ -83,7 +83,8 @@ pub State is saved_state.Stored {
       after.clash_with(id, shift) is none
     })
 
-    tx.guard_rule("nobody is on two shifts at once", no_clashes)
+    kept_apart = tx.keeps_rule("nobody is on two shifts at once", no_clashes)
+    proved require kept_apart
 
     log_only_grows = problems.all_changes(before.problems, (_, old_problem, new_problem) => {
       new_problem is some(problem) and is_added_to(old_problem, problem, tx.user_id, tx.now)
@@ -123,11 +124,17 @@ fn is_added_to(earlier: Problem?, later: Problem, author_id: Str, now: Moment) -
 
 // Returns another of this person's shifts that overlaps this one, if they have any.
 pub fn State.clash_with(self, id: Str, shift: Shift) -> Shift? {
-  for row in @shifts.all_with_key(it => it.person, shift.person_id) {
-    if row.read(other => other.posting.overlaps(shift.posting)) and row.key() != id {
-      return row.value()
+  // The rule and the roster both call this, so only this claim would notice a mistake in it.
+  claim (result is none) == every other_id: Text {
+    if other_id != id
+        and @shifts.row(other_id) is some(other)
+        and other.person_id == shift.person_id {
+      other.posting.ends <= shift.posting.starts or shift.posting.ends <= other.posting.starts
     }
   }
 
-  none
+  theirs = @shifts.all_with_key(it => it.person, shift.person_id).to_list()
+  theirs.first_where(
+    ((other_id, other)) => other_id != id and other.posting.overlaps(shift.posting)
+  )?.1
 }

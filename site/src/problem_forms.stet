@@ -22,6 +22,7 @@ view ReportForm(subject: Subject, on.close) {
   <form
     key={subject.id()}
     on.submit={
+      // allow(unchecked-edit): this only suggests an urgency for a new problem.
       _ = await Server.problems.report(subject, form)
       toasts.show("Posted. It's in the crew's briefings now.", kind: :success)
       on.close()

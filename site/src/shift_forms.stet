@@ -37,6 +37,7 @@ view NewCrewForm(station_id: Text, day: time.Date, fleet: List<Vehicle>, on.clos
     on.close()
   }
 
+  // allow(unchecked-edit): this only suggests a vehicle and hours for new shifts.
   <form key={"{station_id} {day}"} on.submit={await save(form)}>
     <input type="hidden" name="station_id" value={station_id}/>
     <CrewPicker/>
