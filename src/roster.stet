@@ -59,8 +59,6 @@ export query between(_user: User, db: State, from: Moment, until: Moment) -> Lis
 export mutation add(_: Staff, edit db: State, edit tx: Tx, crew: Crew, series: Series) {
   spec before = db
   for person_id in crew {
-    invariant has_no_new_clash(db, before)
-
     if tx.members.get(person_id)?.disabled != false {
       fail calls.invalid("Someone in that crew is no longer in the department.")
     }

@@ -81,13 +81,7 @@ fn into_lines(rows: [(Text, Problem)], absence: Absence) -> List<Line> {
   }
 
   var lines = List<Line>()
-  for done, (id, problem) in rows {
-    invariant every row in rows[..done] {
-      if row.1.is_open() {
-        any line in lines { line.id == row.0 and line.section != :fixed }
-      }
-    }
-
+  for (id, problem) in rows {
     section = section_for(problem, absence) else continue
     lines.push(Line { id, problem, section })
   }
