@@ -6,6 +6,7 @@
 
 /* The frame */
 .shell > header { background: #14213a }
+.shell > header nav a:is(:hover, [aria-current]) { background: #ffffff1f }
 .brand svg { background: #d5281b; color: #fff }
 :where(.station, .problems) :where(div, article, h2, h3, p, ol, li, nav) { margin-block: 0 }
 .form-dialog { width: 36rem }
@@ -15,15 +16,14 @@
 .eyebrow { color: var(--muted-foreground); font-size: .75rem; font-weight: 600; letter-spacing: .06em; text-transform: uppercase }
 #briefing-top { outline: none; scroll-margin-block-start: 6rem }
 .places { display: grid; grid-template-columns: repeat(auto-fit, minmax(min(100%, 24rem), 1fr)); gap: .75rem }
-.place { display: flex; flex-wrap: wrap; align-items: center; gap: .5rem .75rem; padding: .75rem 1rem }
-.place > svg { box-sizing: content-box; width: 1.5rem; height: 1.5rem; padding: .5rem; border-radius: var(--radius); background: var(--selected); color: var(--primary-text) }
-.place > div { flex: 1 1 12rem; overflow-wrap: anywhere }
-.place > div a { color: inherit; font-weight: 600; text-decoration: none }
-.place > div a:hover { text-decoration: underline }
-.place > div p { color: var(--muted-foreground); font-size: .875rem }
+.place { display: grid; grid-template-columns: auto minmax(0, 1fr) auto; align-items: center; align-content: start; gap: .125rem .625rem; padding: .75rem 1rem; overflow-wrap: anywhere }
+.place > svg { box-sizing: content-box; width: 1.25rem; height: 1.25rem; padding: .375rem; border-radius: var(--radius); background: var(--selected); color: var(--primary-text) }
+.place > a { color: inherit; font-weight: 600; text-decoration: none }
+.place > a:hover { text-decoration: underline }
+.place > p { grid-column: 2 / -1; margin: 0; color: var(--muted-foreground); font-size: .875rem }
 .place.unfamiliar > svg { background: var(--warning-soft); color: var(--warning) }
-.place.unfamiliar > div p:first-of-type { color: var(--warning); font-weight: 500 }
-.briefing { display: grid; grid-template-columns: minmax(0, 1fr); gap: 2.5rem; align-items: start }
+.place.unfamiliar > p:first-of-type { color: var(--warning); font-weight: 500 }
+.briefing { display: grid; grid-template-columns: minmax(0, 1fr); gap: 2.5rem; align-items: start; padding-block-start: .75rem }
 @media (min-width: 56rem) { .briefing { grid-template-columns: minmax(0, 1fr) 15rem } }
 .briefing > * { display: grid; gap: 1.75rem }
 .briefing > aside h2 { margin-block: .5rem }
@@ -65,11 +65,19 @@
 .crew > h3 { font-size: .9375rem }
 .crew > ul { flex: 1 0 100%; display: grid; gap: .375rem; margin: 0; padding: 0; list-style: none }
 .crew > ul > li { display: flex; align-items: center; gap: .5rem }
+.crew-picker { display: grid; gap: .375rem }
 .crew .person { flex: 1; overflow-wrap: anywhere }
 
 /* The roll call */
 .station-choice { width: auto }
 .roll { padding: 0; border: 0 }
+.roll .stats { grid-template-columns: repeat(3, minmax(0, 1fr)); gap: .5rem }
+.roll .stats > div { display: flex; flex-direction: column; justify-content: space-between; padding: .75rem clamp(.5rem, 2vw, 1rem); border: 0; border-radius: var(--radius) }
+.roll .stats :is(dt, dd) { color: inherit }
+.roll .stats dt { font-size: .875rem }
+.tile-missing { background: var(--destructive-soft); color: var(--destructive) }
+.tile-behind { background: var(--warning-soft); color: var(--warning) }
+.tile-done { background: var(--success-soft); color: var(--success) }
 .cell { display: inline-flex; flex-wrap: wrap; align-items: center; gap: .125rem .5rem }
 
 /* Problems */
@@ -77,14 +85,15 @@
 .problems > h2 { display: flex; align-items: center; gap: .5rem; font-size: 1.125rem }
 .count { color: var(--muted-foreground); font-weight: 400 }
 .nothing { padding: .875rem 1rem; border: 1px dashed var(--border); border-radius: var(--radius); color: var(--muted-foreground) }
-.problem { display: flex; flex-wrap: wrap; align-items: end; gap: .25rem 1rem; padding: .875rem 1rem; border-inline-start: 4px solid var(--edge, var(--border)); overflow-wrap: anywhere; break-inside: avoid }
+.problem { display: flex; flex-wrap: wrap; align-items: end; gap: .25rem 1rem; padding: .875rem 1rem; border-inline-start: 4px solid var(--edge, var(--border)); overflow-wrap: anywhere; break-inside: avoid; scroll-margin-block: 5rem }
 .problem.urgency-safety { --edge: var(--destructive-fill) }
 .problem.urgency-important { --edge: var(--warning-mark) }
 .problem.is-fixed { --edge: var(--success-mark) }
 .problem-heading { display: flex; flex: 1 0 100%; flex-wrap: wrap; align-items: center; gap: .25rem .375rem }
 .problem-heading h3 { margin-inline-end: auto; padding-inline-end: .5rem; font-size: 1rem }
+@media (max-width: 36rem) { .problem-heading h3 { flex-basis: 100% } }
 .history { flex: 1 1 20rem; display: grid; gap: .5rem; margin: 0; padding: 0; list-style: none }
-.history li + li { padding-inline-start: .75rem; border-inline-start: 2px solid var(--border) }
+.history li + li { padding: .25rem .75rem; border-inline-start: 2px solid var(--border) }
 .history li + li.unread { border-color: var(--primary); background: var(--selected) }
 .flag { background: var(--primary); color: var(--primary-foreground) }
 .history p { white-space: pre-line }
@@ -93,12 +102,14 @@
 .urgencies { display: grid; gap: .5rem }
 .urgencies label { display: flex; align-items: center; gap: .5rem }
 .urgencies strong { flex: none; min-width: 5rem }
-@media print { button { display: none } }
+@media print { button, .shell > header { display: none } }
 
 /* Accounts */
 .account { display: grid; gap: 1rem; max-width: 28rem }
 .doorway { max-width: 28rem; padding-block-start: 12vh }
 .doorway .brand { display: flex; align-items: center; justify-content: center; gap: .5rem; font-size: 1.5rem; font-weight: 700; color: inherit; text-decoration: none }
+.doorway .brand svg { box-sizing: content-box; padding: .375rem; border-radius: var(--radius) }
+.doorway h1 { font-size: 1.25rem }
 .sign-in { width: 100%; max-width: 24rem; margin-inline: auto }
 .signed-out { visibility: hidden }
 .sign-in-again { width: 26rem; border: 0; background: none; box-shadow: none }

@@ -10,15 +10,13 @@ import ./times
 pub view PlaceCard(place: Place, shift: Shift) {
   <div class="card place" class.unfamiliar={place.last_worked is none}>
     <SubjectIcon kind={place.vehicle?.details.kind}/>
-    <div>
-      match place.subject {
-        :station(id) => <a href="/stations/{id}">{place.name}</a>
-        :vehicle(id) => <a href="/vehicles/{id}">{place.name}</a>
-      }
-      <p>{familiarity(place, shift)}</p>
-      if whereabouts(place, shift) is some(text) { <p>{text}</p> }
-    </div>
+    match place.subject {
+      :station(id) => <a href="/stations/{id}">{place.name}</a>
+      :vehicle(id) => <a href="/vehicles/{id}">{place.name}</a>
+    }
     <ReportButton class="small" subject={place.subject} subject_name={place.name}/>
+    <p>{familiarity(place, shift)}</p>
+    if whereabouts(place, shift) is some(text) { <p>{text}</p> }
   </div>
 }
 

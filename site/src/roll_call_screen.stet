@@ -29,7 +29,9 @@ view RollCallScreen(edit station: Text = "") at "/roll-call" in Shell {
     <h2>"On duty now"</h2>
     <dl class="stats">
       for wanted in [Status.missing, Status.behind, Status.done] {
-        <div><dt>{wanted.label}</dt><dd>"{@on_duty.count(row => row.status == wanted)}"</dd></div>
+        <div class="tile-{wanted.name}">
+          <dt>{wanted.label}</dt><dd>"{@on_duty.count(row => row.status == wanted)}"</dd>
+        </div>
       }
     </dl>
     <RollTable rows={@on_duty} label="On duty now" empty="Nobody is on duty."/>
@@ -49,8 +51,9 @@ fn is_at(shift: Shift, station_id: Str) -> Bool {
   station_id.is_empty() or shift.posting.station_id == station_id
 }
 
-// What the table sorts a row by.
-data Line { id: Text, person: Text, station: Text, vehicle: Text, starts: Moment, status: Int }
+// What the table sorts a row by. The status is its rank as text, so that it isn't laid out as a
+// number.
+data Line { id: Text, person: Text, station: Text, vehicle: Text, starts: Moment, status: Text }
 
 Line is fields.Fields
 
@@ -62,14 +65,14 @@ fn line_for(row: Row) -> Line {
     station,
     vehicle: vehicle else "Station duties",
     starts: posting.starts,
-    status: Int(row.status),
+    status: "{Int(row.status)}",
   }
 }
 
 view RollTable(rows: List<Row>, label: Str, empty: Str) {
   live columns = [
-    data_table.column("person", "Name"),
-    data_table.column("status", "Briefing"),
+    data_table.column("person", "Name", width: 300),
+    data_table.column("status", "Briefing", width: 250),
     data_table.column("station", "Working at"),
     data_table.column("vehicle", "Vehicle"),
     data_table.column("starts", "Shift"),

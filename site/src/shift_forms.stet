@@ -92,7 +92,7 @@ view CrewPicker() {
       .map(person => combobox.Option { value: person.id, label: person.name })
   )
 
-  <div>
+  <div class="crew-picker">
     <label for="crew">"People"</label>
     <combobox.MultiSelect
       id="crew"
