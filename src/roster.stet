@@ -64,11 +64,14 @@ export mutation add(_: Staff, edit db: State, edit tx: Tx, crew: Crew, series: S
     }
 
     series_id = tx.new_id()
-    for posting in series {
+    for i, posting in series {
       invariant has_no_new_clash(db, before)
 
       id = tx.new_id()
-      save(edit db, id, person_id, series_id, posting, tx.now)
+      save(edit db, id, person_id, series_id, posting, tx.now) catch refusal {
+        if i == 0 { fail refusal }
+        fail calls.invalid("Shift {i + 1} of the rotation can't be added. {refusal.message}")
+      }
     }
   }
 }

@@ -30,6 +30,17 @@ test "nobody is given two shifts at once, though one may follow straight on from
   })
 }
 
+test "a rotation that clashes says which of its shifts does, and saves none of them" {
+  play(() => {
+    town = Department()
+    _ = town.assign(town.ann_id, posting(town.harbor, none, 72h, 80h))
+    rotation = [0h, 72h, 144h].map(start => posting(town.hilltop, none, start, start + 24h))
+    expect refusal(town.olga, Server.roster.add([town.ann_id], rotation))
+      .starts_with("Shift 2 of the rotation can't be added. ann already has")
+    expect this_week(town).size == 1
+  })
+}
+
 test "of two stations that claim the same person at once, just one gets them" {
   play(() => {
     town = Department()
