@@ -43,4 +43,4 @@
 - A colleague's update, fix or reopening makes a problem unread again, and your own doesn't. What's unread stays so from one shift to the next.
 - A note that arrives while a briefing is open shows at once as "Just in". Acknowledging leaves it unread until the reader presses "Show me", or opens the briefing again.
 - The roll call lists those on duty and those who start within 12 hours. A shift that ended with no acknowledgment stays there for a day.
-- People can change their own name, and their old entries then show the new one.
+- People can change their own name, though not to a colleague's. Their old entries then show the new one.

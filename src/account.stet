@@ -1,5 +1,6 @@
 // Joining, signing in, and a user's own account.
 import calls { Edit }
+import unicode
 import server/backend { Password, Session, User }
 import ../share/joining { anyone_may_join }
 import ./account_mail
@@ -18,6 +19,15 @@ fn own_name(db: State, user: User) -> UserName {
 
 export mutation rename(user: User, edit db: State, change: Edit<UserName>) -> UserName {
   name = change.over(own_name(db, user))
+
+  // Otherwise they could write in a log under a colleague's name.
+  is_taken = db.names.all()
+    .to_list()
+    .any(((id, other)) => id != user.id and unicode.name_key(other) == unicode.name_key(name))
+  if is_taken {
+    fail calls.invalid("A colleague has that name. Add an initial to tell you apart.")
+  }
+
   db.names.put(user.id, name)
   name
 }

@@ -90,3 +90,11 @@ test "the first admin can give themselves a real name" with scenarios, test_tabs
     expect admin.send(Server.account.my_name()) == "Chief Ortiz"
   })
 }
+
+test "nobody can take a colleague's name" with scenarios {
+  play(() => {
+    (ann, _) = (joined("ann"), joined("bo"))
+    expect ann.send(Server.account.rename(Edit.of("ann", " Bo"))) fails e
+      and e.message.contains("A colleague has that name")
+  })
+}
