@@ -96,3 +96,17 @@ test "a briefing is for its own reader and for officers, until its shift is over
     expect refusal(town.ann, reading) == "That shift is over."
   })
 }
+
+test "a briefing leaves out a move that its reader was there for, and people who have gone home"
+    with test_tabs {
+  play(() => {
+    town = Department()
+    _ = town.assign(town.ann_id, posting(town.hilltop, town.engine, 0h, 1h))
+    _ = town.assign(town.ann_id, posting(town.hilltop, town.engine, 2h, 8h))
+    _ = town.assign(town.bo_id, posting(town.hilltop, town.engine, 2h, 3h))
+    town.move(town.engine, town.hilltop)
+    wait(4h)
+    expect town.ann.open_tab("/").texts(css(".place p, #colleagues li"))
+      == ["Last worked here Mar 1, 2027", "Last worked on it Mar 1, 2027"]
+  })
+}

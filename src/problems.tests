@@ -81,7 +81,7 @@ test "a report is saved once, even if the server crashes or its disk fails" {
   })
 }
 
-test "fixed problems come a page at a time, with the latest fix first" {
+test "fixed problems come a page at a time, with the latest fix first" with test_tabs {
   play(() => {
     town = Department()
     ids = List.filled_by(22, i => town.report(town.engine, "Fault {i}"))
@@ -93,6 +93,12 @@ test "fixed problems come a page at a time, with the latest fix first" {
     first = engine_log(town)
     expect first.fixed.size == 20 and first.fixed[0].title == "Fault 0"
     expect engine_log(town, first.older).fixed.map(it => it.title) == ["Fault 20", "Fault 21"]
+
+    tab = town.ann.open_tab("/vehicles/{town.engine}")
+    tab.click("Older fixes")
+    expect tab.texts(css("#fixed h3")) == ["Fault 20", "Fault 21"]
+    tab.click("Latest fixes")
+    expect tab.count(css("#fixed h3")) == 20
   })
 }
 

@@ -56,9 +56,22 @@ test "a shift joins the roll call 12 hours ahead, and stays a day if it was miss
     wait(35h)
     late = town.olga.open_tab("/roll-call")
     expect late.texts(css("#missed span, td a")) == ["bo"]
+    late.type("Station", "Hilltop")
+    expect late.count(css("#missed")) == 0
     late.close()
     wait(1h)
     expect town.olga.send(Server.roll_call.current()).missed.is_empty()
+  })
+}
+
+test "someone who hasn't read of a danger is listed first" {
+  play(() => {
+    town = Department()
+    _ = town.assign(town.bo_id, posting(town.harbor, none, 0h, 8h))
+    _ = town.assign(town.ann_id, posting(town.hilltop, none, 0h, 8h))
+    _ = town.report(town.hilltop, "Loose rail", :safety)
+    expect town.olga.send(Server.roll_call.current()).due.map(row => row.shift.person)
+      == ["ann", "bo"]
   })
 }
 

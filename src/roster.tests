@@ -158,6 +158,13 @@ test "an officer adds a crew and sends one of them elsewhere, and everyone sees 
 
     kitchen.click("Tuesday, March 2, 2027")
     expect kitchen.texts(css(".person")) == ["ann"]
+    for (link, day) in [
+      ("Next week", "Tuesday, March 9"), ("Previous week", "Tuesday, March 2"),
+      ("Today", "Monday, March 1"),
+    ] {
+      kitchen.click(link)
+      expect kitchen.texts(css("hgroup p")) == ["{day}, 2027"]
+    }
   })
 }
 
