@@ -1,4 +1,4 @@
-// Who may see and do what. Queries and mutations get their rows from these functions, and don't
+// Who may see and do what. Queries and mutations look up a row by these functions, and don't
 // test the caller themselves. An export that's only for officers takes `Staff`.
 part of state
 

@@ -1,14 +1,14 @@
 import server/access_test { Customer }
 import server/scenarios { anonymous }
 import server/two_worlds
+import ../share/vocabulary { Name }
 import ./account { joined, signed_in }
 import ./acknowledgments { read_and_acknowledge, reading_of }
 import ./helpers { Department, posting }
-import ./roster
-import ./stations
-import ../share/vocabulary { Name }
 import ./main { play }
 import ./people { invited }
+import ./roster
+import ./stations
 
 // This fails if a user can see or change what's another's, or use what's only for officers. It
 // finds each export by itself. What the whole department shares is listed here.

@@ -4,8 +4,8 @@ import time
 import server/scenarios { TestClient }
 import ../share/postings { Posting }
 import ../share/vocabulary { Subject, Title, Urgency }
-import ./problems
 import ./people { invited }
+import ./problems
 import ./roster
 import ./stations
 import ./vehicles

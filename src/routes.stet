@@ -3,16 +3,16 @@ import server/backend
 import server/http
 import ./account
 import ./account_mail
-import ./people
-import ./roll_call
 import ./acknowledgments
 import ./briefings
-import ./roster
+import ./people
 import ./problems
-import ./vehicles
-import ./stations
 import ./reset
+import ./roll_call
+import ./roster
 import ./state { database }
+import ./stations
+import ./vehicles
 
 // To keep one user from filling the server, add `calls_per_tenant` (`stet doc OVERLOAD`).
 pub fn config() -> http.Config {

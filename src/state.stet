@@ -45,7 +45,7 @@ pub const store_options: saved_state.Options = saved_state.Options {
     token_transport: :cookie,
     names: :confirmed_emails,
     // So that an admin who leaves can be removed by another. Any admin can then demote or disable
-    // the rest, so say that in your README.
+    // the rest.
     top_role: Role.admin.rank(),
   },
 }
@@ -61,13 +61,10 @@ pub State is saved_state.Stored {
     // A new table won't compile until it's listed here. Give it a rule, or write `name: _`.
     State { names, stations, vehicles, problems, shifts, entries_seen, acknowledgments } = after
 
-    only_own_name = names.all_changes(before.names, (member_id, _, _) => member_id == tx.user_id)
-    tx.guard_rule(
-      "only officers can set someone else's name",
-      only_own_name or tx.role >= Role.officer.rank(),
-    )
-
     is_officer = tx.role >= Role.officer.rank()
+    only_own_name = names.all_changes(before.names, (member_id, _, _) => member_id == tx.user_id)
+    tx.guard_rule("only officers can set someone else's name", is_officer or only_own_name)
+
     same_fleet = stations.all_changes(before.stations, (_, _, _) => false)
       and vehicles.all_changes(before.vehicles, (_, _, _) => false)
     kept_fleet =
@@ -95,13 +92,17 @@ pub State is saved_state.Stored {
 
     only_own_reading = entries_seen.all_changes(
       before.entries_seen,
-      (key, _, _) => key.0 == tx.user_id,
+      ((person_id, _), _, _) => person_id == tx.user_id,
     )
-      and acknowledgments.all_changes(before.acknowledgments, (key, _, saved) => {
-        if saved is none { not shifts.has(key.1) } else { key.0 == tx.user_id }
-      })
+    only_own_signing = acknowledgments.all_changes(
+      before.acknowledgments,
+      ((person_id, shift_id), _, saved) => {
+        if saved is none { not shifts.has(shift_id) } else { person_id == tx.user_id }
+      },
+    )
 
-    kept_reading = tx.keeps_rule("nobody acknowledges for someone else", only_own_reading)
+    kept_reading =
+      tx.keeps_rule("nobody acknowledges for someone else", only_own_reading and only_own_signing)
     proved require kept_reading
   }
 }

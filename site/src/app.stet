@@ -2,17 +2,17 @@
 // import that file here.
 import calls { CallError }
 import site
-import ./layout { Doorway, Layout }
 import ./account_screen
+import ./briefing_screens
+import ./layout { Doorway, Layout }
 import ./people_screen
 import ./reset_screens
+import ./roll_call_screen
+import ./roster_screen
+import ./sign_in { SignInForm }
+import ./station_screen
 import ./stations_screen
 import ./vehicle_screen
-import ./station_screen
-import ./roster_screen
-import ./briefing_screens
-import ./roll_call_screen
-import ./sign_in { SignInForm }
 
 // The page's settings, which an ordinary app leaves as they are.
 const config = site.Config {}

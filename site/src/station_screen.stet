@@ -1,8 +1,8 @@
 // One station's log.
 import icons { Icon }
 import ../../src/account
-import ../../src/stations
 import ../../src/problems
+import ../../src/stations
 import ./layout { Shell }
 import ./logbook { LogbookSections }
 import ./problem_forms { ReportButton }

@@ -1,13 +1,13 @@
 // Every station at a glance.
 import icons { Icon }
 import ../../src/account
+import ../../src/problems { Tally }
 import ../../src/stations { Station }
 import ../../src/vehicles { Vehicle }
-import ./symbols { SubjectIcon }
-import ./vehicle_forms { NewVehicleDialog }
-import ../../src/problems { Tally }
 import ./layout { Shell }
 import ./station_forms { NewStationDialog }
+import ./symbols { SubjectIcon }
+import ./vehicle_forms { NewVehicleDialog }
 
 view StationsScreen() at "/stations" in Shell {
   live all = await Server.stations.list()

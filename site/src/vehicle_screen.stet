@@ -4,9 +4,9 @@ import icons { Icon }
 import locale
 import widgets/menus
 import ../../src/account
+import ../../src/problems
 import ../../src/stations
 import ../../src/vehicles
-import ../../src/problems
 import ./layout { Shell }
 import ./logbook { LogbookSections }
 import ./problem_forms { ReportButton }
