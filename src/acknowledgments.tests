@@ -1,12 +1,14 @@
-import calls { Edit }
+import calls { Edit, Seen }
 import tasks
 import test_tabs { css }
 import server/scenarios { TestClient, kill, start, wait }
+import ../share/vocabulary { Remark, Section }
 import ./briefings { Briefing }
 import ./helpers { Department, posting, refusal }
 import ./main { play }
 import ./problems
 import ./roster
+import ./roll_call
 
 with scenarios
 
@@ -59,6 +61,25 @@ test "a report, an update or a fix that wasn't on the screen stays unread, even 
     town.ann.send(Server.acknowledgments.acknowledge(on_screen))
     town.ann.send(Server.problems.add_update(pump, "Her own words"))
     expect unread(town.ann).is_empty()
+  })
+}
+
+test "someone's own update, fix or reopening doesn't hide a colleague's note" with test_tabs {
+  play(() => {
+    town = with_ann_on_duty()
+    pump = town.report(town.engine, "Pump")
+    read_and_acknowledge(town.ann)
+    town.bo.send(Server.problems.add_update(pump, "Worse now"))
+    for writing in [
+      Server.problems.add_update(pump, "Her update"),
+      Server.problems.mark_fixed(pump, Seen.of(3), "Her fix"),
+      Server.problems.reopen(pump, Seen.of(4), "Her reopening"),
+    ] {
+      town.ann.send(writing)
+      expect town.ann.open_tab("/").texts(css(".progress, .flag, .history .unread p"))
+        == ["1 unread", "Unread", "Worse now"]
+      expect town.olga.send(Server.roll_call.current()).due.map(row => row.status) == [:behind]
+    }
   })
 }
 
@@ -207,5 +228,106 @@ test "there's no button on a preview, or on someone else's briefing" with test_t
 
     office = town.olga.open_tab("/briefings/{reading_of(town.ann).shift_id}")
     expect office.is_visible("ann's briefing · On duty now") and office.count(css(".sign-off")) == 0
+  })
+}
+
+// ## All that's signed for is drawn
+// The page signs for the briefing that it was sent, and no claim can say what it draws. So these
+// read back briefings that are longer than any limit that a page is likely to set.
+
+// Gives Ann a shift with this many problems in each section, such as "standing 0", newest first.
+fn with_full_sections(count: Size) -> Department {
+  town = with_ann_on_duty()
+  _ = report_several(town, :standing, count)
+  to_fix = report_several(town, :fixed, count)
+  wait(2h)
+  for id in to_fix {
+    wait(1s)
+    town.fix(id)
+  }
+
+  _ = report_several(town, :new, count)
+  _ = town.assign(town.ann_id, posting(town.harbor, town.engine, 3h, 8h))
+  town
+}
+
+fn report_several(town: Department, section: Section, count: Size) -> List<Text> {
+  var ids = List<Text>()
+  for i in reverse 0..count {
+    wait(1s)
+    ids.push(town.report(if i % 2 == 0 { town.harbor } else { town.engine }, "{section.name} {i}"))
+  }
+
+  ids
+}
+
+test "every problem that's signed for is on the screen, however many there are" with test_tabs {
+  set_time_limit(2m)
+  play(() => {
+    town = with_full_sections(101)
+    tab = town.ann.open_tab("/")
+    for section in Section.all {
+      expect tab.texts(css("#{section.name} h3")) == List.filled_by(101, i => "{section.name} {i}")
+    }
+
+    expect unread(town.ann) == tab.texts(css(".problem h3")).sorted()
+    tab.click("Acknowledge briefing")
+    expect unread(town.ann).is_empty()
+  })
+}
+
+const longest_remark: Remark = "Leak ".repeat(399) + "ends."
+
+test "every entry that's signed for is on the screen in full, however many there are"
+    with test_tabs {
+  set_time_limit(2m)
+  play(() => {
+    town = with_ann_on_duty()
+    pump = town.report(town.engine, "Pump")
+    notes: List<Remark> =
+      List.filled_by(101, i => if i == 50 { longest_remark } else { "Note {i}" })
+    for note in notes { town.bo.send(Server.problems.add_update(pump, note)) }
+    is_fixed = each(false, true)
+    if is_fixed { town.fix(pump, revision: 102) }
+
+    tab = town.ann.open_tab("/")
+    expect tab.texts(css(".history .unread p")) == notes
+    expect tab.texts(css(".history .unread")).size == if is_fixed { 103 } else { 102 }
+    tab.click("Acknowledge briefing")
+    expect unread(town.ann).is_empty() and tab.texts(css(".history p")) == notes
+  })
+}
+
+// This needs Chromium, since a style sheet could cut off what the markup has.
+test "on a phone or a desk, no entry is cut off, and the button comes after them all"
+    with test_tabs {
+  set_time_limit(2m)
+  play(() => {
+    town = with_full_sections(1)
+    id = briefing_of(town.ann).items.filter(item => item.section is :new)[0].problem.id
+    for _ in 0..12 { town.bo.send(Server.problems.add_update(id, longest_remark)) }
+    tab = town.ann.open_tab("/")
+    for width in [390, 1280] {
+      tab.resize(width, 800)
+      button = tab.bounding_box("Acknowledge briefing")
+      for section in Section.all {
+        card = tab.bounding_box(css("#{section.name} .problem"))
+        var bottom = card.y
+        for entry in tab.bounding_boxes(css("#{section.name} .history li")) {
+          expect bottom <= entry.y
+          bottom = entry.y + entry.height
+        }
+
+        expect bottom <= card.y + card.height <= button.y
+      }
+
+      expect tab.bounding_boxes(css(".history li")).size == 16
+      expect not tab.overflows_horizontally(css("html, .problem, .history p"))
+
+      // A legible letter takes up at least 5 by 15 pixels, so a smaller box has hidden some.
+      for box in tab.bounding_boxes(css("#new .history p")) {
+        expect box.width * box.height >= F64(longest_remark.size * 5 * 15)
+      }
+    }
   })
 }
