@@ -36,6 +36,24 @@ test "a briefing sorts what happened while its reader was away" with test_tabs {
   })
 }
 
+test "a problem that's raised during an absence is listed if it's fixed after the shift begins"
+    with test_tabs {
+  play(() => {
+    town = Department()
+    has_worked_here = each(false, true)
+    if has_worked_here {
+      _ = town.assign(town.ann_id, posting(town.harbor, none, -8h, -1h))
+    }
+
+    _ = town.assign(town.ann_id, posting(town.harbor, none, 1h, 8h))
+    door = town.report(town.harbor, "Door sticks")
+    town.fix(town.report(town.harbor, "Came and went"))
+    wait(2h)
+    town.fix(door)
+    expect sections(town.ann.open_tab("/")) == ["0", "0", "1, Door sticks"]
+  })
+}
+
 test "a familiar vehicle brings its problems to an unfamiliar station" with test_tabs {
   play(() => {
     town = Department()

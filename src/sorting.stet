@@ -2,6 +2,7 @@
 // vehicle, and so which section each problem goes in.
 import ../share/postings { Posting }
 import ../share/vocabulary { Section, Subject }
+import ./promises
 import ./records { Problem, Shift }
 import ./state { State }
 
@@ -91,14 +92,15 @@ fn into_lines(rows: [(Text, Problem)], absence: Absence) -> List<Line> {
 
 // Returns none for a problem that's left out.
 fn section_for(problem: Problem, absence: Absence) -> Section? {
-  spec knew_of_it = absence.left is some(left) and was_open_before(problem, left)
-  claim (result == :new) == (problem.is_open() and not knew_of_it)
-  claim (result == :standing) == (problem.is_open() and knew_of_it)
-  claim if not problem.is_open() and knew_of_it { result == :fixed }
+  spec knew_of_it = absence.left is some(left) and promises.was_open_before(problem, left)
+  claim result == promises.section(problem, knew_of_it, absence.back)
 
   // Nobody is told that something is fixed, or told nothing of it, unless its last word is a fix.
   spec is_fixed = problem.entries[problem.entries.size - 1].kind == :fixed
   claim if result is none or result == :fixed { is_fixed }
+
+  // Whatever happens to a problem once their shift has begun, it stays in their briefing.
+  claim if problem.entries[problem.entries.size - 1].at >= absence.back { result is not none }
 
   // A problem that came and went while they were away is left out.
   spec was_all_while_away = every entry in problem.entries {
@@ -121,14 +123,7 @@ table section_rules(is_open: Bool, was_known: Bool, is_since_return: Bool) -> Se
 }
 
 fn was_open_before(problem: Problem, moment: Moment) -> Bool {
-  // The last entry before that moment decides, and with no such entry there was no problem yet.
-  claim every i, entry in problem.entries {
-    if entry.at < moment and problem.entries[i + 1..].all(later => later.at >= moment) {
-      result == (entry.kind != :fixed)
-    }
-  }
-
-  claim if problem.entries.all(entry => entry.at >= moment) { not result }
+  claim result == promises.was_open_before(problem, moment)
 
   problem.entries.last_where(entry => entry.at < moment) is some(last) and last.kind != :fixed
 }
