@@ -1,7 +1,9 @@
 // The rules of NOTES.md, in the words that claims use. None of this runs. It calls none of the code
 // that it judges, however alike the two look, so that one slip can't change both.
-import ../share/vocabulary { Section }
-import ./records { Problem }
+import ../share/postings { Posting }
+import ../share/vocabulary { Section, Subject }
+import ./records { Problem, Shift }
+import ./state { State }
 
 // ## What's in a briefing
 
@@ -20,4 +22,43 @@ pub spec fn was_open_before(problem: Problem, moment: Moment) -> Bool {
       and entry.kind != :fixed
       and every later in i + 1..problem.entries.size { problem.entries[later].at >= moment }
   }
+}
+
+// Rule 5. It doesn't matter where a vehicle is based, or where it was when this was reported.
+pub spec fn is_with(posting: Posting, subject: Subject) -> Bool {
+  match subject {
+    :station(id) => posting.station_id == id
+    :vehicle(id) => posting.vehicle_id == id
+  }
+}
+
+// Whether they'd worked with this subject in `past`, before they came back for `shift`.
+pub spec fn is_earlier_visit(past: Shift, shift: Shift, subject: Subject, now: Moment) -> Bool {
+  past.person_id == shift.person_id
+    and is_with(past.posting, subject)
+    and past.posting.starts < shift.posting.starts
+    and past.posting.starts <= now
+}
+
+// Whether their last such visit ended at `left`.
+pub spec fn last_left_at(db: State, shift: Shift, subject: Subject, now: Moment, left: Moment) -> Bool {
+  has_visit_that_ends_then = any id: Text {
+    db.shifts.row(id) is some(past) and is_earlier_visit(past, shift, subject, now) and past.posting.ends == left
+  }
+
+  has_visit_that_ends_then and every id: Text {
+    if db.shifts.row(id) is some(past) and is_earlier_visit(past, shift, subject, now) {
+      past.posting.ends <= left
+    }
+  }
+}
+
+// Rules 1 to 5: where a problem belongs in the briefing for this shift, if anywhere.
+pub spec fn section_in(db: State, shift: Shift, problem: Problem, now: Moment) -> Section? {
+  if not is_with(shift.posting, problem.subject) { return none }
+  was_known = any left: Moment {
+    last_left_at(db, shift, problem.subject, now, left) and was_open_before(problem, left)
+  }
+
+  section(problem, was_known, shift.posting.starts)
 }

@@ -22,6 +22,20 @@ pub fn lines_for(db: State, shift: Shift, now: Moment) -> List<Line> {
     }
   }
 
+  // It has each problem that belongs, once, as it's saved and in its section, and nothing else.
+  claim every id: Text {
+    if db.problems.row(id) is some(problem)
+        and promises.section_in(db, shift, problem, now) is not none {
+      any line in result { line.id == id }
+    }
+  }
+
+  claim result.all_distinct(line => line.id)
+  claim every line in result {
+    identical(db.problems.row(line.id), some(line.problem))
+      and promises.section_in(db, shift, line.problem, now) == line.section
+  }
+
   history = history_of(db, shift.person_id)
   back = shift.posting.starts
   station_lines = lines_about(db, :station(shift.posting.station_id), history, back, now)
@@ -30,7 +44,19 @@ pub fn lines_for(db: State, shift: Shift, now: Moment) -> List<Line> {
 }
 
 pub fn history_of(db: State, person_id: Str) -> List<Posting> {
-  db.shifts.all_with_key(it => it.person, person_id).map(row => row.value().posting)
+  claim every id: Text {
+    if db.shifts.row(id) is some(shift) and shift.person_id == person_id {
+      result.has(shift.posting)
+    }
+  }
+
+  claim every posting in result {
+    any id: Text {
+      db.shifts.row(id) is some(shift) and shift.person_id == person_id and shift.posting == posting
+    }
+  }
+
+  db.shifts.all_with_key(it => it.person, person_id).to_list().map(((_, shift)) => shift.posting)
 }
 
 // Returns their latest shift with this subject before they return. One that's only planned doesn't
@@ -58,31 +84,75 @@ fn lines_about(
   back: Moment,
   now: Moment,
 ) -> List<Line> {
+  spec away = Absence { left: last_worked(history, subject, back, now)?.ends, back }
   claim every id: Text {
-    if db.problems.row(id) is some(problem) and problem.is_open() and problem.subject == subject {
-      any line in result { line.id == id and line.section != :fixed }
+    if db.problems.row(id) is some(problem)
+        and problem.subject == subject
+        and section_for(problem, away) is not none {
+      any line in result { line.id == id }
     }
+  }
+
+  claim result.all_distinct(line => line.id)
+  claim every line in result {
+    identical(db.problems.row(line.id), some(line.problem))
+      and line.problem.subject == subject
+      and section_for(line.problem, away) == line.section
   }
 
   absence = Absence { left: last_worked(history, subject, back, now)?.ends, back }
-  open = db.problems.all_with_key(it => it.open, subject.id()).to_list()
+  open = open_problems(db, subject.id())
 
   // No earlier fix can matter, so a log that goes back years costs nothing.
-  since = min(absence.left else back, back)
-  fixed =
-    db.problems.all_by(it => it.fixed).under(subject.id()).from((subject.id(), since)).to_list()
-  into_lines(open, absence) + into_lines(fixed, absence)
+  fixed = fixed_since(db, subject.id(), min(absence.left else back, back))
+  into_lines(Map.of(open + fixed, row => row), subject, absence)
 }
 
-fn into_lines(rows: [(Text, Problem)], absence: Absence) -> List<Line> {
-  claim every row in rows {
-    if row.1.is_open() {
-      any line in result { line.id == row.0 and line.section != :fixed }
+fn open_problems(db: State, subject_id: Str) -> List<(Text, Problem)> {
+  claim every (id, problem) in result { identical(db.problems.row(id), some(problem)) }
+  claim every id: Text {
+    if db.problems.row(id) is some(problem)
+        and problem.subject.id() == subject_id
+        and problem.is_open() {
+      any row in result { row.0 == id }
     }
   }
 
+  db.problems.all_with_key(it => it.open, subject_id).to_list()
+}
+
+fn fixed_since(db: State, subject_id: Str, since: Moment) -> List<(Text, Problem)> {
+  claim every (id, problem) in result { identical(db.problems.row(id), some(problem)) }
+  claim every id: Text {
+    if db.problems.row(id) is some(problem)
+        and problem.subject.id() == subject_id
+        and not problem.is_open()
+        and problem.latest().at >= since {
+      any row in result { row.0 == id }
+    }
+  }
+
+  db.problems.all_by(it => it.fixed).under(subject_id).from((subject_id, since)).to_list()
+}
+
+fn into_lines(problems: Map<Text, Problem>, subject: Subject, absence: Absence) -> List<Line> {
+  claim every id, problem in problems {
+    if problem.subject == subject and section_for(problem, absence) is not none {
+      any line in result { line.id == id }
+    }
+  }
+
+  claim result.all_distinct(line => line.id)
+  claim every line in result {
+    identical(problems.get(line.id), some(line.problem))
+      and line.problem.subject == subject
+      and section_for(line.problem, absence) == line.section
+  }
+
   var lines = List<Line>()
-  for (id, problem) in rows {
+  for id, problem in problems {
+    // The indexes go by id alone, and no rule keeps a station's from being a vehicle's too.
+    if problem.subject != subject { continue }
     section = section_for(problem, absence) else continue
     lines.push(Line { id, problem, section })
   }

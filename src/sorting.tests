@@ -59,6 +59,12 @@ test "a shift that's only planned isn't one that they've worked" {
   expect last_worked(history, :station("harbor"), hour(30), now: hour(31))?.ends == hour(15)
 }
 
+test "a vehicle that had a station's id wouldn't share its problems" {
+  var db = state.empty_state()
+  record_report(edit db, :vehicle("harbor"), 0)
+  expect lines_for(db, shift_at(:harbor, none, 1), hour(1)).is_empty()
+}
+
 // ## Against a plain model
 // The model has no times. It follows what Ann has in her head: at the end of a shift, she knows
 // just what's open at that station and on that vehicle.
