@@ -11,7 +11,10 @@ import ./state { State }
 // their shift starts. This is none for a problem that's left out.
 pub spec fn section(problem: Problem, was_known: Bool, back: Moment) -> Section? {
   last = problem.entries[problem.entries.size - 1]
-  if last.kind != :fixed { return if was_known { :standing } else { :new } }
+  if last.kind != :fixed {
+    return if was_known { :standing } else { :new }
+  }
+
   if was_known or last.at >= back { :fixed } else { none }
 }
 
@@ -41,9 +44,17 @@ pub spec fn is_earlier_visit(past: Shift, shift: Shift, subject: Subject, now: M
 }
 
 // Whether their last such visit ended at `left`.
-pub spec fn last_left_at(db: State, shift: Shift, subject: Subject, now: Moment, left: Moment) -> Bool {
+pub spec fn last_left_at(
+  db: State,
+  shift: Shift,
+  subject: Subject,
+  now: Moment,
+  left: Moment,
+) -> Bool {
   has_visit_that_ends_then = any id: Text {
-    db.shifts.row(id) is some(past) and is_earlier_visit(past, shift, subject, now) and past.posting.ends == left
+    db.shifts.row(id) is some(past)
+      and is_earlier_visit(past, shift, subject, now)
+      and past.posting.ends == left
   }
 
   has_visit_that_ends_then and every id: Text {
@@ -61,4 +72,22 @@ pub spec fn section_in(db: State, shift: Shift, problem: Problem, now: Moment) -
   }
 
   section(problem, was_known, shift.posting.starts)
+}
+
+// ## What's acknowledged
+
+// Whether this shift's briefing can be acknowledged.
+pub spec fn is_due(posting: Posting, now: Moment) -> Bool {
+  posting.starts - 12h <= now < posting.ends
+}
+
+pub spec fn differ_only_in_end(one: Posting, other: Posting) -> Bool {
+  one == Posting { ..other, ends: one.ends }
+}
+
+// Only the acknowledgment of the shift's own person counts, and only for the shift as it now is.
+pub spec fn acknowledged_at(db: State, shift_id: Str) -> Moment? {
+  shift = try db.shifts.row(shift_id)
+  saved = try db.saved_acknowledgment(shift.person_id, shift_id)
+  if differ_only_in_end(saved.posting, shift.posting) { saved.at } else { none }
 }

@@ -2,8 +2,17 @@
 // in them takes a ReadingPass.
 part of state
 
+// These two let other modules' claims speak of the tables. No code that runs can call them.
+pub spec fn State.saved_count(self, person_id: Str, problem_id: Str) -> Int {
+  @entries_seen.row((person_id, problem_id)) else 0
+}
+
+pub spec fn State.saved_acknowledgment(self, person_id: Str, shift_id: Str) -> Acknowledgment? {
+  @acknowledgments.row((person_id, shift_id))
+}
+
 fn State.entries_read(self, person_id: Str, problem_id: Str) -> Size {
-  claim result == (@entries_seen.row((person_id, problem_id)) else 0)
+  claim result == @saved_count(person_id, problem_id)
 
   @entries_seen.get((person_id, problem_id)) else 0
 }
@@ -30,6 +39,10 @@ pub fn State.unread_entries(
 
 // Returns when they last acknowledged this shift's briefing, unless it has become another since.
 pub fn State.acknowledged_at(self, pass: ReadingPass, shift_id: Str) -> Moment? {
+  claim if @shifts.row(shift_id)?.person_id == pass.person_id {
+    result == promises.acknowledged_at(self, shift_id)
+  }
+
   (saved, shift) = (try @acknowledgments.get((pass.person_id, shift_id)), try @shifts.get(shift_id))
   if saved.posting.has_same_briefing(shift.posting) { saved.at } else { none }
 }
@@ -58,6 +71,9 @@ pub fn State.acknowledge(
           })
     }
   }
+
+  claim @saved_acknowledgment(tx.user_id, shift_id) == Acknowledgment { posting, at: tx.now }
+  claim @acknowledgments.differs_only_at(old @acknowledgments, (tx.user_id, shift_id))
 
   @acknowledgments.put((tx.user_id, shift_id), Acknowledgment { posting, at: tx.now })
   for receipt in shown {

@@ -10,6 +10,7 @@ import server/saved_state
 import server/store
 import ../share/postings { Posting }
 import ../share/vocabulary { Receipt }
+import ./promises
 import ./records {
   Acknowledgment, Problem, ProblemIndexes, Shift, ShiftIndexes, Station, StationIndexes, Vehicle,
   VehicleIndexes,
