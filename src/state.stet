@@ -72,6 +72,12 @@ pub State is saved_state.Stored {
       tx.keeps_rule("only officers change the stations and vehicles", is_officer or same_fleet)
     proved require kept_fleet
 
+    // A briefing or a roll call that named one that had gone would be refused.
+    fleet_remains = stations.all_changes(before.stations, (_, _, station) => station is not none)
+      and vehicles.all_changes(before.vehicles, (_, _, vehicle) => vehicle is not none)
+    kept_all = tx.keeps_rule("no station or vehicle is removed", fleet_remains)
+    proved require kept_all
+
     same_roster = shifts.all_changes(before.shifts, (_, _, _) => false)
     kept_roster = tx.keeps_rule("only officers change the roster", is_officer or same_roster)
     proved require kept_roster
@@ -105,6 +111,17 @@ pub State is saved_state.Stored {
     kept_reading =
       tx.keeps_rule("nobody acknowledges for someone else", only_own_reading and only_own_signing)
     proved require kept_reading
+
+    // A log only grows, so whatever is posted next then starts out unread.
+    only_written_is_read = entries_seen.all_changes(
+      before.entries_seen,
+      ((_, problem_id), _, count) => {
+        (count else 0) <= (problems.get(problem_id)?.entries.size else 0)
+      },
+    )
+
+    kept_behind = tx.keeps_rule("nothing is read before it's written", only_written_is_read)
+    proved require kept_behind
   }
 }
 

@@ -11,6 +11,12 @@ pub fn empty_state() -> State { State {} }
 fn sample_state() -> State {
   var sample = State {}
   sample.stations.insert("harbor", Station { name: "Harbor" })
+  sample.vehicles.insert("ladder", Vehicle {
+    name: "Ladder 2",
+    kind: :ladder,
+    station_id: "harbor",
+  })
+
   sample.problems.insert("door", door([first_entry()]))
   sample.shifts.insert("monday", day_shift("ann", test_time))
   sample.acknowledgments.insert(("ann", "monday"), signed_at(test_time - 1h))
@@ -66,6 +72,11 @@ test "only officers change the vehicles" {
   expect not is_allowed("ann", current => current.vehicles.put("engine", engine))
 }
 
+test "no station or vehicle is removed, even by an officer" {
+  expect not is_allowed("olga", current => current.stations.remove("harbor"))
+  expect not is_allowed("olga", current => current.vehicles.remove("ladder"))
+}
+
 test "an entry has its real author and time" {
   fix = Entry { kind: :fixed, text: "", author_id: "bo", at: test_time }
   expect is_allowed("bo", current => current.problems.put("door", door([first_entry(), fix])))
@@ -110,6 +121,12 @@ test "nobody reads or acknowledges for someone else" {
     who,
     current => current.acknowledgments.put(("ann", "monday"), signed_at(test_time)),
   ) == (who == "ann")
+}
+
+test "nothing is read before it's written" {
+  expect is_allowed("bo", current => current.entries_seen.put(("bo", "door"), 1))
+  expect not is_allowed("bo", current => current.entries_seen.put(("bo", "door"), 2))
+  expect not is_allowed("bo", current => current.entries_seen.put(("bo", "unreported"), 1))
 }
 
 test "an acknowledgment is only removed along with its shift" {
