@@ -4,6 +4,7 @@ import server/backend { Now, User }
 import ../share/postings { Posting, acknowledging_opens }
 import ../share/vocabulary { Section, Subject }
 import ./problems
+import ./promises
 import ./records
 import ./roster
 import ./sorting
@@ -45,14 +46,31 @@ const upcoming_shown = 5
 
 // Gives the briefing for the shift that the user is on, or else for their next.
 export query current(user: User, db: State, now: Now) -> Briefing? {
+  claim if succeeds and result is some(briefing) {
+    is_right(briefing, db, user.id, now) and briefing.is_own
+  }
+
+  claim every id: Text {
+    if succeeds
+        and db.shifts.row(id) is some(shift)
+        and shift.person_id == user.id
+        and now < shift.posting.ends {
+      result is some(briefing) and briefing.shift.posting.starts <= shift.posting.starts
+    }
+  }
+
   briefing_for(db, user, try unfinished_shifts(db, user.id, now).first(), now)
 }
 
 export query for_shift(user: User, db: State, now: Now, id: Text) -> Briefing {
+  claim if succeeds { result.shift.id == id and is_right(result, db, user.id, now) }
+
   briefing_for(db, user, id, now)
 }
 
 fn briefing_for(db: State, user: User, id: Str, now: Moment) -> Briefing {
+  claim if succeeds { result.shift.id == id and is_right(result, db, user.id, now) }
+
   shift = db.shift(id)
   pass = state.reading_pass(user, shift.person_id)
   posting = shift.posting
@@ -100,16 +118,45 @@ fn place(db: State, subject: Subject, last: Posting?, now: Moment) -> Place {
   }
 }
 
-// The most urgent come first, and then those with the latest news.
 fn items_for(db: State, pass: ReadingPass, shift: records.Shift, now: Moment) -> List<Item> {
-  sorting.lines_for(db, shift, now)
-    .sorted_by(line => (Int(line.problem.urgency), now - line.problem.latest().at))
-    .map(line => Item {
-      problem: problems.shown(db, line.id, line.problem),
-      subject_name: name_of(db, line.problem.subject),
-      section: line.section,
-      unread: db.unread_entries(pass, line.id, line.problem),
-    })
+  claim if succeeds and pass.person_id == shift.person_id {
+    are_right_items(result, db, shift, now)
+  }
+
+  lines = most_pressing_first(sorting.lines_for(db, shift, now))
+  items = lines.map(line => item_for(db, pass, line))
+  prove every i, line in lines {
+    items[i].problem.id == line.id and items[i].section == line.section
+  }
+
+  prove every i, line in lines { shows(items[i], db, pass.person_id, line.problem) }
+  items
+}
+
+// The most urgent come first, and then those with the latest news.
+fn most_pressing_first(take lines: List<sorting.Line>) -> List<sorting.Line> {
+  claim is_permutation(result, old lines)
+  claim result.all_distinct(line => line.id) == (old lines).all_distinct(line => line.id)
+
+  spec unsorted = lines
+  lines.sort_by(line => (Int(line.problem.urgency), -line.problem.latest().at.micros()))
+  proof permutation_distinct(lines, unsorted, line => line.id)
+  lines
+}
+
+fn item_for(db: State, pass: ReadingPass, line: sorting.Line) -> Item {
+  claim if succeeds {
+    result.problem.id == line.id
+      and result.section == line.section
+      and shows(result, db, pass.person_id, line.problem)
+  }
+
+  Item {
+    problem: problems.shown(db, line.id, line.problem),
+    subject_name: name_of(db, line.problem.subject),
+    section: line.section,
+    unread: db.unread_entries(pass, line.id, line.problem),
+  }
 }
 
 fn name_of(db: State, subject: Subject) -> Text {
@@ -117,4 +164,39 @@ fn name_of(db: State, subject: Subject) -> Text {
     :station(id) => db.station(id).name
     :vehicle(id) => db.vehicle(id).name
   }
+}
+
+// ## What the claims ask of a briefing
+
+spec fn is_right(briefing: Briefing, db: State, user_id: Str, now: Moment) -> Bool {
+  db.shifts.row(briefing.shift.id) is some(shift)
+    and now < shift.posting.ends
+    and briefing.shift.posting == shift.posting
+    and briefing.is_own == (shift.person_id == user_id)
+    and briefing.is_due == promises.is_due(shift.posting, now)
+    and briefing.acknowledged_at == promises.acknowledged_at(db, briefing.shift.id)
+    and are_right_items(briefing.items, db, shift, now)
+}
+
+spec fn are_right_items(items: [Item], db: State, shift: records.Shift, now: Moment) -> Bool {
+  misses_none = every id: Text {
+    if db.problems.row(id) is some(problem)
+        and promises.section_in(db, shift, problem, now) is not none {
+      any item in items { item.problem.id == id }
+    }
+  }
+
+  misses_none and items.all_distinct(item => item.problem.id) and every item in items {
+    db.problems.row(item.problem.id) is some(saved)
+      and promises.section_in(db, shift, saved, now) == item.section
+      and shows(item, db, shift.person_id, saved)
+  }
+}
+
+spec fn shows(item: Item, db: State, reader_id: Str, saved: records.Problem) -> Bool {
+  problems.is_true_copy(item.problem, db, saved)
+    and item.unread.size == saved.entries.size
+    and every i, entry in saved.entries {
+      item.unread[i] == promises.is_unread(db, reader_id, item.problem.id, i, entry)
+    }
 }

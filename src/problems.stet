@@ -27,6 +27,8 @@ pub data Tally { subject_id: Text, open: Int, safety: Int }
 const page_size = 20
 
 pub fn shown(db: State, id: Str, saved: records.Problem) -> Problem {
+  claim if succeeds { result.id == id and is_true_copy(result, db, saved) }
+
   has_moved = station_of(db, saved.subject) != saved.station_id
   Problem {
     id,
@@ -41,6 +43,21 @@ pub fn shown(db: State, id: Str, saved: records.Problem) -> Problem {
       at: entry.at,
     }),
   }
+}
+
+// Whether this has all that the log says, with each entry under its author's name.
+pub spec fn is_true_copy(problem: Problem, db: State, saved: records.Problem) -> Bool {
+  problem.title == saved.title
+    and problem.urgency == saved.urgency
+    and problem.is_open == (saved.entries[saved.entries.size - 1].kind != :fixed)
+    and problem.entries.size == saved.entries.size
+    and every i, entry in saved.entries {
+      sent = problem.entries[i]
+      sent.kind == entry.kind
+        and sent.text == entry.text
+        and sent.at == entry.at
+        and sent.author == (db.names.row(entry.author_id) else "")
+    }
 }
 
 // Returns the id of the station that the subject is at now, and fails if there's no such subject.

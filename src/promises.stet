@@ -2,7 +2,7 @@
 // that it judges, however alike the two look, so that one slip can't change both.
 import ../share/postings { Posting }
 import ../share/vocabulary { Section, Subject }
-import ./records { Problem, Shift }
+import ./records { Entry, Problem, Shift }
 import ./state { State }
 
 // ## What's in a briefing
@@ -75,6 +75,17 @@ pub spec fn section_in(db: State, shift: Shift, problem: Problem, now: Moment) -
 }
 
 // ## What's acknowledged
+
+// Rule 6. Nothing that comes later in the log, even from the reader, has any bearing on this.
+pub spec fn is_unread(
+  db: State,
+  person_id: Str,
+  problem_id: Str,
+  position: Int,
+  entry: Entry,
+) -> Bool {
+  entry.author_id != person_id and position >= db.saved_count(person_id, problem_id)
+}
 
 // Whether this shift's briefing can be acknowledged.
 pub spec fn is_due(posting: Posting, now: Moment) -> Bool {
