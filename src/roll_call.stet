@@ -25,11 +25,10 @@ const missed_shown_for = 24h
 
 export query current(staff: Staff, db: State, now: Now) -> RollCall {
   officer = User.of_staff(staff)
-  due = roster.shifts_between(db, now, now + acknowledging_opens)
   ended = roster.shifts_between(db, now - missed_shown_for, now)
     .filter(shift => shift.posting.ends <= now)
   RollCall {
-    due: due
+    due: due_shifts(db, now)
       .map(shift => row_for(db, officer, shift, now))
       .sorted_by(row => (not row.has_started, Int(row.status), -row.unread_safety)),
     missed: ended.filter(shift => {
@@ -37,6 +36,11 @@ export query current(staff: Staff, db: State, now: Now) -> RollCall {
       db.acknowledged_at(pass, shift.id) is none
     }),
   }
+}
+
+fn due_shifts(db: State, now: Moment) -> List<roster.Shift> {
+  // The range leaves out its end, and a shift that starts just then is due too.
+  roster.shifts_between(db, now, now + acknowledging_opens + 1us)
 }
 
 fn row_for(db: State, officer: User, shift: roster.Shift, now: Moment) -> Row {

@@ -1,8 +1,9 @@
 import test_tabs { css }
 import server/scenarios { wait }
 import ./acknowledgments { read_and_acknowledge }
-import ./helpers { Department, posting, refusal }
+import ./helpers { Department, posting, refusal, scene_time }
 import ./main { play }
+import ./records { Shift, Station }
 
 with scenarios
 
@@ -62,6 +63,15 @@ test "a shift joins the roll call 12 hours ahead, and stays a day if it was miss
     wait(1h)
     expect town.olga.send(Server.roll_call.current()).missed.is_empty()
   })
+}
+
+test "a shift is in the roll call from the first moment that it can be acknowledged to the last" {
+  var db = state.empty_state()
+  db.stations.insert("harbor", Station { name: "Harbor" })
+  longest = posting("harbor", none, 12h, 108h)
+  db.shifts.insert("shift", Shift { person_id: "ann", series_id: "", posting: longest })
+  expect [-1us, 0h, 108h - 1us, 108h].map(time => due_shifts(db, scene_time(time)).size)
+    == [0, 1, 1, 0]
 }
 
 test "someone who hasn't read of a danger is listed first" {
