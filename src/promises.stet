@@ -87,6 +87,10 @@ pub spec fn is_unread(
   entry.author_id != person_id and position >= db.saved_count(person_id, problem_id)
 }
 
+pub spec fn has_unread(db: State, person_id: Str, problem_id: Str, problem: Problem) -> Bool {
+  any i, entry in problem.entries { is_unread(db, person_id, problem_id, i, entry) }
+}
+
 // Whether this shift's briefing can be acknowledged.
 pub spec fn is_due(posting: Posting, now: Moment) -> Bool {
   posting.starts - 12h <= now < posting.ends

@@ -2,6 +2,7 @@
 import server/backend { Now, Staff, User }
 import ../share/postings { acknowledging_opens }
 import ../share/status { Status, status_of }
+import ./promises
 import ./roster
 import ./sorting
 import ./state { State }
@@ -24,18 +25,31 @@ pub data RollCall { due: List<Row>, missed: List<roster.Shift> }
 const missed_shown_for = 24h
 
 export query current(staff: Staff, db: State, now: Now) -> RollCall {
+  claim if succeeds {
+    are_just_those_due(result.due, db, now) and are_just_those_missed(result.missed, db, now)
+  }
+
   officer = User.of_staff(staff)
+  RollCall { due: due_rows(db, officer, now), missed: missed_shifts(db, officer, now) }
+}
+
+fn due_rows(db: State, officer: User, now: Moment) -> List<Row> {
+  claim if succeeds { are_just_those_due(result, db, now) }
+
+  due_shifts(db, now)
+    .map(shift => row_for(db, officer, shift, now))
+    .sorted_by(row => (not row.has_started, Int(row.status), -row.unread_safety))
+}
+
+fn missed_shifts(db: State, officer: User, now: Moment) -> List<roster.Shift> {
+  claim if succeeds { are_just_those_missed(result, db, now) }
+
   ended = roster.shifts_between(db, now - missed_shown_for, now)
     .filter(shift => shift.posting.ends <= now)
-  RollCall {
-    due: due_shifts(db, now)
-      .map(shift => row_for(db, officer, shift, now))
-      .sorted_by(row => (not row.has_started, Int(row.status), -row.unread_safety)),
-    missed: ended.filter(shift => {
-      pass = state.reading_pass(officer, db.shift(shift.id).person_id)
-      db.acknowledged_at(pass, shift.id) is none
-    }),
-  }
+  ended.filter(shift => {
+    pass = state.reading_pass(officer, db.shift(shift.id).person_id)
+    db.acknowledged_at(pass, shift.id) is none
+  })
 }
 
 fn due_shifts(db: State, now: Moment) -> List<roster.Shift> {
@@ -44,6 +58,8 @@ fn due_shifts(db: State, now: Moment) -> List<roster.Shift> {
 }
 
 fn row_for(db: State, officer: User, shift: roster.Shift, now: Moment) -> Row {
+  claim if succeeds { identical(result.shift, shift) and is_right(result, db, now) }
+
   saved = db.shift(shift.id)
   pass = state.reading_pass(officer, saved.person_id)
   acknowledged_at = db.acknowledged_at(pass, shift.id)
@@ -65,4 +81,52 @@ fn row_for(db: State, officer: User, shift: roster.Shift, now: Moment) -> Row {
       sorting.last_worked(history, subject, saved.posting.starts, now) is none
     }),
   }
+}
+
+// ## What the claims ask of a roll call
+
+spec fn are_just_those_due(rows: [Row], db: State, now: Moment) -> Bool {
+  misses_none = every id: Text {
+    if db.shifts.row(id) is some(shift) and promises.is_due(shift.posting, now) {
+      any row in rows { row.shift.id == id }
+    }
+  }
+
+  misses_none and every row in rows {
+    roster.is_true_copy(row.shift, db)
+      and promises.is_due(row.shift.posting, now)
+      and is_right(row, db, now)
+  }
+}
+
+spec fn is_right(row: Row, db: State, now: Moment) -> Bool {
+  shift = db.shifts.row(row.shift.id) else return false
+  is_behind = any id: Text {
+    db.problems.row(id) is some(problem)
+      and promises.section_in(db, shift, problem, now) is not none
+      and promises.has_unread(db, shift.person_id, id, problem)
+  }
+
+  row.has_started == (shift.posting.starts <= now)
+    and row.acknowledged_at == promises.acknowledged_at(db, row.shift.id)
+    and row.status
+      == if row.acknowledged_at is none { :missing } else if is_behind { :behind } else { :done }
+}
+
+spec fn are_just_those_missed(shifts: [roster.Shift], db: State, now: Moment) -> Bool {
+  misses_none = every id: Text {
+    if was_missed(db, id, now) {
+      any shift in shifts { shift.id == id }
+    }
+  }
+
+  misses_none and every shift in shifts {
+    roster.is_true_copy(shift, db) and was_missed(db, shift.id, now)
+  }
+}
+
+spec fn was_missed(db: State, id: Str, now: Moment) -> Bool {
+  db.shifts.row(id) is some(shift)
+    and now - 24h < shift.posting.ends <= now
+    and promises.acknowledged_at(db, id) is none
 }

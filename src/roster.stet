@@ -25,6 +25,8 @@ const furthest_date = 24h * 731
 const longest_view = 24h * 8
 
 pub fn shown(db: State, id: Str) -> Shift {
+  claim if succeeds { result.id == id and is_true_copy(result, db) }
+
   saved = db.shift(id)
   Shift {
     id,
@@ -36,6 +38,12 @@ pub fn shown(db: State, id: Str) -> Shift {
   }
 }
 
+pub spec fn is_true_copy(shift: Shift, db: State) -> Bool {
+  db.shifts.row(shift.id) is some(saved)
+    and shift.posting == saved.posting
+    and shift.person == (db.names.row(saved.person_id) else "")
+}
+
 fn later_in_series(db: State, shift: records.Shift) -> List<Text> {
   series = db.shifts.all_with_key(it => it.series, shift.series_id).to_list()
   series.filter(((_, other)) => other.posting.starts > shift.posting.starts).map(((id, _)) => id)
@@ -43,8 +51,35 @@ fn later_in_series(db: State, shift: records.Shift) -> List<Text> {
 
 // Returns the shifts that take up any of this time, in the order that they start.
 pub fn shifts_between(db: State, from: Moment, until: Moment) -> List<Shift> {
-  ids = db.shifts.all_by(it => it.starts).from(from - longest_shift).before(until).keys()
-  ids.filter(id => db.shift(id).posting.ends > from).map(id => shown(db, id))
+  claim every id: Text {
+    if succeeds
+        and db.shifts.row(id) is some(saved)
+        and saved.posting.starts < until
+        and from < saved.posting.ends {
+      any shift in result { shift.id == id }
+    }
+  }
+
+  claim if succeeds {
+    every shift in result {
+      is_true_copy(shift, db) and shift.posting.starts < until and from < shift.posting.ends
+    }
+  }
+
+  starting_between(db, from - longest_shift, until)
+    .filter(((_, saved)) => saved.posting.ends > from)
+    .map(((id, _)) => shown(db, id))
+}
+
+fn starting_between(db: State, from: Moment, until: Moment) -> List<(Text, records.Shift)> {
+  claim every (id, saved) in result { db.shifts.row(id) == saved and saved.posting.starts < until }
+  claim every id: Text {
+    if db.shifts.row(id) is some(saved) and from <= saved.posting.starts < until {
+      any row in result { row.0 == id }
+    }
+  }
+
+  db.shifts.all_by(it => it.starts).from(from).before(until).to_list()
 }
 
 export query between(_user: User, db: State, from: Moment, until: Moment) -> List<Shift> {
