@@ -2,6 +2,7 @@
 // import that file here.
 import calls { CallError }
 import site
+import ../../src/acknowledgments
 import ./account_screen
 import ./briefing_screens
 import ./layout { Doorway, Layout }
@@ -10,9 +11,13 @@ import ./reset_screens
 import ./roll_call_screen
 import ./roster_screen
 import ./sign_in { SignInForm }
+import ./sign_off
 import ./station_screen
 import ./stations_screen
 import ./vehicle_screen
+
+// No other view may acknowledge a briefing, as one might when it's opened or scrolled.
+claim never uses acknowledgments.acknowledge except [sign_off.SignOff]
 
 // The page's settings, which an ordinary app leaves as they are.
 const config = site.Config {}

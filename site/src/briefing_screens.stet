@@ -8,6 +8,7 @@ import ../../src/briefings { Briefing, Item }
 import ./briefing_context { Colleagues, PlaceCard, UpcomingShifts }
 import ./layout { Shell }
 import ./problem_card { ProblemCard }
+import ./receipts
 import ./sign_off { SignOff }
 import ./symbols { StatusBadge }
 import ./times
@@ -52,7 +53,7 @@ view NoShift(is_officer: Bool) {
 }
 
 view BriefingSheet(briefing: Briefing) {
-  var opened = sign_off.reading_of(briefing)
+  var opened = receipts.reading_of(briefing)
 
   <BriefingHeader briefing={briefing}/>
   <div class="places">
@@ -107,7 +108,7 @@ view BriefingSection(briefing: Briefing, section: Section, opened: Reading) {
         problem={item.problem}
         subject_name={item.subject_name}
         unread={item.unread}
-        has_just_arrived={briefing.is_own and sign_off.has_just_arrived(opened, item)}
+        has_just_arrived={briefing.is_own and receipts.has_just_arrived(opened, item)}
       />
     }
   </section>

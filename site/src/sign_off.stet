@@ -4,46 +4,10 @@
 import icons { Icon }
 import locale
 import ../../share/postings { acknowledging_opens }
-import ../../share/vocabulary { Receipt }
 import ../../src/acknowledgments { Reading }
-import ../../src/briefings { Briefing, Item }
+import ../../src/briefings { Briefing }
+import ./receipts { has_just_arrived, reading_of, stage_of }
 import ./times
-
-pub fn reading_of(briefing: Briefing) -> Reading {
-  receipts = briefing.items.map(item => Receipt {
-    problem_id: item.problem.id,
-    entries: item.problem.entries.size,
-  })
-
-  Reading { shift_id: briefing.shift.id, posting: briefing.shift.posting, receipts }
-}
-
-fn entries_covered(opened: Reading, item: Item) -> Size {
-  receipt = opened.receipts.first_where(it => it.problem_id == item.problem.id) else return 0
-  min(receipt.entries, item.unread.size)
-}
-
-pub fn has_just_arrived(opened: Reading, item: Item) -> Bool {
-  item.unread[entries_covered(opened, item)..].has(true)
-}
-
-type Stage = too_early | replaced | ready | has_arrivals | finished(Moment)
-
-fn stage_of(briefing: Briefing, opened: Reading) -> Stage {
-  if not briefing.is_due { return :too_early }
-  if opened.shift_id != briefing.shift.id
-      or not opened.posting.has_same_briefing(briefing.shift.posting) {
-    return :replaced
-  }
-
-  acknowledged_at = briefing.acknowledged_at else return :ready
-  if briefing.items.any(item => item.unread[..entries_covered(opened, item)].has(true)) {
-    return :ready
-  }
-
-  if briefing.items.any(item => has_just_arrived(opened, item)) { return :has_arrivals }
-  :finished(acknowledged_at)
-}
 
 // This comes after the last problem, so that the reader has passed them all on the way to it.
 pub view SignOff(briefing: Briefing, edit opened: Reading) {
