@@ -1,14 +1,17 @@
+import calls { Seen }
 import server/access_test { Customer }
 import server/scenarios { anonymous }
 import server/two_worlds
-import ../share/vocabulary { Name }
+import ../share/vocabulary { Name, VehicleKind }
 import ./account { joined, signed_in }
 import ./acknowledgments { read_and_acknowledge, reading_of }
 import ./helpers { Department, posting }
 import ./main { play }
 import ./people { invited }
+import ./problems { Report }
 import ./roster
 import ./stations
+import ./vehicles
 
 // This fails if a user can see or change what's another's, or use what's only for officers. It
 // finds each export by itself. What the whole department shares is listed here.
@@ -25,12 +28,13 @@ test "each route keeps users apart" with scenarios {
 test "only officers can tell what a member's email address is" with scenarios {
   set_time_limit(5m)
   two_worlds.run(play, worlds => {
-    (admin, (bo, _)) = (signed_in("admin"), invited("bo"))
+    (admin, town) = (signed_in("admin"), Department())
+    _ = town.assign(town.bo_id, posting(town.harbor, town.engine, 0h, 24h))
     _ = worlds.secretly_either(
       owner: admin,
-      outsiders: [bo, anonymous()],
-      () => admin.post_call(Server.people.invite("Ann", "ann@example.com", :firefighter)),
-      () => admin.post_call(Server.people.invite("Ann", "amy@example.com", :firefighter)),
+      outsiders: [town.bo, anonymous()],
+      () => admin.post_call(Server.people.invite("Cy", "cy@example.com", :firefighter)),
+      () => admin.post_call(Server.people.invite("Cy", "cyril@example.com", :firefighter)),
     )
   })
 }
@@ -43,14 +47,20 @@ test "a colleague can't tell whether someone has acknowledged" with scenarios {
       _ = town.assign(person_id, posting(town.harbor, town.engine, 0h, 24h))
     }
 
-    _ = town.report(town.engine, "Pump leaks")
+    _ = town.report(town.harbor, "Door sticks")
+    pump = town.report(town.engine, "Pump leaks")
     acknowledging = Server.acknowledgments.acknowledge(reading_of(town.ann))
     _ = worlds.secretly(
       owner: town.ann,
       outsiders: [town.bo, anonymous()],
       () => town.ann.post_call(acknowledging),
     )
+
+    // The test can't make these up, since their ids, times and counts all have to agree.
+    _ = town.bo.post_call(acknowledging)
     read_and_acknowledge(town.bo)
+    town.fix(pump)
+    town.bo.send(Server.problems.reopen(pump, Seen.of(2), "Still drips"))
   })
 }
 
@@ -70,7 +80,22 @@ fn set_up_users(name: Str) -> Customer {
 
   station =
     admin.send(Server.stations.add(Name.of("Station {user_id}") else panic("ids are short")))
-  admin.send(Server.roster.add([user_id, leaver_id], [posting(station, none, 0h, 96h)]))
+  fleet = VehicleKind.all.map(kind => {
+    call_sign = Name.of("{kind.name} {user_id}") else panic("ids are short")
+    admin.send(Server.vehicles.add(station, vehicles.Details { name: call_sign, kind }))
+  })
+
+  // Their acknowledgment then has a vehicle and two receipts.
+  shift = posting(station, fleet[0], 0h, 96h)
+  admin.send(Server.roster.add([user_id, leaver_id], [shift]))
+  for subject in shift.subjects() {
+    _ = clerk.send(Server.problems.report(subject, Report {
+      title: "Leak",
+      details: "",
+      urgency: :minor,
+    }))
+  }
+
   read_and_acknowledge(user)
   Customer {
     people: [user],
