@@ -73,9 +73,21 @@ fn briefing_for(db: State, user: User, id: Str, now: Moment) -> Briefing {
 
   shift = db.shift(id)
   pass = state.reading_pass(user, shift.person_id)
-  posting = shift.posting
-  if posting.ends <= now { fail calls.not_found("That shift is over.") }
+  if shift.posting.ends <= now { fail calls.not_found("That shift is over.") }
+  assemble(db, user, id, items_for(db, pass, shift, now), db.acknowledged_at(pass, id), now)
+}
 
+// This has no ReadingPass, so all that it adds is what the whole department may see.
+fn assemble(
+  db: State,
+  user: User,
+  id: Str,
+  take items: List<Item>,
+  acknowledged_at: Moment?,
+  now: Moment,
+) -> Briefing {
+  shift = db.shift(id)
+  posting = shift.posting
   history = sorting.history_of(db, shift.person_id)
   var upcoming = unfinished_shifts(db, shift.person_id, now)
   upcoming.truncate(upcoming_shown)
@@ -84,11 +96,11 @@ fn briefing_for(db: State, user: User, id: Str, now: Moment) -> Briefing {
     is_own: shift.person_id == user.id,
     has_started: posting.starts <= now,
     is_due: posting.starts - acknowledging_opens <= now,
-    acknowledged_at: db.acknowledged_at(pass, id),
+    acknowledged_at,
     places: posting.subjects().map(subject => {
       place(db, subject, sorting.last_worked(history, subject, posting.starts, now), now)
     }),
-    items: items_for(db, pass, shift, now),
+    items,
     colleagues: roster.shifts_between(db, max(posting.starts, now), posting.ends)
       .filter(other => other.id != id and other.posting.station_id == posting.station_id),
     upcoming: upcoming.map(next_id => roster.shown(db, next_id)),
@@ -124,7 +136,11 @@ fn items_for(db: State, pass: ReadingPass, shift: records.Shift, now: Moment) ->
   }
 
   lines = most_pressing_first(sorting.lines_for(db, shift, now))
-  items = lines.map(line => item_for(db, pass, line))
+
+  // This is read apart from whatever can fail, so that privacy.stet can prove that no refusal leaks
+  // it.
+  marked = lines.map(line => (line, db.unread_entries(pass, line.id, line.problem)))
+  items = into_items(db, marked)
   prove every i, line in lines {
     items[i].problem.id == line.id and items[i].section == line.section
   }
@@ -144,18 +160,23 @@ fn most_pressing_first(take lines: List<sorting.Line>) -> List<sorting.Line> {
   lines
 }
 
-fn item_for(db: State, pass: ReadingPass, line: sorting.Line) -> Item {
+fn into_items(db: State, marked: [(sorting.Line, List<Bool>)]) -> List<Item> {
+  marked.map(((line, unread)) => item_for(db, line, unread))
+}
+
+fn item_for(db: State, line: sorting.Line, unread: [Bool]) -> Item {
   claim if succeeds {
     result.problem.id == line.id
       and result.section == line.section
-      and shows(result, db, pass.person_id, line.problem)
+      and result.unread == unread
+      and problems.is_true_copy(result.problem, db, line.problem)
   }
 
   Item {
     problem: problems.shown(db, line.id, line.problem),
     subject_name: name_of(db, line.problem.subject),
     section: line.section,
-    unread: db.unread_entries(pass, line.id, line.problem),
+    unread,
   }
 }
 
