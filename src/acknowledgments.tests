@@ -2,7 +2,7 @@ import calls { Edit, Seen }
 import tasks
 import test_tabs { css }
 import server/scenarios { TestClient, kill, start, wait }
-import ../share/vocabulary { Remark, Section }
+import ../share/vocabulary { Remark, Section, Subject, Title }
 import ./briefings { Briefing }
 import ./helpers { Department, posting, refusal }
 import ./main { play }
@@ -328,6 +328,114 @@ test "on a phone or a desk, no entry is cut off, and the button comes after them
       for box in tab.bounding_boxes(css("#new .history p")) {
         expect box.width * box.height >= F64(longest_remark.size * 5 * 15)
       }
+    }
+  })
+}
+
+// ## Against a plain model
+// The model has no counts or receipts. Each note knows whether it was there when Ann last opened
+// her briefing or asked to be shown more, and whether she has signed for it.
+
+type Writer = ann | bo
+type Fault = door | pump
+type Action = add_to(Fault, Writer) | toggle(Fault, Writer) | press_button | reload | move_engine
+type Actions = List<Action> where it.size <= 16
+data Note { fault: Fault, text: Remark, is_fix: Bool, is_unread: Bool, was_shown: Bool = false }
+
+// Reports the fault if nobody has, reopens it if it's fixed, and otherwise updates or fixes it.
+fn write_note(
+  town: Department,
+  notes: [Note],
+  fault: Fault,
+  writer: Writer,
+  may_fix: Bool,
+) -> Note {
+  client = if writer is :ann { town.ann } else { town.bo }
+  text: Remark = "Note {notes.size.zero_pad(2)}"
+  note = Note { fault, text, is_fix: false, is_unread: writer is :bo }
+  earlier = notes.filter(it => it.fault == fault)
+  last = earlier.last() else {
+    subject: Subject = if fault is :door { :station(town.harbor) } else { :vehicle(town.engine) }
+    title = Title.of(fault.name) else panic("a case has a short name")
+    _ = client.send(Server.problems.report(subject, problems.Report {
+      title,
+      details: text,
+      urgency: :minor,
+    }))
+
+    return note
+  }
+
+  id = briefing_of(town.ann).items.filter(item => item.problem.title == fault.name)[0].problem.id
+  seen = Seen.of(Int(earlier.size))
+  client.send(match (last.is_fix, may_fix) {
+    (true, _) => Server.problems.reopen(id, seen, text)
+    (false, true) => Server.problems.mark_fixed(id, seen, text)
+    (false, false) => Server.problems.add_update(id, text)
+  })
+
+  Note { ..note, is_fix: may_fix and not last.is_fix }
+}
+
+fn button_for(notes: [Note], has_signed: Bool) -> List<Text> {
+  if not has_signed or notes.any(note => note.is_unread and note.was_shown) {
+    return ["Acknowledge briefing"]
+  }
+
+  if notes.any(note => note.is_unread) { ["Show me"] } else { [] }
+}
+
+test "Ann's screen and her officer's agree with a plain list of notes" (actions: Actions)
+    with test_tabs {
+  set_time_limit(5m)
+  play(() => {
+    town = with_ann_on_duty()
+    (tab, office) = (town.ann.open_tab("/"), town.olga.open_tab("/roll-call"))
+    var notes = List<Note>(), has_signed = false, is_engine_away = false
+    for action in actions {
+      match action {
+        :add_to(fault, writer) => notes.push(write_note(town, notes, fault, writer, may_fix: false))
+        :toggle(fault, writer) => notes.push(write_note(town, notes, fault, writer, may_fix: true))
+        :press_button => for label in button_for(notes, has_signed) {
+          tab.click(label)
+          has_signed = true
+          for edit note in notes {
+            if label == "Show me" {
+              note.was_shown = true
+            } else if note.was_shown {
+              note.is_unread = false
+            }
+          }
+        }
+        :reload => {
+          tab.reload()
+          for edit note in notes { note.was_shown = true }
+        }
+        :move_engine => {
+          is_engine_away = not is_engine_away
+          town.move(town.engine, if is_engine_away { town.hilltop } else { town.harbor })
+        }
+      }
+
+      wait(5s)
+      unread_notes = notes.filter(note => note.is_unread)
+      expect tab.texts(css(".history p")).sorted() == notes.map(note => note.text)
+      expect tab.texts(css(".history .unread p")).sorted() == unread_notes.map(note => note.text)
+      expect tab.texts(css(".sign-off button")) == button_for(notes, has_signed)
+      expect tab.count(css(".flag", text: "Just in")) == Fault.all.count(
+        fault => unread_notes.any(note => note.fault == fault and not note.was_shown)
+      )
+
+      behind = Fault.all.count(fault => unread_notes.any(note => note.fault == fault))
+      status = if not has_signed {
+        "Not acknowledged"
+      } else if behind > 0 {
+        "{behind} unread"
+      } else {
+        "Acknowledged"
+      }
+
+      expect tab.texts(css(".progress")) == [status] and office.texts(css(".progress")) == [status]
     }
   })
 }
