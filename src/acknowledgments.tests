@@ -146,6 +146,19 @@ test "an acknowledgment outlasts a change to a shift's end, but to nothing else"
   })
 }
 
+test "an acknowledgment counts again if its shift is changed back, without what came meanwhile" {
+  play(() => {
+    town = with_ann_on_duty()
+    Reading { shift_id, posting: usual, .. } = reading_of(town.ann)
+    read_and_acknowledge(town.ann)
+    elsewhere = posting(town.hilltop, none, 0h, 1h)
+    _ = town.olga.send(Server.roster.update(shift_id, Edit.of(usual, elsewhere)))
+    _ = town.report(town.engine, "Pump")
+    _ = town.olga.send(Server.roster.update(shift_id, Edit.of(elsewhere, usual)))
+    expect briefing_of(town.ann).acknowledged_at is not none and unread(town.ann) == ["Pump"]
+  })
+}
+
 test "each shift needs its own acknowledgment, and what was missed last time is still unread" {
   play(() => {
     town = with_ann_on_duty()

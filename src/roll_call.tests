@@ -4,6 +4,8 @@ import ./acknowledgments { read_and_acknowledge }
 import ./helpers { Department, posting, refusal, scene_time }
 import ./main { play }
 import ./records { Shift, Station }
+import ./state { UserName }
+import ./people
 
 with scenarios
 
@@ -82,6 +84,36 @@ test "someone who hasn't read of a danger is listed first" {
     _ = town.report(town.hilltop, "Loose rail", :safety)
     expect town.olga.send(Server.roll_call.current()).due.map(row => row.shift.person)
       == ["ann", "bo"]
+  })
+}
+
+test "an officer can find everyone who hasn't acknowledged, however many there are" with test_tabs {
+  set_time_limit(2m)
+  play(() => {
+    town = Department()
+    names: List<UserName> = List.filled_by(60, i => "Recruit {i.zero_pad(2)}")
+    for i, name in names {
+      town.olga.send(Server.people.invite(name, "{i}@example.com", :firefighter))
+    }
+
+    shifts = [-3h, -1h, 1h].map(start => posting(town.harbor, none, start, start + 2h))
+    for person in town.olga.send(Server.people.list()) {
+      if person.is_invited { town.olga.send(Server.roster.add([person.id], shifts)) }
+    }
+
+    tab = town.olga.open_tab("/roll-call")
+    expect tab.texts(css(".stats dd")) == ["60", "0", "0"]
+    expect tab.texts(css("#missed span")).sorted() == names
+    for list in ["#on-duty", "#starting"] {
+      next_page = css("{list} [aria-label='Next page']")
+      var listed = tab.texts(css("{list} td a"))
+      while not tab.is_disabled(next_page) {
+        tab.click(next_page)
+        listed += tab.texts(css("{list} td a"))
+      }
+
+      expect listed.sorted() == names
+    }
   })
 }
 
