@@ -4,6 +4,7 @@
 - **Someone reads about a problem the evening before their shift, and it's fixed overnight. Should they be told?** The brief says that a problem raised and fixed during an absence is left out, so it's left out even then. It's still in the log.
 - **Is "last worked with either" one date or two?** We take it as two: one for the station, and one for the vehicle, wherever that was. With one, a day on Engine 4 across town would hide what's new at its station.
 - **Should only the crew on duty post and fix problems?** We let everyone in the department, so that a mechanic can, or someone who remembers on the way home.
+- **May an officer invite someone who has a colleague's name?** They may, since two people can share one. Each entry is saved under its writer's own account, but a log shows only names, so readers can't tell those two apart until one of them adds an initial.
 
 ## Who may do what
 - A **visitor** sees only the sign-in form. People get in by invitation.
@@ -39,7 +40,7 @@
 - A problem that's fixed after your shift has begun is listed as fixed, even if it was raised while you were away.
 - A problem that was fixed when you left, and has been reopened since, is new.
 - A briefing can be acknowledged from 12 hours before its shift until that ends. Each shift needs its own acknowledgment, even if its briefing is empty.
-- An acknowledgment stops counting if an officer changes the shift's station, vehicle or start.
+- An acknowledgment stops counting if an officer changes the shift's station, vehicle or start. It counts again if they change it back, and whatever was posted meanwhile is unread.
 - A colleague's update, fix or reopening makes a problem unread again, and your own doesn't. What's unread stays so from one shift to the next, for as long as it's in your briefing.
 - A note that arrives while a briefing is open shows at once as "Just in". Acknowledging leaves it unread until the reader presses "Show me", or opens the briefing again.
 - The roll call lists those on duty and those who start within 12 hours. A shift that ended with no acknowledgment stays there for a day.

@@ -9,25 +9,35 @@ A fire station log. Crews post problems with a station or a vehicle and mark the
 
 Sign in at http://127.0.0.1:8080. Add stations and vehicles, invite people, and put them on the roster. Nobody can join uninvited, and `SMTP=log` prints each invitation's link in place of mailing it. Admins give out roles, and can demote or disable each other.
 
-To check a change, run `stet prove --thorough` and `stet test --thorough --scripts`. The tests need Node 22.15 or later.
+To check a change, run `stet prove --thorough` and `stet test --thorough --scripts`. The tests need Node 22.15 or later, and one needs Chromium.
 
 ## What's proved and what's tested
 
+The numbers are those of the rules in NOTES.md.
+
 | Rule | Proved | Only tested |
 |-|-|-|
-| No open problem with your station or vehicle is left out, wherever the vehicle has been | For the list that a briefing is made from | Sending that list, and drawing it |
-| Problems are sorted into new, standing and fixed, and one that came and went while you were away is left out | Which section a problem goes in, given your absence, and which of your shifts was your last there | Looking up your shifts and the fixed problems, and working out the absence from them. That's compared with a plain model |
-| An acknowledgment covers only what was on your screen | The function that saves one marks the entries that it's given and no others, and a colleague's entry that isn't marked is unread | That it's given just what the page showed |
-| Nobody acknowledges for someone else | For every mutation | |
-| Only officers change the roster, the stations and the vehicles | For every mutation | |
-| Nobody is given two shifts at once | For every mutation | |
-| A log is only added to, under the writer's own account and at the server's time | For every mutation | |
-| Only you and officers can see what you've acknowledged | Who gets the pass that it takes to read those tables | That no reply gives it away |
+| A briefing has what's new, what still stands and what was fixed (1 to 5) | Whatever the roster and the logs hold, a briefing that the server sends has each problem that belongs, once, in the right section and with all its entries, and has no other. Where a vehicle has been makes no difference | That the page draws it all, which is tried with 101 problems in each section and over 100 entries in one. The order within a section, and the cards and lists around it |
+| An acknowledgment covers only what was on your screen (6) | The receipts that the page makes from a briefing are for just its entries. The server marks those and no others, and no mutation marks an entry before it's written. A colleague's entry is sent as unread until it's marked, whatever you write after it. The function that says when you're up to date never does while a note is unread | That the button sends the receipts of the briefing as it was opened or last asked for, and that the marks are drawn. Both are compared with a plain model |
+| An acknowledgment is accepted, and counts for its own shift | The server accepts one just if it's for your own shift, which is due and has the same station, vehicle and start, and its receipts are for entries in those logs. A shift shows as acknowledged just if its own person signed for that station, vehicle and start | That it outlasts a restart or a lost reply |
+| Officers see who hasn't acknowledged | A roll call that the server sends has every shift that's due or was missed in the last day, and no other. Each that's due has the right status, and says when it was acknowledged | That no shift is listed twice. The order, the counts of unread notes, "First time", and drawing it |
+| Nobody acknowledges for someone else (7) | For every mutation | |
+| Only you and officers can see what you've read and acknowledged (8) | It makes no difference to another firefighter's reply or refusal from any of the ten queries that src/privacy.stet lists. Only you or an officer can get the pass that it takes to read it | That mutations, and any query that isn't listed, give nothing away, and that the roll call refuses a firefighter |
+| Only officers change the roster, the stations and the vehicles (9), and nobody removes a station or a vehicle | For every mutation | |
+| Nobody is given two shifts at once (10) | For every mutation | |
+| A log is only added to, under the writer's own account and at the server's time (11) | For every mutation | That it saves what was typed, and the log's own screens |
 
-Nothing about the page is proved, nor are the roll call's lists and counts. Tests open the page for several people at once and read those back, with lost replies, screens that are out of date, and restarts. The proofs take Stet's store on trust. The server can't know that someone really read what they acknowledged.
+Where the proofs stop:
+- That a briefing or a roll call is sent at all, and not refused, is only tested. So is that any mutation but an acknowledgment accepts a valid request.
+- They take Stet's store and sign-in on trust, including that a mutation's user is the one that its change is saved for.
+- The rules that are proved for every mutation are about changes, so they say nothing of rows that another release saved. They're also checked at run time. That only officers set someone else's name is only checked at run time.
+- Nothing hides how long a reply takes, or that open pages are told when something has been saved.
+- The server can't know that someone really read what they acknowledged.
+
+The compiler checks that only the sign-off panel sends an acknowledgment, and that only its mutation calls the function that saves one. Nothing about what the page draws is proved. Tests open it for several people at once and read it back, with lost replies, screens that are out of date, and restarts.
 
 ## The code
-Start at src/sorting.stet, which decides what's in a briefing, and at src/reading.stet and site/src/sign_off.stet, which decide what an acknowledgment covers. src/records.stet and src/state.stet have what's saved and its rules, and src/access.stet says who may see what. Most other files in src/ export what the screens in site/src/ call, and share/ has what both sides use.
+Start at src/sorting.stet, which decides what's in a briefing, and at src/reading.stet and site/src/receipts.stet, which decide what an acknowledgment covers. src/records.stet and src/state.stet have what's saved and its rules, and src/access.stet says who may see what. src/promises.stet words the rules for the claims, and src/privacy.stet is only a proof. Most other files in src/ export what the screens in site/src/ call, and share/ has what both sides use.
 
 The page uses Stet's look, data table, dialogs, menus, toasts, MultiSelect, relative times, avatars and icons. It leaves out tabs, since a briefing must have nothing hidden when it's acknowledged, and the roster's days are links with addresses of their own. It leaves out extra/sortable too, since moving someone takes a station, a vehicle and hours, and not just a position.
 

@@ -137,8 +137,7 @@ fn items_for(db: State, pass: ReadingPass, shift: records.Shift, now: Moment) ->
 
   lines = most_pressing_first(sorting.lines_for(db, shift, now))
 
-  // This is read apart from whatever can fail, so that privacy.stet can prove that no refusal leaks
-  // it.
+  // Reading this apart from whatever can fail lets privacy.stet prove that no refusal leaks it.
   marked = lines.map(line => (line, db.unread_entries(pass, line.id, line.problem)))
   items = into_items(db, marked)
   prove every i, line in lines {

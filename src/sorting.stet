@@ -105,6 +105,8 @@ fn lines_about(
 
   // No earlier fix can matter, so a log that goes back years costs nothing.
   fixed = fixed_since(db, subject.id(), min(absence.left else back, back))
+
+  // The prover can't tell that a walk of an index repeats no row, but it can of a Map.
   into_lines(Map.of(open + fixed, row => row), subject, absence)
 }
 
