@@ -3,6 +3,7 @@ import test_tabs { BrowserTab, open_tab }
 import server/scenarios {
   Checkpoint, Reply, TestClient, anonymous, as_user, becomes_true, checkpoint, last_as_reply,
 }
+import ./helpers { refusal }
 import ./main { play }
 import ./people { invited }
 
@@ -59,8 +60,8 @@ test "nobody joins without the code that was mailed to their address" with scena
     since = checkpoint()
     _ = post_join("ann", none)
     code = if anyone_may_join { mailed_code("ann", since) } else { "" }
-    refusal = if anyone_may_join { "That code is wrong" } else { "You need an invitation" }
-    expect post_join("bo", code).contains(refusal)
+    reason = if anyone_may_join { "That code is wrong" } else { "You need an invitation" }
+    expect post_join("bo", code).contains(reason)
     expect anonymous().send(Server.account.sign_in("bo@example.com", "a-password")) fails _
   })
 }
@@ -80,5 +81,19 @@ test "nobody can take a colleague's name" with scenarios {
     (ann, _) = (joined("ann"), joined("bo"))
     expect ann.send(Server.account.rename(Edit.of("ann", " Bo"))) fails e
       and e.message.contains("A colleague has that name")
+  })
+}
+
+test "nobody can take a colleague's name by spacing it out, or writing it from right to left"
+    with scenarios {
+  play(() => {
+    (ann, bo) = (joined("ann"), joined("bo"))
+    _ = bo.send(Server.account.rename(Edit.of("bo", "Bo Diaz")))
+    expect refusal(ann, Server.account.rename(Edit.of("ann", "Bo  Diaz")))
+      .starts_with("A colleague has that name")
+
+    // A browser draws this as "Bo Diaz".
+    expect refusal(ann, Server.account.rename(Edit.of("ann", "\u{202e}zaiD oB\u{202c}")))
+      .starts_with("That name has a character that can't be seen")
   })
 }

@@ -1,6 +1,6 @@
 import test_tabs { css }
 import server/scenarios
-import ./helpers { Department }
+import ./helpers { Department, refusal }
 import ./main { play }
 
 with scenarios
@@ -43,5 +43,13 @@ test "a vehicle isn't moved by a firefighter, to nowhere, or from a screen that'
     town.olga.send(moving)
     expect town.olga.send(Server.vehicles.move(seen, town.harbor)) fails e
       and e.code == "changed_elsewhere"
+  })
+}
+
+test "a second space doesn't make another call sign" {
+  play(() => {
+    town = Department()
+    adding = Server.vehicles.add(town.hilltop, Details { name: "Engine  1", kind: :engine })
+    expect refusal(town.olga, adding) == "There's already a vehicle with that call sign."
   })
 }
