@@ -72,6 +72,15 @@ test "only officers change the vehicles" {
   expect not is_allowed("ann", current => current.vehicles.put("engine", engine))
 }
 
+test "no station or vehicle is given another's name, even by an officer" {
+  expect not is_allowed("olga", current => current.stations.put("more", Station {
+    name: "Har bor",
+  }))
+
+  twin = Vehicle { name: "ladder2", kind: :ladder, station_id: "harbor" }
+  expect not is_allowed("olga", current => current.vehicles.put("more", twin))
+}
+
 test "no station or vehicle is removed, even by an officer" {
   expect not is_allowed("olga", current => current.stations.remove("harbor"))
   expect not is_allowed("olga", current => current.vehicles.remove("ladder"))
