@@ -26,7 +26,7 @@
 11. Nothing in a log is ever rewritten or removed, and each entry has its real author and time.
 
 ## Other rules
-- Two stations can't share a name, nor two vehicles a call sign, whatever their case or spacing. Neither can be deleted, since logs and shifts refer to them.
+- Two stations can't share a name, nor two vehicles a call sign, whatever their case, spacing or invisible characters. Neither can be deleted, since logs and shifts refer to them.
 - A problem's title and urgency stay as they were reported. A mistake is corrected by an update, or by marking the problem fixed.
 - An update and a reopening need a few words, and a fix doesn't. A fixed problem takes no updates until it's reopened.
 - Marking a problem fixed, or reopening it, is refused if someone has added to it since it was shown.
@@ -44,4 +44,4 @@
 - A colleague's update, fix or reopening makes a problem unread again, and your own doesn't. What's unread stays so from one shift to the next, for as long as it's in your briefing.
 - A note that arrives while a briefing is open shows at once as "Just in". Acknowledging leaves it unread until the reader presses "Show me", or opens the briefing again.
 - The roll call lists those on duty and those who start within 12 hours. A shift that ended with no acknowledgment stays there for a day.
-- People can change their own name, though not to a colleague's. Their old entries then show the new one.
+- People can change their own name, though not to a colleague's, however it's spaced or capitalized, nor to one with an invisible character. Their old entries then show the new one.

@@ -1,10 +1,10 @@
 // Joining, signing in, and a user's own account.
 import calls { Edit }
-import unicode
 import server/backend { Password, Session, User }
 import ../share/joining { anyone_may_join }
 import ./account_mail
 import ./roles { Role }
+import ./spelling
 import ./state { database, State }
 
 pub type UserName = state.UserName
@@ -21,11 +21,16 @@ export mutation rename(user: User, edit db: State, change: Edit<UserName>) -> Us
   name = change.over(own_name(db, user))
 
   // Otherwise they could write in a log under a colleague's name.
+  wanted = spelling.key_of(name)
   is_taken = db.names.all()
     .to_list()
-    .any(((id, other)) => id != user.id and unicode.name_key(other) == unicode.name_key(name))
+    .any(((id, other)) => id != user.id and spelling.key_of(other) == wanted)
   if is_taken {
     fail calls.invalid("A colleague has that name. Add an initial to tell you apart.")
+  }
+
+  if spelling.has_hidden_character(name) {
+    fail calls.invalid("That name has a character that can't be seen. Clear it, and type it again.")
   }
 
   db.names.put(user.id, name)

@@ -1,16 +1,14 @@
 // The rows that the server saves. state.stet has their tables and their rules.
-import unicode
 import server/store
 import ../share/postings { Posting, longest_shift }
 import ../share/vocabulary { EntryKind, Name, Remark, Subject, Title, Urgency, VehicleKind }
+import ./spelling
 
 pub data Station { name: Name }
 pub data StationIndexes { name: store.Index<Text> }
 
 pub StationIndexes is store.Indexes<Text, Station> {
-  fn add_keys(edit self, _id: Text, station: Station) {
-    @name.add_unique(unicode.name_key(station.name))
-  }
+  fn add_keys(edit self, _id: Text, station: Station) { @name.add(spelling.key_of(station.name)) }
 }
 
 pub data Move { from_station_id: Text, at: Moment }
@@ -18,9 +16,7 @@ pub data Vehicle { name: Name, kind: VehicleKind, station_id: Text, last_move: M
 pub data VehicleIndexes { name: store.Index<Text> }
 
 pub VehicleIndexes is store.Indexes<Text, Vehicle> {
-  fn add_keys(edit self, _id: Text, vehicle: Vehicle) {
-    @name.add_unique(unicode.name_key(vehicle.name))
-  }
+  fn add_keys(edit self, _id: Text, vehicle: Vehicle) { @name.add(spelling.key_of(vehicle.name)) }
 }
 
 pub data Entry { kind: EntryKind, text: Remark, author_id: Text, at: Moment }

@@ -16,6 +16,7 @@ import ./records {
   VehicleIndexes,
 }
 import ./roles { Role }
+import ./spelling
 
 // A form shows the message that follows each `where`.
 pub type UserName = Text
@@ -77,6 +78,20 @@ pub State is saved_state.Stored {
       and vehicles.all_changes(before.vehicles, (_, _, vehicle) => vehicle is not none)
     kept_all = tx.keeps_rule("no station or vehicle is removed", fleet_remains)
     proved require kept_all
+
+    // With unique indexes, the server wouldn't start if two names that are saved shared a key.
+    stations_differ = stations.all_new_values(
+      before.stations,
+      station => spelling.key_of(station.name),
+      name => stations.count_by(it => it.name, name) == 1,
+    )
+    vehicles_differ = vehicles.all_new_values(
+      before.vehicles,
+      vehicle => spelling.key_of(vehicle.name),
+      name => vehicles.count_by(it => it.name, name) == 1,
+    )
+
+    tx.guard_rule("no station or vehicle takes another's name", stations_differ and vehicles_differ)
 
     same_roster = shifts.all_changes(before.shifts, (_, _, _) => false)
     kept_roster = tx.keeps_rule("only officers change the roster", is_officer or same_roster)

@@ -1,9 +1,9 @@
 // The department's stations.
 import calls { Edit }
-import unicode
 import server/backend { Staff, Tx, User }
 import ../share/vocabulary { Name }
 import ./records
+import ./spelling
 import ./state { State }
 
 pub data Station { key id: Text, name: Name }
@@ -32,8 +32,8 @@ export mutation rename(_: Staff, edit db: State, id: Text, change: Edit<Name>) -
 }
 
 fn check_name_is_free(db: State, id: Str, name: Str) {
-  if db.stations.find(it => it.name, unicode.name_key(name)) is some((other_id, _))
-      and other_id != id {
+  namesakes = db.stations.all_with_key(it => it.name, spelling.key_of(name)).keys()
+  if namesakes.any(other_id => other_id != id) {
     fail calls.invalid("There's already a station with that name.")
   }
 }

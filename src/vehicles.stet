@@ -1,9 +1,9 @@
 // The department's vehicles, each of which is based at one station at a time.
 import calls { Edit, Seen }
-import unicode
 import server/backend { Staff, Tx, User }
 import ../share/vocabulary { Name, VehicleKind }
 import ./records
+import ./spelling
 import ./state { State }
 
 pub data Details { name: Name, kind: VehicleKind }
@@ -74,8 +74,8 @@ export mutation move(_: Staff, edit db: State, edit tx: Tx, seen: Seen<Vehicle>,
 }
 
 fn check_name_is_free(db: State, id: Str, name: Str) {
-  if db.vehicles.find(it => it.name, unicode.name_key(name)) is some((other_id, _))
-      and other_id != id {
+  namesakes = db.vehicles.all_with_key(it => it.name, spelling.key_of(name)).keys()
+  if namesakes.any(other_id => other_id != id) {
     fail calls.invalid("There's already a vehicle with that call sign.")
   }
 }
