@@ -1,4 +1,5 @@
 import calls { Edit, Seen }
+import sim
 import tasks
 import test_tabs { css }
 import server/scenarios { TestClient, kill, start, wait }
@@ -170,6 +171,26 @@ test "each shift needs its own acknowledgment, and what was missed last time is 
     next = briefing_of(town.ann)
     expect next.acknowledged_at is none and next.items.all(item => item.section is :standing)
     expect unread(town.ann) == ["Radio"]
+  })
+}
+
+// Every other save waits for an acknowledgment, and its sender chooses how many receipts it has.
+test "a receipt costs no more to check when its problem has a long history" {
+  play(() => {
+    town = with_ann_on_duty()
+    (door, pump) = (town.report(town.harbor, "Door"), town.report(town.engine, "Pump"))
+    for _ in 0..50 {
+      town.bo.send(Server.problems.add_update(pump, longest_remark))
+    }
+
+    reading = reading_of(town.ann)
+    costs = [door, pump].map(problem_id => {
+      receipts = List.filled(1_000, Receipt { problem_id, entries: 1 })
+      signing = Server.acknowledgments.acknowledge(Reading { ..reading, receipts })
+      sim.bytes_allocated(() => town.ann.send(signing))
+    })
+
+    expect costs[1] < 2 * costs[0]
   })
 }
 
