@@ -71,8 +71,12 @@ spec fn is_valid(db: State, user_id: Str, reading: Reading, now: Moment) -> Bool
 
 // Keeps anyone from signing in advance for what hasn't been written yet.
 fn check_receipt(db: State, posting: Posting, receipt: Receipt) {
-  problem = db.problem(receipt.problem_id)
-  if not posting.involves(problem.subject) or receipt.entries > problem.entries.size {
+  // `get` would copy the problem's whole history for each receipt, while every other save waits.
+  is_in_log = db.problems.read(receipt.problem_id, problem => {
+    posting.involves(problem.subject) and receipt.entries <= problem.entries.size
+  })
+
+  if is_in_log != true {
     fail calls.invalid("That isn't what this briefing says. Reload it, and try again.")
   }
 }

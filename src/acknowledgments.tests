@@ -113,6 +113,7 @@ test "nobody acknowledges for someone else, in advance, or once the shift is ove
     for forged in [
       Receipt { problem_id: pump, entries: 2 },
       Receipt { problem_id: ramp, entries: 1 },
+      Receipt { problem_id: "unreported", entries: 0 },
     ] {
       signing = Server.acknowledgments.acknowledge(Reading { ..reading, receipts: [forged] })
       expect refusal(town.ann, signing).contains("isn't what this briefing says")
