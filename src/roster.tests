@@ -197,3 +197,18 @@ test "a rotation keeps its hours when the clocks change, and can be ended partwa
     expect tab.texts(css(".person")) == ["ann", "bo"]
   })
 }
+
+test "an officer can tell two people with one name apart, and give the right one a shift"
+    with test_tabs {
+  play(() => {
+    town = Department()
+    town.olga.send(Server.people.invite("bo", "bo@mistyped.example", :firefighter))
+    tab = town.olga.open_tab("/roster")
+    start_crew(tab, "Harbor", [])
+    tab.type(css("#crew"), "bo")
+    expect tab.texts(css("[role=option]")) == ["bo (bo@example.com)", "bo (bo@mistyped.example)"]
+    tab.click(role(:option, "bo (bo@example.com)"))
+    tab.click("Add")
+    expect town.bo.open_tab("/").texts(css("h1")) == ["Engine 1 at Harbor"]
+  })
+}
