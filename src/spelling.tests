@@ -1,9 +1,11 @@
 import calls { Edit }
+import test_tabs { css }
 import server/scenarios
 import ../share/vocabulary { Name }
 import ./account
 import ./helpers { Department, refusal }
 import ./main { play }
+import ./people { invited }
 import ./stations
 import ./vehicles { Details }
 
@@ -86,5 +88,24 @@ test "names that a reader can tell apart are accepted, and so is a new spelling 
     }
 
     _ = town.olga.send(Server.stations.rename(town.hilltop, Edit.of("Hilltop", "Hill Top")))
+  })
+}
+
+test "the crew picker gives the address of just those whose names read the same" (
+  disguises: Disguises,
+) with test_tabs {
+  set_time_limit(2m)
+  play(() => {
+    (olga, _) = invited("olga", :officer)
+    _ = olga.send(Server.stations.add("Harbor"))
+    olga.send(Server.people.invite("Bo Diaz", "first@example.com", :firefighter))
+    olga.send(
+      Server.people.invite(disguised("Bo Diaz", disguises), "second@example.com", :firefighter)
+    )
+    tab = olga.open_tab("/roster")
+    tab.click("Add a crew to Harbor")
+    tab.press_in(css("#crew"), "down")
+    expect tab.texts(css("[role=option]")).map(label => Text(label.cut('(').1 else ""))
+      == ["", "", "first@example.com)", "second@example.com)"]
   })
 }
