@@ -32,6 +32,7 @@
 - Marking a problem fixed, or reopening it, is refused if someone has added to it since it was shown.
 - A shift lasts at most four days, and starts within two years of today. Past shifts can be recorded and corrected, which changes when someone last worked somewhere.
 - A shift may have no vehicle, or one that's based at another station. That doesn't move the vehicle.
+- When an officer picks a crew, people who share a name are listed with their email addresses.
 - Up to 20 people can be given up to 60 shifts at a time. If one of those clashes, none is saved.
 - Someone who is disabled can't be given a shift, and keeps those that they have until an officer removes them. Withdrawing an invitation removes that person's shifts.
 - Times are shown and entered in the device's time zone. A new crew's hours start out as 07:00 to 07:00, and a rotation keeps its hours when the clocks change.

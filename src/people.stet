@@ -12,6 +12,7 @@ import ./account { UserName }
 import ./account_mail
 import ./roles
 import ./roles { Role }
+import ./spelling
 import ./state { database, State }
 
 // If the role went to whoever joined first, a stranger could take over a new server. If no admin
@@ -29,6 +30,7 @@ pub fn add_first_admin() {
 pub data Person {
   key id: Text,
   name: Text,
+  has_namesake: Bool,
   email: Text,
   role: Role,
   is_invited: Bool,
@@ -37,9 +39,15 @@ pub data Person {
 }
 
 export query list(staff: Staff) -> List<Person> {
-  database.members().list().items.map(member => Person {
+  named = database.members()
+    .list().items
+    .map(member => (member, account.name_of(database.state(), member.id)))
+  var holders = Map<Text, Int>()
+  for (_, name) in named { holders.get_or_insert(spelling.key_of(name), 0) += 1 }
+  named.map(((member, name)) => Person {
     id: member.id,
-    name: account.name_of(database.state(), member.id),
+    name,
+    has_namesake: holders.get(spelling.key_of(name)) != 1,
     email: member.name,
     role: roles.with_rank(member.role),
     is_invited: member.invited,

@@ -4,7 +4,7 @@ import text_search
 import time
 import widgets/combobox
 import ../../share/postings { Posting }
-import ../../src/people
+import ../../src/people { Person }
 import ../../src/roster { Crew, Series, Shift }
 import ../../src/stations { Station }
 import ../../src/vehicles { Vehicle }
@@ -89,7 +89,7 @@ view CrewPicker() {
   live matches = @everyone.map(
     all => all
       .filter(person => not person.is_disabled and text_search.contains(person.name, @typed))
-      .map(person => combobox.Option { value: person.id, label: person.name })
+      .map(person => combobox.Option { value: person.id, label: label_for(person) })
   )
 
   <div class="crew-picker">
@@ -104,6 +104,10 @@ view CrewPicker() {
       on.change={@chosen = value}
     />
   </div>
+}
+
+fn label_for(person: Person) -> Text {
+  if person.has_namesake { "{person.name} ({person.email})" } else { person.name }
 }
 
 pub view EditShiftDialog(shift: Shift, on.close) {
