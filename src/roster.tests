@@ -212,3 +212,16 @@ test "an officer can tell two people with one name apart, and give the right one
     expect town.bo.open_tab("/").texts(css("h1")) == ["Engine 1 at Harbor"]
   })
 }
+
+test "a vehicle that arrives while a crew is being entered doesn't become theirs" with test_tabs {
+  play(() => {
+    town = Department()
+    tab = town.olga.open_tab("/roster")
+    start_crew(tab, "Hilltop", ["ann"])
+    expect tab.value("Vehicle") == town.ladder
+    town.move(town.engine, town.hilltop)
+    wait(5s)
+    tab.click("Add")
+    expect this_week(town).map(shift => shift.vehicle else "") == ["Ladder 2"]
+  })
+}
