@@ -1,10 +1,12 @@
 import tasks
 import test_tabs { BrowserTab, css, open_blank_tab, role }
 import server/scenarios { wait }
+import ../share/vocabulary { Name }
 import ./account { sign_in_by_form }
 import ./helpers { Department, posting, refusal, scene_time }
 import ./main { play }
 import ./people
+import ./vehicles { Details }
 
 with scenarios
 
@@ -224,4 +226,56 @@ test "a vehicle that arrives while a crew is being entered doesn't become theirs
     tab.click("Add")
     expect this_week(town).map(shift => shift.vehicle else "") == ["Ladder 2"]
   })
+}
+
+type Meanwhile = move_engine | move_ladder | add_vehicle | add_shift | pick_engine | pick_none
+type Interruptions = List<Meanwhile> where it.size <= 5
+
+test "a crew is saved as its officer left the form, whatever others do while it's open" (
+  is_at_harbor: Bool,
+  interruptions: Interruptions,
+) with test_tabs {
+  set_time_limit(5m)
+  play(() => {
+    town = Department()
+    tab = town.olga.open_tab("/roster")
+    start_crew(tab, if is_at_harbor { "Harbor" } else { "Hilltop" }, ["ann"])
+    (station, usual) = if is_at_harbor {
+      (town.harbor, town.engine)
+    } else {
+      (town.hilltop, town.ladder)
+    }
+
+    var wanted = posting(station, usual, -2h, 22h)
+    for i, step in interruptions {
+      match step {
+        :move_engine => send_across_town(town, town.engine)
+        :move_ladder => send_across_town(town, town.ladder)
+        :add_vehicle => {
+          name = Name.of("Tanker {i}") else panic("that's short")
+          _ = town.olga.send(Server.vehicles.add(station, Details { name, kind: :tanker }))
+        }
+        :add_shift => _ = town.assign(town.bo_id, posting(station, usual, 1h * i, 1h * (i + 1)))
+        :pick_engine => {
+          tab.type("Vehicle", town.engine)
+          wanted.vehicle_id = town.engine
+        }
+        :pick_none => {
+          tab.type("Vehicle", "None (station duties)")
+          wanted.vehicle_id = none
+        }
+      }
+
+      wait(5s)
+    }
+
+    tab.click("Add")
+    expect this_week(town).filter(shift => shift.person == "ann").map(shift => shift.posting)
+      == [wanted]
+  })
+}
+
+fn send_across_town(town: Department, vehicle_id: Str) {
+  base = town.olga.send(Server.vehicles.one(vehicle_id)).station_id
+  town.move(vehicle_id, if base == town.harbor { town.hilltop } else { town.harbor })
 }
