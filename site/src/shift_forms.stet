@@ -29,7 +29,9 @@ pub view NewCrewDialog(station: Station, day: time.Date, on.close) {
 
 view NewCrewForm(station_id: Text, day: time.Date, fleet: List<Vehicle>, on.close) {
   live usual_start = times.at_hour(day, usual_start_hour)
-  live usual_vehicle = fleet.first_where(it => it.station_id == station_id)?.id else ""
+
+  // If this followed the fleet, a colleague's move would change the vehicle in an open form.
+  var usual_vehicle = fleet.first_where(it => it.station_id == station_id)?.id else ""
   var is_repeated = false
 
   fn save(crew: Crew, first: Posting, count: ShiftCount = 1, days_apart: DaysApart = 1) {
