@@ -168,6 +168,20 @@ test "an update that arrives while someone is marking a problem fixed stops them
   })
 }
 
+test "a warning isn't hidden from someone who is marking a problem fixed by the note after it"
+    with test_tabs {
+  play(() => {
+    town = Department()
+    pump = town.report(town.engine, "Pump leaks")
+    tab = town.ann.open_tab("/vehicles/{town.engine}")
+    tab.click("Mark fixed: Pump leaks")
+    town.bo.send(Server.problems.add_update(pump, "The other side too"))
+    town.olga.send(Server.problems.add_update(pump, "Thanks"))
+    wait(5s)
+    expect tab.texts(css("dialog .latest-entry")) == ["bo: The other side too", "olga: Thanks"]
+  })
+}
+
 test "a vehicle's problems are listed by urgency, counted, and move with it" with test_tabs {
   play(() => {
     town = Department()
