@@ -1,7 +1,7 @@
 import tasks
 import test_tabs { css }
 import server/scenarios { anonymous, kill, start, wait }
-import ./helpers { Department, refusal }
+import ./helpers { Department, posting, refusal }
 import ./main { play }
 
 with scenarios
@@ -179,6 +179,30 @@ test "a warning isn't hidden from someone who is marking a problem fixed by the 
     town.olga.send(Server.problems.add_update(pump, "Thanks"))
     wait(5s)
     expect tab.texts(css("dialog .latest-entry")) == ["bo: The other side too", "olga: Thanks"]
+  })
+}
+
+test "a dialog has the last note from before it opened, and each one since" with test_tabs {
+  set_time_limit(2m)
+  play(() => {
+    town = Department()
+    _ = town.assign(town.ann_id, posting(town.harbor, town.engine, 0h, 1h))
+    pump = town.report(town.engine, "Pump leaks")
+    tab = town.ann.open_tab(each("/", "/vehicles/{town.engine}"))
+    earlier = each(0, 2)
+    for i in 0..earlier {
+      town.bo.send(Server.problems.add_update(pump, "Earlier {i}"))
+    }
+
+    wait(5s)
+    tab.click("{each("Mark fixed", "Add update")}: Pump leaks")
+    var notes: List<Text> = if earlier > 0 { ["bo: Earlier 1"] } else { [] }
+    for i in 0..6 {
+      expect tab.texts(css("dialog .latest-entry")) == notes
+      town.bo.send(Server.problems.add_update(pump, "Later {i}"))
+      notes.push("bo: Later {i}")
+      wait(5s)
+    }
   })
 }
 
