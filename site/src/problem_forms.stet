@@ -58,11 +58,14 @@ pub table Step | label: Str   | question: Str {
   reopen       | "Reopen"     | "What's still wrong?"
 }
 
-// This repeats the latest entry, since the dialog may hide one that arrives while it's open.
+// This repeats the latest entry and each that arrives while it's open, since it may cover them.
 pub view StepDialog(step: Step, problem: Problem, on.save: Remark, on.close) {
+  var first_repeated = problem.entries.size - 1
+
   <FormDialog title={problem.title} on.close={on.close()}>
-    if problem.entries.last() is some(latest) and not latest.text.is_blank() {
-      <p class="muted latest-entry">"{latest.author}: {latest.text}"</p>
+    for i, entry in problem.entries key i {
+      if i < @first_repeated or entry.text.is_blank() { continue }
+      <p class="muted latest-entry">"{entry.author}: {entry.text}"</p>
     }
     <StepForm
       step={step}
