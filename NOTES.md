@@ -1,10 +1,16 @@
 # Notes
 
 ## Open questions
-- **Someone reads about a problem the evening before their shift, and it's fixed overnight. Should they be told?** The brief says that a problem raised and fixed during an absence is left out, so it's left out even then. It's still in the log.
+- **Someone reads about a problem the evening before their shift, and it's fixed overnight. Should they be told?** The brief says that a problem raised and fixed during an absence is left out, so it's left out even then. It vanishes from their briefing without a word, so they may go on working around it. It's still in the log.
 - **Is "last worked with either" one date or two?** We take it as two: one for the station, and one for the vehicle, wherever that was. With one, a day on Engine 4 across town would hide what's new at its station.
 - **Should only the crew on duty post and fix problems?** We let everyone in the department, so that a mechanic can, or someone who remembers on the way home.
-- **May an officer invite someone who has a colleague's name?** They may, since two people can share one. Each entry is saved under its writer's own account, but a log shows only names, so readers can't tell those two apart until one of them adds an initial.
+- **May an officer invite someone who has a colleague's name?** They may, since two people can share one. Each entry is saved under its writer's own account, but the logs, the roster and the roll call show only names, so readers can't tell those two apart until one of them adds an initial.
+- **Should only officers change people's names?** Today everyone changes their own. So someone can still pass for a colleague with a letter that looks the same, such as a Cyrillic "о", or hide behind a made-up name.
+- **Should a problem's urgency be able to rise?** Today a minor one that turns dangerous stays at the bottom of its section, and isn't among the roll call's safety notes, unless someone reports it again.
+- **Should officers be told of a shift that ended with notes unread?** Today the roll call drops an acknowledged shift when it ends, whatever was posted afterward.
+- **Should disabling someone remove their future shifts?** Today those stay, so the roster looks staffed and the roll call waits for someone who can't sign in.
+- **Should every acknowledgment of a shift be kept?** Today only the latest is. Someone who is moved, acknowledges there and is moved back has to acknowledge again, and is listed as having missed it if the shift is over.
+- **Is there a limit to what one person may write?** Today there's none, and a log is never trimmed. Each update saves its whole problem again, so one with a thousand long updates can add 15 seconds to a restart.
 
 ## Who may do what
 - A **visitor** sees only the sign-in form. People get in by invitation.
@@ -30,18 +36,18 @@
 - A problem's title and urgency stay as they were reported. A mistake is corrected by an update, or by marking the problem fixed.
 - An update and a reopening need a few words, and a fix doesn't. A fixed problem takes no updates until it's reopened.
 - Marking a problem fixed, or reopening it, is refused if someone has added to it since it was shown.
-- A shift lasts at most four days, and starts within two years of today. Past shifts can be recorded and corrected, which changes when someone last worked somewhere.
+- A shift lasts at most 96 hours, even when the clocks change, and starts within two years of today. Past shifts can be recorded and corrected, which changes when someone last worked somewhere.
 - A shift may have no vehicle, or one that's based at another station. That doesn't move the vehicle.
 - When an officer picks a crew, people who share a name are listed with their email addresses.
 - Up to 20 people can be given up to 60 shifts at a time. If one of those clashes, none is saved.
-- Someone who is disabled can't be given a shift, and keeps those that they have until an officer removes them. Withdrawing an invitation removes that person's shifts.
+- Someone who is disabled can't be given a shift, and keeps those that they have, which an officer can change or remove. Withdrawing an invitation removes that person's shifts.
 - Times are shown and entered in the device's time zone. A new crew's hours start out as 07:00 to 07:00, and a rotation keeps its hours when the clocks change.
 - The first screen is the briefing for the shift that you're on, or else your next. A shift that's over has none.
 - An absence runs from the end of your last shift with that station or vehicle to the start of this one. A shift that hasn't begun doesn't count as worked.
 - A problem that's fixed after your shift has begun is listed as fixed, even if it was raised while you were away.
 - A problem that was fixed when you left, and has been reopened since, is new.
 - A briefing can be acknowledged from 12 hours before its shift until that ends. Each shift needs its own acknowledgment, even if its briefing is empty.
-- An acknowledgment stops counting if an officer changes the shift's station, vehicle or start. It counts again if they change it back, and whatever was posted meanwhile is unread.
+- An acknowledgment stops counting if an officer changes the shift's station, vehicle or start. It counts again if they change it back before another is given, and whatever was posted meanwhile is unread.
 - A colleague's update, fix or reopening makes a problem unread again, and your own doesn't. What's unread stays so from one shift to the next, for as long as it's in your briefing.
 - A note that arrives while a briefing is open shows at once as "Just in". Acknowledging leaves it unread until the reader presses "Show me", or opens the briefing again.
 - The roll call lists those on duty and those who start within 12 hours. A shift that ended with no acknowledgment stays there for a day.
