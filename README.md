@@ -17,10 +17,10 @@ The numbers are those of the rules in NOTES.md.
 
 | Rule | Proved | Only tested |
 |-|-|-|
-| A briefing has what's new, what still stands and what was fixed (1 to 5) | Whatever the roster and the logs hold, a briefing that the server sends has each problem that belongs, once, in the right section and with all its entries, and has no other. Where a vehicle has been makes no difference | That the page draws it all, which is tried with 101 problems in each section and over 100 entries in one. The order within a section, and the cards and lists around it |
+| A briefing has what's new, what still stands and what was fixed (1 to 5) | Whatever the roster and the logs hold, a briefing that the server sends has each problem that belongs, once, in the right section and with all its entries, and has no other. Where a vehicle has been makes no difference | That the page draws it all, which is tried with 101 problems in each section and over 100 entries in one. Which station or vehicle it names, the order within a section, and the cards and lists around it |
 | An acknowledgment covers only what was on your screen (6) | The receipts that the page makes from a briefing are for just its entries. The server marks those and no others, and no mutation marks an entry before it's written. A colleague's entry is sent as unread until it's marked, whatever you write after it. The function that says when you're up to date never does while a note is unread | That the button sends the receipts of the briefing as it was opened or last asked for, and that the marks are drawn. Both are compared with a plain model |
-| An acknowledgment is accepted, and counts for its own shift | The server accepts one just if it's for your own shift, which is due and has the same station, vehicle and start, and its receipts are for entries in those logs. A shift shows as acknowledged just if its own person signed for that station, vehicle and start | That it outlasts a restart or a lost reply |
-| Officers see who hasn't acknowledged | A roll call that the server sends has every shift that's due or was missed in the last day, and no other. Each that's due has the right status, and says when it was acknowledged | That no shift is listed twice. The order, the counts of unread notes, "First time", and drawing it |
+| An acknowledgment is accepted, and counts for its own shift | The server accepts one just if it's for your own shift, which is due and has the same station, vehicle and start, and its receipts are for entries in those logs. A shift shows as acknowledged just if its own person's latest acknowledgment of it was for that station, vehicle and start | That it outlasts a restart or a lost reply |
+| Officers see who hasn't acknowledged | A roll call that the server sends has every shift that's due or was missed in the last day, and no other. Each that's due has the right status, and says when it was acknowledged | That no shift is listed twice. The order, the counts of unread notes, "First time", the names of stations and vehicles, and drawing it |
 | Nobody acknowledges for someone else (7) | For every mutation | |
 | Only you and officers can see what you've read and acknowledged (8) | It makes no difference to another firefighter's reply or refusal from any of the ten queries that src/privacy.stet lists. Only you or an officer can get the pass that it takes to read it | That mutations, and any query that isn't listed, give nothing away, and that the roll call refuses a firefighter |
 | Only officers change the roster, the stations and the vehicles (9), and nobody removes a station or a vehicle | For every mutation | |
@@ -30,7 +30,8 @@ The numbers are those of the rules in NOTES.md.
 Where the proofs stop:
 - That a briefing or a roll call is sent at all, and not refused, is only tested. So is that any mutation but an acknowledgment accepts a valid request.
 - They take Stet's store and sign-in on trust, including that a mutation's user is the one that its change is saved for.
-- The rules that are proved for every mutation are about changes, so they say nothing of rows that another release saved. They're also checked at run time. That only officers set someone else's name is only checked at run time.
+- The rules that are proved for every mutation are about changes, so they say nothing of rows that another release saved. They're also checked at run time. That only officers set someone else's name, and that no station or vehicle takes another's, are only checked at run time.
+- An entry is proved to be under its writer's account, but readers see only that account's name. That nobody can take a colleague's is only tested, and letters that look alike get past it.
 - Nothing hides how long a reply takes, or that open pages are told when something has been saved.
 - The server can't know that someone really read what they acknowledged.
 
