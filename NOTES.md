@@ -1,28 +1,20 @@
 # Notes
 
 ## Open questions
-- **Someone reads about a problem the evening before their shift, and it's fixed overnight. Should they be told?** The brief says that a problem raised and fixed during an absence is left out, so it's left out even then. It vanishes from their briefing without a word, so they may go on working around it. It's still in the log.
-- **Is "last worked with either" one date or two?** We take it as two: one for the station, and one for the vehicle, wherever that was. With one, a day on Engine 4 across town would hide what's new at its station.
-- **Should only the crew on duty post and fix problems?** We let everyone in the department, so that a mechanic can, or someone who remembers on the way home.
 - **May an officer invite someone who has a colleague's name?** They may, since two people can share one. Each entry is saved under its writer's own account, but the logs, the roster and the roll call show only names, so readers can't tell those two apart until one of them adds an initial.
 - **Should only officers change people's names?** Today everyone changes their own. So someone can still pass for a colleague with a letter that looks the same, such as a Cyrillic "о", or hide behind a made-up name.
-- **Should a problem's urgency be able to rise?** Today a minor one that turns dangerous stays at the bottom of its section, and isn't among the roll call's safety notes, unless someone reports it again.
-- **Should officers be told of a shift that ended with notes unread?** Today the roll call drops an acknowledged shift when it ends, whatever was posted afterward.
-- **Should disabling someone remove their future shifts?** Today those stay, so the roster looks staffed and the roll call waits for someone who can't sign in.
-- **Should every acknowledgment of a shift be kept?** Today only the latest is. Someone who is moved, acknowledges there and is moved back has to acknowledge again, and is listed as having missed it if the shift is over.
-- **Is there a limit to what one person may write?** Today there's none, and a log is never trimmed. Each update saves its whole problem again, so one with a thousand long updates can add 15 seconds to a restart.
 
 ## Who may do what
 - A **visitor** sees only the sign-in form. People get in by invitation.
-- A **firefighter** reads every log and the roster, reports problems, adds updates, marks problems fixed and reopens them. They read and acknowledge their own briefings.
+- A **firefighter** reads every log and the roster, reports problems, adds updates, marks problems fixed and reopens them, on duty or not. They read and acknowledge their own briefings.
 - An **officer** also keeps the roster, the stations and the vehicles, reads anyone's briefing, sees who hasn't acknowledged, and invites and disables firefighters.
 - An **admin** also gives out roles.
 
 ## Rules that always hold
 1. Every open problem with my station or my vehicle is in my briefing.
 2. It's "new" unless it was open when I last worked there, and then it "still stands". If I've never worked there, it's new.
-3. A problem that was open when I left, and has been fixed since, is listed as fixed.
-4. A problem that was raised and fixed entirely while I was away is left out.
+3. A problem that was open when I left, and has been fixed since, is listed as fixed. So is one that came and went while I was away, if I acknowledged or wrote a report, an update or a reopening in it that was made during that absence.
+4. Any other problem that came and went while I was away is left out, even if I opened a briefing that had it, or wrote its fix.
 5. A vehicle's problems follow it from station to station.
 6. My acknowledgment covers only what was on my screen. Whatever a colleague posted meanwhile stays unread.
 7. Nobody can acknowledge a briefing for me, not even an officer.
@@ -41,14 +33,15 @@
 - When an officer picks a crew, people who share a name are listed with their email addresses.
 - Up to 20 people can be given up to 60 shifts at a time. If one of those clashes, none is saved.
 - Someone who is disabled can't be given a shift, and keeps those that they have, which an officer can change or remove. Withdrawing an invitation removes that person's shifts.
+- Officers and admins see "Disabled" beside such a person on the roster and in every part of the roll call, until they're enabled again. Firefighters aren't told.
 - Times are shown and entered in the device's time zone. A new crew's hours start out as 07:00 to 07:00, and a rotation keeps its hours when the clocks change.
 - The first screen is the briefing for the shift that you're on, or else your next. A shift that's over has none.
-- An absence runs from the end of your last shift with that station or vehicle to the start of this one. A shift that hasn't begun doesn't count as worked.
+- An absence runs from the end of your last shift with that station or vehicle to the start of this one, so the station and the vehicle each have their own. If you've never worked with it, all earlier time is the absence. A shift that hasn't begun doesn't count as worked.
 - A problem that's fixed after your shift has begun is listed as fixed, even if it was raised while you were away.
 - A problem that was fixed when you left, and has been reopened since, is new.
 - A briefing can be acknowledged from 12 hours before its shift until that ends. Each shift needs its own acknowledgment, even if its briefing is empty.
 - An acknowledgment stops counting if an officer changes the shift's station, vehicle or start. It counts again if they change it back before another is given, and whatever was posted meanwhile is unread.
 - A colleague's update, fix or reopening makes a problem unread again, and your own doesn't. What's unread stays so from one shift to the next, for as long as it's in your briefing.
 - A note that arrives while a briefing is open shows at once as "Just in". Acknowledging leaves it unread until the reader presses "Show me", or opens the briefing again.
-- The roll call lists those on duty and those who start within 12 hours. A shift that ended with no acknowledgment stays there for a day.
+- The roll call lists those on duty and those who start within 12 hours. A shift that ended with no acknowledgment stays there for a day, and an acknowledged one leaves when it ends.
 - People can change their own name, though not to a colleague's, however it's spaced or capitalized, nor to one with an invisible character. Their old entries then show the new one.
