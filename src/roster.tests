@@ -279,3 +279,64 @@ fn send_across_town(town: Department, vehicle_id: Str) {
   base = town.olga.send(Server.vehicles.one(vehicle_id)).station_id
   town.move(vehicle_id, if base == town.harbor { town.hilltop } else { town.harbor })
 }
+
+// ## Over midnight
+
+const until_three_to_midnight = 14h + 57m
+
+fn hours_of(town: Department, name: Str) -> List<Posting> {
+  this_week(town).filter(shift => shift.person == name).map(shift => shift.posting)
+}
+
+test "a crew that's being entered at midnight is saved for the day that the form had"
+    with test_tabs {
+  play(() => {
+    town = Department()
+    wait(until_three_to_midnight)
+    tab = town.olga.open_tab("/roster")
+    start_crew(tab, "Harbor", ["ann"])
+    wait(5m)
+    expect tab.is_visible("New crew at Harbor")
+    expect [tab.value("Starts"), tab.value("Ends")] == ["2027-03-01T07:00", "2027-03-02T07:00"]
+    tab.click("Add")
+    expect hours_of(town, "ann") == [posting(town.harbor, town.engine, -2h, 22h)]
+  })
+}
+
+test "a shift that's being changed at midnight keeps the end that was typed" with test_tabs {
+  play(() => {
+    town = Department()
+    _ = town.assign(town.ann_id, posting(town.harbor, town.engine, -2h, 10h))
+    wait(until_three_to_midnight)
+    tab = town.olga.open_tab("/roster")
+    tab.click("Options for ann")
+    tab.click("Change this shift")
+    tab.type("Ends", "2027-03-01T21:00")
+    wait(5m)
+    expect tab.is_visible("ann's shift") and tab.value("Ends") == "2027-03-01T21:00"
+    tab.click("Save")
+    expect hours_of(town, "ann") == [posting(town.harbor, town.engine, -2h, 12h)]
+  })
+}
+
+test "a shift that's being changed stays open when a colleague puts it in another crew"
+    with test_tabs {
+  play(() => {
+    town = Department()
+    shift = town.assign(town.ann_id, posting(town.harbor, town.engine, -2h, 10h))
+    tab = town.olga.open_tab("/roster")
+    tab.click("Options for ann")
+    tab.click("Change this shift")
+    tab.type("Ends", "2027-03-01T21:00")
+    moved = posting(town.hilltop, town.ladder, -2h, 10h)
+    _ = town.olga.send(Server.roster.update(shift.id, Edit.of(shift.posting, moved)))
+    wait(5s)
+    expect tab.is_visible("ann's shift") and tab.value("Ends") == "2027-03-01T21:00"
+
+    // The first press points out their change.
+    tab.click("Save")
+    expect hours_of(town, "ann") == [moved]
+    tab.click("Save")
+    expect hours_of(town, "ann") == [posting(town.hilltop, town.ladder, -2h, 12h)]
+  })
+}
