@@ -1,6 +1,7 @@
 import tasks
 import test_tabs { BrowserTab, css, open_blank_tab, role }
-import server/scenarios { wait }
+import time
+import server/scenarios { move_clock, wait }
 import ../share/vocabulary { Name }
 import ./account { sign_in_by_form }
 import ./helpers { Department, posting, refusal, scene_time }
@@ -338,5 +339,88 @@ test "a shift that's being changed stays open when a colleague puts it in anothe
     expect hours_of(town, "ann") == [moved]
     tab.click("Save")
     expect hours_of(town, "ann") == [posting(town.hilltop, town.ladder, -2h, 12h)]
+  })
+}
+
+type RosterForm = new_crew | change
+
+// The last two are a colleague's changes to Ann's shift.
+type Upheaval = minutes_pass | day_passes | other_station | other_vehicle
+type Upheavals = List<Upheaval> where it.size <= 5
+
+test "whatever happens to the roster behind a form, it keeps what it holds and saves that" (
+  upheavals: Upheavals,
+) with test_tabs {
+  set_time_limit(5m)
+  play(() => {
+    (town, form) = (Department(), each(RosterForm.new_crew, RosterForm.change))
+    var saved = posting(town.harbor, town.engine, -2h, 10h)
+    id = town.assign(town.ann_id, saved).id
+    move_clock(until_three_to_midnight)
+    tab = town.olga.open_tab("/roster")
+    if form is :new_crew {
+      start_crew(tab, "Hilltop", ["bo"])
+    } else {
+      tab.click("Options for ann")
+      tab.click("Change this shift")
+    }
+
+    tab.type("Ends", "2027-03-01T21:00")
+    for upheaval in upheavals {
+      var changed = copy saved
+      match upheaval {
+        :minutes_pass => wait(5m)
+        :day_passes => move_clock(24h)
+        :other_station => changed.station_id = if saved.station_id == town.harbor {
+          town.hilltop
+        } else {
+          town.harbor
+        }
+        :other_vehicle => changed.vehicle_id = if saved.vehicle_id is none {
+          town.engine
+        } else {
+          none
+        }
+      }
+
+      saved = town.olga.send(Server.roster.update(id, Edit.of(saved, changed)))
+      wait(61s)
+      expect tab.count(css("dialog form")) == 1
+      expect [tab.value("Starts"), tab.value("Ends")] == ["2027-03-01T07:00", "2027-03-01T21:00"]
+    }
+
+    if form is :new_crew {
+      tab.click("Add")
+      expect hours_of(town, "bo") == [posting(town.hilltop, town.ladder, -2h, 12h)]
+    } else {
+      tab.click("Save")
+
+      // If a colleague has changed the shift, the first press only points that out.
+      is_disturbed = upheavals.any(it => it is :other_station | :other_vehicle)
+      if is_disturbed and tab.is_visible("Save") { tab.click("Save") }
+      expect hours_of(town, "ann") == [Posting { ..saved, ends: scene_time(12h) }]
+    }
+
+    wait(61s)
+    expect tab.attribute(css(".week [aria-current]"), "href")
+      == "/roster?day={time.date(Clock.now())}"
+  })
+}
+
+test "with no form open, the roster moves on to the new day" with test_tabs {
+  play(() => {
+    town = Department()
+    _ = town.assign(town.ann_id, posting(town.harbor, town.engine, -2h, 10h))
+    _ = town.assign(town.bo_id, posting(town.harbor, town.engine, 22h, 34h))
+    wait(until_three_to_midnight)
+    tab = town.olga.open_tab("/roster")
+    if each(false, true) {
+      start_crew(tab, "Harbor", [])
+      tab.click("Cancel")
+    }
+
+    expect tab.texts(css("hgroup p, .person")) == ["Monday, March 1, 2027", "ann"]
+    wait(5m)
+    expect tab.texts(css("hgroup p, .person")) == ["Tuesday, March 2, 2027", "bo"]
   })
 }
