@@ -35,6 +35,7 @@
 - Someone who is disabled can't be given a shift, and keeps those that they have, which an officer can change or remove. Withdrawing an invitation removes that person's shifts.
 - Officers and admins see "Disabled" beside such a person on the roster and in every part of the roll call, until they're enabled again. Firefighters aren't told.
 - Times are shown and entered in the device's time zone. A new crew's hours start out as 07:00 to 07:00, and a rotation keeps its hours when the clocks change.
+- A form on the roster stays open, with all that it holds, over midnight and whatever a colleague does to its shift. Saving is refused if they've removed that shift, or moved it off the day that's shown. Today's roster moves on to the new day once no form is open.
 - The first screen is the briefing for the shift that you're on, or else your next. A shift that's over has none.
 - An absence runs from the end of your last shift with that station or vehicle to the start of this one, so the station and the vehicle each have their own. If you've never worked with it, all earlier time is the absence. A shift that hasn't begun doesn't count as worked.
 - A problem that's fixed after your shift has begun is listed as fixed, even if it was raised while you were away.

@@ -281,7 +281,7 @@ fn send_across_town(town: Department, vehicle_id: Str) {
   town.move(vehicle_id, if base == town.harbor { town.hilltop } else { town.harbor })
 }
 
-// ## Over midnight
+// ## While a form is open
 
 const until_three_to_midnight = 14h + 57m
 
@@ -339,6 +339,22 @@ test "a shift that's being changed stays open when a colleague puts it in anothe
     expect hours_of(town, "ann") == [moved]
     tab.click("Save")
     expect hours_of(town, "ann") == [posting(town.hilltop, town.ladder, -2h, 12h)]
+  })
+}
+
+test "a form whose shift a colleague has removed stays open, and says so" with test_tabs {
+  play(() => {
+    town = Department()
+    shift = town.assign(town.ann_id, posting(town.harbor, town.engine, -2h, 10h))
+    tab = town.olga.open_tab("/roster")
+    tab.click("Options for ann")
+    tab.click("Change this shift")
+    tab.type("Ends", "2027-03-01T21:00")
+    town.olga.send(Server.roster.remove(Seen.of(shift), false))
+    wait(5s)
+    tab.click("Save")
+    expect tab.has_text(css("dialog"), "That shift is no longer on the roster.")
+    expect this_week(town).is_empty()
   })
 }
 

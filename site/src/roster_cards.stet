@@ -2,18 +2,20 @@
 import avatar { Avatar }
 import calls
 import icons { Icon }
-import time
 import widgets/dialog
 import widgets/menus
 import ../../src/roster { Shift }
 import ../../src/stations { Station }
-import ./shift_forms { EditShiftDialog, NewCrewDialog }
 import ./symbols { SubjectIcon }
 import ./times
 
-pub view StationRoster(station: Station, day: time.Date, shifts: List<Shift>, is_officer: Bool) {
-  var is_adding = false
-
+pub view StationRoster(
+  station: Station,
+  shifts: List<Shift>,
+  is_officer: Bool,
+  on.add,
+  on.change: Shift,
+) {
   <article class="card station">
     <div class="log-link">
       <SubjectIcon kind={none}/>
@@ -24,7 +26,7 @@ pub view StationRoster(station: Station, day: time.Date, shifts: List<Shift>, is
         <h3>{crew[0].vehicle else "Station duties"}</h3>
         <small class="muted">{times.hours(crew[0].posting)}</small>
         <ul>
-          for shift in crew { <CrewMember shift={shift} is_officer={is_officer}/> }
+          for shift in crew { <CrewMember shift={shift} is_officer={is_officer} on.change={on.change(shift)}/> }
         </ul>
       </div>
     }
@@ -33,15 +35,12 @@ pub view StationRoster(station: Station, day: time.Date, shifts: List<Shift>, is
       <button
         class="ghost small"
         aria-label="Add a crew to {station.name}"
-        on.click={@is_adding = true}
+        on.click={on.add()}
       >
         <Icon name={icons.plus}/>"Add a crew"
       </button>
     }
   </article>
-  if @is_adding {
-    <NewCrewDialog station={station} day={day} on.close={@is_adding = false}/>
-  }
 }
 
 // A crew is the people who share a vehicle and the same hours.
@@ -55,9 +54,8 @@ fn crews(shifts: [Shift]) -> List<List<Shift>> {
   found.values()
 }
 
-view CrewMember(shift: Shift, is_officer: Bool) {
+view CrewMember(shift: Shift, is_officer: Bool, on.change) {
   live decision = calls.deciding_on(shift)
-  var is_editing = false
 
   fn remove(with_repeats: Bool) {
     which = if with_repeats { "{shift.later_repeats + 1} shifts" } else { "this shift" }
@@ -73,7 +71,7 @@ view CrewMember(shift: Shift, is_officer: Bool) {
     if is_officer {
       <menus.Menu class="ghost icon small" aria-label="Options for {shift.person}">
         view label() { <Icon name={icons.ellipsis}/> }
-        <menus.MenuItem on.click={@is_editing = true}>"Change this shift"</menus.MenuItem>
+        <menus.MenuItem on.click={on.change()}>"Change this shift"</menus.MenuItem>
         <menus.MenuItem on.click={await remove(false)}>"Remove this shift"</menus.MenuItem>
         if shift.later_repeats > 0 {
           <menus.MenuItem on.click={await remove(true)}>
@@ -81,9 +79,6 @@ view CrewMember(shift: Shift, is_officer: Bool) {
           </menus.MenuItem>
         }
       </menus.Menu>
-    }
-    if @is_editing {
-      <EditShiftDialog shift={shift} on.close={@is_editing = false}/>
     }
   </li>
 }

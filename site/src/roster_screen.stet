@@ -4,11 +4,14 @@ import icons { Icon }
 import locale
 import time
 import ../../src/account
-import ../../src/roster
-import ../../src/stations
+import ../../src/roster { Shift }
+import ../../src/stations { Station }
 import ./layout { Shell }
 import ./roster_cards { StationRoster }
+import ./shift_forms { EditShiftDialog, NewCrewDialog }
 import ./times
+
+type RosterForm = new_crew(Station, time.Date) | change(Shift)
 
 view RosterScreen(day: time.Date? = none) at "/roster" in Shell {
   live all_stations = await Server.stations.list()
@@ -18,11 +21,17 @@ view RosterScreen(day: time.Date? = none) at "/roster" in Shell {
   live midnight = times.at_hour(@chosen, 0)
   live shifts = Server.roster.between(@midnight, times.days_later(@midnight, 1))
 
-  // A station's screen may stay open overnight.
+  // The cards and their rows come and go, and would take a form of their own with them.
+  var open_form: RosterForm? = none
+
+  // A station's screen may stay open overnight. It waits for a form to close, so that a shift
+  // that's being changed stays among those that it follows.
   task follow_date {
+    run while @open_form is none
+
     loop {
-      await sleep(1m)
       @today = times.day_of(Clock.now())
+      await sleep(1m)
     }
   }
 
@@ -40,12 +49,20 @@ view RosterScreen(day: time.Date? = none) at "/roster" in Shell {
       for station in @all_stations {
         <StationRoster
           station={station}
-          day={@chosen}
           shifts={shifts.filter(shift => shift.posting.station_id == station.id)}
           is_officer={@is_officer}
+          on.add={@open_form = :new_crew(station, @chosen)}
+          on.change={@open_form = :change(value)}
         />
       }
     </div>
+  }
+  if @open_form is some(:new_crew(station, start_day)) {
+    <NewCrewDialog station={station} day={start_day} on.close={@open_form = none}/>
+  } else if @open_form is some(:change(opened)) {
+    // If a colleague has taken it off this day, the form stays, and saving says what's wrong.
+    latest = (@shifts else []).first_where(shift => shift.id == opened.id) else opened
+    <EditShiftDialog shift={latest} on.close={@open_form = none}/>
   }
 }
 
