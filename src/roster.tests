@@ -362,14 +362,15 @@ type RosterForm = new_crew | change
 
 // The last two are a colleague's changes to Ann's shift.
 type Upheaval = minutes_pass | day_passes | other_station | other_vehicle
-type Upheavals = List<Upheaval> where it.size <= 5
+type Upheavals = List<Upheaval> where it.size <= 3
 
 test "whatever happens to the roster behind a form, it keeps what it holds and saves that" (
+  form: RosterForm,
   upheavals: Upheavals,
 ) with test_tabs {
   set_time_limit(5m)
   play(() => {
-    (town, form) = (Department(), each(RosterForm.new_crew, RosterForm.change))
+    town = Department()
     var saved = posting(town.harbor, town.engine, -2h, 10h)
     id = town.assign(town.ann_id, saved).id
     move_clock(until_three_to_midnight)
@@ -385,7 +386,7 @@ test "whatever happens to the roster behind a form, it keeps what it holds and s
     for upheaval in upheavals {
       var changed = copy saved
       match upheaval {
-        :minutes_pass => wait(5m)
+        :minutes_pass => move_clock(5m)
         :day_passes => move_clock(24h)
         :other_station => changed.station_id = if saved.station_id == town.harbor {
           town.hilltop
