@@ -3,9 +3,10 @@ import test_tabs { BrowserTab, open_tab }
 import server/scenarios {
   Checkpoint, Reply, TestClient, anonymous, as_user, becomes_true, checkpoint, last_as_reply,
 }
-import ./helpers { refusal }
+import ./helpers { Department, refusal }
 import ./main { play }
 import ./people { invited }
+import ./problems
 
 // `Server.FILE.NAME(…)` makes the call that the page would. A client's `send` sends it and returns
 // the result, or fails as it would on the page. `post_call` returns the whole reply.
@@ -95,5 +96,23 @@ test "nobody can take a colleague's name by spacing it out, or writing it from r
     // A browser draws this as "Bo Diaz".
     expect refusal(ann, Server.account.rename(Edit.of("ann", "\u{202e}zaiD oB\u{202c}")))
       .starts_with("That name has a character that can't be seen")
+  })
+}
+
+test "a firefighter can't write as a colleague, or under a made-up name" with scenarios {
+  play(() => {
+    town = Department()
+    town.olga.send(Server.people.invite("Bo Diaz", "diaz@example.com", :firefighter))
+    _ = town.ann.send(Server.problems.report(:vehicle(town.engine), problems.Report {
+      title: "Pump out",
+      details: "",
+      urgency: :minor,
+    }))
+
+    // The first has a Cyrillic o.
+    borrowed: UserName = each("B\u{43e} Diaz", "The mechanic")
+    _ = town.ann.post_call(Server.account.rename(Edit.of("ann", borrowed)))
+    log = town.bo.send(Server.problems.logbook(:vehicle(town.engine), none))
+    expect log.open[0].entries[0].author == "ann"
   })
 }

@@ -1,6 +1,7 @@
 import test_tabs { css, open_tab }
-import server/scenarios { TestClient, anonymous, checkpoint }
+import server/scenarios { TestClient, anonymous, checkpoint, wait }
 import ./account { mailed_code, signed_in }
+import ./helpers { refusal }
 import ./main { play }
 import ./people
 import ./reset
@@ -61,5 +62,23 @@ test "an admin can disable another, even the first, but not themselves" with sce
     ann.send(Server.people.set_disabled(id_of(ann, "admin"), true))
     expect first.send(Server.people.list()) fails e and e.kind is :signed_out
     expect ann.send(Server.people.set_disabled(ann_id, true)) fails e and e.kind is :forbidden
+  })
+}
+
+test "nobody is invited under a colleague's name, even a disabled one's" with scenarios {
+  play(() => {
+    (olga, _) = invited("olga", :officer)
+    olga.send(Server.people.invite("Bo Diaz", "bo@example.com", :firefighter))
+    if each(false, true) {
+      olga.send(Server.people.set_disabled(id_of(olga, "bo"), true))
+    }
+
+    since = checkpoint()
+    expect refusal(olga, Server.people.invite("BoDiaz", "new@example.com", :firefighter))
+      .starts_with("A colleague has that name")
+    wait(1m)
+    expect since.outgoing_calls("MAIL new@example.com").is_empty()
+    expect olga.send(Server.people.list()).map(person => person.name).sorted()
+      == ["Admin", "Bo Diaz", "olga"]
   })
 }
