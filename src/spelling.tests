@@ -70,6 +70,15 @@ test "wherever a name is chosen, one that's taken is refused however it's typed"
 
     expect refusal(town.ann, Server.account.rename(Edit.of("ann", disguised("olga", disguises))))
       .starts_with("A colleague has that name")
+
+    // Dee has yet to accept, and Bo is disabled.
+    town.olga.send(Server.people.invite("Dee Fox", "dee@example.com", :firefighter))
+    town.olga.send(Server.people.set_disabled(town.bo_id, true))
+    for taken in ["olga", "Dee Fox", "bo"] {
+      name = disguised(taken, disguises)
+      expect refusal(town.olga, Server.people.invite(name, "new@example.com", :firefighter))
+        .starts_with("A colleague has that name")
+    }
   })
 }
 

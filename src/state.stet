@@ -64,8 +64,9 @@ pub State is saved_state.Stored {
     State { names, stations, vehicles, problems, shifts, entries_seen, acknowledgments } = after
 
     is_officer = tx.role >= Role.officer.rank()
-    only_own_name = names.all_changes(before.names, (member_id, _, _) => member_id == tx.user_id)
-    tx.guard_rule("only officers can set someone else's name", is_officer or only_own_name)
+    same_names = names.all_changes(before.names, (_, _, _) => false)
+    kept_names = tx.keeps_rule("only officers give or change a name", is_officer or same_names)
+    proved require kept_names
 
     same_fleet = stations.all_changes(before.stations, (_, _, _) => false)
       and vehicles.all_changes(before.vehicles, (_, _, _) => false)

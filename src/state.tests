@@ -10,6 +10,7 @@ pub fn empty_state() -> State { State {} }
 
 fn sample_state() -> State {
   var sample = State {}
+  sample.names.insert("ann", "Ann")
   sample.stations.insert("harbor", Station { name: "Harbor" })
   sample.vehicles.insert("ladder", Vehicle {
     name: "Ladder 2",
@@ -56,9 +57,10 @@ fn is_allowed(user_id: Str, make_edit: fn(edit State)) -> Bool {
   tx.broken_rule is none
 }
 
-test "only officers can set someone else's name" {
-  expect is_allowed(each("ann", "olga"), current => current.names.put("ann", "Annie"))
-  expect not is_allowed("bo", current => current.names.put("ann", "Annie"))
+test "only officers give or change a name, even one's own" {
+  who = each("ann", "bo", "olga")
+  expect is_allowed(who, current => current.names.put("ann", "Annie")) == (who == "olga")
+  expect is_allowed(who, current => current.names.put("cy", "Cy")) == (who == "olga")
 }
 
 test "only officers change the stations" {
