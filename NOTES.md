@@ -1,14 +1,13 @@
 # Notes
 
 ## Open questions
-- **May an officer invite someone who has a colleague's name?** They may, since two people can share one. Each entry is saved under its writer's own account, but the logs, the roster and the roll call show only names, so readers can't tell those two apart until one of them adds an initial.
-- **Should only officers change people's names?** Today everyone changes their own. So someone can still pass for a colleague with a letter that looks the same, such as a Cyrillic "о", or hide behind a made-up name.
+There are none.
 
 ## Who may do what
 - A **visitor** sees only the sign-in form. People get in by invitation.
 - A **firefighter** reads every log and the roster, reports problems, adds updates, marks problems fixed and reopens them, on duty or not. They read and acknowledge their own briefings.
-- An **officer** also keeps the roster, the stations and the vehicles, reads anyone's briefing, sees who hasn't acknowledged, and invites and disables firefighters.
-- An **admin** also gives out roles.
+- An **officer** also keeps the roster, the stations and the vehicles, reads anyone's briefing, sees who hasn't acknowledged, and invites, renames and disables firefighters.
+- An **admin** also gives out roles, and can rename anyone, themselves included.
 
 ## Rules that always hold
 1. Every open problem with my station or my vehicle is in my briefing.
@@ -22,6 +21,7 @@
 9. Only officers change the roster, the stations and the vehicles.
 10. Nobody is on two shifts at once.
 11. Nothing in a log is ever rewritten or removed, and each entry has its real author and time.
+12. Only officers and admins give or change anyone's name.
 
 ## Other rules
 - Two stations can't share a name, nor two vehicles a call sign, whatever their case, spacing or invisible characters. Neither can be deleted, since logs and shifts refer to them.
@@ -45,4 +45,7 @@
 - A colleague's update, fix or reopening makes a problem unread again, and your own doesn't. What's unread stays so from one shift to the next, for as long as it's in your briefing.
 - A note that arrives while a briefing is open shows at once as "Just in". Acknowledging leaves it unread until the reader presses "Show me", or opens the briefing again.
 - The roll call lists those on duty and those who start within 12 hours. A shift that ended with no acknowledgment stays there for a day, and an acknowledged one leaves when it ends.
-- People can change their own name, though not to a colleague's, however it's spaced or capitalized, nor to one with an invisible character. Their old entries then show the new one.
+- Names are changed on the People screen, and old entries then show the new one. "Your account" says who can change yours.
+- A renaming or an invitation is refused if the name has an invisible character, or is someone else's, whatever its case or spacing. Invited and disabled people's names count. Letters that only look alike still differ.
+- People who already share a name keep it, and can be invited again under it, spelled exactly as it's saved. Inviting an address again under another name is a renaming.
+- Each admin that ADMIN_EMAIL adds is called "Admin" until they're renamed, even if someone else is.

@@ -7,7 +7,7 @@ A fire station log. Crews post problems with a station or a vehicle and mark the
     stet build
     SMTP=log ADMIN_EMAIL=you@example.com ADMIN_PASSWORD=… tmp/main
 
-Sign in at http://127.0.0.1:8080. Add stations and vehicles, invite people, and put them on the roster. Nobody can join uninvited, and `SMTP=log` prints each invitation's link in place of mailing it. Admins give out roles, and can demote or disable each other.
+Sign in at http://127.0.0.1:8080. Add stations and vehicles, invite people, and put them on the roster. Nobody can join uninvited, and `SMTP=log` prints each invitation's link in place of mailing it. Officers rename firefighters on the People screen. Admins rename anyone, give out roles, and can demote or disable each other.
 
 To check a change, run `stet prove --thorough` and `stet test --thorough --scripts`. The tests need Node 22.15 or later, and one needs Chromium.
 
@@ -26,12 +26,13 @@ The numbers are those of the rules in NOTES.md.
 | Only officers change the roster, the stations and the vehicles (9), and nobody removes a station or a vehicle | For every mutation | |
 | Nobody is given two shifts at once (10) | For every mutation | |
 | A log is only added to, under the writer's own account and at the server's time (11) | For every mutation | That it saves what was typed, and the log's own screens |
+| Only officers and admins give or change a name (12) | For every mutation | That an officer can rename only firefighters |
 
 Where the proofs stop:
 - That a briefing or a roll call is sent at all, and not refused, is only tested. So is that any mutation but an acknowledgment accepts a valid request.
 - They take Stet's store and sign-in on trust, including that a mutation's user is the one that its change is saved for.
-- The rules that are proved for every mutation are about changes, so they say nothing of rows that another release saved. They're also checked at run time. That only officers set someone else's name, and that no station or vehicle takes another's, are only checked at run time.
-- An entry is proved to be under its writer's account, but readers see only that account's name. That nobody can take a colleague's is only tested, and letters that look alike get past it.
+- The rules that are proved for every mutation are about changes, so they say nothing of rows that another release saved. They're also checked at run time. That no station or vehicle takes another's name is only checked at run time.
+- An entry is proved to be under its writer's account, but readers see only that account's name. That nobody is given a colleague's is only tested. An officer can still give a name that only looks like another, as with a Cyrillic "о", since the app doesn't guess at letters that look alike.
 - Nothing hides how long a reply takes, or that open pages are told when something has been saved.
 - The server can't know that someone really read what they acknowledged.
 

@@ -20,6 +20,22 @@ pub fn State.shift(self, id: Str) -> Shift {
   @shifts.get(id) else fail calls.not_found("That shift is no longer on the roster.")
 }
 
+// ## Names
+
+// Takes the ranks of the caller and of the person who would be renamed, who may be the same.
+pub fn may_rename(rank: Int, their_rank: Int) -> Bool {
+  rank >= Role.admin.rank() or their_rank < Role.officer.rank() <= rank
+}
+
+pub fn State.name_to_change(self, tx: saved_state.Tx, id: Str) -> UserName {
+  member = tx.members.get(id) else fail calls.not_found("There's no such person.")
+  if not may_rename(tx.role, member.role) {
+    fail calls.forbidden("Only an admin can rename an officer or an admin.")
+  }
+
+  @names.get(id) else panic("every account has a name")
+}
+
 // ## Briefings
 
 // Permission to see one person's briefings, and what they've read and acknowledged. Only this

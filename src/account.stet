@@ -1,40 +1,17 @@
 // Joining, signing in, and a user's own account.
-import calls { Edit }
+import calls
 import server/backend { Password, Session, User }
 import ../share/joining { anyone_may_join }
 import ./account_mail
 import ./roles { Role }
-import ./spelling
 import ./state { database, State }
 
 pub type UserName = state.UserName
 
 pub fn name_of(db: State, user_id: Str) -> Text { db.names.get(user_id) else "" }
 
-export query my_name(user: User, db: State) -> UserName { own_name(db, user) }
-
-fn own_name(db: State, user: User) -> UserName {
+export query my_name(user: User, db: State) -> UserName {
   db.names.get(user.id) else panic("every account has a name")
-}
-
-export mutation rename(user: User, edit db: State, change: Edit<UserName>) -> UserName {
-  name = change.over(own_name(db, user))
-
-  // Otherwise they could write in a log under a colleague's name.
-  wanted = spelling.key_of(name)
-  is_taken = db.names.all()
-    .to_list()
-    .any(((id, other)) => id != user.id and spelling.key_of(other) == wanted)
-  if is_taken {
-    fail calls.invalid("A colleague has that name. Add an initial to tell you apart.")
-  }
-
-  if spelling.has_hidden_character(name) {
-    fail calls.invalid("That name has a character that can't be seen. Clear it, and type it again.")
-  }
-
-  db.names.put(user.id, name)
-  name
 }
 
 export query is_officer(user: User) -> Bool { user.role >= Role.officer.rank() }
@@ -56,6 +33,8 @@ export mutation join(
   if not anyone_may_join { fail calls.forbidden("You need an invitation to join.") }
   account_mail.check_can_send()
   backend.sign_up_with_code(edit session, email, password, code, database, (draft, user) => {
+    // The proof that only officers give a name sees just this transaction.
+    if not anyone_may_join { panic("that was refused above") }
     draft.state.names.insert(user.id, name)
   })
 }

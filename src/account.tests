@@ -1,9 +1,10 @@
 // Scenes get their users from `joined` and `signed_in`, and from people.tests.
-import test_tabs { BrowserTab, open_tab }
+import calls { Edit }
+import test_tabs { BrowserTab, css, open_tab }
 import server/scenarios {
   Checkpoint, Reply, TestClient, anonymous, as_user, becomes_true, checkpoint, last_as_reply,
 }
-import ./helpers { Department, refusal }
+import ./helpers { Department }
 import ./main { play }
 import ./people { invited }
 import ./problems
@@ -67,35 +68,21 @@ test "nobody joins without the code that was mailed to their address" with scena
   })
 }
 
-test "the first admin can give themselves a real name" with scenarios, test_tabs {
+test "your account shows your name, and says who can change it" with scenarios, test_tabs {
   play(() => {
-    admin = signed_in("admin")
-    tab = admin.open_tab("/account")
-    tab.type("Name", "Chief Ortiz")
-    tab.click("Change name")
-    expect admin.send(Server.account.my_name()) == "Chief Ortiz"
-  })
-}
-
-test "nobody can take a colleague's name" with scenarios {
-  play(() => {
-    (ann, _) = (joined("ann"), joined("bo"))
-    expect ann.send(Server.account.rename(Edit.of("ann", " Bo"))) fails e
-      and e.message.contains("A colleague has that name")
-  })
-}
-
-test "nobody can take a colleague's name by spacing it out, or writing it from right to left"
-    with scenarios {
-  play(() => {
-    (ann, bo) = (joined("ann"), joined("bo"))
-    _ = bo.send(Server.account.rename(Edit.of("bo", "Bo Diaz")))
-    expect refusal(ann, Server.account.rename(Edit.of("ann", "Bo  Diaz")))
-      .starts_with("A colleague has that name")
-
-    // A browser draws this as "Bo Diaz".
-    expect refusal(ann, Server.account.rename(Edit.of("ann", "\u{202e}zaiD oB\u{202c}")))
-      .starts_with("That name has a character that can't be seen")
+    for (person, name, who) in [
+      (joined("ann"), "ann", "Only an officer or an admin can change your name."),
+      (invited("olga", :officer).0, "olga", "Only an admin can change your name."),
+      (
+        signed_in("admin"),
+        "Admin",
+        "You or another admin can change your name on the People screen.",
+      ),
+    ] {
+      tab = person.open_tab("/account")
+      expect tab.texts(css("#your-name hgroup > *")) == [name, who]
+      expect tab.count(css("input:not([type=password])")) == 0
+    }
   })
 }
 
@@ -111,7 +98,8 @@ test "a firefighter can't write as a colleague, or under a made-up name" with sc
 
     // The first has a Cyrillic o.
     borrowed: UserName = each("B\u{43e} Diaz", "The mechanic")
-    _ = town.ann.post_call(Server.account.rename(Edit.of("ann", borrowed)))
+    expect town.ann.send(Server.people.rename(town.ann_id, Edit.of("ann", borrowed))) fails e
+      and e.kind is :forbidden
     log = town.bo.send(Server.problems.logbook(:vehicle(town.engine), none))
     expect log.open[0].entries[0].author == "ann"
   })

@@ -1,9 +1,10 @@
 // What staff and admins do to other people's accounts. Each can change those of a lower rank, and
 // admins can also demote or disable each other. Nobody can change their own, so an admin is always
-// left.
+// left. Names have a rule of their own, which is `may_rename`.
 //
 // Nothing here sets a password or an address, since whoever can do that can sign in as anyone, and
 // read what's private to them. People choose their own passwords, by a link that's mailed to them.
+import calls { Edit }
 import server/backend { After, Staff, Tx }
 import server/members
 import server/password_reset
@@ -29,19 +30,21 @@ pub fn add_first_admin() {
 
 pub data Person {
   key id: Text,
-  name: Text,
+  name: UserName,
   has_namesake: Bool,
   email: Text,
   role: Role,
   is_invited: Bool,
   is_disabled: Bool,
   may_change: Bool,
+  may_rename: Bool,
 }
 
 export query list(staff: Staff) -> List<Person> {
+  // Someone has no name if their invitation was withdrawn between these two reads.
   named = database.members()
     .list().items
-    .map(member => (member, account.name_of(database.state(), member.id)))
+    .filter_map(member => (member, try database.state().names.get(member.id)))
   var holders = Map<Text, Int>()
   for (_, name) in named { holders.get_or_insert(spelling.key_of(name), 0) += 1 }
   named.map(((member, name)) => Person {
@@ -54,6 +57,7 @@ export query list(staff: Staff) -> List<Person> {
     is_disabled: member.disabled,
     may_change: member.role < staff.role
       or (member.role == staff.role and staff.role >= Role.admin.rank() and member.id != staff.id),
+    may_rename: state.may_rename(staff.role, member.role),
   })
 }
 
@@ -72,8 +76,40 @@ Invitation is backend.Change {
     if @role is not :firefighter { roles.check_at_least(staff.role, :admin) }
     member = password_reset.invite(edit tx, @email, members.as_staff(staff), database)
     members.set_role(edit tx, member.id, @role.rank(), members.as_staff(staff), database)
-    db.names.put(member.id, @name)
+    give_name(edit db, member.id, @name)
   }
+}
+
+export mutation rename(
+  _: Staff,
+  edit db: State,
+  edit tx: Tx,
+  id: Text,
+  change: Edit<UserName>,
+) -> UserName {
+  name = change.over(db.name_to_change(tx, id))
+  give_name(edit db, id, name)
+  name
+}
+
+// A log shows only its writers' names, so nobody is given one that reads as a colleague's.
+fn give_name(edit db: State, id: Str, name: UserName) {
+  // They keep the one that they have, even if it's from before these checks.
+  if db.names.get(id) == name { return }
+
+  wanted = spelling.key_of(name)
+  is_taken = db.names.all()
+    .to_list()
+    .any(((other_id, other)) => other_id != id and spelling.key_of(other) == wanted)
+  if is_taken {
+    fail calls.invalid("A colleague has that name. Add an initial to tell them apart.")
+  }
+
+  if spelling.has_hidden_character(name) {
+    fail calls.invalid("That name has a character that can't be seen. Clear it, and type it again.")
+  }
+
+  db.names.put(id, name)
 }
 
 // Removes someone who hasn't accepted, which ends their link and frees their address.

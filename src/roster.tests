@@ -5,8 +5,8 @@ import server/scenarios { move_clock, wait }
 import ../share/vocabulary { Name }
 import ./account { sign_in_by_form }
 import ./helpers { Department, posting, refusal, scene_time }
-import ./main { play }
-import ./people
+import ./main { play, play_with_old_data }
+import ./people { invited_namesake }
 import ./vehicles { Details }
 
 with scenarios
@@ -203,13 +203,13 @@ test "a rotation keeps its hours when the clocks change, and can be ended partwa
 
 test "an officer can tell two people with one name apart, and give the right one a shift"
     with test_tabs {
-  play(() => {
+  play_with_old_data(() => {
     town = Department()
-    town.olga.send(Server.people.invite("bo", "bo@mistyped.example", :firefighter))
+    _ = invited_namesake(town.olga, "mistyped", "bo")
     tab = town.olga.open_tab("/roster")
     start_crew(tab, "Harbor", [])
     tab.type(css("#crew"), "bo")
-    expect tab.texts(css("[role=option]")) == ["bo (bo@example.com)", "bo (bo@mistyped.example)"]
+    expect tab.texts(css("[role=option]")) == ["bo (bo@example.com)", "bo (mistyped@example.com)"]
     tab.click(role(:option, "bo (bo@example.com)"))
     tab.click("Add")
     expect town.bo.open_tab("/").texts(css("h1")) == ["Engine 1 at Harbor"]

@@ -4,8 +4,8 @@ import server/scenarios
 import ../share/vocabulary { Name }
 import ./account
 import ./helpers { Department, refusal }
-import ./main { play }
-import ./people { invited }
+import ./main { play, play_with_old_data }
+import ./people { invited, invited_namesake }
 import ./stations
 import ./vehicles { Details }
 
@@ -68,16 +68,19 @@ test "wherever a name is chosen, one that's taken is refused however it's typed"
       expect answer == "There's already a vehicle with that call sign."
     }
 
-    expect refusal(town.ann, Server.account.rename(Edit.of("ann", disguised("olga", disguises))))
-      .starts_with("A colleague has that name")
-
-    // Dee has yet to accept, and Bo is disabled.
+    // Cy and Dee have yet to accept, and Bo is disabled.
+    town.olga.send(Server.people.invite("Cy", "cy@example.com", :firefighter))
     town.olga.send(Server.people.invite("Dee Fox", "dee@example.com", :firefighter))
     town.olga.send(Server.people.set_disabled(town.bo_id, true))
     for taken in ["olga", "Dee Fox", "bo"] {
       name = disguised(taken, disguises)
-      expect refusal(town.olga, Server.people.invite(name, "new@example.com", :firefighter))
-        .starts_with("A colleague has that name")
+      for answer in [
+        refusal(town.olga, Server.people.invite(name, "new@example.com", :firefighter)),
+        refusal(town.olga, Server.people.invite(name, "cy@example.com", :firefighter)),
+        refusal(town.olga, Server.people.rename(town.ann_id, Edit.of("ann", name))),
+      ] {
+        expect answer.starts_with("A colleague has that name")
+      }
     }
   })
 }
@@ -93,7 +96,7 @@ test "names that a reader can tell apart are accepted, and so is a new spelling 
       _ = town.olga.send(Server.stations.add(name))
       _ = town.olga.send(Server.vehicles.add(town.harbor, Details { name, kind: :engine }))
       current = town.ann.send(Server.account.my_name())
-      _ = town.ann.send(Server.account.rename(Edit.of(current, name)))
+      _ = town.olga.send(Server.people.rename(town.ann_id, Edit.of(current, name)))
     }
 
     _ = town.olga.send(Server.stations.rename(town.hilltop, Edit.of("Hilltop", "Hill Top")))
@@ -104,17 +107,15 @@ test "the crew picker gives the address of just those whose names read the same"
   disguises: Disguises,
 ) with test_tabs {
   set_time_limit(2m)
-  play(() => {
+  play_with_old_data(() => {
     (olga, _) = invited("olga", :officer)
     _ = olga.send(Server.stations.add("Harbor"))
     olga.send(Server.people.invite("Bo Diaz", "first@example.com", :firefighter))
-    olga.send(
-      Server.people.invite(disguised("Bo Diaz", disguises), "second@example.com", :firefighter)
-    )
+    _ = invited_namesake(olga, "second", disguised("Bo Diaz", disguises))
     tab = olga.open_tab("/roster")
     tab.click("Add a crew to Harbor")
     tab.press_in(css("#crew"), "down")
     expect tab.texts(css("[role=option]")).map(label => Text(label.cut('(').1 else ""))
-      == ["", "", "first@example.com)", "second@example.com)"]
+      == ["", "", "first@example.com)", "second@example.com)", ""]
   })
 }

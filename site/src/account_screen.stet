@@ -1,33 +1,36 @@
 // A user's own account.
-import editing { Draft }
-import widgets/toasts
 import ../../src/account
 import ./forms { Field }
 import ./layout { Shell }
 
 view AccountScreen() at "/account" in Shell {
   live name = await Server.account.my_name()
+  live is_officer = await Server.account.is_officer()
+  live is_admin = await Server.account.is_admin()
 
   <title>"Your account"</title>
   <h1>"Your account"</h1>
-  <div class="account"><NameForm name={@name}/><PasswordForm/></div>
+  <div class="account">
+    <NameCard name={@name} is_officer={@is_officer} is_admin={@is_admin}/><PasswordForm/>
+  </div>
 }
 
-view NameForm(name: account.UserName) {
-  var draft = Draft.of(name)
-
-  <form
-    class="card"
-    edits={edit @draft}
-    key={1}
-    on.submit={
-      await Server.account.rename(form)
-      toasts.show("Your name has been changed.", kind: :success)
-    }
-  >
-    <Field label="Name" value={edit @draft} required autocomplete="name"/>
-    <button>"Change name"</button>
-  </form>
+view NameCard(name: Str, is_officer: Bool, is_admin: Bool) {
+  <div id="your-name" class="card stack">
+    <hgroup>
+      <h2>{name}</h2>
+      <p>
+        if is_admin {
+          "You or another admin can change your name on the "
+          <a href="/people">"People screen"</a> "."
+        } else if is_officer {
+          "Only an admin can change your name."
+        } else {
+          "Only an officer or an admin can change your name."
+        }
+      </p>
+    </hgroup>
+  </div>
 }
 
 view PasswordForm() {

@@ -1,6 +1,7 @@
 // The officers' list of accounts. For anyone else the query is refused, and they get the error
 // page.
 import avatar { Avatar }
+import editing { Draft }
 import fields
 import icons { Icon }
 import extra/data_table { DataTable }
@@ -17,6 +18,7 @@ view PeopleScreen() at "/people" in Shell {
   live everyone = await Server.people.list()
   live is_admin = await Server.account.is_admin()
   var is_inviting = false
+  var renaming_id: Text? = none
 
   <title>"People"</title>
   <header>
@@ -27,9 +29,12 @@ view PeopleScreen() at "/people" in Shell {
       <Icon name={icons.plus}/>"Invite someone"
     </button>
   </header>
-  <PeopleTable everyone={@everyone} is_admin={@is_admin}/>
+  <PeopleTable everyone={@everyone} is_admin={@is_admin} on.rename={@renaming_id = value}/>
   if @is_inviting {
     <InviteDialog is_admin={@is_admin} on.close={@is_inviting = false}/>
+  }
+  if @everyone.first_where(it => @renaming_id == it.id) is some(person) {
+    <RenameDialog person={person} on.close={@renaming_id = none}/>
   }
 }
 
@@ -62,7 +67,7 @@ table title_of(role: Role) -> Str {
   :admin       => "Admin"
 }
 
-view PeopleTable(everyone: List<Person>, is_admin: Bool) {
+view PeopleTable(everyone: List<Person>, is_admin: Bool, on.rename: Text) {
   live columns = [
     data_table.column("name", "Name"),
     data_table.column("email", "Email"),
@@ -78,26 +83,35 @@ view PeopleTable(everyone: List<Person>, is_admin: Bool) {
       person = everyone.first_where(it => it.id == line.id) else return
       match field {
         "name" => <span class="cell"><Avatar name={line.name}/>{line.name}</span>
-        "actions" => if person.may_change { <PersonMenu person={person} is_admin={is_admin}/> }
+        "actions" => if person.may_rename or person.may_change {
+          <PersonMenu person={person} is_admin={is_admin} on.rename={on.rename(person.id)}/>
+        }
         else => "{@table.cell_text(line, field)}"
       }
     }
   </DataTable>
 }
 
-view PersonMenu(person: Person, is_admin: Bool) {
+view PersonMenu(person: Person, is_admin: Bool, on.rename) {
   <menus.Menu class="ghost icon small" aria-label="Options for {person.email}">
     view label() { <Icon name={icons.ellipsis}/> }
-    for role in Role.all.filter(it => is_admin and it != person.role) key role {
-      <menus.MenuItem on.click={await Server.people.set_role(person.id, role)}>
-        "Make {role.name}"
-      </menus.MenuItem>
+    if person.may_rename {
+      <menus.MenuItem on.click={on.rename()}>"Rename"</menus.MenuItem>
     }
-    <menus.MenuItem on.click={await Server.people.set_disabled(person.id, not person.is_disabled)}>
-      if person.is_disabled { "Enable" } else { "Disable" }
-    </menus.MenuItem>
-    if person.is_invited {
-      <menus.MenuItem on.click={await withdraw(person)}>"Withdraw invitation"</menus.MenuItem>
+    if person.may_change {
+      for role in Role.all.filter(it => is_admin and it != person.role) key role {
+        <menus.MenuItem on.click={await Server.people.set_role(person.id, role)}>
+          "Make {role.name}"
+        </menus.MenuItem>
+      }
+      <menus.MenuItem
+        on.click={await Server.people.set_disabled(person.id, not person.is_disabled)}
+      >
+        if person.is_disabled { "Enable" } else { "Disable" }
+      </menus.MenuItem>
+      if person.is_invited {
+        <menus.MenuItem on.click={await withdraw(person)}>"Withdraw invitation"</menus.MenuItem>
+      }
     }
   </menus.Menu>
 }
@@ -112,6 +126,25 @@ fn withdraw(person: Person) {
   ) {
     await Server.people.withdraw(person.id)
   }
+}
+
+view RenameDialog(person: Person, on.close) {
+  var draft = Draft.of(person.name)
+
+  <FormDialog title="Rename {person.name}" on.close={on.close()}>
+    <form
+      edits={edit @draft}
+      key={person.id}
+      on.submit={
+        await Server.people.rename(person.id, form)
+        on.close()
+      }
+    >
+      <Field label="Name" value={edit @draft} required autocomplete="off"/>
+      <p class="muted">"All that {person.email} has written will show this name."</p>
+      <FormButtons submit="Save" on.cancel={on.close()}/>
+    </form>
+  </FormDialog>
 }
 
 view InviteDialog(is_admin: Bool, on.close) {

@@ -26,17 +26,15 @@ pub view StationRoster(
         <h3>{crew[0].vehicle else "Station duties"}</h3>
         <small class="muted">{times.hours(crew[0].posting)}</small>
         <ul>
-          for shift in crew { <CrewMember shift={shift} is_officer={is_officer} on.change={on.change(shift)}/> }
+          for shift in crew {
+            <CrewMember shift={shift} is_officer={is_officer} on.change={on.change(shift)}/>
+          }
         </ul>
       </div>
     }
     if shifts.is_empty() { <p class="muted">"Nobody is on the roster."</p> }
     if is_officer {
-      <button
-        class="ghost small"
-        aria-label="Add a crew to {station.name}"
-        on.click={on.add()}
-      >
+      <button class="ghost small" aria-label="Add a crew to {station.name}" on.click={on.add()}>
         <Icon name={icons.plus}/>"Add a crew"
       </button>
     }
