@@ -39,6 +39,7 @@ There are none.
 - The first screen is the briefing for the shift that you're on, or else your next. A shift that's over has none.
 - An absence runs from the end of your last shift with that station or vehicle to the start of this one, so the station and the vehicle each have their own. If you've never worked with it, all earlier time is the absence. A shift that hasn't begun doesn't count as worked.
 - A problem that's fixed after your shift has begun is listed as fixed, even if it was raised while you were away.
+- A problem that's listed as fixed stays so once you've acknowledged the fix. If it's fixed while your briefing is open, acknowledging covers the report that you were shown, so the fix then comes in unread.
 - A problem that was fixed when you left, and has been reopened since, is new.
 - A briefing can be acknowledged from 12 hours before its shift until that ends. Each shift needs its own acknowledgment, even if its briefing is empty.
 - An acknowledgment stops counting if an officer changes the shift's station, vehicle or start. It counts again if they change it back before another is given, and whatever was posted meanwhile is unread.

@@ -17,7 +17,7 @@ The numbers are those of the rules in NOTES.md.
 
 | Rule | Proved | Only tested |
 |-|-|-|
-| A briefing has what's new, what still stands and what was fixed (1 to 5) | Whatever the roster and the logs hold, a briefing that the server sends has each problem that belongs, once, in the right section and with all its entries, and has no other. Where a vehicle has been makes no difference | That the page draws it all, which is tried with 101 problems in each section and over 100 entries in one. Which station or vehicle it names, the order within a section, and the cards and lists around it |
+| A briefing has what's new, what still stands and what was fixed (1 to 5) | Whatever the roster, the logs and the acknowledgments hold, a briefing that the server sends has each problem that belongs, once, in the right section and with all its entries, and has no other. If you wrote or acknowledged that something was broken while you were away, and it was fixed later, it's listed as fixed. One that came and went without that is left out. Where a vehicle has been makes no difference | That the page draws it all, which is tried with 101 problems in each section and over 100 entries in one. Which station or vehicle it names, the order within a section, and the cards and lists around it |
 | An acknowledgment covers only what was on your screen (6) | The receipts that the page makes from a briefing are for just its entries. The server marks those and no others, and no mutation marks an entry before it's written. A colleague's entry is sent as unread until it's marked, whatever you write after it. The function that says when you're up to date never does while a note is unread | That the button sends the receipts of the briefing as it was opened or last asked for, and that the marks are drawn. Both are compared with a plain model |
 | An acknowledgment is accepted, and counts for its own shift | The server accepts one just if it's for your own shift, which is due and has the same station, vehicle and start, and its receipts are for entries in those logs. A shift shows as acknowledged just if its own person's latest acknowledgment of it was for that station, vehicle and start | That it outlasts a restart or a lost reply |
 | Officers see who hasn't acknowledged | A roll call that the server sends has every shift that's due or was missed in the last day, and no other. Each that's due has the right status, and says when it was acknowledged | That no shift is listed twice. The order, the counts of unread notes, "First time", the names of stations and vehicles, and drawing it |
@@ -33,6 +33,7 @@ Where the proofs stop:
 - They take Stet's store and sign-in on trust, including that a mutation's user is the one that its change is saved for.
 - The rules that are proved for every mutation are about changes, so they say nothing of rows that another release saved. They're also checked at run time. That no station or vehicle takes another's name is only checked at run time.
 - An entry is proved to be under its writer's account, but readers see only that account's name. That nobody is given a colleague's is only tested. An officer can still give a name that only looks like another, as with a Cyrillic "о", since the app doesn't guess at letters that look alike.
+- The proofs go by the times that were saved. If the server's clock is set back, so that a fix seems to come before its reader's last shift ended, it's left out.
 - Nothing hides how long a reply takes, or that open pages are told when something has been saved.
 - The server can't know that someone really read what they acknowledged.
 

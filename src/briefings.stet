@@ -131,11 +131,10 @@ fn place(db: State, subject: Subject, last: Posting?, now: Moment) -> Place {
 }
 
 fn items_for(db: State, pass: ReadingPass, shift: records.Shift, now: Moment) -> List<Item> {
-  claim if succeeds and pass.person_id == shift.person_id {
-    are_right_items(result, db, shift, now)
-  }
+  proved require pass.person_id == shift.person_id
+  claim if succeeds { are_right_items(result, db, shift, now) }
 
-  lines = most_pressing_first(sorting.lines_for(db, shift, now))
+  lines = most_pressing_first(sorting.lines_for(db, pass, shift, now))
 
   // Reading this apart from whatever can fail lets privacy.stet prove that no refusal leaks it.
   marked = lines.map(line => (line, db.unread_entries(pass, line.id, line.problem)))
@@ -199,14 +198,14 @@ spec fn is_right(briefing: Briefing, db: State, user_id: Str, now: Moment) -> Bo
 spec fn are_right_items(items: [Item], db: State, shift: records.Shift, now: Moment) -> Bool {
   misses_none = every id: Text {
     if db.problems.row(id) is some(problem)
-        and promises.section_in(db, shift, problem, now) is not none {
+        and promises.section_in(db, shift, id, problem, now) is not none {
       any item in items { item.problem.id == id }
     }
   }
 
   misses_none and items.all_distinct(item => item.problem.id) and every item in items {
     db.problems.row(item.problem.id) is some(saved)
-      and promises.section_in(db, shift, saved, now) == item.section
+      and promises.section_in(db, shift, item.problem.id, saved, now) == item.section
       and shows(item, db, shift.person_id, saved)
   }
 }

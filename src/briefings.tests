@@ -1,7 +1,11 @@
+import calls { Seen }
 import test_tabs { BrowserTab, css }
-import server/scenarios { anonymous, wait }
+import server/scenarios { TestClient, anonymous, kill, start, wait }
+import ./acknowledgments { read_and_acknowledge }
 import ./helpers { Department, posting, refusal }
 import ./main { play }
+import ./people { invited }
+import ./problems { Report }
 
 with scenarios
 
@@ -126,5 +130,110 @@ test "a briefing leaves out a move that its reader was there for, and people who
     wait(4h)
     expect town.ann.open_tab("/").texts(css(".place p, #colleagues li"))
       == ["Last worked here Mar 1, 2027", "Last worked on it Mar 1, 2027"]
+  })
+}
+
+// ## A fix reaches those who knew of the problem
+
+fn fixed_meanwhile(person: TestClient) -> List<Text> {
+  briefing = person.send(Server.briefings.current()) else panic("they have a shift")
+  briefing.items.filter(item => item.section is :fixed).map(item => item.problem.title)
+}
+
+test "an overnight fix reaches someone who acknowledged the problem, and not one who only looked"
+    with test_tabs {
+  play(() => {
+    (town, (cy, cy_id)) = (Department(), invited("cy"))
+    for person_id in [town.ann_id, cy_id] {
+      _ = town.assign(person_id, posting(town.harbor, town.engine, 22h, 46h))
+    }
+
+    _ = town.assign(town.ann_id, posting(town.harbor, town.engine, 94h, 118h))
+    wait(9h)
+    pump = town.report(town.engine, "Pump out")
+    wait(2h)
+    read_and_acknowledge(town.ann)
+    glance = cy.open_tab("/")
+    expect sections(glance) == ["1, Pump out", "0", "0"]
+    glance.close()
+    wait(3h)
+    town.fix(pump)
+    kill()
+    start([])
+
+    (tab, office) = (town.ann.open_tab("/"), town.olga.open_tab("/roll-call"))
+    expect sections(tab) == ["0", "0", "1, Pump out"]
+    expect tab.texts(css(".history .unread small")) == ["Fixed by bo · now"]
+    expect office.texts(css("td a, .progress")) == ["cy", "Not acknowledged", "ann", "1 unread"]
+    expect fixed_meanwhile(cy).is_empty()
+
+    tab.click("Acknowledge briefing")
+    wait(5s)
+    expect tab.is_visible("You're up to date") and sections(tab) == ["0", "0", "1, Pump out"]
+    expect office.texts(css(".progress")) == ["Not acknowledged", "Acknowledged"]
+    tab.close()
+    office.close()
+
+    wait(33h)
+    friday = town.ann.open_tab("/")
+    expect friday.is_visible("Your briefing · Fri, Mar 5") and sections(friday) == ["0", "0", "0"]
+  })
+}
+
+test "acknowledging a problem that was fixed after it was shown brings its fix" with test_tabs {
+  play(() => {
+    town = Department()
+    _ = town.assign(town.ann_id, posting(town.harbor, town.engine, 5h, 8h))
+    pump = town.report(town.engine, "Pump out")
+    tab = town.ann.open_tab("/")
+    town.fix(pump)
+    wait(5s)
+    tab.click("Acknowledge briefing")
+    expect tab.texts(css(".progress, #fixed h3, .flag")) == ["1 unread", "Pump out", "Just in"]
+  })
+}
+
+test "a fix reaches someone who wrote of the problem while away, unless they only wrote the fix" {
+  play(() => {
+    town = Department()
+    has_worked_here = each(false, true)
+    if has_worked_here {
+      _ = town.assign(town.ann_id, posting(town.harbor, town.engine, -8h, -1h))
+    }
+
+    _ = town.assign(town.ann_id, posting(town.harbor, town.engine, 48h, 60h))
+    report = Report { title: "Wiper split", details: "", urgency: :safety }
+    wiper = town.ann.send(Server.problems.report(:vehicle(town.engine), report))
+    horn = town.report(town.engine, "Horn")
+    town.ann.send(Server.problems.add_update(horn, "It's silent now"))
+    door = town.report(town.harbor, "Door", :minor)
+    town.fix(door)
+    town.ann.send(Server.problems.reopen(door, Seen.of(2), "Stuck again"))
+    mirror = town.report(town.engine, "Mirror")
+
+    wait(24h)
+    town.fix(wiper)
+    town.fix(horn, revision: 2)
+    town.fix(door, revision: 3)
+    town.ann.send(Server.problems.mark_fixed(mirror, Seen.of(1), ""))
+    expect fixed_meanwhile(town.ann) == ["Wiper split", "Horn", "Door"]
+  })
+}
+
+test "a problem from someone's last shift only comes back if they acknowledged its reopening" {
+  play(() => {
+    town = Department()
+    _ = town.assign(town.ann_id, posting(town.harbor, none, 0h, 1h))
+    _ = town.assign(town.ann_id, posting(town.harbor, none, 8h, 12h))
+    door = town.report(town.harbor, "Door sticks")
+    read_and_acknowledge(town.ann)
+    town.fix(door)
+
+    wait(2h)
+    town.bo.send(Server.problems.reopen(door, Seen.of(2), "Stuck again"))
+    has_acknowledged = each(false, true)
+    if has_acknowledged { read_and_acknowledge(town.ann) }
+    town.fix(door, revision: 3)
+    expect fixed_meanwhile(town.ann) == if has_acknowledged { ["Door sticks"] } else { [] }
   })
 }

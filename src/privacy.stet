@@ -7,9 +7,11 @@ import ../share/vocabulary { Subject }
 import ./account
 import ./briefings { Briefing }
 import ./problems
+import ./records { Shift }
 import ./roles { Role }
 import ./roster
-import ./state { State }
+import ./sorting
+import ./state { ReadingPass, State }
 import ./stations
 import ./vehicles
 
@@ -27,6 +29,22 @@ spec fn look_alike_to(one: State, other: State, user_id: Str) -> Bool {
           other.saved_acknowledgment(user_id, id),
         )
     }
+}
+
+proof fn same_own_lines(one: State, other: State, user_id: Str, now: Moment) {
+  require look_alike_to(one, other, user_id)
+  claim every pass: ReadingPass {
+    every shift: Shift {
+      if pass.person_id == user_id and pass.person_id == shift.person_id {
+        identical(
+          sorting.lines_for(one, pass, shift, now),
+          sorting.lines_for(other, pass, shift, now),
+        )
+      }
+    }
+  } by {
+    sorting.same_lines(one, other, pass, shift, now)
+  }
 }
 
 // A refusal can give a secret away too.
@@ -53,6 +71,8 @@ fn current_briefing(db: State, user: User, now: Now) -> Outcome<Briefing?> {
 pub proof fn no_leak_in_current_briefing(one: State, other: State, user: User, now: Now) {
   require look_alike_to(one, other, user.id), user.role < Role.officer.rank()
   claim identical(current_briefing(one, user, now), current_briefing(other, user, now))
+
+  same_own_lines(one, other, user.id, now)
 }
 
 fn shift_briefing(db: State, user: User, now: Now, id: Text) -> Outcome<Briefing> {
@@ -62,6 +82,8 @@ fn shift_briefing(db: State, user: User, now: Now, id: Text) -> Outcome<Briefing
 pub proof fn no_leak_in_shift_briefing(one: State, other: State, user: User, now: Now, id: Text) {
   require look_alike_to(one, other, user.id), user.role < Role.officer.rank()
   claim identical(shift_briefing(one, user, now, id), shift_briefing(other, user, now, id))
+
+  same_own_lines(one, other, user.id, now)
 }
 
 fn logbook(db: State, user: User, subject: Subject, before: Text?) -> Outcome<problems.Logbook> {

@@ -7,15 +7,21 @@ import ./state { State }
 
 // ## What's in a briefing
 
-// Rules 2 to 4. `was_known` says whether it was open when the reader last left, and `back` is when
-// their shift starts. This is none for a problem that's left out.
-pub spec fn section(problem: Problem, was_known: Bool, back: Moment) -> Section? {
+// Rules 2 to 4. `was_known` says whether it was open when the reader last left, `was_heard_of`
+// whether they've had word of it since, and `back` is when their shift starts. This is none for a
+// problem that's left out.
+pub spec fn section(
+  problem: Problem,
+  was_known: Bool,
+  was_heard_of: Bool,
+  back: Moment,
+) -> Section? {
   last = problem.entries[problem.entries.size - 1]
   if last.kind != :fixed {
     return if was_known { :standing } else { :new }
   }
 
-  if was_known or last.at >= back { :fixed } else { none }
+  if was_known or was_heard_of or last.at >= back { :fixed } else { none }
 }
 
 // The last entry before that moment decides, and with no such entry there was no problem yet.
@@ -64,14 +70,46 @@ pub spec fn last_left_at(
   }
 }
 
+// Whether this is after every such visit, as any moment is if there has been none.
+pub spec fn is_after_leaving(
+  db: State,
+  shift: Shift,
+  subject: Subject,
+  now: Moment,
+  at: Moment,
+) -> Bool {
+  every id: Text {
+    if db.shifts.row(id) is some(past) and is_earlier_visit(past, shift, subject, now) {
+      past.posting.ends <= at
+    }
+  }
+}
+
+// Rule 3. Whether they wrote or acknowledged something other than a fix, and both that and the
+// problem's last entry were made after they left.
+pub spec fn was_heard_of(db: State, shift: Shift, id: Str, problem: Problem, now: Moment) -> Bool {
+  last = problem.entries[problem.entries.size - 1]
+  is_after_leaving(db, shift, problem.subject, now, last.at) and any i, entry in problem.entries {
+    entry.kind != :fixed
+      and (entry.author_id == shift.person_id or i < db.saved_count(shift.person_id, id))
+      and is_after_leaving(db, shift, problem.subject, now, entry.at)
+  }
+}
+
 // Rules 1 to 5: where a problem belongs in the briefing for this shift, if anywhere.
-pub spec fn section_in(db: State, shift: Shift, problem: Problem, now: Moment) -> Section? {
+pub spec fn section_in(
+  db: State,
+  shift: Shift,
+  id: Str,
+  problem: Problem,
+  now: Moment,
+) -> Section? {
   if not is_with(shift.posting, problem.subject) { return none }
   was_known = any left: Moment {
     last_left_at(db, shift, problem.subject, now, left) and was_open_before(problem, left)
   }
 
-  section(problem, was_known, shift.posting.starts)
+  section(problem, was_known, was_heard_of(db, shift, id, problem, now), shift.posting.starts)
 }
 
 // ## What's acknowledged
@@ -89,6 +127,12 @@ pub spec fn is_unread(
 
 pub spec fn has_unread(db: State, person_id: Str, problem_id: Str, problem: Problem) -> Bool {
   any i, entry in problem.entries { is_unread(db, person_id, problem_id, i, entry) }
+}
+
+pub spec fn have_read_alike(one: State, other: State, person_id: Str) -> Bool {
+  every id: Text {
+    one.saved_count(person_id, id) == other.saved_count(person_id, id)
+  }
 }
 
 // Whether this shift's briefing can be acknowledged.

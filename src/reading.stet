@@ -17,6 +17,29 @@ fn State.entries_read(self, person_id: Str, problem_id: Str) -> Size {
   @entries_seen.get((person_id, problem_id)) else 0
 }
 
+// Returns the ids of the problems in which they've acknowledged any entry.
+pub fn State.problems_read(self, pass: ReadingPass) -> List<Text> {
+  claim every id: Text { result.has(id) == (@saved_count(pass.person_id, id) > 0) }
+  claim result.strictly_sorted((a, b) => a < b)
+
+  ids = @entries_seen.keys_in(:under(pass.person_id)).map(((_, id)) => id)
+  prove every i in 1..ids.size { ids[i - 1] < ids[i] }
+  prove every j in 0..ids.size {
+    every i in 0..j { ids[i] < ids[j] }
+  }
+
+  // No row holds 0, but a proof can't assume that.
+  ids.filter(id => @entries_read(pass.person_id, id) > 0)
+}
+
+// For privacy.stet: what others have read changes neither that list nor its order.
+pub proof fn same_problems_read(one: State, other: State, pass: ReadingPass) {
+  require promises.have_read_alike(one, other, pass.person_id)
+  claim identical(one.problems_read(pass), other.problems_read(pass))
+
+  same_members_sorted(one.problems_read(pass), other.problems_read(pass), (a, b) => a < b)
+}
+
 // Says of each of a problem's entries whether it's unread. Someone's own never are.
 pub fn State.unread_entries(
   self,

@@ -35,8 +35,13 @@ pub data Problem {
 pub fn Problem.latest(self) -> read Entry { @entries[@entries.size - 1] }
 pub fn Problem.is_open(self) -> Bool { @latest().kind != :fixed }
 
-// Both begin with the subject's id.
-pub data ProblemIndexes { open: store.Index<Text>, fixed: store.Index<(Text, Moment)> }
+// All begin with the subject's id. `writers` has each person who reported, updated or reopened a
+// problem that is now fixed.
+pub data ProblemIndexes {
+  open: store.Index<Text>,
+  fixed: store.Index<(Text, Moment)>,
+  writers: store.Index<(Text, Text)>,
+}
 
 pub ProblemIndexes is store.Indexes<Text, Problem> {
   fn add_keys(edit self, _id: Text, problem: Problem) {
@@ -44,7 +49,18 @@ pub ProblemIndexes is store.Indexes<Text, Problem> {
       @open.add(problem.subject.id())
     } else {
       @fixed.add((problem.subject.id(), problem.latest().at))
+      add_writers(edit @writers, problem)
     }
+  }
+}
+
+fn add_writers(edit writers: store.Index<(Text, Text)>, problem: Problem) {
+  claim every entry in problem.entries {
+    if entry.kind != :fixed { writers.has((problem.subject.id(), entry.author_id)) }
+  }
+
+  for entry in problem.entries {
+    if entry.kind != :fixed { writers.add((problem.subject.id(), entry.author_id)) }
   }
 }
 

@@ -63,7 +63,7 @@ fn row_for(db: State, officer: User, shift: roster.Shift, now: Moment) -> Row {
   saved = db.shift(shift.id)
   pass = state.reading_pass(officer, saved.person_id)
   acknowledged_at = db.acknowledged_at(pass, shift.id)
-  unread = sorting.lines_for(db, saved, now)
+  unread = sorting.lines_for(db, pass, saved, now)
     .filter(line => db.unread_entries(pass, line.id, line.problem).has(true))
   history = sorting.history_of(db, saved.person_id)
   Row {
@@ -103,7 +103,7 @@ spec fn is_right(row: Row, db: State, now: Moment) -> Bool {
   shift = db.shifts.row(row.shift.id) else return false
   is_behind = any id: Text {
     db.problems.row(id) is some(problem)
-      and promises.section_in(db, shift, problem, now) is not none
+      and promises.section_in(db, shift, id, problem, now) is not none
       and promises.has_unread(db, shift.person_id, id, problem)
   }
 

@@ -4,15 +4,20 @@ import ../share/postings { Posting }
 import ../share/vocabulary { Section, Subject }
 import ./promises
 import ./records { Problem, Shift }
-import ./state { State }
+import ./state { ReadingPass, State }
 
 // Someone's time away from one station or vehicle. `left` is none if they've never worked with it.
 data Absence { left: Moment?, back: Moment }
 
+// `was_heard_of` says whether the reader has had word of it since they left.
+data Candidate { problem: Problem, was_heard_of: Bool }
+
 pub data Line { id: Text, problem: Problem, section: Section }
 
 // Returns the problems in the briefing for this shift.
-pub fn lines_for(db: State, shift: Shift, now: Moment) -> List<Line> {
+pub fn lines_for(db: State, pass: ReadingPass, shift: Shift, now: Moment) -> List<Line> {
+  proved require pass.person_id == shift.person_id
+
   // However long they've been away, no open problem with their station or vehicle is left out.
   claim every id: Text {
     if db.problems.row(id) is some(problem)
@@ -22,10 +27,35 @@ pub fn lines_for(db: State, shift: Shift, now: Moment) -> List<Line> {
     }
   }
 
+  // Nobody goes on believing what they wrote or acknowledged while away, once it has been fixed.
+  claim every id: Text {
+    if db.problems.row(id) is some(problem)
+        and not problem.is_open()
+        and shift.posting.involves(problem.subject) {
+      every i, entry in problem.entries {
+        if entry.kind != :fixed
+            and not promises.is_unread(db, shift.person_id, id, i, entry)
+            and promises.is_after_leaving(db, shift, problem.subject, now, entry.at)
+            and entry.at <= problem.latest().at {
+          any line in result { line.id == id and line.section == :fixed }
+        }
+      }
+    }
+  }
+
+  // Nobody is troubled with what came and went while they were away, and was never theirs to know.
+  claim every line in result {
+    line.problem.is_open() or any i, entry in line.problem.entries {
+      entry.at >= shift.posting.starts
+        or not promises.is_after_leaving(db, shift, line.problem.subject, now, entry.at)
+        or (entry.kind != :fixed and not promises.is_unread(db, shift.person_id, line.id, i, entry))
+    }
+  }
+
   // It has each problem that belongs, once, as it's saved and in its section, and nothing else.
   claim every id: Text {
     if db.problems.row(id) is some(problem)
-        and promises.section_in(db, shift, problem, now) is not none {
+        and promises.section_in(db, shift, id, problem, now) is not none {
       any line in result { line.id == id }
     }
   }
@@ -33,14 +63,40 @@ pub fn lines_for(db: State, shift: Shift, now: Moment) -> List<Line> {
   claim result.all_distinct(line => line.id)
   claim every line in result {
     identical(db.problems.row(line.id), some(line.problem))
-      and promises.section_in(db, shift, line.problem, now) == line.section
+      and promises.section_in(db, shift, line.id, line.problem, now) == line.section
   }
 
+  // `same_lines` can't see inside a function that has claims like those above.
+  claim identical(result, gather(db, pass, shift, now))
+
+  lines = gather(db, pass, shift, now)
+  spec history = history_of(db, shift.person_id)
+  spec back = shift.posting.starts
+  prove every subject: Subject {
+    every at: Moment {
+      away = Absence { left: last_worked(history, subject, back, now)?.ends, back }
+      away.began_by(at) == promises.is_after_leaving(db, shift, subject, now, at)
+    }
+  }
+
+  prove every id: Text {
+    if db.problems.row(id) is some(problem) {
+      away = Absence { left: last_worked(history, problem.subject, back, now)?.ends, back }
+      section_for(problem, away, has_heard(db, pass, id, problem, away))
+          == promises.section_in(db, shift, id, problem, now)
+        or not shift.posting.involves(problem.subject)
+    }
+  }
+
+  lines
+}
+
+fn gather(db: State, pass: ReadingPass, shift: Shift, now: Moment) -> List<Line> {
   history = history_of(db, shift.person_id)
   back = shift.posting.starts
-  station_lines = lines_about(db, :station(shift.posting.station_id), history, back, now)
+  station_lines = lines_about(db, pass, :station(shift.posting.station_id), history, back, now)
   vehicle_id = shift.posting.vehicle_id else return station_lines
-  station_lines + lines_about(db, :vehicle(vehicle_id), history, back, now)
+  station_lines + lines_about(db, pass, :vehicle(vehicle_id), history, back, now)
 }
 
 pub fn history_of(db: State, person_id: Str) -> List<Posting> {
@@ -79,6 +135,7 @@ pub fn last_worked(history: [Posting], subject: Subject, back: Moment, now: Mome
 
 fn lines_about(
   db: State,
+  pass: ReadingPass,
   subject: Subject,
   history: [Posting],
   back: Moment,
@@ -88,7 +145,7 @@ fn lines_about(
   claim every id: Text {
     if db.problems.row(id) is some(problem)
         and problem.subject == subject
-        and section_for(problem, away) is not none {
+        and section_for(problem, away, has_heard(db, pass, id, problem, away)) is not none {
       any line in result { line.id == id }
     }
   }
@@ -97,17 +154,49 @@ fn lines_about(
   claim every line in result {
     identical(db.problems.row(line.id), some(line.problem))
       and line.problem.subject == subject
-      and section_for(line.problem, away) == line.section
+      and section_for(line.problem, away, has_heard(db, pass, line.id, line.problem, away))
+        == line.section
   }
 
+  // `same_lines` can't see inside a function that has claims like those above.
+  claim identical(result, into_lines(candidates_about(db, pass, subject, away), subject, away))
+
   absence = Absence { left: last_worked(history, subject, back, now)?.ends, back }
+  candidates = candidates_about(db, pass, subject, absence)
+  prove every id: Text {
+    if db.problems.row(id) is some(problem)
+        and problem.subject == subject
+        and section_for(problem, away, has_heard(db, pass, id, problem, away)) is not none {
+      candidates.has(id)
+    }
+  }
+
+  into_lines(candidates, subject, absence)
+}
+
+fn candidates_about(
+  db: State,
+  pass: ReadingPass,
+  subject: Subject,
+  absence: Absence,
+) -> Map<Text, Candidate> {
   open = open_problems(db, subject.id())
 
-  // No earlier fix can matter, so a log that goes back years costs nothing.
-  fixed = fixed_since(db, subject.id(), min(absence.left else back, back))
+  // No earlier fix can matter, so a log that goes back years costs nothing. On a first visit one
+  // can, but only in a problem that they've read or written in.
+  fixed = fixed_since(db, subject.id(), min(absence.left else absence.back, absence.back))
+  familiar = if absence.left is none {
+    read_or_written(db, subject.id(), pass.person_id, db.problems_read(pass))
+  } else {
+    []
+  }
 
-  // The prover can't tell that a walk of an index repeats no row, but it can of a Map.
-  into_lines(Map.of(open + fixed, row => row), subject, absence)
+  candidates = (open + fixed + familiar).map(((id, problem)) => {
+    (id, Candidate { problem, was_heard_of: has_heard(db, pass, id, problem, absence) })
+  })
+
+  // A problem may be found twice, but a Map has it once.
+  Map.of(candidates, row => row)
 }
 
 fn open_problems(db: State, subject_id: Str) -> List<(Text, Problem)> {
@@ -137,25 +226,73 @@ fn fixed_since(db: State, subject_id: Str, since: Moment) -> List<(Text, Problem
   db.problems.all_by(it => it.fixed).under(subject_id).from((subject_id, since)).to_list()
 }
 
-fn into_lines(problems: Map<Text, Problem>, subject: Subject, absence: Absence) -> List<Line> {
-  claim every id, problem in problems {
-    if problem.subject == subject and section_for(problem, absence) is not none {
+// `read_ids` has the ids of the problems that they've read, wherever those were.
+fn read_or_written(
+  db: State,
+  subject_id: Str,
+  person_id: Str,
+  read_ids: [Text],
+) -> List<(Text, Problem)> {
+  claim every (id, problem) in result { identical(db.problems.row(id), some(problem)) }
+  claim every id: Text {
+    if db.problems.row(id) is some(problem)
+        and problem.subject.id() == subject_id
+        and not problem.is_open()
+        and (read_ids.has(id) or any entry in problem.entries {
+          entry.kind != :fixed and entry.author_id == person_id
+        }) {
+      any row in result { row.0 == id }
+    }
+  }
+
+  read_here = read_ids
+    .filter(id => db.problems.read(id, problem => problem.subject.id() == subject_id) == true)
+    .filter_map(id => (id, try db.problems.get(id)))
+  read_here + db.problems.all_with_key(it => it.writers, (subject_id, person_id)).to_list()
+}
+
+// Whether they wrote or acknowledged a report, an update or a reopening from after they left.
+fn has_heard(db: State, pass: ReadingPass, id: Str, problem: Problem, absence: Absence) -> Bool {
+  claim result
+    == (absence.began_by(problem.latest().at) and any i, entry in problem.entries {
+      entry.kind != :fixed
+        and not promises.is_unread(db, pass.person_id, id, i, entry)
+        and absence.began_by(entry.at)
+    })
+
+  unread = db.unread_entries(pass, id, problem)
+  has_heard_entry = List.filled_by(unread.size, i => {
+    not unread[i] and problem.entries[i].kind != :fixed and absence.began_by(problem.entries[i].at)
+  })
+
+  has_heard_entry.has(true) and absence.began_by(problem.latest().at)
+}
+
+fn Absence.began_by(self, moment: Moment) -> Bool { (@left else moment) <= moment }
+
+fn into_lines(candidates: Map<Text, Candidate>, subject: Subject, absence: Absence) -> List<Line> {
+  claim every id, found in candidates {
+    if found.problem.subject == subject
+        and section_for(found.problem, absence, found.was_heard_of) is not none {
       any line in result { line.id == id }
     }
   }
 
   claim result.all_distinct(line => line.id)
   claim every line in result {
-    identical(problems.get(line.id), some(line.problem))
+    candidates.get(line.id) is some(found)
+      and identical(found.problem, line.problem)
       and line.problem.subject == subject
-      and section_for(line.problem, absence) == line.section
+      and section_for(line.problem, absence, found.was_heard_of) == line.section
   }
 
   var lines = List<Line>()
-  for id, problem in problems {
+  for id, found in candidates {
+    Candidate { problem, was_heard_of } = found
+
     // The indexes go by id alone, and no rule keeps a station's from being a vehicle's too.
     if problem.subject != subject { continue }
-    section = section_for(problem, absence) else continue
+    section = section_for(problem, absence, was_heard_of) else continue
     lines.push(Line { id, problem, section })
   }
 
@@ -163,9 +300,9 @@ fn into_lines(problems: Map<Text, Problem>, subject: Subject, absence: Absence) 
 }
 
 // Returns none for a problem that's left out.
-fn section_for(problem: Problem, absence: Absence) -> Section? {
+fn section_for(problem: Problem, absence: Absence, was_heard_of: Bool) -> Section? {
   spec knew_of_it = absence.left is some(left) and promises.was_open_before(problem, left)
-  claim result == promises.section(problem, knew_of_it, absence.back)
+  claim result == promises.section(problem, knew_of_it, was_heard_of, absence.back)
 
   // Nobody is told that something is fixed, or told nothing of it, unless its last word is a fix.
   spec is_fixed = problem.entries[problem.entries.size - 1].kind == :fixed
@@ -174,28 +311,58 @@ fn section_for(problem: Problem, absence: Absence) -> Section? {
   // Whatever happens to a problem once their shift has begun, it stays in their briefing.
   claim if problem.entries[problem.entries.size - 1].at >= absence.back { result is not none }
 
-  // A problem that came and went while they were away is left out.
+  // A problem that came and went while they were away is left out, unless they had word of it.
   spec was_all_while_away = every entry in problem.entries {
     entry.at < absence.back
       and (absence.left is none or (absence.left is some(left) and left <= entry.at))
   }
 
-  claim if is_fixed and was_all_while_away { result is none }
+  claim if is_fixed and was_all_while_away { (result is none) == not was_heard_of }
 
   was_known = absence.left is some(left) and was_open_before(problem, left)
-  section_rules(problem.is_open(), was_known, is_since_return: problem.latest().at >= absence.back)
+  section_rules(
+    problem.is_open(),
+    was_known,
+    was_heard_of,
+    is_since_return: problem.latest().at >= absence.back,
+  )
 }
 
-table section_rules(is_open: Bool, was_known: Bool, is_since_return: Bool) -> Section? {
-  true  | false | _     => :new
-  true  | true  | _     => :standing
-  false | true  | _     => :fixed
-  false | false | true  => :fixed  // It was still a problem once their shift had begun.
-  false | false | false => none
+table section_rules(
+  is_open: Bool,
+  was_known: Bool,
+  was_heard_of: Bool,
+  is_since_return: Bool,
+) -> Section? {
+  true  | false | _     | _     => :new
+  true  | true  | _     | _     => :standing
+  false | true  | _     | _     => :fixed
+  false | false | true  | _     => :fixed  // They'd otherwise go on thinking that it's broken.
+  false | false | false | true  => :fixed  // It was still a problem once their shift had begun.
+  false | false | false | false => none
 }
 
 fn was_open_before(problem: Problem, moment: Moment) -> Bool {
   claim result == promises.was_open_before(problem, moment)
 
   problem.entries.last_where(entry => entry.at < moment) is some(last) and last.kind != :fixed
+}
+
+// ## For privacy.stet
+// What others have read makes no difference to someone's lines.
+
+pub proof fn same_lines(one: State, other: State, pass: ReadingPass, shift: Shift, now: Moment) {
+  require identical(one.problems, other.problems), identical(one.shifts, other.shifts)
+  require promises.have_read_alike(one, other, pass.person_id), pass.person_id == shift.person_id
+  claim identical(lines_for(one, pass, shift, now), lines_for(other, pass, shift, now))
+
+  state.same_problems_read(one, other, pass)
+  prove every subject: Subject {
+    every absence: Absence {
+      identical(
+        candidates_about(one, pass, subject, absence),
+        candidates_about(other, pass, subject, absence),
+      )
+    }
+  }
 }

@@ -1,4 +1,6 @@
-import ../share/vocabulary { EntryKind }
+import sim
+import server/saved_state
+import ../share/vocabulary { EntryKind, Receipt }
 import ./records { Entry }
 
 fn hour(number: Int) -> Moment { Moment.epoch() + 1h * number }
@@ -21,7 +23,7 @@ fn toggled_at(hours: [Int]) -> Problem {
 
 // The reader is away from hour 10 until hour 20.
 fn section_of(hours: [Int]) -> Section? {
-  section_for(toggled_at(hours), Absence { left: hour(10), back: hour(20) })
+  section_for(toggled_at(hours), Absence { left: hour(10), back: hour(20) }, was_heard_of: false)
 }
 
 test "an open problem is new unless it was open when they left" {
@@ -42,8 +44,8 @@ test "a fix is mentioned only if the problem was open when they left, or since t
 
 test "on a first visit everything that's open is new, and earlier fixes are left out" {
   first_visit = Absence { left: none, back: hour(20) }
-  expect section_for(toggled_at([1]), first_visit) == :new
-  expect section_for(toggled_at([1, 19]), first_visit) is none
+  expect section_for(toggled_at([1]), first_visit, was_heard_of: false) == :new
+  expect section_for(toggled_at([1, 19]), first_visit, was_heard_of: false) is none
 }
 
 test "a shift that's only planned isn't one that they've worked" {
@@ -61,18 +63,66 @@ test "a shift that's only planned isn't one that they've worked" {
 
 test "a vehicle that had a station's id wouldn't share its problems" {
   var db = state.empty_state()
-  record_report(edit db, :vehicle("harbor"), 0)
-  expect lines_for(db, shift_at(:harbor, none, 1), hour(1)).is_empty()
+  record_report(edit db, :vehicle("harbor"), :bo, 0)
+  expect lines_for(db, state.pass_for("ann"), shift_at(:harbor, none, 1), hour(1)).is_empty()
+}
+
+// The roll call works out every briefing that's due, and does so again whenever anything is saved.
+test "a first visit costs no more when the log goes back years" {
+  costs = [1, 1_000].map(count => {
+    var db = state.empty_state()
+    for i in 0..count { db.problems.insert("{i}", toggled_at([1, 2])) }
+    sim.bytes_allocated(() => expect first_lines(db).is_empty())
+  })
+
+  expect costs[1] < 2 * costs[0]
+}
+
+test "a problem is looked up once, however often its reader wrote in it" {
+  costs = [Writer.bo, Writer.ann].map(writer => {
+    var db = state.empty_state()
+    updates = List.filled(200, entry(:updated, writer, 2))
+    entries = [entry(:reported, :ann, 1)] + updates + [entry(:fixed, :bo, 3)]
+    db.problems.insert("leak", Problem { ..toggled_at([1]), entries })
+    sim.bytes_allocated(() => expect first_lines(db).size == 1)
+  })
+
+  expect costs[1] < 2 * costs[0]
+}
+
+fn first_lines(db: State) -> List<Line> {
+  lines_for(db, state.pass_for("ann"), shift_at(:harbor, :engine, 20), hour(20))
 }
 
 // ## Against a plain model
 // The model has no times. It follows what Ann has in her head: at the end of a shift, she knows
-// just what's open at that station and on that vehicle.
+// just what's open at that station and on that vehicle. After that, she hears of a problem by
+// saying that it's broken, or by acknowledging it once someone has.
 
 type House = harbor | hilltop
 type Rig = engine | ladder
-type Step = work(House, Rig?) | report_station(House) | report_vehicle(Rig) | toggle(u8)
-data Fact { subject_id: Text, is_open: Bool = true, ann_thinks_open: Bool = false }
+type Writer = ann | bo
+
+type Step =
+  | work(House, Rig?)
+  | report_station(House, Writer)
+  | report_vehicle(Rig, Writer)
+  | toggle(u8, Writer)
+  | update(u8, Writer)
+  | acknowledge(u8)
+
+data Fact {
+  subject_id: Text,
+  is_open: Bool = true,
+  ann_thinks_open: Bool = false,
+  has_bad_news: Bool = true,
+  ann_has_heard: Bool,
+}
+
+fn Fact.add_bad_news(edit self, writer: Writer) {
+  @has_bad_news = true
+  if writer is :ann { @ann_has_heard = true }
+}
 
 fn shift_at(house: House, rig: Rig?, start: Int) -> Shift {
   posting = Posting {
@@ -92,13 +142,26 @@ fn modeled(steps: [Step]) -> List<Fact> {
       :work(house, rig) => for edit fact in facts {
         if fact.subject_id == house.name or rig?.name == fact.subject_id {
           fact.ann_thinks_open = fact.is_open
+          fact.has_bad_news = false
+          fact.ann_has_heard = false
         }
       }
-      :report_station(house) => facts.push(Fact { subject_id: house.name })
-      :report_vehicle(rig) => facts.push(Fact { subject_id: rig.name })
-      :toggle(number) => if not facts.is_empty() {
+      :report_station(house, writer) =>
+        facts.push(Fact { subject_id: house.name, ann_has_heard: writer is :ann })
+      :report_vehicle(rig, writer) =>
+        facts.push(Fact { subject_id: rig.name, ann_has_heard: writer is :ann })
+      :toggle(number, writer) => if not facts.is_empty() {
         edit fact = facts[Int(number) % facts.size]
         fact.is_open = not fact.is_open
+        if fact.is_open { fact.add_bad_news(writer) }
+      }
+      :update(number, writer) => if not facts.is_empty() {
+        edit fact = facts[Int(number) % facts.size]
+        if fact.is_open { fact.add_bad_news(writer) }
+      }
+      :acknowledge(number) => if not facts.is_empty() {
+        edit fact = facts[Int(number) % facts.size]
+        if fact.has_bad_news { fact.ann_has_heard = true }
       }
     }
   }
@@ -112,13 +175,20 @@ fn recorded(steps: [Step]) -> State {
   for time, step in steps {
     match step {
       :work(house, rig) => db.shifts.insert("{time}", shift_at(house, rig, time))
-      :report_station(house) => record_report(edit db, :station(house.name), time)
-      :report_vehicle(rig) => record_report(edit db, :vehicle(rig.name), time)
-      :toggle(number) => if db.problems.size() > 0 {
-        _ = db.problems.update("{Int(number) % db.problems.size()}", problem => {
-          kind: EntryKind = if problem.entries.size % 2 == 1 { :fixed } else { :reopened }
-          problem.entries.push(Entry { kind, text: "", author_id: "bo", at: hour(time) })
-        })
+      :report_station(house, writer) => record_report(edit db, :station(house.name), writer, time)
+      :report_vehicle(rig, writer) => record_report(edit db, :vehicle(rig.name), writer, time)
+      :toggle(number, writer) => _ = db.problems.update(id_for(db, number), problem => {
+        problem.entries.push(
+          entry(if problem.is_open() { :fixed } else { :reopened }, writer, time)
+        )
+      })
+      :update(number, writer) => _ = db.problems.update(id_for(db, number), problem => {
+        if problem.is_open() { problem.entries.push(entry(:updated, writer, time)) }
+      })
+      :acknowledge(number) => if db.problems.get(id_for(db, number)) is some(problem) {
+        receipt = Receipt { problem_id: id_for(db, number), entries: problem.entries.size }
+        tx = saved_state.fake_tx("ann", hour(time))
+        db.acknowledge(tx, "shift", shift_at(:harbor, none, time).posting, [receipt])
       }
     }
   }
@@ -126,8 +196,16 @@ fn recorded(steps: [Step]) -> State {
   db
 }
 
-fn record_report(edit db: State, subject: Subject, time: Int) {
-  db.problems.insert("{db.problems.size()}", Problem { ..toggled_at([time]), subject })
+// Nothing has this id if there are no problems yet.
+fn id_for(db: State, number: u8) -> Text { "{Int(number) % max(db.problems.size(), 1)}" }
+
+fn entry(kind: EntryKind, writer: Writer, time: Int) -> Entry {
+  Entry { kind, text: "", author_id: writer.name, at: hour(time) }
+}
+
+fn record_report(edit db: State, subject: Subject, writer: Writer, time: Int) {
+  entries = [entry(:reported, writer, time)]
+  db.problems.insert("{db.problems.size()}", Problem { ..toggled_at([time]), subject, entries })
 }
 
 test "a briefing tells Ann just how things differ from what she knew" (
@@ -135,13 +213,15 @@ test "a briefing tells Ann just how things differ from what she knew" (
   house: House,
   rig: Rig?,
 ) {
-  lines = lines_for(recorded(steps), shift_at(house, rig, steps.size), hour(steps.size))
+  shift = shift_at(house, rig, steps.size)
+  lines = lines_for(recorded(steps), state.pass_for("ann"), shift, hour(steps.size))
   for number, fact in modeled(steps) {
     is_hers = fact.subject_id == house.name or rig?.name == fact.subject_id
     expected: List<Section> = match (is_hers, fact.is_open, fact.ann_thinks_open) {
       (true, true, false) => [:new]
       (true, true, true) => [:standing]
       (true, false, true) => [:fixed]
+      (true, false, false) if fact.ann_has_heard => [:fixed]
       else => []
     }
 

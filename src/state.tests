@@ -8,6 +8,8 @@ const test_time = Moment.epoch() + 1000h
 // Other modules' tests can't build one, since it has private tables.
 pub fn empty_state() -> State { State {} }
 
+pub fn pass_for(person_id: Str) -> ReadingPass { ReadingPass { person_id } }
+
 fn sample_state() -> State {
   var sample = State {}
   sample.names.insert("ann", "Ann")
