@@ -27,6 +27,7 @@ The numbers are those of the rules in NOTES.md.
 | Nobody is given two shifts at once (10) | For every mutation | |
 | A log is only added to, under the writer's own account and at the server's time (11) | For every mutation | That it saves what was typed, and the log's own screens |
 | Only officers and admins give or change a name (12) | For every mutation | That an officer can rename only firefighters |
+| Only officers and admins are told who is disabled | The roster's list of shifts to mark "Disabled" is empty for a firefighter | That no other reply tells a firefighter, and that officers see the right shifts marked |
 
 Where the proofs stop:
 - That a briefing or a roll call is sent at all, and not refused, is only tested. So is that any mutation but an acknowledgment accepts a valid request.

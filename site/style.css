@@ -66,7 +66,8 @@
 .crew > ul { flex: 1 0 100%; display: grid; gap: .375rem; margin: 0; padding: 0; list-style: none }
 .crew > ul > li { display: flex; align-items: center; gap: .5rem }
 .crew-picker { display: grid; gap: .375rem }
-.crew .person { flex: 1; overflow-wrap: anywhere }
+.crew .person { overflow-wrap: anywhere }
+.crew li > button { margin-inline-start: auto }
 
 /* The roll call */
 .station-choice { width: auto }

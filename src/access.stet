@@ -20,7 +20,7 @@ pub fn State.shift(self, id: Str) -> Shift {
   @shifts.get(id) else fail calls.not_found("That shift is no longer on the roster.")
 }
 
-// ## Names
+// ## People
 
 // Takes the ranks of the caller and of the person who would be renamed, who may be the same.
 pub fn may_rename(rank: Int, their_rank: Int) -> Bool {
@@ -34,6 +34,18 @@ pub fn State.name_to_change(self, tx: saved_state.Tx, id: Str) -> UserName {
   }
 
   @names.get(id) else panic("every account has a name")
+}
+
+// Returns the ids of those whom this user may know to be disabled.
+pub fn disabled_among(user: User, everyone: [members.Member]) -> List<Text> {
+  claim every id: Text {
+    result.has(id)
+      == (user.role >= Role.officer.rank()
+        and any member in everyone { member.id == id and member.disabled })
+  }
+
+  if user.role < Role.officer.rank() { return [] }
+  everyone.filter(member => member.disabled).map(member => member.id)
 }
 
 // ## Briefings

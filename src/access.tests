@@ -64,6 +64,24 @@ test "a colleague can't tell whether someone has acknowledged" with scenarios {
   })
 }
 
+test "a firefighter can't tell whether a colleague is disabled" with scenarios {
+  set_time_limit(5m)
+
+  // Anyone who has that colleague's password can tell, by signing in as them.
+  two_worlds.run(play, except: ["POST /_calls/account/sign_in"], worlds => {
+    town = Department()
+    for person_id in [town.ann_id, town.bo_id] {
+      _ = town.assign(person_id, posting(town.harbor, town.engine, 0h, 24h))
+    }
+
+    _ = worlds.secretly(
+      owner: town.olga,
+      outsiders: [town.bo, anonymous()],
+      () => town.olga.post_call(Server.people.set_disabled(town.ann_id, true)),
+    )
+  })
+}
+
 // List what a lower role may use after `except`, so that a route that's added later is refused too.
 const only_for_admins = """
   /_calls/people/* except /_calls/people/list /_calls/people/invite /_calls/people/withdraw

@@ -33,6 +33,11 @@ export query current(staff: Staff, db: State, now: Now) -> RollCall {
   RollCall { due: due_rows(db, officer, now), missed: missed_shifts(db, officer, now) }
 }
 
+// Gives the ids of the shifts, in any part of the roll call, whose person is disabled.
+export query disabled_ids(staff: Staff, now: Now) -> List<Text> {
+  roster.disabled_shifts(User.of_staff(staff), now - missed_shown_for, due_until(now))
+}
+
 fn due_rows(db: State, officer: User, now: Moment) -> List<Row> {
   claim if succeeds { are_just_those_due(result, db, now) }
 
@@ -53,9 +58,11 @@ fn missed_shifts(db: State, officer: User, now: Moment) -> List<roster.Shift> {
 }
 
 fn due_shifts(db: State, now: Moment) -> List<roster.Shift> {
-  // The range leaves out its end, and a shift that starts just then is due too.
-  roster.shifts_between(db, now, now + acknowledging_opens + 1us)
+  roster.shifts_between(db, now, due_until(now))
 }
+
+// A range leaves out its end, and a shift that starts just then is due too.
+fn due_until(now: Moment) -> Moment { now + acknowledging_opens + 1us }
 
 fn row_for(db: State, officer: User, shift: roster.Shift, now: Moment) -> Row {
   claim if succeeds { identical(result.shift, shift) and is_right(result, db, now) }

@@ -1,5 +1,6 @@
 import test_tabs { css }
 import server/scenarios { wait }
+import ./account { signed_in }
 import ./acknowledgments { read_and_acknowledge }
 import ./helpers { Department, posting, refusal, scene_time }
 import ./main { play }
@@ -113,6 +114,36 @@ test "an officer can find everyone who hasn't acknowledged, however many there a
       }
 
       expect listed.sorted() == names
+    }
+  })
+}
+
+test "officers see who is disabled on the roster and all through the roll call, until they're enabled"
+    with test_tabs {
+  play(() => {
+    town = Department()
+    for person_id in [town.ann_id, town.bo_id] {
+      for (starts, ends) in [(-8h, -2h), (-1h, 1h), (2h, 8h)] {
+        _ = town.assign(person_id, posting(town.harbor, town.engine, starts, ends))
+      }
+    }
+
+    staff = if each(false, true) { signed_in("admin") } else { town.olga }
+    (office, roll) = (staff.open_tab("/roster"), staff.open_tab("/roll-call"))
+    kitchen = town.bo.open_tab("/roster")
+    for is_disabled in [true, false] {
+      town.olga.send(Server.people.set_disabled(town.ann_id, is_disabled))
+      wait(5s)
+      crew: List<Text> = if is_disabled { ["ann", "Disabled", "bo"] } else { ["ann", "bo"] }
+      expect office.texts(css(".person, .disabled-mark")) == crew + crew + crew
+      for part in ["#on-duty", "#starting"] {
+        expect roll.texts(css("{part} td a, {part} .disabled-mark")) == crew
+      }
+
+      expect roll.texts(css("#missed span")) == crew
+      expect kitchen.texts(css(".person, .disabled-mark"))
+        == ["ann", "bo", "ann", "bo", "ann", "bo"]
+      expect town.bo.send(Server.roster.disabled_between(scene_time(0h), scene_time(8h))).is_empty()
     }
   })
 }

@@ -5,7 +5,8 @@ import server/backend { Staff, Tx, User }
 import ../share/postings { Posting, longest_shift }
 import ./account
 import ./records
-import ./state { State }
+import ./roles { Role }
+import ./state { database, State }
 
 // `later_repeats` is how many more shifts follow this one in its series.
 pub data Shift {
@@ -83,11 +84,30 @@ fn starting_between(db: State, from: Moment, until: Moment) -> List<(Text, recor
 }
 
 export query between(_user: User, db: State, from: Moment, until: Moment) -> List<Shift> {
+  check_view(from, until)
+  shifts_between(db, from, until)
+}
+
+// Gives the ids of those of `between`'s shifts whose person is disabled. A Shift doesn't say so,
+// since the whole department sees those.
+export query disabled_between(user: User, from: Moment, until: Moment) -> List<Text> {
+  claim if succeeds and user.role < Role.officer.rank() { result.is_empty() }
+
+  check_view(from, until)
+  disabled_shifts(user, from, until)
+}
+
+pub fn disabled_shifts(user: User, from: Moment, until: Moment) -> List<Text> {
+  disabled = state.disabled_among(user, database.members().list().items)
+  starting_between(database.state(), from - longest_shift, until)
+    .filter(((_, saved)) => saved.posting.ends > from and disabled.has(saved.person_id))
+    .map(((id, _)) => id)
+}
+
+fn check_view(from: Moment, until: Moment) {
   if until - from > longest_view {
     fail calls.invalid("Ask for a week of the roster at a time.")
   }
-
-  shifts_between(db, from, until)
 }
 
 // Gives each of the crew every one of these shifts, or saves nothing if any can't be given.

@@ -6,12 +6,13 @@ import ../../src/roll_call { Row }
 import ../../src/roster { Shift }
 import ../../src/stations
 import ./layout { Shell }
-import ./symbols { StatusBadge }
+import ./symbols { DisabledBadge, StatusBadge }
 import ./times
 
 // The station is kept in the address, so that an officer can bookmark their own.
 view RollCallScreen(edit station: Text = "") at "/roll-call" in Shell {
   live roll = await Server.roll_call.current()
+  live disabled_ids = await Server.roll_call.disabled_ids()
   live all_stations = await Server.stations.list()
   live due = @roll.due.filter(row => is_at(row.shift, @station))
   live on_duty = @due.filter(row => row.has_started)
@@ -34,17 +35,25 @@ view RollCallScreen(edit station: Text = "") at "/roll-call" in Shell {
         </div>
       }
     </dl>
-    <RollTable rows={@on_duty} label="On duty now" empty="Nobody is on duty."/>
+    <RollTable
+      rows={@on_duty}
+      disabled_ids={@disabled_ids}
+      label="On duty now"
+      empty="Nobody is on duty."
+    />
   </section>
   <section id="starting" class="roll">
     <h2>"Starting within 12 hours"</h2>
     <RollTable
       rows={@due.filter(row => not row.has_started)}
+      disabled_ids={@disabled_ids}
       label="Starting soon"
       empty="Nobody is about to start."
     />
   </section>
-  if not @missed.is_empty() { <MissedShifts shifts={@missed}/> }
+  if not @missed.is_empty() {
+    <MissedShifts shifts={@missed} disabled_ids={@disabled_ids}/>
+  }
 }
 
 fn is_at(shift: Shift, station_id: Str) -> Bool {
@@ -69,7 +78,7 @@ fn line_for(row: Row) -> Line {
   }
 }
 
-view RollTable(rows: List<Row>, label: Str, empty: Str) {
+view RollTable(rows: List<Row>, disabled_ids: List<Text>, label: Str, empty: Str) {
   live columns = [
     data_table.column("person", "Name", width: 300),
     data_table.column("status", "Briefing", width: 250),
@@ -86,7 +95,7 @@ view RollTable(rows: List<Row>, label: Str, empty: Str) {
       view cell(line, field) {
         row = rows.first_where(it => it.shift.id == line.id) else return
         match field {
-          "person" => <PersonCell row={row}/>
+          "person" => <PersonCell row={row} is_disabled={disabled_ids.has(row.shift.id)}/>
           "status" => <StatusCell row={row}/>
           "starts" => "{times.hours(row.shift.posting)}"
           else => "{@table.cell_text(line, field)}"
@@ -97,9 +106,10 @@ view RollTable(rows: List<Row>, label: Str, empty: Str) {
   }
 }
 
-view PersonCell(row: Row) {
+view PersonCell(row: Row, is_disabled: Bool) {
   <span class="cell">
     <a href="/briefings/{row.shift.id}">{row.shift.person}</a>
+    if is_disabled { <DisabledBadge/> }
     if row.is_first_time { <span class="badge">"First time"</span> }
   </span>
 }
@@ -115,14 +125,17 @@ view StatusCell(row: Row) {
   </span>
 }
 
-view MissedShifts(shifts: List<Shift>) {
+view MissedShifts(shifts: List<Shift>, disabled_ids: List<Text>) {
   <section id="missed" class="roll">
     <h2>"Ended in the last day without an acknowledgment"</h2>
     <ul class="list">
       for shift in shifts {
         <li>
           <div>
-            <span>{shift.person}</span>
+            <div class="cell">
+              <span>{shift.person}</span>
+              if disabled_ids.has(shift.id) { <DisabledBadge/> }
+            </div>
             <small>
               "{shift.vehicle else "Station duties"} at {shift.station}, {times.hours(shift.posting)}"
             </small>

@@ -6,13 +6,14 @@ import widgets/dialog
 import widgets/menus
 import ../../src/roster { Shift }
 import ../../src/stations { Station }
-import ./symbols { SubjectIcon }
+import ./symbols { DisabledBadge, SubjectIcon }
 import ./times
 
 pub view StationRoster(
   station: Station,
   shifts: List<Shift>,
   is_officer: Bool,
+  disabled_ids: List<Text>,
   on.add,
   on.change: Shift,
 ) {
@@ -27,7 +28,12 @@ pub view StationRoster(
         <small class="muted">{times.hours(crew[0].posting)}</small>
         <ul>
           for shift in crew {
-            <CrewMember shift={shift} is_officer={is_officer} on.change={on.change(shift)}/>
+            <CrewMember
+              shift={shift}
+              is_officer={is_officer}
+              is_disabled={disabled_ids.has(shift.id)}
+              on.change={on.change(shift)}
+            />
           }
         </ul>
       </div>
@@ -52,7 +58,7 @@ fn crews(shifts: [Shift]) -> List<List<Shift>> {
   found.values()
 }
 
-view CrewMember(shift: Shift, is_officer: Bool, on.change) {
+view CrewMember(shift: Shift, is_officer: Bool, is_disabled: Bool, on.change) {
   live decision = calls.deciding_on(shift)
 
   fn remove(with_repeats: Bool) {
@@ -66,6 +72,7 @@ view CrewMember(shift: Shift, is_officer: Bool, on.change) {
   <li>
     <Avatar name={shift.person}/>
     <span class="person">{shift.person}</span>
+    if is_disabled { <DisabledBadge/> }
     if is_officer {
       <menus.Menu class="ghost icon small" aria-label="Options for {shift.person}">
         view label() { <Icon name={icons.ellipsis}/> }

@@ -19,7 +19,9 @@ view RosterScreen(day: time.Date? = none) at "/roster" in Shell {
   var today = times.day_of(Clock.now())
   live chosen = day else @today
   live midnight = times.at_hour(@chosen, 0)
-  live shifts = Server.roster.between(@midnight, times.days_later(@midnight, 1))
+  live next_midnight = times.days_later(@midnight, 1)
+  live shifts = Server.roster.between(@midnight, @next_midnight)
+  live disabled_ids = Server.roster.disabled_between(@midnight, @next_midnight)
 
   // The cards and their rows come and go, and would take a form of their own with them.
   var open_form: RosterForm? = none
@@ -44,13 +46,14 @@ view RosterScreen(day: time.Date? = none) at "/roster" in Shell {
   if @all_stations.is_empty() {
     <p class="empty">"The roster starts once an officer has added a station."</p>
   }
-  if @shifts is some(shifts) {
+  if @shifts is some(shifts) and @disabled_ids is some(disabled_ids) {
     <div class="station-grid">
       for station in @all_stations {
         <StationRoster
           station={station}
           shifts={shifts.filter(shift => shift.posting.station_id == station.id)}
           is_officer={@is_officer}
+          disabled_ids={disabled_ids}
           on.add={@open_form = :new_crew(station, @chosen)}
           on.change={@open_form = :change(value)}
         />

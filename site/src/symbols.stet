@@ -25,6 +25,8 @@ pub view UrgencyBadge(urgency: Urgency) {
   </span>
 }
 
+pub view DisabledBadge() { <span class="badge danger disabled-mark">"Disabled"</span> }
+
 pub view StatusBadge(status: Status, unread: Int) {
   <span
     class="badge progress"
