@@ -1,9 +1,10 @@
 import tasks
 import test_tabs { css, open_tab }
-import server/scenarios { TestClient, anonymous, checkpoint, start, wait }
+import server/scenarios { TestClient, anonymous, checkpoint, wait }
 import ./account { mailed_code, signed_in }
 import ./helpers { Department, refusal }
-import ./main { play, play_with_old_data }
+import ./main { play }
+import ./old_data { invited_namesake, play_with_old_data }
 import ./people
 import ./reset
 import ./roles { Role }
@@ -207,14 +208,6 @@ test "people who already share a name keep it, and can be invited again" with sc
     expect town.olga.send(Server.people.list()).count(person => person.name == "bo") == 2
     _ = town.olga.send(renaming(twin_id, "Bo K"))
   })
-}
-
-// Invites this account, and has `play_with_old_data` give it a name that's taken. Returns its id.
-pub fn invited_namesake(officer: TestClient, account_name: UserName, name: UserName) -> Text {
-  officer.send(Server.people.invite(account_name, "{account_name}@example.com", :firefighter))
-  id = id_of(officer, account_name)
-  start(["OLD_ID={id}", "OLD_NAME={name}", "OLD_ADMIN=former@example.com"])
-  id
 }
 
 test "nobody is invited under a colleague's name, even a disabled one's" with scenarios {

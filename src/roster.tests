@@ -5,8 +5,9 @@ import server/scenarios { move_clock, wait }
 import ../share/vocabulary { Name }
 import ./account { sign_in_by_form }
 import ./helpers { Department, posting, refusal, scene_time }
-import ./main { play, play_with_old_data }
-import ./people { invited_namesake }
+import ./main { play }
+import ./old_data { invited_namesake, play_with_old_data }
+import ./people
 import ./vehicles { Details }
 
 with scenarios

@@ -4,8 +4,9 @@ import server/scenarios
 import ../share/vocabulary { Name }
 import ./account
 import ./helpers { Department, refusal }
-import ./main { play, play_with_old_data }
-import ./people { invited, invited_namesake }
+import ./main { play }
+import ./old_data { invited_namesake, play_with_old_data }
+import ./people { invited }
 import ./stations
 import ./vehicles { Details }
 
