@@ -45,6 +45,9 @@ Start at src/sorting.stet, which decides what's in a briefing, and at src/readin
 
 The page uses Stet's look, data table, dialogs, menus, toasts, MultiSelect, relative times, avatars and icons. It leaves out tabs, since a briefing must have nothing hidden when it's acknowledged, and the roster's days are links with addresses of their own. It leaves out extra/sortable too, since moving someone takes a station, a vehicle and hours, and not just a position.
 
+## What a very long problem costs
+There's no quota on writing, and a log is never trimmed. Each update saves its whole problem again, so twice as many updates cost four times as much, and a restart reads all that was saved since the store last compacted its files. In a department with 400 people and 192,000 shifts, one problem with 1,000 of the longest updates added 10 to 15 seconds to a restart, and took up 7.5 GB of disk. In an empty one, it added about a second.
+
 ## Putting it online
 Stet's pages are experimental, and `stet doc KNOWN.pages` lists their known bugs.
 
