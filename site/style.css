@@ -106,7 +106,7 @@
 @media print { button, .shell > header { display: none } }
 
 /* Accounts */
-.account { display: grid; gap: 1rem; max-width: 28rem }
+.account { display: grid; gap: 1rem; max-width: 28rem; overflow-wrap: anywhere }
 .doorway { max-width: 28rem; padding-block-start: 12vh }
 .doorway .brand { display: flex; align-items: center; justify-content: center; gap: .5rem; font-size: 1.5rem; font-weight: 700; color: inherit; text-decoration: none }
 .doorway .brand svg { box-sizing: content-box; padding: .375rem; border-radius: var(--radius) }
