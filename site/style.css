@@ -85,7 +85,7 @@
 .problems { display: grid; grid-template-columns: minmax(0, 1fr); gap: .625rem; border: 0; padding: 0 }
 .problems > h2 { display: flex; align-items: center; gap: .5rem; font-size: 1.125rem }
 .count { color: var(--muted-foreground); font-weight: 400 }
-.nothing { padding: .875rem 1rem; border: 1px dashed var(--border); border-radius: var(--radius); color: var(--muted-foreground) }
+.nothing { max-width: none; padding: .875rem 1rem; border: 1px dashed var(--border); border-radius: var(--radius); color: var(--muted-foreground) }
 .problem { display: flex; flex-wrap: wrap; align-items: end; gap: .25rem 1rem; padding: .875rem 1rem; border-inline-start: 4px solid var(--edge, var(--border)); overflow-wrap: anywhere; break-inside: avoid; scroll-margin-block: 5rem }
 .problem.urgency-safety { --edge: var(--destructive-fill) }
 .problem.urgency-important { --edge: var(--warning-mark) }

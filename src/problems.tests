@@ -206,6 +206,18 @@ test "a dialog has the last note from before it opened, and each one since" with
   })
 }
 
+test "on a briefing or a log, an empty box is as wide as a card" with test_tabs {
+  set_time_limit(2m)
+  play(() => {
+    town = Department()
+    _ = town.assign(town.ann_id, posting(town.harbor, town.engine, 0h, 1h))
+    _ = town.report(town.engine, "Pump leaks")
+    tab = town.ann.open_tab(each("/", "/vehicles/{town.engine}"))
+    tab.resize(1280, 800)
+    expect tab.bounding_box(css("#fixed .nothing")).width == tab.bounding_box(css(".problem")).width
+  })
+}
+
 test "a vehicle's problems are listed by urgency, counted, and move with it" with test_tabs {
   play(() => {
     town = Department()

@@ -53,3 +53,12 @@ test "a second space doesn't make another call sign" {
     expect refusal(town.olga, adding) == "There's already a vehicle with that call sign."
   })
 }
+
+test "a ladder truck has an icon of its own, as large as the others" with test_tabs {
+  play(() => {
+    tab = Department().ann.open_tab("/stations")
+    expect tab.count(css(".ladder-truck")) == 1
+    expect tab.bounding_boxes(css(".log-link > svg"))
+      .all(box => box.width == tab.bounding_box(css(".ladder-truck")).width)
+  })
+}
