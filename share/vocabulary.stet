@@ -13,6 +13,10 @@ pub table VehicleKind | label: Str {
   support             | "Command or support"
 }
 
+// Why a vehicle is out of service.
+pub type Reason = Text
+  where not it.is_blank() and it.char_count() <= 120, "Give a reason of up to 120 characters."
+
 // What a problem is with, by its id.
 pub type Subject = station(Text) | vehicle(Text)
 

@@ -20,6 +20,7 @@ test "each route keeps users apart" with scenarios {
   access_test.run(play, set_up_users, [
     :shared("/_calls/account/join"), :shared("/_calls/reset/*"), :shared("/_calls/problems/*"),
     :shared("/_calls/roster/*"), :shared("/_calls/stations/*"), :shared("/_calls/vehicles/*"),
+    :shared("/_calls/service/*"),
   ])
 }
 
@@ -122,6 +123,7 @@ fn set_up_users(name: Str) -> Customer {
       "/_calls/people/*", "/_calls/roll_call/*", "/_calls/roster/add", "/_calls/roster/update",
       "/_calls/roster/remove", "/_calls/stations/add", "/_calls/stations/rename",
       "/_calls/vehicles/add", "/_calls/vehicles/update", "/_calls/vehicles/move",
+      "/_calls/service/take_out", "/_calls/service/set_stand_in", "/_calls/service/put_back",
     ],
     refused: [(signed_out, "/_calls/account/my_name"), (clerk, only_for_admins)],
     leavers: [(leaver, admin.new_call(Server.people.set_disabled(leaver_id, true)))],

@@ -3,10 +3,11 @@ import calls { ExportCall, Seen }
 import time
 import server/scenarios { TestClient }
 import ../share/postings { Posting }
-import ../share/vocabulary { Subject, Title, Urgency }
+import ../share/vocabulary { Reason, Subject, Title, Urgency }
 import ./people { invited }
 import ./problems
 import ./roster
+import ./service
 import ./stations
 import ./vehicles
 
@@ -39,6 +40,27 @@ pub fn Department.new() -> Department {
 pub fn Department.move(self, vehicle_id: Str, station_id: Str) {
   seen = Seen.of(@olga.send(Server.vehicles.one(vehicle_id)))
   @olga.send(Server.vehicles.move(seen, station_id))
+}
+
+// Has Olga add Reserve 9 at Hilltop, and returns its id.
+pub fn Department.add_reserve(self) -> Text {
+  @olga.send(Server.vehicles.add(@hilltop, vehicles.Details { name: "Reserve 9", kind: :engine }))
+}
+
+pub fn Department.service_seen(self, vehicle_id: Str) -> Seen<Int> {
+  Seen.of(@olga.send(Server.vehicles.one(vehicle_id)).service_revision)
+}
+
+pub fn Department.take_out(self, id: Str, stand_in_id: Text?, reason: Reason = "Pump repair") {
+  @olga.send(Server.service.take_out(id, @service_seen(id), reason, stand_in_id))
+}
+
+pub fn Department.set_stand_in(self, id: Str, stand_in_id: Text?) {
+  @olga.send(Server.service.set_stand_in(id, @service_seen(id), stand_in_id))
+}
+
+pub fn Department.put_back(self, id: Str) {
+  @olga.send(Server.service.put_back(id, @service_seen(id)))
 }
 
 // Has Bo report a problem with the station or the vehicle that has this id.

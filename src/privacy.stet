@@ -10,6 +10,7 @@ import ./problems
 import ./records { Shift }
 import ./roles { Role }
 import ./roster
+import ./service
 import ./sorting
 import ./state { ReadingPass, State }
 import ./stations
@@ -20,6 +21,7 @@ spec fn look_alike_to(one: State, other: State, user_id: Str) -> Bool {
   identical(one.names, other.names)
     and identical(one.stations, other.stations)
     and identical(one.vehicles, other.vehicles)
+    and identical(one.service, other.service)
     and identical(one.problems, other.problems)
     and identical(one.shifts, other.shifts)
     and every id: Text {
@@ -153,6 +155,15 @@ fn vehicle(db: State, user: User, id: Text) -> Outcome<vehicles.Vehicle> {
 pub proof fn no_leak_in_vehicle(one: State, other: State, user: User, id: Text) {
   require look_alike_to(one, other, user.id)
   claim identical(vehicle(one, user, id), vehicle(other, user, id))
+}
+
+fn service_history(db: State, user: User, id: Text) -> Outcome<List<service.Change>> {
+  outcome(() => service.history(user, db, id))
+}
+
+pub proof fn no_leak_in_service_history(one: State, other: State, user: User, id: Text) {
+  require look_alike_to(one, other, user.id)
+  claim identical(service_history(one, user, id), service_history(other, user, id))
 }
 
 fn own_name(db: State, user: User) -> Outcome<account.UserName> {

@@ -1,7 +1,7 @@
 // The rows that the server saves. state.stet has their tables and their rules.
 import server/store
 import ../share/postings { Posting, longest_shift }
-import ../share/vocabulary { EntryKind, Name, Remark, Subject, Title, Urgency, VehicleKind }
+import ../share/vocabulary { EntryKind, Name, Reason, Remark, Subject, Title, Urgency, VehicleKind }
 import ./spelling
 
 pub data Station { name: Name }
@@ -18,6 +18,27 @@ pub data VehicleIndexes { name: store.Index<Text> }
 pub VehicleIndexes is store.Indexes<Text, Vehicle> {
   fn add_keys(edit self, _id: Text, vehicle: Vehicle) { @name.add(spelling.key_of(vehicle.name)) }
 }
+
+pub data Outage { reason: Reason, stand_in_id: Text? }
+
+// `outage` is how the vehicle stands after the change, and is none if it's back in service.
+pub data ServiceChange { outage: Outage?, author_id: Text, at: Moment }
+
+// A vehicle's changes are only ever added to, so their number serves as its service's revision.
+pub data ServiceLog { changes: List<ServiceChange> }
+
+pub fn ServiceLog.outage(self) -> Outage? { @changes.last()?.outage }
+
+pub data ServiceIndexes { stand_in: store.Index<Text> }
+
+pub ServiceIndexes is store.Indexes<Text, ServiceLog> {
+  fn add_keys(edit self, _id: Text, log: ServiceLog) {
+    if log.outage()?.stand_in_id is some(id) { @stand_in.add(id) }
+  }
+}
+
+// By vehicle id. One that has never been out of service has no row.
+pub type ServiceLogs = store.Table<Text, ServiceLog, store.InMemory, ServiceIndexes>
 
 pub data Entry { kind: EntryKind, text: Remark, author_id: Text, at: Moment }
 

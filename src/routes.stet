@@ -10,6 +10,7 @@ import ./problems
 import ./reset
 import ./roll_call
 import ./roster
+import ./service
 import ./state { database }
 import ./stations
 import ./vehicles
@@ -28,6 +29,7 @@ pub fn add(edit router: backend.Router) {
   reset.add_routes(edit router)
   stations.add_routes(edit router)
   vehicles.add_routes(edit router)
+  service.add_routes(edit router)
   problems.add_routes(edit router)
   roster.add_routes(edit router)
   briefings.add_routes(edit router)

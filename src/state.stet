@@ -12,8 +12,8 @@ import ../share/postings { Posting }
 import ../share/vocabulary { Receipt }
 import ./promises
 import ./records {
-  Acknowledgment, Problem, ProblemIndexes, Shift, ShiftIndexes, Station, StationIndexes, Vehicle,
-  VehicleIndexes,
+  Acknowledgment, Outage, Problem, ProblemIndexes, ServiceChange, ServiceLogs, Shift, ShiftIndexes,
+  Station, StationIndexes, Vehicle, VehicleIndexes,
 }
 import ./roles { Role }
 import ./spelling
@@ -28,6 +28,7 @@ pub type State {
   pub names: store.Table<Text, UserName> = store.Table(),
   pub stations: store.Table<Text, Station, store.InMemory, StationIndexes> = store.Table(),
   pub vehicles: store.Table<Text, Vehicle, store.InMemory, VehicleIndexes> = store.Table(),
+  pub service: ServiceLogs = store.Table(),
   pub problems: store.Table<Text, Problem, store.InMemory, ProblemIndexes> = store.Table(),
   pub shifts: store.Table<Text, Shift, store.InMemory, ShiftIndexes> = store.Table(),
 
@@ -61,7 +62,8 @@ pub State is saved_state.Stored {
   // nothing is saved. state.tests breaks each one on purpose.
   fn rules(before: State, after: State, edit tx: saved_state.Tx) {
     // A new table won't compile until it's listed here. Give it a rule, or write `name: _`.
-    State { names, stations, vehicles, problems, shifts, entries_seen, acknowledgments } = after
+    State { names, stations, vehicles, service, problems, shifts, entries_seen, acknowledgments } =
+      after
 
     is_officer = tx.role >= Role.officer.rank()
     same_names = names.all_changes(before.names, (_, _, _) => false)
@@ -93,6 +95,32 @@ pub State is saved_state.Stored {
     )
 
     tx.guard_rule("no station or vehicle takes another's name", stations_differ and vehicles_differ)
+
+    same_service = service.all_changes(before.service, (_, _, _) => false)
+    kept_service =
+      tx.keeps_rule("only officers change a vehicle's service", is_officer or same_service)
+    proved require kept_service
+
+    history_only_grows = service.all_changes(before.service, (_, old_log, new_log) => {
+      new_log is some(log)
+        and has_only_gained(old_log?.changes else [], log.changes, tx.user_id, tx.now)
+    })
+
+    kept_history = tx.keeps_rule("a history of service is only added to", history_only_grows)
+    proved require kept_history
+
+    stand_ins_are_free = service.all_changes(before.service, (id, _, _) => {
+      outage = after.outage_of(id) else return true
+      if after.covered_by(id) is not none { return false }
+      stand_in_id = outage.stand_in_id else return true
+      vehicles.has(stand_in_id)
+        and after.outage_of(stand_in_id) is none
+        and service.count_by(it => it.stand_in, stand_in_id) == 1
+    })
+
+    kept_stand_ins =
+      tx.keeps_rule("a stand-in is in service, and covers one vehicle", stand_ins_are_free)
+    proved require kept_stand_ins
 
     same_roster = shifts.all_changes(before.shifts, (_, _, _) => false)
     kept_roster = tx.keeps_rule("only officers change the roster", is_officer or same_roster)
@@ -155,6 +183,28 @@ fn is_added_to(earlier: Problem?, later: Problem, author_id: Str, now: Moment) -
   }
 
   later.entries[kept..].all(entry => entry.author_id == author_id and entry.at == now)
+}
+
+// The same for a vehicle's changes of service.
+fn has_only_gained(
+  earlier: [ServiceChange],
+  later: [ServiceChange],
+  author_id: Str,
+  now: Moment,
+) -> Bool {
+  earlier.size <= later.size
+    and earlier == later[..earlier.size]
+    and later[earlier.size..].all(change => change.author_id == author_id and change.at == now)
+}
+
+// Returns none for a vehicle that's in service.
+pub fn State.outage_of(self, vehicle_id: Str) -> Outage? {
+  try @service.read(vehicle_id, log => log.outage())
+}
+
+// Returns the id of the vehicle that this one is standing in for, if there is one.
+pub fn State.covered_by(self, vehicle_id: Str) -> Text? {
+  @service.all_with_key(it => it.stand_in, vehicle_id).keys().first()
 }
 
 // Returns another of this person's shifts that overlaps this one, if they have any.

@@ -1,7 +1,7 @@
 // These tests break each rule in `State.rules` on purpose. The mutations never do, so nothing else
 // would notice if a rule were weakened or removed.
 
-import ./records { Entry }
+import ./records { Entry, ServiceLog }
 
 const test_time = Moment.epoch() + 1000h
 
@@ -20,6 +20,11 @@ fn sample_state() -> State {
     station_id: "harbor",
   })
 
+  for id in ["pumper", "spare", "tanker"] {
+    sample.vehicles.insert(id, Vehicle { name: "Reserve", kind: :engine, station_id: "harbor" })
+  }
+
+  sample.service.insert("pumper", ServiceLog { changes: [first_change()] })
   sample.problems.insert("door", door([first_entry()]))
   sample.shifts.insert("monday", day_shift("ann", test_time))
   sample.acknowledgments.insert(("ann", "monday"), signed_at(test_time - 1h))
@@ -33,6 +38,14 @@ fn signed_at(at: Moment) -> Acknowledgment {
 fn day_shift(person_id: Str, starts: Moment) -> Shift {
   posting = Posting { station_id: "harbor", vehicle_id: none, starts, ends: starts + 12h }
   Shift { person_id, series_id: "", posting }
+}
+
+fn first_change() -> ServiceChange {
+  ServiceChange { ..out_now("olga", "spare"), at: test_time - 1h }
+}
+
+fn out_now(author_id: Str, stand_in_id: Text?) -> ServiceChange {
+  ServiceChange { outage: Outage { reason: "Pump", stand_in_id }, author_id, at: test_time }
 }
 
 fn first_entry() -> Entry {
@@ -88,6 +101,37 @@ test "no station or vehicle is given another's name, even by an officer" {
 test "no station or vehicle is removed, even by an officer" {
   expect not is_allowed("olga", current => current.stations.remove("harbor"))
   expect not is_allowed("olga", current => current.vehicles.remove("ladder"))
+}
+
+fn may_save_service(user_id: Str, vehicle_id: Str, changes: [ServiceChange]) -> Bool {
+  is_allowed(user_id, current => current.service.put(vehicle_id, ServiceLog { changes }))
+}
+
+test "only officers change a vehicle's service" {
+  who = each("ann", "olga")
+  expect may_save_service(who, "ladder", [out_now(who, none)]) == (who == "olga")
+}
+
+test "a history of service is only added to, with the real author and time" {
+  change = out_now("olga", none)
+  expect may_save_service("olga", "pumper", [first_change(), change])
+  for changes in [
+    List<ServiceChange>(),
+    [change],
+    [first_change(), out_now("ann", none)],
+    [first_change(), ServiceChange { ..change, at: test_time - 1m }],
+  ] {
+    expect not may_save_service("olga", "pumper", changes)
+  }
+
+  expect not is_allowed("olga", current => current.service.remove("pumper"))
+}
+
+test "a stand-in is another vehicle that's in service, and covers only one" {
+  stand_in_id = each("tanker", "ladder", "pumper", "spare", "unknown")
+  expect may_save_service("olga", "ladder", [out_now("olga", stand_in_id)])
+    == (stand_in_id == "tanker")
+  expect not may_save_service("olga", "spare", [out_now("olga", none)])
 }
 
 test "an entry has its real author and time" {

@@ -9,12 +9,19 @@ import ./state { State }
 pub data Details { name: Name, kind: VehicleKind }
 pub data Move { from_station: Text, at: Moment }
 
+pub data Link { id: Text, name: Text }
+pub data Outage { reason: Text, stand_in: Link? }
+
+// `service_revision` is how many times its service has changed.
 pub data Vehicle {
   key id: Text,
   details: Details,
   station_id: Text,
   station: Text,
   last_move: Move?,
+  outage: Outage?,
+  stands_in_for: Link?,
+  service_revision: Int,
 }
 
 pub fn shown(db: State, id: Str) -> Vehicle {
@@ -28,8 +35,17 @@ pub fn shown(db: State, id: Str) -> Vehicle {
       from_station: db.station(last.from_station_id).name,
       at: last.at,
     }),
+    outage: db.outage_of(id).map(outage => shown_outage(db, outage)),
+    stands_in_for: db.covered_by(id).map(covered_id => link_to(db, covered_id)),
+    service_revision: db.service.read(id, log => log.changes.size) else 0,
   }
 }
+
+pub fn shown_outage(db: State, saved: records.Outage) -> Outage {
+  Outage { reason: saved.reason, stand_in: saved.stand_in_id.map(id => link_to(db, id)) }
+}
+
+fn link_to(db: State, id: Str) -> Link { Link { id, name: db.vehicle(id).name } }
 
 // Gives the vehicles in the order that they were added.
 export query list(_user: User, db: State) -> List<Vehicle> {
