@@ -53,6 +53,15 @@
 .log-link a::after { content: ""; position: absolute; inset: 0 }
 .tally { display: flex; flex: none; gap: .375rem; margin-inline-start: auto; font-size: .8125rem }
 
+/* Service */
+.service { display: flex; flex-wrap: wrap; align-items: center; gap: .5rem; padding: .75rem 1rem; border-radius: var(--radius); background: var(--muted) }
+.service.out { border-inline-start: 4px solid var(--destructive-fill); background: var(--destructive-soft) }
+.service > .standing { flex: 1 1 14rem; max-width: none; margin: 0 }
+.service.out strong { color: var(--destructive); font-size: 1.125rem }
+.standing { display: grid; margin-block-end: 1rem; overflow-wrap: anywhere }
+#service-history { overflow-wrap: anywhere }
+.log-link .cell .badge { white-space: normal; overflow-wrap: anywhere }
+
 /* The roster */
 .week { display: grid; grid-auto-flow: column; grid-auto-columns: minmax(0, 1fr); gap: .25rem; max-width: 38rem }
 .week a { display: grid; place-items: center; align-content: center; padding-block: .375rem; border-radius: var(--radius); color: inherit; text-decoration: none; line-height: 1.3 }

@@ -1,4 +1,5 @@
 import tasks
+import test_tabs { css }
 import server/scenarios { kill, move_clock, start, wait }
 import ./account { signed_in }
 import ./helpers { Department, refusal }
@@ -137,5 +138,112 @@ test "while the clock is set back, a stand-in isn't taken out for hours in which
       and e.message.contains("clock has been set back")
     wait(1h + 1s)
     town.take_out(town.ladder, none)
+  })
+}
+
+// ## Through the page
+
+test "an officer takes a vehicle out, changes its stand-in and returns it, and everyone reads that"
+    with test_tabs {
+  play(() => {
+    town = Department()
+    reserve = town.add_reserve()
+    (office, kitchen) =
+      (town.olga.open_tab("/vehicles/{town.engine}"), town.bo.open_tab("/vehicles/{town.engine}"))
+    office.click("Take out of service")
+    office.type("Reason", " ")
+    office.click("Take out")
+    expect office.is_visible("Give a reason of up to 120 characters.")
+    office.type("Reason", "Pump repair")
+    office.type("Stand-in", "Reserve 9 (from Hilltop)")
+    office.click("Take out")
+    wait(1m)
+    expect kitchen.texts(css("#service p > *, #service button"))
+      == ["Out of service: Pump repair", "Reserve 9 is standing in."]
+    expect town.bo.open_tab("/vehicles/{reserve}").texts(css("#service p"))
+      == ["Standing in for Engine 1"]
+
+    for stand_in in ["Ladder 2 (from Hilltop)", "None"] {
+      office.click("Change stand-in")
+      office.type("Stand-in", stand_in)
+      office.click("Save")
+      wait(1m)
+    }
+
+    expect kitchen.is_visible("It has no stand-in.")
+    office.click("Return to service")
+    wait(5s)
+    expect kitchen.texts(css("#service p, #service button")) == ["In service"]
+    expect kitchen.texts(css("#service-history li div > *")) == [
+      "Returned to service",
+      "olga · Mar 1, 2027, 9:03 AM",
+      "Stand-in removed",
+      "olga · Mar 1, 2027, 9:02 AM",
+      "Stand-in changed to Ladder 2",
+      "olga · Mar 1, 2027, 9:01 AM",
+      "Taken out of service, with Reserve 9 standing in: Pump repair",
+      "olga · Mar 1, 2027, 9:00 AM",
+    ]
+  })
+}
+
+test "a form for taking a vehicle out saves nothing once a colleague has done so" with test_tabs {
+  play(() => {
+    town = Department()
+    tab = signed_in("admin").open_tab("/vehicles/{town.engine}")
+    tab.click("Take out of service")
+    tab.type("Reason", "Brakes")
+    town.take_out(town.engine, town.ladder)
+    wait(5s)
+    tab.click("Take out")
+    expect tab.has_text(css("dialog"), "Out of service: Pump repair")
+    tab.click("Take out")
+    expect tab.has_text(css("dialog"), "Engine 1 is already out of service.")
+    expect history_of(town, town.engine) == ["olga: Pump repair, Ladder 2"]
+  })
+}
+
+test "only free vehicles are offered, and one that's taken after it was picked is refused"
+    with test_tabs {
+  play(() => {
+    town = Department()
+    reserve = town.add_reserve()
+    tab = town.olga.open_tab("/vehicles/{town.engine}")
+    tab.click("Take out of service")
+    expect tab.texts(css("option"))
+      == ["None", "Ladder 2 (from Hilltop)", "Reserve 9 (from Hilltop)"]
+    tab.type("Reason", "Pump repair")
+    tab.type("Stand-in", reserve)
+    town.take_out(town.ladder, reserve)
+    wait(5s)
+    expect tab.texts(css("option")) == ["None", "Reserve 9 (from Hilltop)"]
+    tab.click("Take out")
+    expect tab.has_text(css("dialog"), "Reserve 9 is already standing in for Ladder 2.")
+  })
+}
+
+test "the lists and the roster's picker mark service, and a vehicle that's out is never all clear"
+    with test_tabs {
+  play(() => {
+    town = Department()
+    town.take_out(town.engine, town.add_reserve())
+    tab = town.olga.open_tab("/stations")
+    expect tab.texts(css(".station a, .station .badge, .station .status")) == [
+      "Harbor", "All clear", "Engine 1", "Out of service",
+      "Hilltop", "All clear", "Ladder 2", "All clear",
+      "Reserve 9", "Standing in for Engine 1", "All clear",
+    ]
+    _ = town.report(town.engine, "Pump out")
+    wait(5s)
+    expect tab.texts(css(".badge"))[..2] == ["Out of service", "1 open"]
+
+    tab.click("Roster")
+    tab.click("Add a crew to Harbor")
+    expect tab.texts(css("[name=vehicle_id] option")) == [
+      "Engine 1 · Out of service",
+      "Ladder 2 (from Hilltop)",
+      "Reserve 9 (from Hilltop) · Standing in for Engine 1",
+      "None (station duties)",
+    ]
   })
 }

@@ -156,7 +156,13 @@ pub view EditShiftDialog(shift: Shift, on.close) {
 view VehicleOptions(fleet: List<Vehicle>, station_id: Str) {
   for vehicle in fleet.sorted_by(it => it.station_id != station_id) {
     base = if vehicle.station_id == station_id { "" } else { " (from {vehicle.station})" }
-    <option value={vehicle.id}>"{vehicle.details.name}{base}"</option>
+    <option value={vehicle.id}>"{vehicle.details.name}{base}{service_mark(vehicle)}"</option>
   }
   <option value="">"None (station duties)"</option>
+}
+
+fn service_mark(vehicle: Vehicle) -> Text {
+  if vehicle.outage is not none { return " · Out of service" }
+  covered = vehicle.stands_in_for else return ""
+  " · Standing in for {covered.name}"
 }

@@ -78,19 +78,25 @@ view StationCard(
 view VehicleLink(vehicle: Vehicle, tallies: List<Tally>) {
   <div class="log-link">
     <SubjectIcon kind={vehicle.details.kind}/>
-    <a href="/vehicles/{vehicle.id}">{vehicle.details.name}</a>
-    <OpenProblems tallies={tallies} subject_id={vehicle.id}/>
+    <div class="cell">
+      <a href="/vehicles/{vehicle.id}">{vehicle.details.name}</a>
+      if vehicle.outage is not none { <span class="badge danger">"Out of service"</span> }
+      if vehicle.stands_in_for is some(covered) {
+        <span class="badge warning">"Standing in for {covered.name}"</span>
+      }
+    </div>
+    <OpenProblems tallies={tallies} subject_id={vehicle.id} is_out={vehicle.outage is not none}/>
   </div>
 }
 
-view OpenProblems(tallies: List<Tally>, subject_id: Str) {
+view OpenProblems(tallies: List<Tally>, subject_id: Str, is_out: Bool = false) {
   tally = tallies.first_where(it => it.subject_id == subject_id) else return
 
   <span class="tally">
     if tally.safety > 0 { <span class="badge danger">"{tally.safety} safety"</span> }
     if tally.open > 0 {
       <span class="badge">"{tally.open} open"</span>
-    } else {
+    } else if not is_out {
       <span class="status success">"All clear"</span>
     }
   </span>

@@ -1,21 +1,25 @@
-// One vehicle's log.
+// One vehicle's service and log.
 import calls
 import icons { Icon }
 import locale
 import widgets/menus
 import ../../src/account
 import ../../src/problems
+import ../../src/service
 import ../../src/stations
 import ../../src/vehicles
 import ./layout { Shell }
 import ./logbook { LogbookSections }
 import ./problem_forms { ReportButton }
+import ./service_panel { ServiceHistory, ServicePanel }
 import ./vehicle_forms { EditVehicleDialog }
 
 view VehicleScreen(id: Text, before: Text? = none) at "/vehicles/{id}" in Shell {
   live vehicle = await Server.vehicles.one(id)
+  live fleet = await Server.vehicles.list()
   live all_stations = await Server.stations.list()
   live log = await Server.problems.logbook(:vehicle(id), before)
+  live service_changes = await Server.service.history(id)
   live is_officer = await Server.account.is_officer()
   live decision = calls.deciding_on(@vehicle)
   var is_editing = false
@@ -45,7 +49,9 @@ view VehicleScreen(id: Text, before: Text? = none) at "/vehicles/{id}" in Shell 
     }
     <ReportButton class="primary" subject={:vehicle(id)} subject_name={@vehicle.details.name}/>
   </header>
+  <ServicePanel vehicle={@vehicle} fleet={@fleet} is_officer={@is_officer}/>
   <LogbookSections logbook={@log} is_first_page={before is none}/>
+  <ServiceHistory changes={@service_changes}/>
   if @is_editing {
     <EditVehicleDialog vehicle={@vehicle} on.close={@is_editing = false}/>
   }
