@@ -71,7 +71,12 @@
 .week small { color: inherit }
 .crew { display: flex; flex-wrap: wrap; align-items: baseline; justify-content: space-between; gap: .5rem; padding: .75rem 1rem }
 .crew:not(:last-child) { border-block-end: 1px solid var(--border) }
-.crew > h3 { font-size: .9375rem }
+.crew > h3 { font-size: .9375rem; overflow-wrap: anywhere }
+.rostered, .rides { flex: 1 0 100%; margin: 0; font-size: .8125rem; overflow-wrap: anywhere }
+.rides { display: grid; gap: .125rem; padding-inline-start: .625rem; border-inline-start: 2px solid var(--warning-mark) }
+.rides > div { display: flex; flex-wrap: wrap; justify-content: space-between; column-gap: .5rem }
+.rides :is(dt, dd) { margin: 0; font-size: inherit }
+.rides dd { color: var(--muted-foreground) }
 .crew > ul { flex: 1 0 100%; display: grid; gap: .375rem; margin: 0; padding: 0; list-style: none }
 .crew > ul > li { display: flex; align-items: center; gap: .5rem }
 .crew-picker { display: grid; gap: .375rem }

@@ -2,8 +2,28 @@
 // that it judges, however alike the two look, so that one slip can't change both.
 import ../share/postings { Posting }
 import ../share/vocabulary { Section, Subject }
-import ./records { Entry, Problem, Shift }
+import ./records { Entry, Problem, ServiceChange, ServiceLogs, Shift }
 import ./state { State }
+
+// ## Who rides what
+// These speak of the instant before a moment, so at a shift's end they say what was ridden last.
+
+pub spec fn changes_to(logs: ServiceLogs, vehicle_id: Str) -> [ServiceChange] {
+  log = logs.row(vehicle_id) else return []
+  log.changes
+}
+
+// The vehicle that someone on this shift rides, if any.
+pub spec fn ridden_before(logs: ServiceLogs, posting: Posting, moment: Moment) -> Text? {
+  rostered_id = try posting.vehicle_id
+  ridden_given(changes_to(logs, rostered_id), rostered_id, moment)
+}
+
+// It's their own if that's in service, and otherwise its stand-in, or nothing.
+pub spec fn ridden_given(changes: [ServiceChange], rostered_id: Str, moment: Moment) -> Text? {
+  outage = changes.last_where(change => change.at < moment)?.outage else return rostered_id
+  outage.stand_in_id
+}
 
 // ## What's in a briefing
 

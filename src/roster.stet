@@ -4,17 +4,26 @@ import calls { Edit, Seen }
 import server/backend { Staff, Tx, User }
 import ../share/postings { Posting, longest_shift }
 import ./account
+import ./promises
 import ./records
+import ./riding
 import ./roles { Role }
 import ./state { database, State }
 
-// `later_repeats` is how many more shifts follow this one in its series.
+// A part of a shift, and the vehicle that's ridden in it, if any.
+pub data Stretch { vehicle_id: Text?, vehicle: Text?, starts: Moment, ends: Moment }
+
+// `vehicle` is the one that they're rostered on. `ride` is what they ride now, or will, or rode
+// last, and `earlier_rides` is empty unless there has been a swap. `later_repeats` is how many more
+// shifts follow this one in its series.
 pub data Shift {
   key id: Text,
   person: Text,
   station: Text,
   vehicle: Text?,
   posting: Posting,
+  ride: Stretch,
+  earlier_rides: List<Stretch>,
   later_repeats: Int,
 }
 
@@ -29,19 +38,31 @@ pub fn shown(db: State, id: Str) -> Shift {
   claim if succeeds { result.id == id and is_true_copy(result, db) }
 
   saved = db.shift(id)
+  ride = riding.last_stretch(db.service, saved.posting)
+  earlier_rides = riding.stretches(db.service, Posting { ..saved.posting, ends: ride.starts })
   Shift {
     id,
     person: account.name_of(db, saved.person_id),
     station: db.station(saved.posting.station_id).name,
-    vehicle: saved.posting.vehicle_id.map(vehicle_id => Text(db.vehicle(vehicle_id).name)),
+    vehicle: vehicle_name(db, saved.posting),
     posting: saved.posting,
+    ride: shown_stretch(db, ride),
+    earlier_rides: earlier_rides.map(stretch => shown_stretch(db, stretch)),
     later_repeats: later_in_series(db, saved).size,
   }
 }
 
+fn shown_stretch(db: State, stretch: Posting) -> Stretch {
+  Posting { vehicle_id, starts, ends, .. } = stretch
+  Stretch { vehicle_id, vehicle: vehicle_name(db, stretch), starts, ends }
+}
+
+fn vehicle_name(db: State, posting: Posting) -> Text? { db.vehicle(try posting.vehicle_id).name }
+
 pub spec fn is_true_copy(shift: Shift, db: State) -> Bool {
   db.shifts.row(shift.id) is some(saved)
     and shift.posting == saved.posting
+    and shift.ride.vehicle_id == promises.ridden_before(db.service, saved.posting, saved.posting.ends)
     and shift.person == (db.names.row(saved.person_id) else "")
 }
 

@@ -1,7 +1,7 @@
 import tasks
 import test_tabs { BrowserTab, css, open_blank_tab, role }
 import time
-import server/scenarios { move_clock, wait }
+import server/scenarios { kill, move_clock, start, wait }
 import ../share/vocabulary { Name }
 import ./account { sign_in_by_form }
 import ./helpers { Department, posting, refusal, scene_time }
@@ -280,6 +280,64 @@ test "a crew is saved as its officer left the form, whatever others do while it'
 fn send_across_town(town: Department, vehicle_id: Str) {
   base = town.olga.send(Server.vehicles.one(vehicle_id)).station_id
   town.move(vehicle_id, if base == town.harbor { town.hilltop } else { town.harbor })
+}
+
+// ## Stand-ins
+
+test "the roster gives each vehicle's hours in a shift with a swap, and keeps them afterward"
+    with test_tabs {
+  play(() => {
+    town = Department()
+    reserve = town.add_reserve()
+    _ = town.assign(town.ann_id, posting(town.harbor, town.engine, -2h, 22h))
+    _ = town.assign(town.bo_id, posting(town.harbor, town.engine, 22h, 46h))
+    wait(4h)
+    town.take_out(town.engine, none)
+    early = town.bo.open_tab("/roster")
+    expect early.texts(css(".crew > h3, .rostered")) == ["Out of service", "Rostered on Engine 1"]
+    early.close()
+    wait(1h)
+    town.set_stand_in(town.engine, reserve)
+    wait(4h)
+    town.set_stand_in(town.engine, town.ladder)
+    wait(48h)
+    town.put_back(town.engine)
+    kill()
+    start([])
+
+    tab = town.bo.open_tab("/roster?day=2027-03-01")
+    expect tab.texts(css(".crew > h3, .crew > small, .person"))
+      == ["Ladder 2 for Engine 1", "Mon 7:00 AM – Tue 7:00 AM", "ann"]
+    expect tab.texts(css(".rides dt, .rides dd")) == [
+      "Engine 1", "Mon 7:00 AM – 1:00 PM",
+      "Out of service", "Mon 1:00 PM – 2:00 PM",
+      "Reserve 9 for Engine 1", "Mon 2:00 PM – 6:00 PM",
+      "Ladder 2 for Engine 1", "Mon 6:00 PM – Tue 7:00 AM",
+    ]
+    tab.click("Wednesday, March 3, 2027")
+    expect tab.texts(css(".crew > h3, .rides, .person")) == ["Ladder 2 for Engine 1", "bo"]
+  })
+}
+
+test "the roll call and a briefing's lists name what's ridden, and a stand-in keeps its own crew"
+    with test_tabs {
+  play(() => {
+    town = Department()
+    for (starts, ends) in [(0h, 1h), (2h, 8h), (48h, 60h)] {
+      _ = town.assign(town.ann_id, posting(town.harbor, town.engine, starts, ends))
+    }
+
+    _ = town.assign(town.bo_id, posting(town.harbor, town.ladder, 2h, 8h))
+    has_stand_in = each(true, false)
+    town.take_out(town.engine, if has_stand_in { town.ladder } else { none })
+    wait(3h)
+    label = if has_stand_in { "Ladder 2 for Engine 1" } else { "Out of service" }
+    (ann, office) = (town.ann.open_tab("/"), town.olga.open_tab("/roll-call"))
+    expect ann.texts(css("#colleagues small, #upcoming small")) == ["Ladder 2", "{label} at Harbor"]
+    expect town.bo.open_tab("/").texts(css("#colleagues small")) == [label]
+    expect office.texts(css("td:nth-child(4)")) == [label, "Ladder 2"]
+    expect office.texts(css("#missed small")) == ["{label} at Harbor, Mon 9:00 AM – 10:00 AM"]
+  })
 }
 
 // ## While a form is open

@@ -4,6 +4,7 @@ import locale
 import ../../src/briefings { Place }
 import ../../src/roster { Shift }
 import ./problem_forms { ReportButton }
+import ./rides
 import ./symbols { SubjectIcon }
 import ./times
 
@@ -45,7 +46,7 @@ pub view Colleagues(shifts: List<Shift>) {
       for shift in shifts {
         <li>
           <Avatar name={shift.person}/>
-          <div><span>{shift.person}</span><small>{shift.vehicle else "Station duties"}</small></div>
+          <div><span>{shift.person}</span><small>{rides.label(shift)}</small></div>
         </li>
       }
     </ul>
@@ -63,7 +64,7 @@ pub view UpcomingShifts(shifts: List<Shift>, current_id: Str) {
         <li>
           <div>
             <a href="/briefings/{shift.id}">{times.short_day(shift.posting.starts)}</a>
-            <small>"{shift.vehicle else "Station duties"} at {shift.station}"</small>
+            <small>"{rides.label(shift)} at {shift.station}"</small>
           </div>
         </li>
       }

@@ -6,6 +6,7 @@ import ../../src/roll_call { Row }
 import ../../src/roster { Shift }
 import ../../src/stations
 import ./layout { Shell }
+import ./rides
 import ./symbols { DisabledBadge, StatusBadge }
 import ./times
 
@@ -67,12 +68,12 @@ data Line { id: Text, person: Text, station: Text, vehicle: Text, starts: Moment
 Line is fields.Fields
 
 fn line_for(row: Row) -> Line {
-  Shift { id, person, station, vehicle, posting, .. } = row.shift
+  Shift { id, person, station, posting, .. } = row.shift
   Line {
     id,
     person,
     station,
-    vehicle: vehicle else "Station duties",
+    vehicle: rides.label(row.shift),
     starts: posting.starts,
     status: "{Int(row.status)}",
   }
@@ -137,7 +138,7 @@ view MissedShifts(shifts: List<Shift>, disabled_ids: List<Text>) {
               if disabled_ids.has(shift.id) { <DisabledBadge/> }
             </div>
             <small>
-              "{shift.vehicle else "Station duties"} at {shift.station}, {times.hours(shift.posting)}"
+              "{rides.label(shift)} at {shift.station}, {times.hours(shift.posting)}"
             </small>
           </div>
         </li>

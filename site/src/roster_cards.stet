@@ -6,6 +6,7 @@ import widgets/dialog
 import widgets/menus
 import ../../src/roster { Shift }
 import ../../src/stations { Station }
+import ./rides
 import ./symbols { DisabledBadge, SubjectIcon }
 import ./times
 
@@ -24,8 +25,9 @@ pub view StationRoster(
     </div>
     for crew in crews(shifts) key crew_key(crew[0]) {
       <div class="crew">
-        <h3>{crew[0].vehicle else "Station duties"}</h3>
+        <h3>{rides.label(crew[0])}</h3>
         <small class="muted">{times.hours(crew[0].posting)}</small>
+        <Rides shift={crew[0]}/>
         <ul>
           for shift in crew {
             <CrewMember
@@ -45,6 +47,22 @@ pub view StationRoster(
       </button>
     }
   </article>
+}
+
+// Says what the crew's heading leaves out.
+view Rides(shift: Shift) {
+  if shift.ride.vehicle is none and shift.vehicle is some(rostered) {
+    <p class="rostered muted">"Rostered on {rostered}"</p>
+  }
+  if shift.earlier_rides.is_empty() { return }
+  <dl class="rides">
+    for stretch in shift.earlier_rides + [shift.ride] key stretch.starts {
+      <div>
+        <dt>{rides.label_during(shift, stretch)}</dt>
+        <dd>{times.span(stretch.starts, stretch.ends)}</dd>
+      </div>
+    }
+  </dl>
 }
 
 // A crew is the people who share a vehicle and the same hours.

@@ -30,8 +30,10 @@ pub fn day_and_time(at: Moment) -> Text {
 }
 
 // As in "Mon 7:00 AM – 7:00 PM". The second day is named if it's different.
-pub fn hours(posting: Posting) -> Text {
-  is_same_day = day_of(posting.starts) == day_of(posting.ends)
-  ends = if is_same_day { locale.moment_time(posting.ends) } else { day_and_time(posting.ends) }
-  "{day_and_time(posting.starts)} – {ends}"
+pub fn span(starts: Moment, ends: Moment) -> Text {
+  is_same_day = day_of(starts) == day_of(ends)
+  until = if is_same_day { locale.moment_time(ends) } else { day_and_time(ends) }
+  "{day_and_time(starts)} – {until}"
 }
+
+pub fn hours(posting: Posting) -> Text { span(posting.starts, posting.ends) }

@@ -1,0 +1,121 @@
+// Works out who rides what, from a shift and the history of its vehicle's service. A stretch is a
+// part of a shift that's spent on one vehicle or on none, as a Posting for the one that's ridden.
+//
+// Nothing here needs the time. No change is dated in the future, so a shift's last stretch is the
+// one that's under way, or will be, or was when the shift ended.
+import ../share/postings { Posting }
+import ./promises
+import ./records { Outage, ServiceChange, ServiceLogs }
+
+pub fn last_ridden(logs: ServiceLogs, posting: Posting) -> Text? {
+  claim result == promises.ridden_before(logs, posting, posting.ends)
+
+  rostered_id = try posting.vehicle_id
+  vehicle_during(last_outage(logs, posting), rostered_id)
+}
+
+// Returns none unless the rostered vehicle is out of service in the last stretch.
+pub fn last_outage(logs: ServiceLogs, posting: Posting) -> Outage? {
+  try logs.read(try posting.vehicle_id, log => {
+    log.changes.last_where(change => change.at < posting.ends)?.outage
+  })
+}
+
+fn vehicle_during(outage: Outage?, rostered_id: Str) -> Text? {
+  if outage is some(out) { out.stand_in_id } else { rostered_id }
+}
+
+pub fn last_stretch(logs: ServiceLogs, posting: Posting) -> Posting {
+  claim is_stretch_of(result, logs, posting) and result.ends == posting.ends
+
+  vehicle_id = last_ridden(logs, posting)
+  starts = last_moment(logs, posting, vehicle_id, is_on_it: false) else posting.starts
+  Posting { ..posting, vehicle_id, starts }
+}
+
+// Returns the stretches in order. There's just one unless the shift had a swap.
+pub fn stretches(logs: ServiceLogs, posting: Posting) -> List<Posting> {
+  var found = List<Posting>(), rest = copy posting
+  while rest.starts < rest.ends {
+    stretch = last_stretch(logs, rest)
+    rest.ends = stretch.starts
+    found.push(stretch)
+  }
+
+  found.reversed()
+}
+
+// Returns the end of the last of this shift's time on that vehicle, or else of its time off it.
+pub fn last_moment(
+  logs: ServiceLogs,
+  posting: Posting,
+  vehicle_id: Text?,
+  is_on_it: Bool,
+) -> Moment? {
+  claim if result is some(last) {
+    posting.starts < last <= posting.ends
+      and (promises.ridden_before(logs, posting, last) == vehicle_id) == is_on_it
+  }
+
+  claim every moment: Moment {
+    if (result else posting.starts) < moment <= posting.ends {
+      (promises.ridden_before(logs, posting, moment) == vehicle_id) != is_on_it
+    }
+  }
+
+  if posting.ends <= posting.starts { return none }
+  if posting.vehicle_id is some(rostered_id) {
+    found = logs.read(rostered_id, log => {
+      last_moment_in(log.changes, rostered_id, posting, vehicle_id, is_on_it)
+    })
+
+    if found is some(moment) { return moment }
+  }
+
+  if (posting.vehicle_id == vehicle_id) == is_on_it { posting.ends } else { none }
+}
+
+fn last_moment_in(
+  changes: [ServiceChange],
+  rostered_id: Str,
+  posting: Posting,
+  vehicle_id: Text?,
+  is_on_it: Bool,
+) -> Moment? {
+  proved require posting.starts < posting.ends
+  claim if result is some(last) {
+    posting.starts < last <= posting.ends
+      and (promises.ridden_given(changes, rostered_id, last) == vehicle_id) == is_on_it
+  }
+
+  claim every moment: Moment {
+    if (result else posting.starts) < moment <= posting.ends {
+      (promises.ridden_given(changes, rostered_id, moment) == vehicle_id) != is_on_it
+    }
+  }
+
+  var until = posting.ends
+  for change in reverse changes {
+    // It came after the shift, or was replaced in the same instant.
+    if change.at >= until { continue }
+    if (vehicle_during(change.outage, rostered_id) == vehicle_id) == is_on_it { return until }
+    if change.at <= posting.starts { return none }
+    until = change.at
+  }
+
+  if (vehicle_id == rostered_id) == is_on_it { until } else { none }
+}
+
+// Whether that vehicle was ridden all through it, and not just before it in the same shift.
+spec fn is_stretch_of(stretch: Posting, logs: ServiceLogs, posting: Posting) -> Bool {
+  stretch.station_id == posting.station_id
+    and stretch.vehicle_id == promises.ridden_before(logs, posting, stretch.ends)
+    and (stretch.starts == posting.starts
+      or (posting.starts < stretch.starts < stretch.ends
+        and promises.ridden_before(logs, posting, stretch.starts) != stretch.vehicle_id))
+    and every moment: Moment {
+      if stretch.starts < moment <= stretch.ends {
+        promises.ridden_before(logs, posting, moment) == stretch.vehicle_id
+      }
+    }
+}
