@@ -58,6 +58,7 @@
 .service.out { border-inline-start: 4px solid var(--destructive-fill); background: var(--destructive-soft) }
 .service > .standing { flex: 1 1 14rem; max-width: none; margin: 0 }
 .service.out strong { color: var(--destructive); font-size: 1.125rem }
+.service.out strong a { color: inherit }
 .standing { display: grid; margin-block-end: 1rem; overflow-wrap: anywhere }
 #service-history { overflow-wrap: anywhere }
 .log-link .cell .badge { white-space: normal; overflow-wrap: anywhere }

@@ -4,6 +4,7 @@ import server/backend { Tx, User }
 import ../share/postings { Posting, acknowledging_opens }
 import ../share/vocabulary { Receipt }
 import ./promises
+import ./riding
 import ./state { State }
 
 // A briefing as it was on its reader's screen.
@@ -53,7 +54,8 @@ export mutation acknowledge(user: User, edit db: State, edit tx: Tx, reading: Re
     fail calls.invalid("You can acknowledge a briefing from 12 hours before its shift.")
   }
 
-  for receipt in reading.receipts { check_receipt(db, posting, receipt) }
+  ride = riding.last_stretch(db.service, posting)
+  for receipt in reading.receipts { check_receipt(db, ride, receipt) }
   db.acknowledge(tx, reading.shift_id, posting, reading.receipts)
 }
 
@@ -64,16 +66,16 @@ spec fn is_valid(db: State, user_id: Str, reading: Reading, now: Moment) -> Bool
     and promises.is_due(shift.posting, now)
     and every receipt in reading.receipts {
       db.problems.row(receipt.problem_id) is some(problem)
-        and promises.is_with(shift.posting, problem.subject)
+        and promises.is_with(db.service, shift.posting, problem.subject)
         and receipt.entries <= problem.entries.size
     }
 }
 
 // Keeps anyone from signing in advance for what hasn't been written yet.
-fn check_receipt(db: State, posting: Posting, receipt: Receipt) {
+fn check_receipt(db: State, ride: Posting, receipt: Receipt) {
   // `get` would copy the problem's whole history for each receipt, while every other save waits.
   is_in_log = db.problems.read(receipt.problem_id, problem => {
-    posting.involves(problem.subject) and receipt.entries <= problem.entries.size
+    ride.involves(problem.subject) and receipt.entries <= problem.entries.size
   })
 
   if is_in_log != true {

@@ -1,17 +1,19 @@
 // A briefing isn't saved. It's worked out from the roster and the logs whenever it's asked for.
 import calls
 import server/backend { Now, User }
-import ../share/postings { Posting, acknowledging_opens }
+import ../share/postings { acknowledging_opens }
 import ../share/vocabulary { Section, Subject }
 import ./problems
 import ./promises
 import ./records
+import ./riding
 import ./roster
 import ./sorting
 import ./state { ReadingPass, State }
 import ./vehicles
 
-pub data LastWorked { station: Text, ends: Moment, is_under_way: Bool }
+// `was_cut_short` says that a swap took them off the vehicle before their shift ended.
+pub data LastWorked { station: Text, ends: Moment, is_under_way: Bool, was_cut_short: Bool }
 
 // The station or the vehicle that a briefing is about.
 pub data Place {
@@ -29,13 +31,15 @@ pub data Item {
   unread: List<Bool>,
 }
 
-// `colleagues` are the other shifts at that station meanwhile, and `upcoming` are this person's.
+// `outage_reason` says why the rostered vehicle is out of service, if it is. `colleagues` are the
+// other shifts at that station meanwhile, and `upcoming` are this person's.
 pub data Briefing {
   shift: roster.Shift,
   is_own: Bool,
   has_started: Bool,
   is_due: Bool,
   acknowledged_at: Moment?,
+  outage_reason: Text?,
   places: List<Place>,
   items: List<Item>,
   colleagues: List<roster.Shift>,
@@ -97,8 +101,10 @@ fn assemble(
     has_started: posting.starts <= now,
     is_due: posting.starts - acknowledging_opens <= now,
     acknowledged_at,
-    places: posting.subjects().map(subject => {
-      place(db, subject, sorting.last_worked(history, subject, posting.starts, now), now)
+    outage_reason: riding.last_outage(db.service, posting).map(outage => Text(outage.reason)),
+    places: riding.last_stretch(db.service, posting).subjects().map(subject => {
+      back = sorting.returned_at(db.service, posting, subject)
+      place(db, subject, sorting.last_worked(db.service, history, subject, back, now), now)
     }),
     items,
     colleagues: roster.shifts_between(db, max(posting.starts, now), posting.ends)
@@ -117,7 +123,7 @@ fn unfinished_shifts(db: State, person_id: Str, now: Moment) -> List<Text> {
     .map(((id, _)) => id)
 }
 
-fn place(db: State, subject: Subject, last: Posting?, now: Moment) -> Place {
+fn place(db: State, subject: Subject, last: sorting.Visit?, now: Moment) -> Place {
   Place {
     subject,
     name: name_of(db, subject),
@@ -126,6 +132,7 @@ fn place(db: State, subject: Subject, last: Posting?, now: Moment) -> Place {
       station: db.station(past.station_id).name,
       ends: past.ends,
       is_under_way: past.ends > now,
+      was_cut_short: past.was_cut_short,
     }),
   }
 }
@@ -189,6 +196,7 @@ spec fn is_right(briefing: Briefing, db: State, user_id: Str, now: Moment) -> Bo
   db.shifts.row(briefing.shift.id) is some(shift)
     and now < shift.posting.ends
     and briefing.shift.posting == shift.posting
+    and briefing.shift.ride.vehicle_id == promises.last_ridden(db.service, shift.posting)
     and briefing.is_own == (shift.person_id == user_id)
     and briefing.is_due == promises.is_due(shift.posting, now)
     and briefing.acknowledged_at == promises.acknowledged_at(db, briefing.shift.id)

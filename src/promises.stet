@@ -19,6 +19,10 @@ pub spec fn ridden_before(logs: ServiceLogs, posting: Posting, moment: Moment) -
   ridden_given(changes_to(logs, rostered_id), rostered_id, moment)
 }
 
+pub spec fn last_ridden(logs: ServiceLogs, posting: Posting) -> Text? {
+  ridden_before(logs, posting, posting.ends)
+}
+
 // It's their own if that's in service, and otherwise its stand-in, or nothing.
 pub spec fn ridden_given(changes: [ServiceChange], rostered_id: Str, moment: Moment) -> Text? {
   outage = changes.last_where(change => change.at < moment)?.outage else return rostered_id
@@ -28,20 +32,20 @@ pub spec fn ridden_given(changes: [ServiceChange], rostered_id: Str, moment: Mom
 // ## What's in a briefing
 
 // Rules 2 to 4. `was_known` says whether it was open when the reader last left, `was_heard_of`
-// whether they've had word of it since, and `back` is when their shift starts. This is none for a
-// problem that's left out.
+// whether they've had word of it since, and `is_since_return` whether its last entry is from after
+// they came back. This is none for a problem that's left out.
 pub spec fn section(
   problem: Problem,
   was_known: Bool,
   was_heard_of: Bool,
-  back: Moment,
+  is_since_return: Bool,
 ) -> Section? {
   last = problem.entries[problem.entries.size - 1]
   if last.kind != :fixed {
     return if was_known { :standing } else { :new }
   }
 
-  if was_known or was_heard_of or last.at >= back { :fixed } else { none }
+  if was_known or was_heard_of or is_since_return { :fixed } else { none }
 }
 
 // The last entry before that moment decides, and with no such entry there was no problem yet.
@@ -54,19 +58,45 @@ pub spec fn was_open_before(problem: Problem, moment: Moment) -> Bool {
 }
 
 // Rule 5. It doesn't matter where a vehicle is based, or where it was when this was reported.
-pub spec fn is_with(posting: Posting, subject: Subject) -> Bool {
+pub spec fn was_with(logs: ServiceLogs, posting: Posting, subject: Subject, until: Moment) -> Bool {
   match subject {
     :station(id) => posting.station_id == id
-    :vehicle(id) => posting.vehicle_id == id
+    :vehicle(id) => ridden_before(logs, posting, until) == id
   }
 }
 
-// Whether they'd worked with this subject in `past`, before they came back for `shift`.
-pub spec fn is_earlier_visit(past: Shift, shift: Shift, subject: Subject, now: Moment) -> Bool {
-  past.person_id == shift.person_id
-    and is_with(past.posting, subject)
-    and past.posting.starts < shift.posting.starts
-    and past.posting.starts <= now
+// Whether this shift's briefing is about that subject.
+pub spec fn is_with(logs: ServiceLogs, posting: Posting, subject: Subject) -> Bool {
+  was_with(logs, posting, subject, posting.ends)
+}
+
+// Whether they'd come back by then: the shift had begun, and they're with it for all the rest.
+pub spec fn is_after_return(logs: ServiceLogs, posting: Posting, subject: Subject, at: Moment) -> Bool {
+  posting.starts <= at and every later: Moment {
+    if at < later <= posting.ends { was_with(logs, posting, subject, later) }
+  }
+}
+
+// Whether they were with this subject in the instant before `until`, in a shift that has begun,
+// and before they came back to it in `shift`.
+pub spec fn is_earlier_visit(
+  db: State,
+  shift: Shift,
+  subject: Subject,
+  now: Moment,
+  until: Moment,
+) -> Bool {
+  was_there = any id: Text {
+    db.shifts.row(id) is some(past)
+      and past.person_id == shift.person_id
+      and past.posting.starts <= now
+      and past.posting.starts < until <= past.posting.ends
+      and was_with(db.service, past.posting, subject, until)
+  }
+
+  was_there and every at: Moment {
+    if is_after_return(db.service, shift.posting, subject, at) { until <= at }
+  }
 }
 
 // Whether their last such visit ended at `left`.
@@ -77,17 +107,7 @@ pub spec fn last_left_at(
   now: Moment,
   left: Moment,
 ) -> Bool {
-  has_visit_that_ends_then = any id: Text {
-    db.shifts.row(id) is some(past)
-      and is_earlier_visit(past, shift, subject, now)
-      and past.posting.ends == left
-  }
-
-  has_visit_that_ends_then and every id: Text {
-    if db.shifts.row(id) is some(past) and is_earlier_visit(past, shift, subject, now) {
-      past.posting.ends <= left
-    }
-  }
+  is_earlier_visit(db, shift, subject, now, left) and is_after_leaving(db, shift, subject, now, left)
 }
 
 // Whether this is after every such visit, as any moment is if there has been none.
@@ -98,10 +118,8 @@ pub spec fn is_after_leaving(
   now: Moment,
   at: Moment,
 ) -> Bool {
-  every id: Text {
-    if db.shifts.row(id) is some(past) and is_earlier_visit(past, shift, subject, now) {
-      past.posting.ends <= at
-    }
+  every until: Moment {
+    if is_earlier_visit(db, shift, subject, now, until) { until <= at }
   }
 }
 
@@ -124,12 +142,14 @@ pub spec fn section_in(
   problem: Problem,
   now: Moment,
 ) -> Section? {
-  if not is_with(shift.posting, problem.subject) { return none }
+  if not is_with(db.service, shift.posting, problem.subject) { return none }
   was_known = any left: Moment {
     last_left_at(db, shift, problem.subject, now, left) and was_open_before(problem, left)
   }
 
-  section(problem, was_known, was_heard_of(db, shift, id, problem, now), shift.posting.starts)
+  last = problem.entries[problem.entries.size - 1]
+  is_since_return = is_after_return(db.service, shift.posting, problem.subject, last.at)
+  section(problem, was_known, was_heard_of(db, shift, id, problem, now), is_since_return)
 }
 
 // ## What's acknowledged

@@ -8,7 +8,7 @@ import ./promises
 import ./records { Outage, ServiceChange, ServiceLogs }
 
 pub fn last_ridden(logs: ServiceLogs, posting: Posting) -> Text? {
-  claim result == promises.ridden_before(logs, posting, posting.ends)
+  claim result == promises.last_ridden(logs, posting)
 
   rostered_id = try posting.vehicle_id
   vehicle_during(last_outage(logs, posting), rostered_id)
@@ -29,7 +29,7 @@ pub fn last_stretch(logs: ServiceLogs, posting: Posting) -> Posting {
   claim is_stretch_of(result, logs, posting) and result.ends == posting.ends
 
   vehicle_id = last_ridden(logs, posting)
-  starts = last_moment(logs, posting, vehicle_id, is_on_it: false) else posting.starts
+  starts = last_moment(logs, posting, posting.ends, vehicle_id, is_on_it: false) else posting.starts
   Posting { ..posting, vehicle_id, starts }
 }
 
@@ -45,61 +45,64 @@ pub fn stretches(logs: ServiceLogs, posting: Posting) -> List<Posting> {
   found.reversed()
 }
 
-// Returns the end of the last of this shift's time on that vehicle, or else of its time off it.
+// Looks back from `limit` to the shift's start, and returns the end of the latest time on that
+// vehicle, or off it if not `is_on_it`.
 pub fn last_moment(
   logs: ServiceLogs,
   posting: Posting,
-  vehicle_id: Text?,
+  limit: Moment,
+  vehicle_id: Str?,
   is_on_it: Bool,
 ) -> Moment? {
   claim if result is some(last) {
-    posting.starts < last <= posting.ends
+    posting.starts < last <= limit
       and (promises.ridden_before(logs, posting, last) == vehicle_id) == is_on_it
   }
 
   claim every moment: Moment {
-    if (result else posting.starts) < moment <= posting.ends {
+    if (result else posting.starts) < moment <= limit {
       (promises.ridden_before(logs, posting, moment) == vehicle_id) != is_on_it
     }
   }
 
-  if posting.ends <= posting.starts { return none }
+  if limit <= posting.starts { return none }
   if posting.vehicle_id is some(rostered_id) {
     found = logs.read(rostered_id, log => {
-      last_moment_in(log.changes, rostered_id, posting, vehicle_id, is_on_it)
+      last_moment_in(log.changes, rostered_id, posting.starts, limit, vehicle_id, is_on_it)
     })
 
     if found is some(moment) { return moment }
   }
 
-  if (posting.vehicle_id == vehicle_id) == is_on_it { posting.ends } else { none }
+  if (posting.vehicle_id == vehicle_id) == is_on_it { limit } else { none }
 }
 
 fn last_moment_in(
   changes: [ServiceChange],
   rostered_id: Str,
-  posting: Posting,
-  vehicle_id: Text?,
+  starts: Moment,
+  limit: Moment,
+  vehicle_id: Str?,
   is_on_it: Bool,
 ) -> Moment? {
-  proved require posting.starts < posting.ends
+  proved require starts < limit
   claim if result is some(last) {
-    posting.starts < last <= posting.ends
+    starts < last <= limit
       and (promises.ridden_given(changes, rostered_id, last) == vehicle_id) == is_on_it
   }
 
   claim every moment: Moment {
-    if (result else posting.starts) < moment <= posting.ends {
+    if (result else starts) < moment <= limit {
       (promises.ridden_given(changes, rostered_id, moment) == vehicle_id) != is_on_it
     }
   }
 
-  var until = posting.ends
+  var until = limit
   for change in reverse changes {
-    // It came after the shift, or was replaced in the same instant.
+    // It came after the limit, or was replaced in the same instant.
     if change.at >= until { continue }
     if (vehicle_during(change.outage, rostered_id) == vehicle_id) == is_on_it { return until }
-    if change.at <= posting.starts { return none }
+    if change.at <= starts { return none }
     until = change.at
   }
 

@@ -3,11 +3,12 @@ import server/backend { Now, Staff, User }
 import ../share/postings { acknowledging_opens }
 import ../share/status { Status, status_of }
 import ./promises
+import ./riding
 import ./roster
 import ./sorting
 import ./state { State }
 
-// The counts are of problems. `is_first_time` is about either the station or the vehicle.
+// The counts are of problems. `is_first_time` is about either the station or the ride.
 pub data Row {
   shift: roster.Shift,
   status: Status,
@@ -84,8 +85,9 @@ fn row_for(db: State, officer: User, shift: roster.Shift, now: Moment) -> Row {
     unread: unread.size,
     unread_safety: unread.count(line => line.problem.urgency is :safety),
     has_started: saved.posting.starts <= now,
-    is_first_time: saved.posting.subjects().any(subject => {
-      sorting.last_worked(history, subject, saved.posting.starts, now) is none
+    is_first_time: riding.last_stretch(db.service, saved.posting).subjects().any(subject => {
+      back = sorting.returned_at(db.service, saved.posting, subject)
+      sorting.last_worked(db.service, history, subject, back, now) is none
     }),
   }
 }

@@ -62,7 +62,7 @@ fn vehicle_name(db: State, posting: Posting) -> Text? { db.vehicle(try posting.v
 pub spec fn is_true_copy(shift: Shift, db: State) -> Bool {
   db.shifts.row(shift.id) is some(saved)
     and shift.posting == saved.posting
-    and shift.ride.vehicle_id == promises.ridden_before(db.service, saved.posting, saved.posting.ends)
+    and shift.ride.vehicle_id == promises.last_ridden(db.service, saved.posting)
     and shift.person == (db.names.row(saved.person_id) else "")
 }
 

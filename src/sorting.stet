@@ -1,10 +1,14 @@
-// Works out what belongs in a briefing: when its reader last worked with the station and with the
-// vehicle, and so which section each problem goes in.
+// Works out what belongs in a briefing: when its reader last worked at the station and on the
+// vehicle that they ride, and so which section each problem goes in.
 import ../share/postings { Posting }
 import ../share/vocabulary { Section, Subject }
 import ./promises
-import ./records { Problem, Shift }
+import ./records { Problem, ServiceLogs, Shift }
+import ./riding
 import ./state { ReadingPass, State }
+
+// Time that someone spent with a station or a vehicle. A swap may cut it short of its shift's end.
+pub data Visit { station_id: Text, ends: Moment, was_cut_short: Bool }
 
 // Someone's time away from one station or vehicle. `left` is none if they've never worked with it.
 data Absence { left: Moment?, back: Moment }
@@ -18,11 +22,11 @@ pub data Line { id: Text, problem: Problem, section: Section }
 pub fn lines_for(db: State, pass: ReadingPass, shift: Shift, now: Moment) -> List<Line> {
   proved require pass.person_id == shift.person_id
 
-  // However long they've been away, no open problem with their station or vehicle is left out.
+  // However long they've been away, no open problem with their station or their ride is left out.
   claim every id: Text {
     if db.problems.row(id) is some(problem)
         and problem.is_open()
-        and shift.posting.involves(problem.subject) {
+        and promises.is_with(db.service, shift.posting, problem.subject) {
       any line in result { line.id == id and line.section != :fixed }
     }
   }
@@ -31,7 +35,7 @@ pub fn lines_for(db: State, pass: ReadingPass, shift: Shift, now: Moment) -> Lis
   claim every id: Text {
     if db.problems.row(id) is some(problem)
         and not problem.is_open()
-        and shift.posting.involves(problem.subject) {
+        and promises.is_with(db.service, shift.posting, problem.subject) {
       every i, entry in problem.entries {
         if entry.kind != :fixed
             and not promises.is_unread(db, shift.person_id, id, i, entry)
@@ -46,7 +50,7 @@ pub fn lines_for(db: State, pass: ReadingPass, shift: Shift, now: Moment) -> Lis
   // Nobody is troubled with what came and went while they were away, and was never theirs to know.
   claim every line in result {
     line.problem.is_open() or any i, entry in line.problem.entries {
-      entry.at >= shift.posting.starts
+      promises.is_after_return(db.service, shift.posting, line.problem.subject, entry.at)
         or not promises.is_after_leaving(db, shift, line.problem.subject, now, entry.at)
         or (entry.kind != :fixed and not promises.is_unread(db, shift.person_id, line.id, i, entry))
     }
@@ -71,20 +75,23 @@ pub fn lines_for(db: State, pass: ReadingPass, shift: Shift, now: Moment) -> Lis
 
   lines = gather(db, pass, shift, now)
   spec history = history_of(db, shift.person_id)
-  spec back = shift.posting.starts
   prove every subject: Subject {
     every at: Moment {
-      away = Absence { left: last_worked(history, subject, back, now)?.ends, back }
+      back = returned_at(db.service, shift.posting, subject)
+      away = Absence { left: last_worked(db.service, history, subject, back, now)?.ends, back }
       away.began_by(at) == promises.is_after_leaving(db, shift, subject, now, at)
+        or not promises.is_with(db.service, shift.posting, subject)
     }
   }
 
   prove every id: Text {
     if db.problems.row(id) is some(problem) {
-      away = Absence { left: last_worked(history, problem.subject, back, now)?.ends, back }
+      back = returned_at(db.service, shift.posting, problem.subject)
+      left = last_worked(db.service, history, problem.subject, back, now)?.ends
+      away = Absence { left, back }
       section_for(problem, away, has_heard(db, pass, id, problem, away))
           == promises.section_in(db, shift, id, problem, now)
-        or not shift.posting.involves(problem.subject)
+        or not promises.is_with(db.service, shift.posting, problem.subject)
     }
   }
 
@@ -93,10 +100,13 @@ pub fn lines_for(db: State, pass: ReadingPass, shift: Shift, now: Moment) -> Lis
 
 fn gather(db: State, pass: ReadingPass, shift: Shift, now: Moment) -> List<Line> {
   history = history_of(db, shift.person_id)
-  back = shift.posting.starts
-  station_lines = lines_about(db, pass, :station(shift.posting.station_id), history, back, now)
-  vehicle_id = shift.posting.vehicle_id else return station_lines
-  station_lines + lines_about(db, pass, :vehicle(vehicle_id), history, back, now)
+  station: Subject = :station(shift.posting.station_id)
+  came = returned_at(db.service, shift.posting, station)
+  station_lines = lines_about(db, pass, station, history, came, now)
+  vehicle: Subject =
+    :vehicle(riding.last_ridden(db.service, shift.posting) else return station_lines)
+  got_on = returned_at(db.service, shift.posting, vehicle)
+  station_lines + lines_about(db, pass, vehicle, history, got_on, now)
 }
 
 pub fn history_of(db: State, person_id: Str) -> List<Posting> {
@@ -115,22 +125,62 @@ pub fn history_of(db: State, person_id: Str) -> List<Posting> {
   db.shifts.all_with_key(it => it.person, person_id).to_list().map(((_, shift)) => shift.posting)
 }
 
-// Returns their latest shift with this subject before they return. One that's only planned doesn't
-// count, since they haven't been there yet.
-pub fn last_worked(history: [Posting], subject: Subject, back: Moment, now: Moment) -> Posting? {
-  claim if result is some(last) {
-    history.has(last) and last.involves(subject) and last.starts < back and last.starts <= now
-  }
-
-  claim every past in history {
-    if past.involves(subject) and past.starts < back and past.starts <= now {
-      result is some(last) and past.ends <= last.ends
+// Returns when they came to the station, or got on the vehicle this time.
+pub fn returned_at(logs: ServiceLogs, posting: Posting, subject: Subject) -> Moment {
+  claim if promises.is_with(logs, posting, subject) {
+    every at: Moment {
+      (result <= at) == promises.is_after_return(logs, posting, subject, at)
     }
   }
 
-  worked =
-    history.filter(past => past.involves(subject) and past.starts < back and past.starts <= now)
-  worked.max_by(past => past.ends)
+  match subject {
+    :station(_) => posting.starts
+    :vehicle(_) => riding.last_stretch(logs, posting).starts
+  }
+}
+
+// Returns their latest time with this subject before they return. A shift that's only planned
+// doesn't count, since they haven't been there yet.
+pub fn last_worked(
+  logs: ServiceLogs,
+  history: [Posting],
+  subject: Subject,
+  back: Moment,
+  now: Moment,
+) -> Visit? {
+  claim if result is some(last) {
+    last.ends <= back and any past in history {
+      past.starts <= now
+        and past.starts < last.ends <= past.ends
+        and promises.was_with(logs, past, subject, last.ends)
+    }
+  }
+
+  claim every past in history {
+    every until: Moment {
+      if past.starts <= now
+          and past.starts < until <= min(past.ends, back)
+          and promises.was_with(logs, past, subject, until) {
+        result is some(last) and until <= last.ends
+      }
+    }
+  }
+
+  visits = history.filter_map(past => {
+    if past.starts > now { return none }
+    ends = try left_at(logs, past, subject, min(past.ends, back))
+    Visit { station_id: past.station_id, ends, was_cut_short: ends < past.ends }
+  })
+
+  visits.max_by(visit => visit.ends)
+}
+
+// Returns the end of their time with this subject, in the part of a shift that's before `until`.
+fn left_at(logs: ServiceLogs, past: Posting, subject: Subject, until: Moment) -> Moment? {
+  match subject {
+    :station(id) => if past.station_id == id and past.starts < until { until } else { none }
+    :vehicle(id) => riding.last_moment(logs, past, until, id, is_on_it: true)
+  }
 }
 
 fn lines_about(
@@ -141,7 +191,7 @@ fn lines_about(
   back: Moment,
   now: Moment,
 ) -> List<Line> {
-  spec away = Absence { left: last_worked(history, subject, back, now)?.ends, back }
+  spec away = Absence { left: last_worked(db.service, history, subject, back, now)?.ends, back }
   claim every id: Text {
     if db.problems.row(id) is some(problem)
         and problem.subject == subject
@@ -161,7 +211,7 @@ fn lines_about(
   // `same_lines` can't see inside a function that has claims like those above.
   claim identical(result, into_lines(candidates_about(db, pass, subject, away), subject, away))
 
-  absence = Absence { left: last_worked(history, subject, back, now)?.ends, back }
+  absence = Absence { left: last_worked(db.service, history, subject, back, now)?.ends, back }
   candidates = candidates_about(db, pass, subject, absence)
   prove every id: Text {
     if db.problems.row(id) is some(problem)
@@ -302,14 +352,15 @@ fn into_lines(candidates: Map<Text, Candidate>, subject: Subject, absence: Absen
 // Returns none for a problem that's left out.
 fn section_for(problem: Problem, absence: Absence, was_heard_of: Bool) -> Section? {
   spec knew_of_it = absence.left is some(left) and promises.was_open_before(problem, left)
-  claim result == promises.section(problem, knew_of_it, was_heard_of, absence.back)
+  spec is_since_return = problem.entries[problem.entries.size - 1].at >= absence.back
+  claim result == promises.section(problem, knew_of_it, was_heard_of, is_since_return)
 
   // Nobody is told that something is fixed, or told nothing of it, unless its last word is a fix.
   spec is_fixed = problem.entries[problem.entries.size - 1].kind == :fixed
   claim if result is none or result == :fixed { is_fixed }
 
-  // Whatever happens to a problem once their shift has begun, it stays in their briefing.
-  claim if problem.entries[problem.entries.size - 1].at >= absence.back { result is not none }
+  // Whatever happens to a problem once they're back, it stays in their briefing.
+  claim if is_since_return { result is not none }
 
   // A problem that came and went while they were away is left out, unless they had word of it.
   spec was_all_while_away = every entry in problem.entries {
@@ -338,7 +389,7 @@ table section_rules(
   true  | true  | _     | _     => :standing
   false | true  | _     | _     => :fixed
   false | false | true  | _     => :fixed  // They'd otherwise go on thinking that it's broken.
-  false | false | false | true  => :fixed  // It was still a problem once their shift had begun.
+  false | false | false | true  => :fixed  // It was still a problem once they were back.
   false | false | false | false => none
 }
 
@@ -353,6 +404,7 @@ fn was_open_before(problem: Problem, moment: Moment) -> Bool {
 
 pub proof fn same_lines(one: State, other: State, pass: ReadingPass, shift: Shift, now: Moment) {
   require identical(one.problems, other.problems), identical(one.shifts, other.shifts)
+  require identical(one.service, other.service)
   require promises.have_read_alike(one, other, pass.person_id), pass.person_id == shift.person_id
   claim identical(lines_for(one, pass, shift, now), lines_for(other, pass, shift, now))
 

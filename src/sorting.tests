@@ -1,7 +1,7 @@
 import sim
 import server/saved_state
 import ../share/vocabulary { EntryKind, Receipt }
-import ./records { Entry }
+import ./records { Entry, Outage, ServiceChange, ServiceLog }
 
 fn hour(number: Int) -> Moment { Moment.epoch() + 1h * number }
 
@@ -56,9 +56,10 @@ test "a shift that's only planned isn't one that they've worked" {
     ends: hour(start + 5),
   })
 
-  expect last_worked(history, :station("harbor"), hour(40), now: hour(29))?.ends == hour(15)
-  expect last_worked(history, :station("harbor"), hour(40), now: hour(30))?.ends == hour(35)
-  expect last_worked(history, :station("harbor"), hour(30), now: hour(31))?.ends == hour(15)
+  logs = state.empty_state().service
+  expect last_worked(logs, history, :station("harbor"), hour(40), now: hour(29))?.ends == hour(15)
+  expect last_worked(logs, history, :station("harbor"), hour(40), now: hour(30))?.ends == hour(35)
+  expect last_worked(logs, history, :station("harbor"), hour(30), now: hour(31))?.ends == hour(15)
 }
 
 test "a vehicle that had a station's id wouldn't share its problems" {
@@ -95,13 +96,14 @@ fn first_lines(db: State) -> List<Line> {
 }
 
 // ## Against a plain model
-// The model has no times. It follows what Ann has in her head: at the end of a shift, she knows
-// just what's open at that station and on that vehicle. After that, she hears of a problem by
-// saying that it's broken, or by acknowledging it once someone has.
+// The model has no times. It follows what Ann has in her head: when she leaves a station or gets
+// off a vehicle, she knows just what's open there. After that, she hears of a problem by saying
+// that it's broken, or by acknowledging it once someone has.
 
 type House = harbor | hilltop
 type Rig = engine | ladder
 type Writer = ann | bo
+type EngineService = in_service | covered_by_ladder | uncovered
 
 type Step =
   | work(House, Rig?)
@@ -110,6 +112,7 @@ type Step =
   | toggle(u8, Writer)
   | update(u8, Writer)
   | acknowledge(u8)
+  | change_service(EngineService)
 
 data Fact {
   subject_id: Text,
@@ -117,7 +120,10 @@ data Fact {
   ann_thinks_open: Bool = false,
   has_bad_news: Bool = true,
   ann_has_heard: Bool,
+  has_changed_since_return: Bool = true,
 }
+
+data Model { facts: List<Fact> = [], service: EngineService = :in_service }
 
 fn Fact.add_bad_news(edit self, writer: Writer) {
   @has_bad_news = true
@@ -135,38 +141,74 @@ fn shift_at(house: House, rig: Rig?, start: Int) -> Shift {
   Shift { person_id: "ann", series_id: "", posting }
 }
 
-fn modeled(steps: [Step]) -> List<Fact> {
-  var facts = List<Fact>()
-  for step in steps {
-    match step {
-      :work(house, rig) => for edit fact in facts {
-        if fact.subject_id == house.name or rig?.name == fact.subject_id {
-          fact.ann_thinks_open = fact.is_open
-          fact.has_bad_news = false
-          fact.ann_has_heard = false
-        }
-      }
-      :report_station(house, writer) =>
-        facts.push(Fact { subject_id: house.name, ann_has_heard: writer is :ann })
-      :report_vehicle(rig, writer) =>
-        facts.push(Fact { subject_id: rig.name, ann_has_heard: writer is :ann })
-      :toggle(number, writer) => if not facts.is_empty() {
-        edit fact = facts[Int(number) % facts.size]
-        fact.is_open = not fact.is_open
-        if fact.is_open { fact.add_bad_news(writer) }
-      }
-      :update(number, writer) => if not facts.is_empty() {
-        edit fact = facts[Int(number) % facts.size]
-        if fact.is_open { fact.add_bad_news(writer) }
-      }
-      :acknowledge(number) => if not facts.is_empty() {
-        edit fact = facts[Int(number) % facts.size]
-        if fact.has_bad_news { fact.ann_has_heard = true }
-      }
+fn Model.ride(self, rig: Rig?) -> Rig? {
+  match (rig, @service) {
+    (some(:engine), :covered_by_ladder) => :ladder
+    (some(:engine), :uncovered) => none
+    else => rig
+  }
+}
+
+fn Model.leave(edit self, subject_id: Str?) {
+  for edit fact in @facts {
+    if subject_id != fact.subject_id { continue }
+    fact.ann_thinks_open = fact.is_open
+    fact.has_bad_news = false
+    fact.ann_has_heard = false
+  }
+}
+
+fn Model.return_to(edit self, subject_id: Str?) {
+  for edit fact in @facts {
+    if subject_id == fact.subject_id { fact.has_changed_since_return = false }
+  }
+}
+
+fn Model.follow(edit self, step: Step) {
+  match step {
+    :work(house, rig) => {
+      @leave(house.name)
+      @leave(@ride(rig)?.name)
     }
+    :report_station(house, writer) =>
+      @facts.push(Fact { subject_id: house.name, ann_has_heard: writer is :ann })
+    :report_vehicle(rig, writer) =>
+      @facts.push(Fact { subject_id: rig.name, ann_has_heard: writer is :ann })
+    :toggle(number, writer) => if not @facts.is_empty() {
+      edit fact = @facts[Int(number) % @facts.size]
+      fact.is_open = not fact.is_open
+      fact.has_changed_since_return = true
+      if fact.is_open { fact.add_bad_news(writer) }
+    }
+    :update(number, writer) => if not @facts.is_empty() {
+      edit fact = @facts[Int(number) % @facts.size]
+      if fact.is_open { fact.add_bad_news(writer) }
+    }
+    :acknowledge(number) => if not @facts.is_empty() {
+      edit fact = @facts[Int(number) % @facts.size]
+      if fact.has_bad_news { fact.ann_has_heard = true }
+    }
+    :change_service(service) => @service = service
+  }
+}
+
+// Ann's shift at `house` on `rig` starts between the two lists of steps.
+fn modeled(earlier: [Step], house: House, rig: Rig?, on_duty: [Step]) -> Model {
+  var model = Model {}
+  for step in earlier { model.follow(step) }
+  model.return_to(house.name)
+  model.return_to(model.ride(rig)?.name)
+  for i, step in on_duty {
+    previous = model.ride(rig)
+    model.follow(step)
+    if model.ride(rig) == previous { continue }
+
+    // A swap at the very start of her shift leaves her no time on the first vehicle.
+    if i > 0 { model.leave(previous?.name) }
+    model.return_to(model.ride(rig)?.name)
   }
 
-  facts
+  model
 }
 
 // Each step takes an hour, so an entry can fall at the very moment that a shift ends.
@@ -190,6 +232,7 @@ fn recorded(steps: [Step]) -> State {
         tx = saved_state.fake_tx("ann", hour(time))
         db.acknowledge(tx, "shift", shift_at(:harbor, none, time).posting, [receipt])
       }
+      :change_service(service) => record_service(edit db, service, time)
     }
   }
 
@@ -208,23 +251,58 @@ fn record_report(edit db: State, subject: Subject, writer: Writer, time: Int) {
   db.problems.insert("{db.problems.size()}", Problem { ..toggled_at([time]), subject, entries })
 }
 
+fn record_service(edit db: State, service: EngineService, time: Int) {
+  outage: Outage? = match service {
+    :in_service => none
+    :covered_by_ladder => Outage { reason: "Pump", stand_in_id: "ladder" }
+    :uncovered => Outage { reason: "Pump", stand_in_id: none }
+  }
+
+  change = ServiceChange { outage, author_id: "olga", at: hour(time) }
+  db.service.put("engine", ServiceLog {
+    changes: (db.service.get("engine")?.changes else []) + [change],
+  })
+}
+
+fn check_against_model(earlier: [Step], house: House, rig: Rig?, on_duty: [Step]) {
+  now = hour(earlier.size + on_duty.size)
+  var db = recorded(earlier + on_duty), shift = shift_at(house, rig, earlier.size)
+  shift.posting.ends = now + 1h
+  db.shifts.insert("current", shift)
+  lines = lines_for(db, state.pass_for("ann"), shift, now)
+  model = modeled(earlier, house, rig, on_duty)
+  for number, fact in model.facts {
+    is_hers = fact.subject_id == house.name or model.ride(rig)?.name == fact.subject_id
+    expected: List<Section> = match (is_hers, fact.is_open, fact.ann_thinks_open) {
+      (true, true, false) => [:new]
+      (true, true, true) => [:standing]
+      (true, false, true) => [:fixed]
+      (true, false, false) if fact.ann_has_heard or fact.has_changed_since_return => [:fixed]
+      else => []
+    }
+
+    expect lines.filter(line => line.id == "{number}").map(line => line.section) == expected
+  }
+}
+
 test "a briefing tells Ann just how things differ from what she knew" (
   steps: List<Step>,
   house: House,
   rig: Rig?,
 ) {
-  shift = shift_at(house, rig, steps.size)
-  lines = lines_for(recorded(steps), state.pass_for("ann"), shift, hour(steps.size))
-  for number, fact in modeled(steps) {
-    is_hers = fact.subject_id == house.name or rig?.name == fact.subject_id
-    expected: List<Section> = match (is_hers, fact.is_open, fact.ann_thinks_open) {
-      (true, true, false) => [:new]
-      (true, true, true) => [:standing]
-      (true, false, true) => [:fixed]
-      (true, false, false) if fact.ann_has_heard => [:fixed]
-      else => []
-    }
+  check_against_model(steps, house, rig, on_duty: [])
+}
 
-    expect lines.filter(line => line.id == "{number}").map(line => line.section) == expected
+// The roster refuses a shift of over 96 hours.
+type StepsInShift = List<Step> where it.size < 96
+
+test "it goes on doing so through a shift on the engine, whatever she's swapped to" (
+  earlier: List<Step>,
+  house: House,
+  later: StepsInShift,
+) {
+  on_duty = later.filter(step => step is not :work(_, _))
+  for done in 0..=on_duty.size {
+    check_against_model(earlier, house, :engine, on_duty[..done])
   }
 }

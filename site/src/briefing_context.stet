@@ -1,12 +1,30 @@
 // What a briefing shows around its problems.
 import avatar { Avatar }
 import locale
-import ../../src/briefings { Place }
+import ../../src/briefings { Briefing, Place }
 import ../../src/roster { Shift }
 import ./problem_forms { ReportButton }
 import ./rides
 import ./symbols { SubjectIcon }
 import ./times
+
+pub view OutageNotice(briefing: Briefing) {
+  reason = briefing.outage_reason else return
+  (some(id), some(name)) = (briefing.shift.posting.vehicle_id, briefing.shift.vehicle) else return
+
+  <div id="outage" class="service out">
+    <p class="standing">
+      <strong><a href="/vehicles/{id}">{name}</a> " is out of service: {reason}"</strong>
+      <span>
+        if briefing.shift.ride.vehicle is some(stand_in) {
+          "{stand_in} is standing in, so this briefing has its problems."
+        } else {
+          "It has no stand-in, so this briefing has only the station's problems."
+        }
+      </span>
+    </p>
+  </div>
+}
 
 pub view PlaceCard(place: Place, shift: Shift) {
   <div class="card place" class.unfamiliar={place.last_worked is none}>
@@ -26,7 +44,8 @@ fn familiarity(place: Place, shift: Shift) -> Text {
   last = place.last_worked else return "First shift {here}"
   if last.is_under_way { return "Working {here} now" }
   elsewhere = if last.station == shift.station { "" } else { ", at {last.station}" }
-  "Last worked {here} {locale.moment_date(last.ends)}{elsewhere}"
+  until = if last.was_cut_short { ", until {locale.moment_time(last.ends)}" } else { "" }
+  "Last worked {here} {locale.moment_date(last.ends)}{until}{elsewhere}"
 }
 
 // Says if a vehicle is on loan, or has changed stations since the reader was last on it.

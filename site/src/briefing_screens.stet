@@ -5,10 +5,11 @@ import ../../share/vocabulary { Section }
 import ../../src/account
 import ../../src/acknowledgments { Reading }
 import ../../src/briefings { Briefing, Item }
-import ./briefing_context { Colleagues, PlaceCard, UpcomingShifts }
+import ./briefing_context { Colleagues, OutageNotice, PlaceCard, UpcomingShifts }
 import ./layout { Shell }
 import ./problem_card { ProblemCard }
 import ./receipts
+import ./rides
 import ./sign_off { SignOff }
 import ./symbols { StatusBadge }
 import ./times
@@ -56,6 +57,7 @@ view BriefingSheet(briefing: Briefing) {
   var opened = receipts.reading_of(briefing)
 
   <BriefingHeader briefing={briefing}/>
+  <OutageNotice briefing={briefing}/>
   <div class="places">
     for place in briefing.places key place.subject.id() {
       <PlaceCard place={place} shift={briefing.shift}/>
@@ -85,7 +87,7 @@ view BriefingHeader(briefing: Briefing) {
   <header id="briefing-top" tabindex="-1">
     <hgroup>
       <p class="eyebrow">"{whose} briefing · {when}"</p>
-      <h1>"{shift.vehicle else "Station duties"} at {shift.station}"</h1>
+      <h1>"{rides.label(shift)} at {shift.station}"</h1>
       <p>{times.hours(shift.posting)}</p>
     </hgroup>
     <StatusBadge
