@@ -7,8 +7,8 @@ import ./promises
 import ./riding
 import ./state { State }
 
-// A briefing as it was on its reader's screen.
-pub data Reading { shift_id: Text, posting: Posting, receipts: List<Receipt> }
+// A briefing as it was on its reader's screen. `ridden_id` is the vehicle that it was about.
+pub data Reading { shift_id: Text, posting: Posting, ridden_id: Text?, receipts: List<Receipt> }
 
 // This marks what the page says that it showed, and never looks at the briefing as it is by now.
 // So it succeeds even if a colleague has just posted something, which stays unread.
@@ -55,14 +55,19 @@ export mutation acknowledge(user: User, edit db: State, edit tx: Tx, reading: Re
   }
 
   ride = riding.last_stretch(db.service, posting)
+  if ride.vehicle_id != reading.ridden_id {
+    fail calls.invalid("Your vehicle has changed, so read your briefing again.")
+  }
+
   for receipt in reading.receipts { check_receipt(db, ride, receipt) }
-  db.acknowledge(tx, reading.shift_id, posting, reading.receipts)
+  db.acknowledge(tx, reading.shift_id, posting, ride.vehicle_id, reading.receipts)
 }
 
 spec fn is_valid(db: State, user_id: Str, reading: Reading, now: Moment) -> Bool {
   db.shifts.row(reading.shift_id) is some(shift)
     and shift.person_id == user_id
     and promises.differ_only_in_end(shift.posting, reading.posting)
+    and reading.ridden_id == promises.last_ridden(db.service, shift.posting)
     and promises.is_due(shift.posting, now)
     and every receipt in reading.receipts {
       db.problems.row(receipt.problem_id) is some(problem)

@@ -10,6 +10,7 @@ import ./main { play }
 import ./problems
 import ./roster
 import ./roll_call
+import ./service
 
 with scenarios
 
@@ -22,7 +23,7 @@ pub fn reading_of(person: TestClient) -> Reading {
   Briefing { shift, items, .. } = briefing_of(person)
   receipts =
     items.map(item => Receipt { problem_id: item.problem.id, entries: item.problem.entries.size })
-  Reading { shift_id: shift.id, posting: shift.posting, receipts }
+  Reading { shift_id: shift.id, posting: shift.posting, ridden_id: shift.ride.vehicle_id, receipts }
 }
 
 pub fn read_and_acknowledge(person: TestClient) {
@@ -158,6 +159,22 @@ test "an acknowledgment counts again if its shift is changed back, without what 
     _ = town.report(town.engine, "Pump")
     _ = town.olga.send(Server.roster.update(shift_id, Edit.of(elsewhere, usual)))
     expect briefing_of(town.ann).acknowledged_at is not none and unread(town.ann) == ["Pump"]
+  })
+}
+
+test "an acknowledgment that races with a swap never counts for the stand-in" {
+  play(() => {
+    town = with_ann_on_duty()
+    racers = [
+      (town.ann, Server.acknowledgments.acknowledge(reading_of(town.ann))),
+      (town.olga, Server.service.take_out(town.engine, Seen.of(0), "Pump", town.ladder)),
+    ]
+    simulate(only: [], () => {
+      _ = tasks.map_index(2, i => racers[i].0.post_call(racers[i].1))
+    })
+
+    briefing = briefing_of(town.ann)
+    expect briefing.shift.ride.vehicle == "Ladder 2" and briefing.acknowledged_at is none
   })
 }
 

@@ -2,7 +2,7 @@
 // that it judges, however alike the two look, so that one slip can't change both.
 import ../share/postings { Posting }
 import ../share/vocabulary { Section, Subject }
-import ./records { Entry, Problem, ServiceChange, ServiceLogs, Shift }
+import ./records { Acknowledgment, Entry, Problem, ServiceChange, ServiceLogs, Shift }
 import ./state { State }
 
 // ## Who rides what
@@ -184,9 +184,16 @@ pub spec fn differ_only_in_end(one: Posting, other: Posting) -> Bool {
   one == Posting { ..other, ends: one.ends }
 }
 
-// Only the acknowledgment of the shift's own person counts, and only for the shift as it now is.
+pub spec fn vehicle_signed_for(saved: Acknowledgment) -> Text? {
+  swap = saved.swap else return saved.posting.vehicle_id
+  swap.stand_in_id
+}
+
+// Only the acknowledgment of the shift's own person counts, and only for the shift as it now is,
+// and for what they ride now, or rode last (rule 14).
 pub spec fn acknowledged_at(db: State, shift_id: Str) -> Moment? {
   shift = try db.shifts.row(shift_id)
   saved = try db.saved_acknowledgment(shift.person_id, shift_id)
+  if vehicle_signed_for(saved) != last_ridden(db.service, shift.posting) { return none }
   if differ_only_in_end(saved.posting, shift.posting) { saved.at } else { none }
 }

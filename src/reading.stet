@@ -67,7 +67,8 @@ pub fn State.acknowledged_at(self, pass: ReadingPass, shift_id: Str) -> Moment? 
   }
 
   (saved, shift) = (try @acknowledgments.get((pass.person_id, shift_id)), try @shifts.get(shift_id))
-  if saved.posting.has_same_briefing(shift.posting) { saved.at } else { none }
+  is_same_ride = saved.ridden_id() == riding.last_ridden(@service, shift.posting)
+  if saved.posting.has_same_briefing(shift.posting) and is_same_ride { saved.at } else { none }
 }
 
 pub fn State.acknowledge(
@@ -75,6 +76,7 @@ pub fn State.acknowledge(
   tx: saved_state.Tx,
   shift_id: Str,
   posting: Posting,
+  ridden_id: Text?,
   shown: [Receipt],
 ) {
   // All that was on their screen is read.
@@ -95,10 +97,14 @@ pub fn State.acknowledge(
     }
   }
 
-  claim @saved_acknowledgment(tx.user_id, shift_id) == Acknowledgment { posting, at: tx.now }
+  claim @saved_acknowledgment(tx.user_id, shift_id) is some(saved)
+    and saved.posting == posting
+    and saved.at == tx.now
+    and promises.vehicle_signed_for(saved) == ridden_id
   claim @acknowledgments.differs_only_at(old @acknowledgments, (tx.user_id, shift_id))
 
-  @acknowledgments.put((tx.user_id, shift_id), Acknowledgment { posting, at: tx.now })
+  swap: Swap? = if ridden_id == posting.vehicle_id { none } else { Swap { stand_in_id: ridden_id } }
+  @acknowledgments.put((tx.user_id, shift_id), Acknowledgment { posting, at: tx.now, swap })
   for receipt in shown {
     if receipt.entries > @entries_read(tx.user_id, receipt.problem_id) {
       @entries_seen.put((tx.user_id, receipt.problem_id), receipt.entries)

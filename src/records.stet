@@ -103,5 +103,12 @@ pub ShiftIndexes is store.Indexes<Text, Shift> {
   }
 }
 
-// `posting` is the shift as it was then, since an officer may change it afterward.
-pub data Acknowledgment { posting: Posting, at: Moment }
+// What someone rode in place of the vehicle that they were rostered on, if anything.
+pub data Swap { stand_in_id: Text? }
+
+// `posting` and `swap` are the shift as it was then, since an officer may change either afterward.
+pub data Acknowledgment { posting: Posting, at: Moment, swap: Swap? = none }
+
+pub fn Acknowledgment.ridden_id(self) -> Text? {
+  if @swap is some(swap) { swap.stand_in_id } else { @posting.vehicle_id }
+}

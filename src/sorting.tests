@@ -230,7 +230,7 @@ fn recorded(steps: [Step]) -> State {
       :acknowledge(number) => if db.problems.get(id_for(db, number)) is some(problem) {
         receipt = Receipt { problem_id: id_for(db, number), entries: problem.entries.size }
         tx = saved_state.fake_tx("ann", hour(time))
-        db.acknowledge(tx, "shift", shift_at(:harbor, none, time).posting, [receipt])
+        db.acknowledge(tx, "shift", shift_at(:harbor, none, time).posting, none, [receipt])
       }
       :change_service(service) => record_service(edit db, service, time)
     }

@@ -3,11 +3,13 @@ import calls { Seen }
 import test_tabs { BrowserTab, css }
 import server/scenarios { TestClient, kill, start, wait }
 import ../share/postings { Posting }
-import ./acknowledgments { read_and_acknowledge }
-import ./helpers { Department, scene_time }
+import ./acknowledgments { read_and_acknowledge, reading_of }
+import ./helpers { Department, refusal, scene_time }
 import ./main { play }
 import ./people { invited }
 import ./problems { Report }
+import ./roll_call
+import ./service
 
 with scenarios
 
@@ -85,8 +87,8 @@ test "after a swap, a briefing is for the stand-in and says why" with test_tabs 
     tab.click(css("#outage a"))
     expect tab.address() == "/vehicles/{town.engine}"
 
-    expect glance(town.olga, "/roll-call", "td:nth-child(1) .cell > *, td:nth-child(4)")
-      == ["ann", "First time", "Reserve 9 for Engine 1"]
+    expect glance(town.olga, "/roll-call", ".cell > *, td:nth-child(4)")
+      == ["ann", "First time", "Not acknowledged", "Reserve 9 for Engine 1"]
     expect glance(town.bo, "/roster", ".rides dt, .rides dd, .person") == [
       "Engine 1", "Mon 7:00 AM – 1:00 PM",
       "Reserve 9 for Engine 1", "Mon 1:00 PM – Tue 7:00 AM", "ann",
@@ -140,11 +142,14 @@ test "with no stand-in a briefing has only the station, and each stand-in has it
       "Harbor",
       "Door sticks",
     ]
-    expect glance(town.olga, "/roll-call", "td:nth-child(1), td:nth-child(4)")
-      == ["ann", "Out of service"]
+    expect glance(town.olga, "/roll-call", ".cell > *, td:nth-child(4)")
+      == ["ann", "Not acknowledged", "Out of service"]
+    read_and_acknowledge(town.ann)
+    expect glance(town.ann, "/", ".progress") == ["Acknowledged"]
 
     wait_until(:monday, 14h)
     town.set_stand_in(town.engine, week.reserve)
+    expect glance(town.ann, "/", ".progress") == ["Not acknowledged"]
     wait_until(:monday, 18h)
     town.set_stand_in(town.engine, town.ladder)
     wednesday = town.assign(town.ann_id, full_day(town.hilltop, week.reserve, at(:wednesday, 7h)))
@@ -174,5 +179,87 @@ test "a shift that's recorded afterward counts on the vehicle that was ridden th
       shift = town.assign(town.bo_id, full_day(town.harbor, vehicle_id, at(day, 7h)))
       expect glance(town.bo, "/briefings/{shift.id}", ".place:last-child p")[0] == familiarity
     }
+  })
+}
+
+// ## Acknowledging
+
+test "back on her own vehicle, her acknowledgment counts again unless she has given another"
+    with test_tabs {
+  play(() => {
+    week = Week()
+    town = week.town
+    week.swap_at_one()
+    has_acknowledged_reserve = each(false, true)
+    if has_acknowledged_reserve { read_and_acknowledge(town.ann) }
+    wait_until(:monday, 15h)
+    town.fix(week.pump)
+    wait_until(:monday, 16h)
+    town.put_back(town.engine)
+    expect glance(town.ann, "/", problem_lines)
+      == ["1", "Door sticks", "0", "1", "Pump out", "Unread"]
+    expect glance(town.ann, "/", ".history .unread small") == ["Fixed by bo · 1 hour ago"]
+    expect glance(town.olga, "/roll-call", ".cell > *")
+      == ["ann", if has_acknowledged_reserve { "Not acknowledged" } else { "1 unread" }]
+  })
+}
+
+test "an acknowledgment for the previous vehicle is refused, and marks nothing as read"
+    with test_tabs {
+  play(() => {
+    week = Week()
+    town = week.town
+    _ = town.report(town.harbor, "Kettle leaks")
+
+    // It's refused even if it has no receipt for the wrong log.
+    var late = reading_of(town.ann)
+    if each(false, true) {
+      late.receipts.retain(receipt => receipt.problem_id != week.pump)
+    }
+
+    week.swap_at_one()
+    expect refusal(town.ann, Server.acknowledgments.acknowledge(late))
+      == "Your vehicle has changed, so read your briefing again."
+    expect glance(town.ann, "/", ".progress, .problem h3, .flag")
+      == ["Not acknowledged", "Kettle leaks", "Unread", "Door sticks", "Seat torn", "Unread"]
+  })
+}
+
+fn missed(town: Department) -> List<Text> {
+  town.olga.send(Server.roll_call.current()).missed.map(shift => shift.person)
+}
+
+test "a shift that has ended is judged by what was ridden last" {
+  play(() => {
+    week = Week()
+    town = week.town
+    week.swap_at_one()
+    has_acknowledged_reserve = each(false, true)
+    if has_acknowledged_reserve { read_and_acknowledge(town.ann) }
+    expected: List<Text> = if has_acknowledged_reserve { [] } else { ["ann"] }
+    wait_until(:tuesday, 7h)
+    expect missed(town) == expected
+    wait_until(:tuesday, 8h)
+    town.put_back(town.engine)
+    expect missed(town) == expected
+  })
+}
+
+test "a swap at the very moment of a handover belongs to the shift that starts" with test_tabs {
+  play(() => {
+    week = Week()
+    town = week.town
+    wait_until(:monday, 20h)
+    read_and_acknowledge(week.cy)
+
+    // A request takes a millisecond to arrive.
+    wait_until(:tuesday, 7h - 1ms)
+    town.olga.send(Server.service.take_out(town.engine, Seen.of(0), "Pump repair", week.reserve))
+    expect town.bo.send(Server.service.history(town.engine))[0].at == at(:tuesday, 7h)
+
+    expect missed(town).is_empty()
+    expect glance(town.bo, "/roster", ".crew > h3, .rides, .person")
+      == ["Engine 1", "ann", "Reserve 9 for Engine 1", "cy"]
+    expect glance(town.olga, "/roll-call", ".cell > *") == ["cy", "First time", "Not acknowledged"]
   })
 }

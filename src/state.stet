@@ -13,8 +13,9 @@ import ../share/vocabulary { Receipt }
 import ./promises
 import ./records {
   Acknowledgment, Outage, Problem, ProblemIndexes, ServiceChange, ServiceLogs, Shift, ShiftIndexes,
-  Station, StationIndexes, Vehicle, VehicleIndexes,
+  Station, StationIndexes, Swap, Vehicle, VehicleIndexes,
 }
+import ./riding
 import ./roles { Role }
 import ./spelling
 

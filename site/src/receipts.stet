@@ -6,6 +6,7 @@ import ../../src/briefings { Briefing, Item }
 
 pub fn reading_of(briefing: Briefing) -> Reading {
   claim result.shift_id == briefing.shift.id and result.posting == briefing.shift.posting
+  claim result.ridden_id == briefing.shift.ride.vehicle_id
 
   // It signs for each entry of this briefing, and for no other.
   claim every problem_id: Text {
@@ -21,7 +22,8 @@ pub fn reading_of(briefing: Briefing) -> Reading {
     entries: item.problem.entries.size,
   })
 
-  Reading { shift_id: briefing.shift.id, posting: briefing.shift.posting, receipts }
+  shift = briefing.shift
+  Reading { shift_id: shift.id, posting: shift.posting, ridden_id: shift.ride.vehicle_id, receipts }
 }
 
 spec fn signs_for(reading: Reading, problem_id: Str, position: Int) -> Bool {
@@ -44,11 +46,12 @@ pub fn has_just_arrived(opened: Reading, item: Item) -> Bool {
   item.unread[entries_covered(opened, item)..].has(true)
 }
 
-pub type Stage = too_early | replaced | ready | has_arrivals | finished(Moment)
+pub type Stage = too_early | replaced | swapped | ready | has_arrivals | finished(Moment)
 
 pub fn stage_of(briefing: Briefing, opened: Reading) -> Stage {
   spec is_what_they_opened = opened.shift_id == briefing.shift.id
     and opened.posting == Posting { ..briefing.shift.posting, ends: opened.posting.ends }
+    and opened.ridden_id == briefing.shift.ride.vehicle_id
   spec has_unread = any item in briefing.items { item.unread.has(true) }
 
   // Nobody is told that they're up to date while a note is unread.
@@ -69,6 +72,8 @@ pub fn stage_of(briefing: Briefing, opened: Reading) -> Stage {
       or not opened.posting.has_same_briefing(briefing.shift.posting) {
     return :replaced
   }
+
+  if opened.ridden_id != briefing.shift.ride.vehicle_id { return :swapped }
 
   acknowledged_at = briefing.acknowledged_at else return :ready
   if briefing.items.any(item => item.unread[..entries_covered(opened, item)].has(true)) {

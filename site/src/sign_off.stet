@@ -31,7 +31,7 @@ pub view SignOff(briefing: Briefing, edit opened: Reading) {
   <div
     class="sign-off"
     class.finished={@stage is :finished(_)}
-    class.interrupted={@stage is :replaced | :has_arrivals}
+    class.interrupted={@stage is :replaced | :swapped | :has_arrivals}
     role="status"
   >
     match @stage {
@@ -39,8 +39,10 @@ pub view SignOff(briefing: Briefing, edit opened: Reading) {
         opens = briefing.shift.posting.starts - acknowledging_opens
         "You can acknowledge it from {times.short_day(opens)} at {locale.moment_time(opens)}."
       </Prompt>
-      :replaced => {
-        <Prompt title="Your shift has changed">"This isn't the briefing that you opened."</Prompt>
+      :replaced | :swapped => {
+        <Prompt title="Your {if @stage is :swapped { "vehicle" } else { "shift" }} has changed">
+          "This isn't the briefing that you opened."
+        </Prompt>
         <button class="primary" on.click={start_again()}>"Read from the top"</button>
       }
       :ready => {
