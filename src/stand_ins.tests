@@ -263,3 +263,35 @@ test "a swap at the very moment of a handover belongs to the shift that starts" 
     expect glance(town.olga, "/roll-call", ".cell > *") == ["cy", "First time", "Not acknowledged"]
   })
 }
+
+// ## While a briefing is open
+
+test "an open briefing says that it has changed, and has to be read again" with test_tabs {
+  play(() => {
+    week = Week()
+    town = week.town
+    tab = town.ann.open_tab("/")
+    office = town.olga.open_tab("/briefings/{reading_of(town.ann).shift_id}")
+    preview = week.cy.open_tab("/")
+    expect tab.count(css("#swapped")) == 0
+    week.swap_at_one()
+    wait(5s)
+    for (screen, whose) in [(tab, "Your"), (office, "This"), (preview, "Your")] {
+      expect screen.texts(css("#swapped div > *"))
+        == ["{whose} briefing has changed", "It's now for Reserve 9."]
+    }
+
+    expect tab.is_visible("Your vehicle has changed") and not tab.is_visible("Acknowledge briefing")
+    tab.click(each("Read from the top", "Read it again"))
+    expect tab.count(css("#swapped")) == 0
+    tab.click("Acknowledge briefing")
+    expect tab.is_visible("You're up to date")
+
+    // Olga hasn't touched her screen, which is about to show Engine 1 again.
+    town.put_back(town.engine)
+    wait(5s)
+    for screen in [tab, office] { expect screen.is_visible("It's now for Engine 1.") }
+    office.click("Read it again")
+    expect office.count(css("#swapped")) == 0
+  })
+}

@@ -56,7 +56,13 @@ view NoShift(is_officer: Bool) {
 view BriefingSheet(briefing: Briefing) {
   var opened = receipts.reading_of(briefing)
 
+  shift = briefing.shift
   <BriefingHeader briefing={briefing}/>
+  <SwapNotice
+    key={(shift.id, shift.posting.vehicle_id, shift.posting.starts, @opened.ridden_id)}
+    briefing={briefing}
+    on.dismiss={@opened = receipts.reading_of(briefing)}
+  />
   <OutageNotice briefing={briefing}/>
   <div class="places">
     for place in briefing.places key place.subject.id() {
@@ -95,6 +101,28 @@ view BriefingHeader(briefing: Briefing) {
       unread={unread}
     />
   </header>
+}
+
+// This also reaches those who have no sign-off to make, and those who are swapped back.
+view SwapNotice(briefing: Briefing, on.dismiss) {
+  var known = briefing.shift.ride
+
+  ride = briefing.shift.ride
+  if ride.vehicle_id == @known.vehicle_id and ride.starts == @known.starts { return }
+  <div id="swapped" class="sign-off interrupted" role="alert">
+    <div>
+      <strong>"{if briefing.is_own { "Your" } else { "This" }} briefing has changed"</strong>
+      <p>"It's now for {ride.vehicle else "the station alone"}."</p>
+    </div>
+    <button
+      on.click={
+        @known = ride
+        on.dismiss()
+      }
+    >
+      "Read it again"
+    </button>
+  </div>
 }
 
 view BriefingSection(briefing: Briefing, section: Section, opened: Reading) {
