@@ -54,7 +54,7 @@ There are none.
 - A problem that was fixed when you left, and has been reopened since, is new.
 - A briefing can be acknowledged from 12 hours before its shift until that ends. Each shift needs its own acknowledgment, even if its briefing is empty.
 - An acknowledgment stops counting if an officer changes the shift's station, vehicle or start, or if what you ride changes. It counts again if that changes back before another is given, and whatever was posted meanwhile is unread. One that's sent for the previous vehicle is refused. A shift that has ended is judged by what was ridden last.
-- After a swap, an open briefing says that it has changed, until its reader starts it again. A report, an update, a fix or a reopening that's being typed there stays open, and saves where it was begun.
+- After a swap, an open briefing says that it has changed, until its reader starts it again. A report, an update, a fix or a reopening that's being typed there stays open, and saves where it was begun. It also stays open if a colleague fixes or reopens that problem, and saving then says so.
 - A colleague's update, fix or reopening makes a problem unread again, and your own doesn't. What's unread stays so from one shift to the next, for as long as it's in your briefing.
 - A note that arrives while a briefing is open shows at once as "Just in". Acknowledging leaves it unread until the reader presses "Show me", or opens the briefing again.
 - The roll call lists those on duty and those who start within 12 hours. A shift that ended with no acknowledgment stays there for a day, and an acknowledged one leaves when it ends.

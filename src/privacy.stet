@@ -103,6 +103,15 @@ pub proof fn no_leak_in_logbook(
   claim identical(logbook(one, user, subject, before), logbook(other, user, subject, before))
 }
 
+fn problem(db: State, user: User, id: Text) -> Outcome<problems.Problem> {
+  outcome(() => problems.one(user, db, id))
+}
+
+pub proof fn no_leak_in_problem(one: State, other: State, user: User, id: Text) {
+  require look_alike_to(one, other, user.id)
+  claim identical(problem(one, user, id), problem(other, user, id))
+}
+
 fn tallies(db: State, user: User) -> Outcome<List<problems.Tally>> {
   outcome(() => problems.tallies(user, db))
 }

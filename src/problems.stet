@@ -93,6 +93,8 @@ export query logbook(_user: User, db: State, subject: Subject, before: Text?) ->
   }
 }
 
+export query one(_user: User, db: State, id: Text) -> Problem { shown(db, id, db.problem(id)) }
+
 // Counts the open problems of every station and vehicle.
 export query tallies(_user: User, db: State) -> List<Tally> {
   (db.stations.all().keys() + db.vehicles.all().keys()).map(subject_id => {

@@ -7,7 +7,7 @@ import ./acknowledgments { read_and_acknowledge, reading_of }
 import ./helpers { Department, refusal, scene_time }
 import ./main { play }
 import ./people { invited }
-import ./problems { Report }
+import ./problems { Problem, Report }
 import ./roll_call
 import ./service
 
@@ -267,6 +267,7 @@ test "a swap at the very moment of a handover belongs to the shift that starts" 
 // ## While a briefing is open
 
 test "an open briefing says that it has changed, and has to be read again" with test_tabs {
+  set_time_limit(2m)
   play(() => {
     week = Week()
     town = week.town
@@ -293,5 +294,81 @@ test "an open briefing says that it has changed, and has to be read again" with 
     for screen in [tab, office] { expect screen.is_visible("It's now for Engine 1.") }
     office.click("Read it again")
     expect office.count(css("#swapped")) == 0
+  })
+}
+
+// Returns the problems in Engine 1's log.
+fn engine_problems(town: Department) -> List<Problem> {
+  log = town.bo.send(Server.problems.logbook(:vehicle(town.engine), none))
+  log.open + log.fixed
+}
+
+table Writing | opener: Str                      | field: Str                  | submit: Str {
+  report      | "Report a problem with Engine 1" | "Details"                   | "Post"
+  update      | "Add update: Pump out"           | "What has changed?"         | "Add update"
+  fix         | "Mark fixed: Pump out"           | "What was done? (optional)" | "Mark fixed"
+  reopening   | "Reopen: Pump out"               | "What's still wrong?"       | "Reopen"
+}
+
+test "what's being typed stays open through a swap, and saves where it was begun" with test_tabs {
+  set_time_limit(5m)
+  play(() => {
+    week = Week()
+    town = week.town
+    writing = each(Writing.report, :update, :fix, :reopening)
+    if writing is :reopening { town.fix(week.pump) }
+    tab = town.ann.open_tab("/")
+    tab.click(writing.opener)
+    if writing is :report { tab.type("What's wrong?", "Hose chafed") }
+    tab.type(writing.field, "Half a thought")
+    wait(1m)
+    town.take_out(town.engine, each(some(week.reserve), none))
+    wait(5s)
+    expect tab.is_visible("Your briefing has changed")
+    expect not tab.texts(css(".problem h3")).has("Pump out")
+
+    // The problem then comes back in another section.
+    if each(false, true) { town.put_back(town.engine) }
+    wait(5s)
+    expect tab.value(writing.field) == "Half a thought"
+    tab.click(writing.submit)
+    expect tab.count(css("dialog form")) == 0
+    saved = engine_problems(town)[0]
+    expect saved.title == if writing is :report { "Hose chafed" } else { "Pump out" }
+    expect saved.entries.last()?.text == "Half a thought" and saved.is_open == (writing != :fix)
+  })
+}
+
+test "a note that arrives after the swap still stops someone who is marking that problem fixed"
+    with test_tabs {
+  play(() => {
+    week = Week()
+    town = week.town
+    tab = town.ann.open_tab("/")
+    tab.click("Mark fixed: Pump out")
+    week.swap_at_one()
+    wait(5s)
+    town.bo.send(Server.problems.add_update(week.pump, "The other side too"))
+    wait(5s)
+    tab.click("Mark fixed")
+    expect tab.is_visible("bo: The other side too") and engine_problems(town)[0].is_open
+    tab.click("Mark fixed")
+    expect not engine_problems(town)[0].is_open
+  })
+}
+
+// This needs Chromium, where a dialog that's moved among the cards could lose the keyboard.
+test "a dialog keeps its place and its focus through a swap" with test_tabs {
+  set_time_limit(2m)
+  play(() => {
+    week = Week()
+    _ = week.town.report(week.town.harbor, "Kettle leaks", :minor)
+    tab = week.town.ann.open_tab("/")
+    tab.click("Add update: Pump out")
+    tab.type("What has changed?", "Half a thought")
+    box = tab.bounding_box(css("dialog:modal"))
+    week.swap_at_one()
+    wait(5s)
+    expect tab.bounding_box(css("dialog:modal")) == box and tab.is_focused("What has changed?")
   })
 }

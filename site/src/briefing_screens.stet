@@ -4,10 +4,12 @@ import ../../share/status { status_of }
 import ../../share/vocabulary { Section }
 import ../../src/account
 import ../../src/acknowledgments { Reading }
-import ../../src/briefings { Briefing, Item }
+import ../../src/briefings { Briefing, Item, Place }
+import ../../src/problems { Problem }
 import ./briefing_context { Colleagues, OutageNotice, PlaceCard, UpcomingShifts }
 import ./layout { Shell }
 import ./problem_card { ProblemCard }
+import ./problem_forms { ReportDialog }
 import ./receipts
 import ./rides
 import ./sign_off { SignOff }
@@ -56,6 +58,9 @@ view NoShift(is_officer: Bool) {
 view BriefingSheet(briefing: Briefing) {
   var opened = receipts.reading_of(briefing)
 
+  // A swap takes a vehicle's card away, and would take a form of its own with it.
+  var reporting_on: Place? = none
+
   shift = briefing.shift
   <BriefingHeader briefing={briefing}/>
   <SwapNotice
@@ -66,7 +71,7 @@ view BriefingSheet(briefing: Briefing) {
   <OutageNotice briefing={briefing}/>
   <div class="places">
     for place in briefing.places key place.subject.id() {
-      <PlaceCard place={place} shift={briefing.shift}/>
+      <PlaceCard place={place} shift={briefing.shift} on.report={@reporting_on = place}/>
     }
   </div>
   <div class="briefing">
@@ -81,6 +86,9 @@ view BriefingSheet(briefing: Briefing) {
       <UpcomingShifts shifts={briefing.upcoming} current_id={briefing.shift.id}/>
     </aside>
   </div>
+  if @reporting_on is some(place) {
+    <ReportDialog subject={place.subject} subject_name={place.name} on.close={@reporting_on = none}/>
+  }
 }
 
 view BriefingHeader(briefing: Briefing) {
@@ -126,22 +134,46 @@ view SwapNotice(briefing: Briefing, on.dismiss) {
 }
 
 view BriefingSection(briefing: Briefing, section: Section, opened: Reading) {
-  items = briefing.items.filter(item => item.section == section)
+  // The item whose dialog is open. Its card is kept if it leaves the section, as it does at a swap,
+  // and goes on following its problem, so that a colleague's note still reaches the writer.
+  var writing_in: Item? = none
 
+  items = briefing.items.filter(item => item.section == section)
+  kept: List<Item> = match @writing_in {
+    some(held) if not items.any(item => item.problem.id == held.problem.id) => [held]
+    else => []
+  }
+
+  if @writing_in is some(held) {
+    <ProblemFollower id={held.problem.id} on.change={@writing_in = Item { ..held, problem: value }}/>
+  }
   <section id={section.name} class="problems">
     <h2>
       <SectionIcon section={section}/>{section.title}<span class="count">"{items.size}"</span>
     </h2>
     if items.is_empty() { <p class="nothing">{when_empty(section)}</p> }
-    for item in items key item.problem.id {
+    for i, item in items + kept key item.problem.id {
       <ProblemCard
         problem={item.problem}
         subject_name={item.subject_name}
         unread={item.unread}
         has_just_arrived={briefing.is_own and receipts.has_just_arrived(opened, item)}
+        is_listed={i < items.size}
+        on.writing={@writing_in = if value { item } else { none }}
       />
     }
   </section>
+}
+
+// Draws nothing, and passes on the problem whenever the server's copy changes.
+view ProblemFollower(id: Text, on.change: Problem) {
+  live latest = Server.problems.one(id)
+
+  task pass_on {
+    restart on @latest
+
+    if @latest is some(problem) { on.change(problem) }
+  }
 }
 
 view SectionIcon(section: Section) {

@@ -7,16 +7,24 @@ import ../../src/problems { Entry, Problem }
 import ./problem_forms { Step, StepDialog }
 import ./symbols { UrgencyBadge }
 
-// Only a briefing passes the parameters that have defaults.
+// Only a briefing passes the parameters that have defaults. A card that isn't listed draws just its
+// dialog, and `on.writing` says when that opens and closes.
 pub view ProblemCard(
   problem: Problem,
   subject_name: Text? = none,
   unread: List<Bool> = [],
   has_just_arrived: Bool = false,
+  is_listed: Bool = true,
+  on.writing: Bool,
 ) {
   live decision = calls.deciding_on(problem.entries.size)
   live steps: List<Step> = if problem.is_open { [:update, :fix] } else { [:reopen] }
   var chosen: Step? = none
+
+  fn choose(step: Step?) {
+    @chosen = step
+    on.writing(step is not none)
+  }
 
   fn save(step: Step, text: Remark) {
     match step {
@@ -26,53 +34,55 @@ pub view ProblemCard(
     }
   }
 
-  <article
-    id="problem-{problem.id}"
-    tabindex="-1"
-    class="card problem urgency-{problem.urgency.name}"
-    class.is-fixed={not problem.is_open}
-  >
-    <div class="problem-heading">
-      <h3>{problem.title}</h3>
-      if unread.has(true) {
-        <span class="badge flag">
-          if has_just_arrived { "Just in" } else { "Unread" }
-        </span>
-      }
-      if subject_name is some(name) { <span class="badge subject">{name}</span> }
-      if problem.is_open {
-        <UrgencyBadge urgency={problem.urgency}/>
-      } else {
-        <span class="badge success"><Icon name={icons.check}/>"Fixed"</span>
-      }
-    </div>
-    <ol class="history">
-      for i, entry in problem.entries key i {
-        <HistoryEntry
-          entry={entry}
-          is_unread={unread.get(i) == true}
-          earlier_station={if i == 0 { problem.earlier_station } else { none }}
-        />
-      }
-    </ol>
-    <div class="problem-steps">
-      for step in @steps {
-        <button
-          class="ghost small"
-          aria-label="{step.label}: {problem.title}"
-          on.click={@chosen = step}
-        >
-          <StepIcon step={step}/>{step.label}
-        </button>
-      }
-    </div>
-  </article>
+  if is_listed {
+    <article
+      id="problem-{problem.id}"
+      tabindex="-1"
+      class="card problem urgency-{problem.urgency.name}"
+      class.is-fixed={not problem.is_open}
+    >
+      <div class="problem-heading">
+        <h3>{problem.title}</h3>
+        if unread.has(true) {
+          <span class="badge flag">
+            if has_just_arrived { "Just in" } else { "Unread" }
+          </span>
+        }
+        if subject_name is some(name) { <span class="badge subject">{name}</span> }
+        if problem.is_open {
+          <UrgencyBadge urgency={problem.urgency}/>
+        } else {
+          <span class="badge success"><Icon name={icons.check}/>"Fixed"</span>
+        }
+      </div>
+      <ol class="history">
+        for i, entry in problem.entries key i {
+          <HistoryEntry
+            entry={entry}
+            is_unread={unread.get(i) == true}
+            earlier_station={if i == 0 { problem.earlier_station } else { none }}
+          />
+        }
+      </ol>
+      <div class="problem-steps">
+        for step in @steps {
+          <button
+            class="ghost small"
+            aria-label="{step.label}: {problem.title}"
+            on.click={choose(step)}
+          >
+            <StepIcon step={step}/>{step.label}
+          </button>
+        }
+      </div>
+    </article>
+  }
   if @chosen is some(step) {
     <StepDialog
       step={step}
       problem={problem}
       on.save={await save(step, value)}
-      on.close={@chosen = none}
+      on.close={choose(none)}
     />
   }
 }

@@ -8,14 +8,23 @@ import ./forms { Field, FormButtons, FormDialog }
 pub view ReportButton(subject: Subject, subject_name: Str, ...button) {
   var is_reporting = false
 
-  <button aria-label="Report a problem with {subject_name}" on.click={@is_reporting = true} ...>
+  <ReportOpener subject_name={subject_name} on.click={@is_reporting = true} .../>
+  if @is_reporting {
+    <ReportDialog subject={subject} subject_name={subject_name} on.close={@is_reporting = false}/>
+  }
+}
+
+// A screen whose button may go draws these two apart.
+pub view ReportOpener(subject_name: Str, ...button) {
+  <button aria-label="Report a problem with {subject_name}" ...>
     <Icon name={icons.plus}/>"Report a problem"
   </button>
-  if @is_reporting {
-    <FormDialog title="New problem with {subject_name}" on.close={@is_reporting = false}>
-      <ReportForm subject={subject} on.close={@is_reporting = false}/>
-    </FormDialog>
-  }
+}
+
+pub view ReportDialog(subject: Subject, subject_name: Str, on.close) {
+  <FormDialog title="New problem with {subject_name}" on.close={on.close()}>
+    <ReportForm subject={subject} on.close={on.close()}/>
+  </FormDialog>
 }
 
 view ReportForm(subject: Subject, on.close) {
