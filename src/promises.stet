@@ -29,6 +29,41 @@ pub spec fn ridden_given(changes: [ServiceChange], rostered_id: Str, moment: Mom
   outage.stand_in_id
 }
 
+pub spec fn was_out_before(logs: ServiceLogs, vehicle_id: Str, moment: Moment) -> Bool {
+  changes_to(logs, vehicle_id).last_where(change => change.at < moment)?.outage is not none
+}
+
+// Rule 13, for any shift that is or could be recorded.
+pub spec fn nobody_rides_what_is_out(logs: ServiceLogs) -> Bool {
+  every rostered_id: Text {
+    every moment: Moment {
+      if ridden_given(changes_to(logs, rostered_id), rostered_id, moment) is some(ridden_id) {
+        not was_out_before(logs, ridden_id, moment)
+      }
+    }
+  }
+}
+
+pub spec fn rode_alike_until(one: ServiceLogs, other: ServiceLogs, now: Moment) -> Bool {
+  every rostered_id: Text {
+    every moment: Moment {
+      if moment <= now {
+        ridden_given(changes_to(one, rostered_id), rostered_id, moment)
+          == ridden_given(changes_to(other, rostered_id), rostered_id, moment)
+      }
+    }
+  }
+}
+
+// Whether this vehicle's crews ride `ridden_id` from now on.
+pub spec fn rides_from(logs: ServiceLogs, rostered_id: Str, now: Moment, ridden_id: Text?) -> Bool {
+  every moment: Moment {
+    if moment > now {
+      ridden_given(changes_to(logs, rostered_id), rostered_id, moment) == ridden_id
+    }
+  }
+}
+
 // ## What's in a briefing
 
 // Rules 2 to 4. `was_known` says whether it was open when the reader last left, `was_heard_of`
@@ -71,7 +106,12 @@ pub spec fn is_with(logs: ServiceLogs, posting: Posting, subject: Subject) -> Bo
 }
 
 // Whether they'd come back by then: the shift had begun, and they're with it for all the rest.
-pub spec fn is_after_return(logs: ServiceLogs, posting: Posting, subject: Subject, at: Moment) -> Bool {
+pub spec fn is_after_return(
+  logs: ServiceLogs,
+  posting: Posting,
+  subject: Subject,
+  at: Moment,
+) -> Bool {
   posting.starts <= at and every later: Moment {
     if at < later <= posting.ends { was_with(logs, posting, subject, later) }
   }
@@ -107,7 +147,8 @@ pub spec fn last_left_at(
   now: Moment,
   left: Moment,
 ) -> Bool {
-  is_earlier_visit(db, shift, subject, now, left) and is_after_leaving(db, shift, subject, now, left)
+  is_earlier_visit(db, shift, subject, now, left)
+    and is_after_leaving(db, shift, subject, now, left)
 }
 
 // Whether this is after every such visit, as any moment is if there has been none.

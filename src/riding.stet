@@ -14,6 +14,16 @@ pub fn last_ridden(logs: ServiceLogs, posting: Posting) -> Text? {
   vehicle_during(last_outage(logs, posting), rostered_id)
 }
 
+// What was ridden last is what's ridden from now on, or from the start of a shift to come.
+pub proof fn last_is_current(logs: ServiceLogs, posting: Posting, now: Moment, moment: Moment) {
+  require every id: Text {
+    every change in promises.changes_to(logs, id) { change.at <= now }
+  }
+
+  require now < moment <= posting.ends
+  claim promises.ridden_before(logs, posting, moment) == promises.last_ridden(logs, posting)
+}
+
 // Returns none unless the rostered vehicle is out of service in the last stretch.
 pub fn last_outage(logs: ServiceLogs, posting: Posting) -> Outage? {
   try logs.read(try posting.vehicle_id, log => {
@@ -35,6 +45,8 @@ pub fn last_stretch(logs: ServiceLogs, posting: Posting) -> Posting {
 
 // Returns the stretches in order. There's just one unless the shift had a swap.
 pub fn stretches(logs: ServiceLogs, posting: Posting) -> List<Posting> {
+  claim every stretch in result { is_stretch_of(stretch, logs, posting) }
+
   var found = List<Posting>(), rest = copy posting
   while rest.starts < rest.ends {
     stretch = last_stretch(logs, rest)
@@ -98,7 +110,15 @@ fn last_moment_in(
   }
 
   var until = limit
-  for change in reverse changes {
+  for i, change in reverse changes {
+    invariant starts < until <= limit
+    invariant every later in i + 1..changes.size { changes[later].at >= until }
+    invariant every moment: Moment {
+      if until < moment <= limit {
+        (promises.ridden_given(changes, rostered_id, moment) == vehicle_id) != is_on_it
+      }
+    }
+
     // It came after the limit, or was replaced in the same instant.
     if change.at >= until { continue }
     if (vehicle_during(change.outage, rostered_id) == vehicle_id) == is_on_it { return until }

@@ -4,6 +4,7 @@ import calls { Seen }
 import server/backend { Staff, Tx, User }
 import ../share/vocabulary { Reason }
 import ./account
+import ./promises
 import ./records { Outage, ServiceChange, ServiceLog }
 import ./state { State }
 import ./vehicles
@@ -31,6 +32,8 @@ export mutation take_out(
   reason: Reason,
   stand_in_id: Text?,
 ) {
+  claim if succeeds { took_effect(old db, db, id, seen, stand_in_id, tx.now) }
+
   name = db.vehicle(id).name
   check_unchanged(db, id, seen)
   if db.outage_of(id) is not none { fail calls.invalid("{name} is already out of service.") }
@@ -51,6 +54,8 @@ export mutation set_stand_in(
   seen: Seen<Int>,
   stand_in_id: Text?,
 ) {
+  claim if succeeds { took_effect(old db, db, id, seen, stand_in_id, tx.now) }
+
   name = db.vehicle(id).name
   check_unchanged(db, id, seen)
   outage = db.outage_of(id) else fail calls.invalid("{name} is in service, so it has no stand-in.")
@@ -60,6 +65,8 @@ export mutation set_stand_in(
 }
 
 export mutation put_back(_: Staff, edit db: State, edit tx: Tx, id: Text, seen: Seen<Int>) {
+  claim if succeeds { took_effect(old db, db, id, seen, id, tx.now) }
+
   name = db.vehicle(id).name
   check_unchanged(db, id, seen)
   if db.outage_of(id) is none { fail calls.invalid("{name} is already in service.") }
@@ -93,3 +100,18 @@ fn record(edit db: State, tx: Tx, id: Str, take outage: Outage?) {
 }
 
 fn changes_of(db: State, id: Str) -> List<ServiceChange> { db.service.get(id)?.changes else [] }
+
+// Whether this vehicle's service was as it was shown, and its crews ride `ridden_id` from now on,
+// and no other's service has changed.
+spec fn took_effect(
+  before: State,
+  after: State,
+  id: Str,
+  seen: Seen<Int>,
+  ridden_id: Text?,
+  now: Moment,
+) -> Bool {
+  seen.value == promises.changes_to(before.service, id).size
+    and promises.rides_from(after.service, id, now, ridden_id)
+    and after.service.differs_only_at(before.service, id)
+}

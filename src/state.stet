@@ -112,7 +112,7 @@ pub State is saved_state.Stored {
 
     stand_ins_are_free = service.all_changes(before.service, (id, _, _) => {
       outage = after.outage_of(id) else return true
-      if after.covered_by(id) is not none { return false }
+      if before.outage_of(id) is none and after.covered_by(id) is not none { return false }
       stand_in_id = outage.stand_in_id else return true
       vehicles.has(stand_in_id)
         and after.outage_of(stand_in_id) is none
@@ -122,6 +122,14 @@ pub State is saved_state.Stored {
     kept_stand_ins =
       tx.keeps_rule("a stand-in is in service, and covers one vehicle", stand_ins_are_free)
     proved require kept_stand_ins
+
+    // Rule 13 is about every moment, so no guard could test it.
+    if not tx.skips_proof {
+      proved require promises.rode_alike_until(before.service, service, tx.now)
+      proved require if promises.nobody_rides_what_is_out(before.service) {
+        promises.nobody_rides_what_is_out(service)
+      }
+    }
 
     same_roster = shifts.all_changes(before.shifts, (_, _, _) => false)
     kept_roster = tx.keeps_rule("only officers change the roster", is_officer or same_roster)
@@ -168,6 +176,11 @@ pub State is saved_state.Stored {
     kept_behind = tx.keeps_rule("nothing is read before it's written", only_written_is_read)
     proved require kept_behind
   }
+}
+
+// Data from before vehicles could be taken out has no changes of service either.
+pub proof fn nobody_starts_on_what_is_out() {
+  claim promises.nobody_rides_what_is_out(State {}.service)
 }
 
 // Whether `later` is `earlier` with nothing changed, apart from entries that this author added now.

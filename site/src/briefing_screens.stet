@@ -62,6 +62,7 @@ view BriefingSheet(briefing: Briefing) {
   var reporting_on: Place? = none
 
   shift = briefing.shift
+
   <BriefingHeader briefing={briefing}/>
   <SwapNotice
     key={(shift.id, shift.posting.vehicle_id, shift.posting.starts, @opened.ridden_id)}
@@ -87,7 +88,11 @@ view BriefingSheet(briefing: Briefing) {
     </aside>
   </div>
   if @reporting_on is some(place) {
-    <ReportDialog subject={place.subject} subject_name={place.name} on.close={@reporting_on = none}/>
+    <ReportDialog
+      subject={place.subject}
+      subject_name={place.name}
+      on.close={@reporting_on = none}
+    />
   }
 }
 
@@ -116,6 +121,7 @@ view SwapNotice(briefing: Briefing, on.dismiss) {
   var known = briefing.shift.ride
 
   ride = briefing.shift.ride
+
   if ride.vehicle_id == @known.vehicle_id and ride.starts == @known.starts { return }
   <div id="swapped" class="sign-off interrupted" role="alert">
     <div>
@@ -145,7 +151,10 @@ view BriefingSection(briefing: Briefing, section: Section, opened: Reading) {
   }
 
   if @writing_in is some(held) {
-    <ProblemFollower id={held.problem.id} on.change={@writing_in = Item { ..held, problem: value }}/>
+    <ProblemFollower
+      id={held.problem.id}
+      on.change={@writing_in = Item { ..held, problem: value }}
+    />
   }
   <section id={section.name} class="problems">
     <h2>

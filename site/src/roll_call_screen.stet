@@ -137,9 +137,7 @@ view MissedShifts(shifts: List<Shift>, disabled_ids: List<Text>) {
               <span>{shift.person}</span>
               if disabled_ids.has(shift.id) { <DisabledBadge/> }
             </div>
-            <small>
-              "{rides.label(shift)} at {shift.station}, {times.hours(shift.posting)}"
-            </small>
+            <small>"{rides.label(shift)} at {shift.station}, {times.hours(shift.posting)}"</small>
           </div>
         </li>
       }

@@ -39,6 +39,7 @@ pub view ServicePanel(vehicle: Vehicle, fleet: List<Vehicle>, is_officer: Bool) 
   if @open_form is some(:take_out) {
     <FormDialog title="Take {vehicle.details.name} out of service" on.close={@open_form = none}>
       <Standing vehicle={vehicle}/>
+      // allow(unchecked-edit): the call takes a Seen, which a colleague's change stops.
       <form key={vehicle.id} on.submit={await take_out(form)}>
         <Field label="Reason" name="reason" placeholder="Pump repair" required autocomplete="off"/>
         <StandInPicker vehicle={vehicle} fleet={fleet}/>
@@ -48,6 +49,7 @@ pub view ServicePanel(vehicle: Vehicle, fleet: List<Vehicle>, is_officer: Bool) 
   } else if @open_form is some(:stand_in) {
     <FormDialog title="Stand-in for {vehicle.details.name}" on.close={@open_form = none}>
       <Standing vehicle={vehicle}/>
+      // allow(unchecked-edit): the call takes a Seen, which a colleague's change stops.
       <form key={vehicle.id} on.submit={await set_stand_in(form)}>
         <StandInPicker vehicle={vehicle} fleet={fleet}/>
         <FormButtons submit="Save" on.cancel={@open_form = none}/>
@@ -120,7 +122,8 @@ pub view ServiceHistory(changes: List<Change>) {
 fn describe(change: Change, was_out: Bool) -> Text {
   outage = change.outage else return "Returned to service"
   match (was_out, outage.stand_in) {
-    (false, some(stand_in)) => "Taken out of service, with {stand_in.name} standing in: {outage.reason}"
+    (false, some(stand_in)) =>
+      "Taken out of service, with {stand_in.name} standing in: {outage.reason}"
     (false, none) => "Taken out of service, with no stand-in: {outage.reason}"
     (true, some(stand_in)) => "Stand-in changed to {stand_in.name}"
     (true, none) => "Stand-in removed"
