@@ -38,6 +38,7 @@ There are none.
 - If the server's clock is set back to before the last change of any vehicle's service, more changes are refused until it has caught up, since they would break rule 13.
 - A stand-in is another vehicle that's in service and isn't already standing in. It keeps its base and any crew of its own, and can't be taken out of service meanwhile. Standing in is in the history of the vehicle that it covers, and not in its own.
 - At each moment, someone rostered on a vehicle rides it if it's in service, and otherwise its stand-in, or nothing. That goes for shifts that are recorded or corrected later too. For time to come, things are taken to stay as they are. A change at the very moment that one shift ends and another starts belongs to the second.
+- Moving a vehicle, or removing a shift, is stopped once if a change of service has altered it since it was shown.
 - Lists of shifts name what's ridden now, or will be, or was ridden last, as in "Reserve 9 for Engine 1" or "Out of service". The roster also gives each vehicle's hours in a shift with a swap.
 - A vehicle that's out or standing in is marked in the lists of vehicles, in the roster's picker and on its page. One that's out never reads "All clear". It can still be put on the roster, and its log works as usual.
 - When an officer picks a crew, people who share a name are listed with their email addresses.
@@ -48,12 +49,12 @@ There are none.
 - A form on the roster stays open, with all that it holds, over midnight and whatever a colleague does to its shift. Saving is refused if they've removed that shift, or moved it off the day that's shown. Today's roster moves on to the new day once no form is open.
 - The first screen is the briefing for the shift that you're on, or else your next. A shift that's over has none.
 - A briefing's vehicle is the one that you ride now, or will when your shift begins. If yours is out, the briefing says so, with the reason and a link. With no stand-in, it has only the station's problems.
-- An absence from a station runs from the end of your last shift there to the start of this one, whatever you ride. One from a vehicle runs from when you last got off it, even earlier in this shift, to when you got on it this time. Only time ridden counts as worked on it. If you've never worked with it, all earlier time is the absence. A shift that hasn't begun doesn't count as worked.
+- An absence from a station runs from the end of your last shift there to the start of this one, whatever you ride. One from a vehicle runs from when you last got off it, even earlier in this shift, to when you got on it this time. Only time ridden counts as worked on it, and the briefing gives the time of day if a swap ended that. If you've never worked with it, all earlier time is the absence. A shift that hasn't begun doesn't count as worked.
 - A problem that's fixed after your absence has ended is listed as fixed, even if it was raised while you were away.
 - A problem that's listed as fixed stays so once you've acknowledged the fix. If it's fixed while your briefing is open, acknowledging covers the report that you were shown, so the fix then comes in unread.
 - A problem that was fixed when you left, and has been reopened since, is new.
 - A briefing can be acknowledged from 12 hours before its shift until that ends. Each shift needs its own acknowledgment, even if its briefing is empty.
-- An acknowledgment stops counting if an officer changes the shift's station, vehicle or start, or if what you ride changes. It counts again if that changes back before another is given, and whatever was posted meanwhile is unread. One that's sent for the previous vehicle is refused. A shift that has ended is judged by what was ridden last.
+- An acknowledgment stops counting if an officer changes the shift's station, vehicle or start, or if what you ride changes. Rostering you on the stand-in that you already ride is such a change. It counts again if that changes back before another is given, and whatever was posted meanwhile is unread. One that's sent for the previous vehicle is refused. A shift that has ended is judged by what was ridden last.
 - After a swap, an open briefing says that it has changed, until its reader starts it again. A report, an update, a fix or a reopening that's being typed there stays open, and saves where it was begun. It also stays open if a colleague fixes or reopens that problem, and saving then says so.
 - A colleague's update, fix or reopening makes a problem unread again, and your own doesn't. What's unread stays so from one shift to the next, for as long as it's in your briefing.
 - A note that arrives while a briefing is open shows at once as "Just in". Acknowledging leaves it unread until the reader presses "Show me", or opens the briefing again.
