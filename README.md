@@ -27,7 +27,7 @@ The numbers are those of the rules in NOTES.md.
 | Nobody is given two shifts at once (10) | For every mutation | |
 | A log is only added to, under the writer's own account and at the server's time (11) | For every mutation | That it saves what was typed, and the log's own screens |
 | Only officers and admins give or change a name (12) | For every mutation | That an officer can rename only firefighters |
-| Nobody rides a vehicle while it's out of service, and no change of service alters who rode what before it (13) | For every mutation, at every moment, and for any shift that's recorded later. Each shift in the roster, the roll call or a briefing is sent with the id of the vehicle that's ridden now, or will be, or was last | The names and marks that are shown, and each vehicle's hours on the roster, which are compared with a plain model |
+| Nobody rides a vehicle while it's out of service, and no change of service alters who rode what before it (13) | For every mutation, at every moment, and for any shift that's recorded later. A briefing's own shift, and each in the roll call, is sent with the id of the vehicle that's ridden now, or will be, or was last | The names and marks that are shown, the roster, and a briefing's lists of shifts. Each vehicle's hours are compared with a plain model |
 | Only officers and admins change a vehicle's service, and its history is only added to, under their own account and at the server's time (15) | For every mutation, as is that a stand-in is another vehicle that's in service and covers only one. A change that's accepted was made on the latest service, and takes effect at once, for that vehicle alone | That it saves the reason that was typed, the words of each refusal, and drawing the history |
 | Only officers and admins are told who is disabled | The roster's list of shifts to mark "Disabled" is empty for a firefighter | That no other reply tells a firefighter, and that officers see the right shifts marked |
 
