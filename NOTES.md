@@ -1,18 +1,18 @@
 # Notes
 
 ## Open questions
-There are none.
+- Should an edit count as an update in rule 3? The ticket doesn't say. It does for now, since someone who edits a problem while away would otherwise go on thinking that it's broken.
 
 ## Who may do what
 - A **visitor** sees only the sign-in form. People get in by invitation.
-- A **firefighter** reads every log, each vehicle's history of service and the roster, reports problems, adds updates, marks problems fixed and reopens them, on duty or not. They read and acknowledge their own briefings.
+- A **firefighter** reads every log, each vehicle's history of service and the roster, reports problems, adds updates, edits anyone's open problem, marks problems fixed and reopens them, on duty or not. They read and acknowledge their own briefings.
 - An **officer** also keeps the roster, the stations and the vehicles, takes vehicles out of service and returns them, reads anyone's briefing, sees who hasn't acknowledged, and invites, renames and disables firefighters.
 - An **admin** also gives out roles, and can rename anyone, themselves included.
 
 ## Rules that always hold
 1. Every open problem with my station or the vehicle that I ride is in my briefing.
 2. It's "new" unless it was open when I last worked there, and then it "still stands". If I've never worked there, it's new.
-3. A problem that was open when I left, and has been fixed since, is listed as fixed. So is one that came and went while I was away, if I acknowledged or wrote a report, an update or a reopening in it that was made during that absence.
+3. A problem that was open when I left, and has been fixed since, is listed as fixed. So is one that came and went while I was away, if I acknowledged or wrote a report, an update or a reopening in it that was made during that absence. An edit counts as an update.
 4. Any other problem that came and went while I was away is left out, even if I opened a briefing that had it, or wrote its fix.
 5. A vehicle's problems follow it from station to station.
 6. My acknowledgment covers only what was on my screen. Whatever a colleague posted meanwhile stays unread.
@@ -25,12 +25,17 @@ There are none.
 13. Nobody rides a vehicle while it's out of service, and no change of service alters who rode what before it.
 14. I show as acknowledged only if I acknowledged this shift's briefing for the vehicle that I ride.
 15. Only officers and admins change a vehicle's service. Its history is only added to, with each change's real author and time.
+16. Every screen heads, sorts and counts a problem by its latest title and urgency.
+17. An edit never fixes or reopens a problem, or changes any other, and one that's refused saves nothing.
 
 ## Other rules
 - Two stations can't share a name, nor two vehicles a call sign, whatever their case, spacing or invisible characters. Neither can be deleted, since logs and shifts refer to them.
-- A problem's title and urgency stay as they were reported. A mistake is corrected by an update, or by marking the problem fixed.
+- An edit changes an open problem's title, its urgency or both, at once and with no reason. The title has a report's limits. The problem stays with its station or vehicle, and in its section of each briefing.
+- By rule 11, an edit is one more entry in the problem's history, which says what it was before and what it became. Among equally urgent problems, a briefing counts it as the latest news, and a log still goes by when they were reported.
+- An edit is refused if it changes nothing, where even a title's case or spacing counts as a change, or if the problem is fixed. It's stopped once if someone has edited the problem or added to it since the form opened, even if it has changed back.
+- The form for an edit stays open with what was typed, whatever a colleague does to the problem. It repeats what they've added, and a field that hasn't been touched takes their change, so saving again doesn't undo it.
 - An update and a reopening need a few words, and a fix doesn't. A fixed problem takes no updates until it's reopened.
-- Marking a problem fixed, or reopening it, is refused if someone has added to it since it was shown.
+- Marking a problem fixed, or reopening it, is refused if someone has added to it or edited it since it was shown.
 - A shift lasts at most 96 hours, even when the clocks change, and starts within two years of today. Past shifts can be recorded and corrected, which changes when someone last worked somewhere.
 - A shift may have no vehicle, or one that's based at another station. That doesn't move the vehicle.
 - A vehicle is taken out of service with a reason of up to 120 characters, and a stand-in or none. The stand-in can be changed or removed later, and the reason can't. Fixing a problem returns nothing to service.
@@ -55,8 +60,8 @@ There are none.
 - A problem that was fixed when you left, and has been reopened since, is new.
 - A briefing can be acknowledged from 12 hours before its shift until that ends. Each shift needs its own acknowledgment, even if its briefing is empty.
 - An acknowledgment stops counting if an officer changes the shift's station, vehicle or start, or if what you ride changes. Rostering you on the stand-in that you already ride is such a change. It counts again if that changes back before another is given, and whatever was posted meanwhile is unread. One that's sent for the previous vehicle is refused. A shift that has ended is judged by what was ridden last.
-- After a swap, an open briefing says that it has changed, until its reader starts it again. A report, an update, a fix or a reopening that's being typed there stays open, and saves where it was begun. It also stays open if a colleague fixes or reopens that problem, and saving then says so.
-- A colleague's update, fix or reopening makes a problem unread again, and your own doesn't. What's unread stays so from one shift to the next, for as long as it's in your briefing.
+- After a swap, an open briefing says that it has changed, until its reader starts it again. A report, an update, an edit, a fix or a reopening that's being typed there stays open, and saves where it was begun. It also stays open if a colleague fixes or reopens that problem, and saving then says so.
+- A colleague's update, edit, fix or reopening makes a problem unread again, and your own doesn't. What's unread stays so from one shift to the next, for as long as it's in your briefing.
 - A note that arrives while a briefing is open shows at once as "Just in". Acknowledging leaves it unread until the reader presses "Show me", or opens the briefing again.
 - The roll call lists those on duty and those who start within 12 hours. A shift that ended with no acknowledgment stays there for a day, and an acknowledged one leaves when it ends.
 - Names are changed on the People screen, and old entries then show the new one. "Your account" says who can change yours.
