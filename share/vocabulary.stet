@@ -34,10 +34,14 @@ pub table Urgency | label: Str  | hint: Str {
   minor           | "Minor"     | "Good to know"
 }
 
-pub type EntryKind = reported | updated | fixed | reopened
-
 pub type Title = Text
   where not it.is_blank() and it.char_count() <= 120, "Say what's wrong, in up to 120 characters."
+
+// The part of a problem that can be edited.
+pub data Heading { title: Title, urgency: Urgency }
+
+// An edit holds the whole heading as it left it, even if it changed only one part.
+pub type EntryKind = reported | updated | fixed | reopened | edited(Heading)
 
 pub type Remark = Text where it.char_count() <= 2_000, "Keep it to 2,000 characters."
 

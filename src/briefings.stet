@@ -159,7 +159,7 @@ fn most_pressing_first(take lines: List<sorting.Line>) -> List<sorting.Line> {
   claim is_permutation(result, old lines)
   claim result.all_distinct(line => line.id) == (old lines).all_distinct(line => line.id)
 
-  lines.sort_by(line => (Int(line.problem.urgency), -line.problem.latest().at.micros()))
+  lines.sort_by(line => (Int(line.problem.heading().urgency), -line.problem.latest().at.micros()))
   lines
 }
 

@@ -1,5 +1,6 @@
 // A small department, which most scenes start from.
 import calls { ExportCall, Seen }
+import test_tabs { css }
 import time
 import server/scenarios { TestClient }
 import ../share/postings { Posting }
@@ -84,6 +85,14 @@ pub fn Department.fix(self, problem_id: Str, revision: Int = 1) {
 pub fn refusal<T: Owned>(person: TestClient, call: ExportCall<T>) -> Text {
   _ = person.send(call) catch error { return error.message }
   "It wasn't refused."
+}
+
+// Opens a screen for just long enough to read it, so that it doesn't refresh all week.
+pub fn glance(person: TestClient, address: Str, selector: Str) -> List<Text> {
+  tab = person.open_tab(address)
+  texts = tab.texts(css(selector))
+  tab.close()
+  texts
 }
 
 // Returns the moment this long after a scene begins, which is at 09:00 UTC on Monday, March 1.

@@ -1,8 +1,9 @@
 // The log of each station and vehicle. Everyone in the department reads them and writes in them.
 import calls { Seen }
 import server/backend { Tx, User }
-import ../share/vocabulary { EntryKind, Remark, Subject, Title, Urgency }
+import ../share/vocabulary { EntryKind, Heading, Remark, Subject, Title, Urgency }
 import ./account
+import ./promises
 import ./records
 import ./state { State }
 
@@ -30,10 +31,11 @@ pub fn shown(db: State, id: Str, saved: records.Problem) -> Problem {
   claim if succeeds { result.id == id and is_true_copy(result, db, saved) }
 
   has_moved = station_of(db, saved.subject) != saved.station_id
+  Heading { title, urgency } = saved.heading()
   Problem {
     id,
-    title: saved.title,
-    urgency: saved.urgency,
+    title,
+    urgency,
     is_open: saved.is_open(),
     earlier_station: if has_moved { db.station(saved.station_id).name } else { none },
     entries: saved.entries.map(entry => Entry {
@@ -47,8 +49,8 @@ pub fn shown(db: State, id: Str, saved: records.Problem) -> Problem {
 
 // Whether this has all that the log says, with each entry under its author's name.
 pub spec fn is_true_copy(problem: Problem, db: State, saved: records.Problem) -> Bool {
-  problem.title == saved.title
-    and problem.urgency == saved.urgency
+  problem.title == promises.latest_heading(saved).title
+    and problem.urgency == promises.latest_heading(saved).urgency
     and problem.is_open == (saved.entries[saved.entries.size - 1].kind != :fixed)
     and problem.entries.size == saved.entries.size
     and every i, entry in saved.entries {
@@ -99,7 +101,8 @@ export query one(_user: User, db: State, id: Text) -> Problem { shown(db, id, db
 export query tallies(_user: User, db: State) -> List<Tally> {
   (db.stations.all().keys() + db.vehicles.all().keys()).map(subject_id => {
     open = db.problems.all_with_key(it => it.open, subject_id).values()
-    Tally { subject_id, open: open.size, safety: open.count(problem => problem.urgency is :safety) }
+    safety = open.count(problem => problem.heading().urgency is :safety)
+    Tally { subject_id, open: open.size, safety }
   })
 }
 
@@ -116,8 +119,8 @@ export mutation report(
   db.problems.insert(id, records.Problem {
     subject,
     station_id: station_of(db, subject),
-    title: given.title,
-    urgency: given.urgency,
+    reported_title: given.title,
+    reported_urgency: given.urgency,
     entries: [signed(tx, :reported, given.details)],
   })
 
@@ -162,6 +165,26 @@ export mutation reopen(
   if problem.is_open() { fail calls.invalid("This problem is already open.") }
   seen.check_unchanged(problem.entries.size)
   append(edit db, id, signed(tx, :reopened, text))
+}
+
+// An edit is one more entry. So the log keeps what it said before, and the problem is unread again
+// for everyone else.
+export mutation edit_heading(
+  _user: User,
+  edit db: State,
+  edit tx: Tx,
+  id: Text,
+  seen: Seen<Int>,
+  heading: Heading,
+) {
+  problem = db.problem(id)
+  if not problem.is_open() {
+    fail calls.invalid("This has been marked fixed. To edit it, reopen it.")
+  }
+
+  seen.check_unchanged(problem.entries.size)
+  if heading == problem.heading() { fail calls.invalid("That would change nothing.") }
+  append(edit db, id, signed(tx, :edited(heading), ""))
 }
 
 fn signed(tx: Tx, kind: EntryKind, text: Remark) -> records.Entry {

@@ -20,8 +20,12 @@ test "a problem keeps its whole history, with each entry's author" {
     town.olga.send(Server.problems.reopen(pump, Seen.of(3), "Still drips"))
 
     expect engine_log(town).fixed.is_empty()
-    expect engine_log(town).open[0].entries.map(it => "{it.author} {it.kind.name}: {it.text}")
-      == ["bo reported: ", "ann updated: Seal ordered", "bo fixed: ", "olga reopened: Still drips"]
+    expect engine_log(town).open[0].entries.map(it => (it.author, it.kind, it.text)) == [
+      ("bo", :reported, ""),
+      ("ann", :updated, "Seal ordered"),
+      ("bo", :fixed, ""),
+      ("olga", :reopened, "Still drips"),
+    ]
   })
 }
 

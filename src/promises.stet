@@ -1,7 +1,7 @@
 // The rules of NOTES.md, in the words that claims use. None of this runs. It calls none of the code
 // that it judges, however alike the two look, so that one slip can't change both.
 import ../share/postings { Posting }
-import ../share/vocabulary { Section, Subject }
+import ../share/vocabulary { Heading, Section, Subject }
 import ./records { Acknowledgment, Entry, Problem, ServiceChange, ServiceLogs, Shift }
 import ./state { State }
 
@@ -62,6 +62,15 @@ pub spec fn rides_from(logs: ServiceLogs, rostered_id: Str, now: Moment, ridden_
       ridden_given(changes_to(logs, rostered_id), rostered_id, moment) == ridden_id
     }
   }
+}
+
+// ## What a problem is headed
+
+// Rule 16. The last edit decides, and with none it's as it was reported.
+pub spec fn latest_heading(problem: Problem) -> Heading {
+  last_edit = problem.entries.last_where(entry => entry.kind is :edited(_))
+  if last_edit?.kind is some(:edited(heading)) { return heading }
+  Heading { title: problem.reported_title, urgency: problem.reported_urgency }
 }
 
 // ## What's in a briefing

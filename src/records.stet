@@ -1,7 +1,9 @@
 // The rows that the server saves. state.stet has their tables and their rules.
 import server/store
 import ../share/postings { Posting, longest_shift }
-import ../share/vocabulary { EntryKind, Name, Reason, Remark, Subject, Title, Urgency, VehicleKind }
+import ../share/vocabulary {
+  EntryKind, Heading, Name, Reason, Remark, Subject, Title, Urgency, VehicleKind,
+}
 import ./spelling
 
 pub data Station { name: Name }
@@ -44,20 +46,31 @@ pub data Entry { kind: EntryKind, text: Remark, author_id: Text, at: Moment }
 
 // A problem's entries are its whole history, starting with the report. They're only ever added to,
 // so their number serves as its revision. `station_id` is where its subject was when it was
-// reported.
+// reported. Show, sort and count it by `heading`, since it may have been edited since.
 pub data Problem {
   subject: Subject,
   station_id: Text,
-  title: Title,
-  urgency: Urgency,
+  reported_title: Title,
+  reported_urgency: Urgency,
   entries: List<Entry>,
 } where entries.size >= 1
+
+pub Problem is store.Row { reported_title as "title", reported_urgency as "urgency" }
 
 pub fn Problem.latest(self) -> read Entry { @entries[@entries.size - 1] }
 pub fn Problem.is_open(self) -> Bool { @latest().kind != :fixed }
 
-// All begin with the subject's id. `writers` has each person who reported, updated or reopened a
-// problem that is now fixed.
+// Returns its latest title and urgency.
+pub fn Problem.heading(self) -> Heading {
+  for entry in reverse @entries {
+    if entry.kind is :edited(heading) { return heading }
+  }
+
+  Heading { title: @reported_title, urgency: @reported_urgency }
+}
+
+// All begin with the subject's id. `writers` has each person who reported, updated, edited or
+// reopened a problem that is now fixed.
 pub data ProblemIndexes {
   open: store.Index<Text>,
   fixed: store.Index<(Text, Moment)>,

@@ -83,7 +83,7 @@ fn row_for(db: State, officer: User, shift: roster.Shift, now: Moment) -> Row {
     ),
     acknowledged_at,
     unread: unread.size,
-    unread_safety: unread.count(line => line.problem.urgency is :safety),
+    unread_safety: unread.count(line => line.problem.heading().urgency is :safety),
     has_started: saved.posting.starts <= now,
     is_first_time: riding.last_stretch(db.service, saved.posting).subjects().any(subject => {
       back = sorting.returned_at(db.service, saved.posting, subject)

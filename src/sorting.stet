@@ -301,7 +301,7 @@ fn read_or_written(
   read_here + db.problems.all_with_key(it => it.writers, (subject_id, person_id)).to_list()
 }
 
-// Whether they wrote or acknowledged a report, an update or a reopening from after they left.
+// Whether they wrote or acknowledged anything but a fix from after they left.
 fn has_heard(db: State, pass: ReadingPass, id: Str, problem: Problem, absence: Absence) -> Bool {
   claim result
     == (absence.began_by(problem.latest().at) and any i, entry in problem.entries {

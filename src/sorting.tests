@@ -15,8 +15,8 @@ fn toggled_at(hours: [Int]) -> Problem {
   Problem {
     subject: :vehicle("engine"),
     station_id: "harbor",
-    title: "Leak",
-    urgency: :minor,
+    reported_title: "Leak",
+    reported_urgency: :minor,
     entries,
   }
 }

@@ -4,7 +4,7 @@ import test_tabs { BrowserTab, css }
 import server/scenarios { TestClient, kill, start, wait }
 import ../share/postings { Posting }
 import ./acknowledgments { read_and_acknowledge, reading_of }
-import ./helpers { Department, refusal, scene_time }
+import ./helpers { Department, glance, refusal, scene_time }
 import ./main { play }
 import ./people { invited }
 import ./problems { Problem, Report }
@@ -55,14 +55,6 @@ fn Week.new() -> Week {
 fn Week.swap_at_one(self) {
   wait_until(:monday, 13h)
   @town.take_out(@town.engine, @reserve)
-}
-
-// Opens a screen for just long enough to read it, so that it doesn't refresh all week.
-fn glance(person: TestClient, address: Str, selector: Str) -> List<Text> {
-  tab = person.open_tab(address)
-  texts = tab.texts(css(selector))
-  tab.close()
-  texts
 }
 
 // Each section's heading is followed by its problems, and each of those by its mark if it's unread.

@@ -190,8 +190,8 @@ fn is_added_to(earlier: Problem?, later: Problem, author_id: Str, now: Moment) -
   if earlier is some(problem) {
     is_same = problem.subject == later.subject
       and problem.station_id == later.station_id
-      and problem.title == later.title
-      and problem.urgency == later.urgency
+      and problem.reported_title == later.reported_title
+      and problem.reported_urgency == later.reported_urgency
       and problem.entries == later.entries[..kept]
     if not is_same { return false }
   }

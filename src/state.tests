@@ -56,8 +56,8 @@ fn door(take entries: List<Entry>) -> Problem {
   Problem {
     subject: :station("harbor"),
     station_id: "harbor",
-    title: "Door sticks",
-    urgency: :minor,
+    reported_title: "Door sticks",
+    reported_urgency: :minor,
     entries,
   }
 }
@@ -144,8 +144,8 @@ test "an entry has its real author and time" {
 test "nothing in a log is rewritten or removed" {
   (writer, saved) = (each("ann", "olga"), door([first_entry()]))
   rewritten = each(
-    Problem { ..saved, title: "Nothing" },
-    Problem { ..saved, urgency: :safety },
+    Problem { ..saved, reported_title: "Nothing" },
+    Problem { ..saved, reported_urgency: :safety },
     Problem { ..saved, subject: :vehicle("engine") },
     Problem { ..saved, station_id: "hilltop" },
     door([Entry { kind: :reported, text: "Other words", author_id: writer, at: test_time }]),

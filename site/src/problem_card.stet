@@ -99,10 +99,11 @@ view HistoryEntry(entry: Entry, is_unread: Bool, earlier_station: Text?) {
 }
 
 table verb(kind: EntryKind) -> Str {
-  :reported => "Reported"
-  :updated  => "Update"
-  :fixed    => "Fixed"
-  :reopened => "Reopened"
+  :reported  => "Reported"
+  :updated   => "Update"
+  :fixed     => "Fixed"
+  :reopened  => "Reopened"
+  :edited(_) => "Edited"
 }
 
 view StepIcon(step: Step) {

@@ -1,0 +1,160 @@
+// Editing a problem's title or urgency.
+import calls { ExportCall, Seen }
+import tasks
+import test_tabs
+import server/scenarios { anonymous, kill, start, wait }
+import ../share/vocabulary { Heading, Title, Urgency }
+import ./acknowledgments { read_and_acknowledge, reading_of }
+import ./helpers { Department, glance, posting, refusal }
+import ./main { play }
+import ./problems { Problem }
+import ./roll_call
+
+with scenarios
+
+// The rest are the ids of the problems that Bo reported.
+data Monday { town: Department, brakes: Text, pump: Text, door: Text }
+
+// Ann is on duty until Tuesday at Harbor, on Engine 1, for the first time.
+fn Monday.new() -> Monday {
+  town = Department()
+  _ = town.assign(town.ann_id, posting(town.harbor, town.engine, 0h, 24h))
+  brakes = town.report(town.engine, "Brakes squeal", :minor)
+  pump = town.report(town.engine, "Pump slow")
+  door = town.report(town.harbor, "Bay 1 door sticks")
+  Monday { town, brakes, pump, door }
+}
+
+fn Monday.problem(self, id: Str) -> Problem { @town.olga.send(Server.problems.one(id)) }
+
+// `revision` is how many entries its sender was shown.
+fn editing(id: Str, title: Title, urgency: Urgency, revision: Int = 1) -> ExportCall<()> {
+  Server.problems.edit_heading(id, Seen.of(revision), Heading { title, urgency })
+}
+
+const headings = ".problem h3, .problem-heading > :last-child"
+const sections = ".problems .count, .problem h3"
+const tallies = ".station a, .station .badge"
+
+test "a second edit lowers the urgency, and every screen goes by that one" with test_tabs {
+  play(() => {
+    Monday { town, brakes, .. } = Monday()
+    town.bo.send(editing(brakes, "Brakes fade when hot", :safety))
+    town.olga.send(editing(brakes, "Brakes fade when hot", :minor, revision: 2))
+    town.bo.send(Server.problems.add_update(brakes, "Pads ordered"))
+    expect glance(town.ann, "/vehicles/{town.engine}", headings)
+      == ["Pump slow", "Important", "Brakes fade when hot", "Minor"]
+    expect glance(town.ann, "/", "#new h3")
+      == ["Bay 1 door sticks", "Pump slow", "Brakes fade when hot"]
+    expect glance(town.ann, "/stations", tallies)
+      == ["Harbor", "1 open", "Engine 1", "2 open", "Hilltop", "Ladder 2"]
+    expect town.olga.send(Server.roll_call.current()).due[0].unread_safety == 0
+
+    town.fix(brakes, revision: 4)
+    expect glance(town.ann, "/vehicles/{town.engine}", "#fixed h3") == ["Brakes fade when hot"]
+  })
+}
+
+test "an edit that changes nothing, or is a visitor's, is refused and saves nothing" {
+  play(() => {
+    monday = Monday()
+    Monday { town, pump, .. } = monday
+    before = monday.problem(pump)
+    expect refusal(town.ann, editing(pump, "Pump slow", :important)) == "That would change nothing."
+    expect anonymous().send(editing(pump, "Pump dead", :safety)) fails e and e.kind is :signed_out
+    expect refusal(town.ann, editing("unreported", "Leak", :minor)) == "There's no such problem."
+    expect monday.problem(pump) == before
+
+    // It's compared with the latest heading, and not with the report's.
+    town.ann.send(editing(pump, "Pump dead", :safety))
+    expect refusal(town.ann, editing(pump, "Pump dead", :safety, revision: 2))
+      == "That would change nothing."
+    town.ann.send(editing(pump, "Pump slow", :important, revision: 2))
+  })
+}
+
+test "a screen from before an edit can't edit the problem or fix it, even if it was changed back" {
+  play(() => {
+    monday = Monday()
+    Monday { town, pump, .. } = monday
+    town.bo.send(editing(pump, "Pump slow", :safety))
+    if each(false, true) {
+      town.bo.send(editing(pump, "Pump slow", :important, revision: 2))
+    }
+
+    before = monday.problem(pump)
+    for late in [
+      editing(pump, "Pump primer slow", :important),
+      Server.problems.mark_fixed(pump, Seen.of(1), ""),
+    ] {
+      expect refusal(town.ann, late).contains("changed since you saw it")
+    }
+
+    expect monday.problem(pump) == before
+  })
+}
+
+test "of an edit, another edit and a fix that race, just one is saved" {
+  play(() => {
+    monday = Monday()
+    Monday { town, pump, .. } = monday
+    racers = [
+      (town.ann, editing(pump, "Pump primer slow", :important)),
+      (town.bo, editing(pump, "Pump slow", :safety)),
+      (town.olga, Server.problems.mark_fixed(pump, Seen.of(1), "")),
+    ]
+    simulate(only: [], () => {
+      _ = tasks.map_index(3, i => racers[i].0.post_call(racers[i].1))
+    })
+
+    Problem { title, urgency, is_open, entries, .. } = monday.problem(pump)
+    expect entries.size == 2
+    expect (title, urgency, is_open) == match entries[1].author {
+      "ann" => ("Pump primer slow", :important, true)
+      "bo" => ("Pump slow", :safety, true)
+      else => ("Pump slow", :important, false)
+    }
+  })
+}
+
+test "a problem that's edited during an absence still stands, and is unread" with test_tabs {
+  play(() => {
+    Monday { town, brakes, .. } = Monday()
+    _ = town.assign(town.ann_id, posting(town.harbor, town.engine, 72h, 96h))
+    read_and_acknowledge(town.ann)
+    wait(48h)
+    town.bo.send(editing(brakes, "Brakes squeal", :safety))
+    wait(24h)
+    expect glance(town.ann, "/", "{sections}, .flag")
+      == ["0", "3", "Brakes squeal", "Unread", "Bay 1 door sticks", "Pump slow", "0"]
+  })
+}
+
+test "an acknowledgment doesn't cover a colleague's edit that wasn't on the screen" {
+  play(() => {
+    Monday { town, brakes, door, .. } = Monday()
+    on_screen = reading_of(town.ann)
+    town.bo.send(editing(brakes, "Brakes fade when hot", :safety))
+    town.ann.send(editing(door, "Bay 2 door sticks", :important))
+    town.ann.send(Server.acknowledgments.acknowledge(on_screen))
+    kill()
+    start([])
+    row = town.olga.send(Server.roll_call.current()).due[0]
+    expect row.status is :behind and row.unread == 1 and row.unread_safety == 1
+    read_and_acknowledge(town.ann)
+    expect town.olga.send(Server.roll_call.current()).due[0].status is :done
+  })
+}
+
+test "a problem that came and went during an absence is listed only for someone who edited it"
+    with test_tabs {
+  play(() => {
+    town = Department()
+    _ = town.assign(town.ann_id, posting(town.harbor, town.engine, 2h, 3h))
+    pump = town.report(town.engine, "Pump slow")
+    is_hers = each(false, true)
+    (if is_hers { town.ann } else { town.olga }).send(editing(pump, "Pump dead", :safety))
+    town.fix(pump, revision: 2)
+    expect glance(town.ann, "/", "#fixed h3") == if is_hers { ["Pump dead"] } else { [] }
+  })
+}
