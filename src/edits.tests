@@ -1,7 +1,7 @@
 // Editing a problem's title or urgency.
 import calls { ExportCall, Seen }
 import tasks
-import test_tabs
+import test_tabs { css }
 import server/scenarios { anonymous, kill, start, wait }
 import ../share/vocabulary { Heading, Title, Urgency }
 import ./acknowledgments { read_and_acknowledge, reading_of }
@@ -156,5 +156,63 @@ test "a problem that came and went during an absence is listed only for someone 
     (if is_hers { town.ann } else { town.olga }).send(editing(pump, "Pump dead", :safety))
     town.fix(pump, revision: 2)
     expect glance(town.ann, "/", "#fixed h3") == if is_hers { ["Pump dead"] } else { [] }
+  })
+}
+
+// ## In the history
+
+test "the history says what each edit changed, and who made it" with test_tabs {
+  play(() => {
+    Monday { town, brakes, .. } = Monday()
+    town.bo.send(editing(brakes, "Brakes fade", :safety))
+    town.bo.send(Server.problems.add_update(brakes, "Pads ordered"))
+    wait(1h)
+    town.olga.send(editing(brakes, "Brakes fade", :important, revision: 3))
+    town.ann.send(editing(brakes, "Brakes fade when hot", :important, revision: 4))
+    address = each("/", "/vehicles/{town.engine}")
+    expect glance(town.ann, address, "#problem-{brakes} .history li > *") == [
+      "Reported by bo · 1 hour ago",
+      "Title changed from “Brakes squeal” to “Brakes fade”. Urgency changed from Minor to Safety.",
+      "Edited by bo · 1 hour ago",
+      "Pads ordered",
+      "Update by bo · 1 hour ago",
+      "Urgency changed from Safety to Important.",
+      "Edited by olga · now",
+      "Title changed from “Brakes fade” to “Brakes fade when hot”.",
+      "Edited by ann · now",
+    ]
+  })
+}
+
+test "an edit that arrives while someone reads is just in, and isn't acknowledged with the rest"
+    with test_tabs {
+  play(() => {
+    Monday { town, brakes, .. } = Monday()
+    tab = town.ann.open_tab("/")
+    town.bo.send(editing(brakes, "Brakes squeal", :safety))
+    wait(5s)
+    tab.click("Acknowledge briefing")
+    expect tab.texts(css(".progress, .flag, .history .unread p"))
+      == ["1 unread", "Just in", "Urgency changed from Minor to Safety."]
+    tab.click("Show me")
+    tab.click("Acknowledge briefing")
+    expect tab.texts(css(".progress, .flag")) == ["Acknowledged"]
+  })
+}
+
+test "an edit that arrives while someone is marking a problem fixed is shown, and stops them once"
+    with test_tabs {
+  play(() => {
+    monday = Monday()
+    Monday { town, pump, .. } = monday
+    tab = town.ann.open_tab("/vehicles/{town.engine}")
+    tab.click("Mark fixed: Pump slow")
+    town.bo.send(editing(pump, "Pump slow", :safety))
+    wait(5s)
+    tab.click("Mark fixed")
+    expect tab.is_visible("bo: Urgency changed from Important to Safety.")
+    expect monday.problem(pump).is_open
+    tab.click("Mark fixed")
+    expect not monday.problem(pump).is_open
   })
 }

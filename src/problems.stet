@@ -10,11 +10,13 @@ import ./state { State }
 pub data Report { title: Title, details: Remark, urgency: Urgency }
 pub data Entry { kind: EntryKind, text: Text, author: Text, at: Moment }
 
+// `title` and `urgency` are the latest, and `reported` has them from before any edit.
 // `earlier_station` is where a vehicle was based when this was reported, if it has moved since.
 pub data Problem {
   key id: Text,
   title: Text,
   urgency: Urgency,
+  reported: Heading,
   is_open: Bool,
   earlier_station: Text?,
   entries: List<Entry>,
@@ -36,6 +38,7 @@ pub fn shown(db: State, id: Str, saved: records.Problem) -> Problem {
     id,
     title,
     urgency,
+    reported: Heading { title: saved.reported_title, urgency: saved.reported_urgency },
     is_open: saved.is_open(),
     earlier_station: if has_moved { db.station(saved.station_id).name } else { none },
     entries: saved.entries.map(entry => Entry {
@@ -51,6 +54,7 @@ pub fn shown(db: State, id: Str, saved: records.Problem) -> Problem {
 pub spec fn is_true_copy(problem: Problem, db: State, saved: records.Problem) -> Bool {
   problem.title == promises.latest_heading(saved).title
     and problem.urgency == promises.latest_heading(saved).urgency
+    and problem.reported == Heading { title: saved.reported_title, urgency: saved.reported_urgency }
     and problem.is_open == (saved.entries[saved.entries.size - 1].kind != :fixed)
     and problem.entries.size == saved.entries.size
     and every i, entry in saved.entries {

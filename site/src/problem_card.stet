@@ -4,6 +4,7 @@ import icons { Icon }
 import widgets/relative_time { RelativeTime }
 import ../../share/vocabulary { EntryKind, Remark }
 import ../../src/problems { Entry, Problem }
+import ./entries
 import ./problem_forms { Step, StepDialog }
 import ./symbols { UrgencyBadge }
 
@@ -59,6 +60,7 @@ pub view ProblemCard(
         for i, entry in problem.entries key i {
           <HistoryEntry
             entry={entry}
+            text={entries.text_of(problem, i)}
             is_unread={unread.get(i) == true}
             earlier_station={if i == 0 { problem.earlier_station } else { none }}
           />
@@ -87,9 +89,9 @@ pub view ProblemCard(
   }
 }
 
-view HistoryEntry(entry: Entry, is_unread: Bool, earlier_station: Text?) {
+view HistoryEntry(entry: Entry, text: Str, is_unread: Bool, earlier_station: Text?) {
   <li class.unread={is_unread}>
-    if not entry.text.is_blank() { <p>{entry.text.trim()}</p> }
+    if not text.is_blank() { <p>{text.trim()}</p> }
     <small class="muted">
       "{verb(entry.kind)} by {entry.author} · "
       <RelativeTime at={entry.at} is_past={true}/>

@@ -3,6 +3,7 @@ import icons { Icon }
 import widgets/toasts
 import ../../share/vocabulary { Remark, Subject, Urgency }
 import ../../src/problems { Problem }
+import ./entries
 import ./forms { Field, FormButtons, FormDialog }
 
 pub view ReportButton(subject: Subject, subject_name: Str, ...button) {
@@ -73,8 +74,9 @@ pub view StepDialog(step: Step, problem: Problem, on.save: Remark, on.close) {
 
   <FormDialog title={problem.title} on.close={on.close()}>
     for i, entry in problem.entries key i {
-      if i < @first_repeated or entry.text.is_blank() { continue }
-      <p class="muted latest-entry">"{entry.author}: {entry.text}"</p>
+      if i < @first_repeated { continue }
+      text = entries.text_of(problem, i)
+      if not text.is_blank() { <p class="muted latest-entry">"{entry.author}: {text}"</p> }
     }
     <StepForm
       step={step}
