@@ -33,7 +33,7 @@
 - An edit changes an open problem's title, its urgency or both, at once and with no reason. The title has a report's limits. The problem stays with its station or vehicle, and in its section of each briefing.
 - By rule 11, an edit is one more entry in the problem's history, which says what it was before and what it became. Among equally urgent problems, a briefing counts it as the latest news, and a log still goes by when they were reported.
 - An edit is refused if it changes nothing, where even a title's case or spacing counts as a change, or if the problem is fixed. It's stopped once if someone has edited the problem or added to it since the form opened, even if it has changed back.
-- The form for an edit stays open with what was typed, whatever a colleague does to the problem. It repeats what they've added, and a field that hasn't been touched takes their change, so saving again doesn't undo it.
+- The form for an edit stays open with what was typed, whatever a colleague does to the problem. It repeats what they've added, and a field that hasn't been touched takes their change, so saving again doesn't undo it. If both have changed a field, it asks which to keep.
 - An update and a reopening need a few words, and a fix doesn't. A fixed problem takes no updates until it's reopened.
 - Marking a problem fixed, or reopening it, is refused if someone has added to it or edited it since it was shown.
 - A shift lasts at most 96 hours, even when the clocks change, and starts within two years of today. Past shifts can be recorded and corrected, which changes when someone last worked somewhere.

@@ -10,6 +10,7 @@
 .brand svg { background: #d5281b; color: #fff }
 :where(.station, .problems) :where(div, article, h2, h3, p, ol, li, nav) { margin-block: 0 }
 .form-dialog { width: 36rem }
+.form-dialog h2 { overflow-wrap: anywhere }
 .field-pair { display: grid; grid-template-columns: repeat(auto-fit, minmax(14rem, 1fr)); gap: 1rem }
 
 /* The briefing */
@@ -113,10 +114,12 @@
 .history li + li.unread { border-color: var(--primary); background: var(--selected) }
 .flag { background: var(--primary); color: var(--primary-foreground) }
 .history p { white-space: pre-line }
-.problem-steps { display: flex; margin: 0 -.5rem -.25rem }
+.problem-steps { display: flex; flex-wrap: wrap; margin: 0 -.5rem -.25rem }
 .latest-entry { margin-block-end: 1rem; overflow-wrap: anywhere }
 .urgencies { display: grid; gap: .5rem }
 .urgencies label { display: flex; align-items: center; gap: .5rem }
+/* Stet marks the last choice when a colleague changes the urgency, whichever they chose. */
+.urgencies [aria-invalid]:not(:checked) { border-color: var(--muted-foreground) }
 .urgencies strong { flex: none; min-width: 5rem }
 @media print { button, .shell > header { display: none } }
 

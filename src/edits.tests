@@ -1,7 +1,7 @@
 // Editing a problem's title or urgency.
 import calls { ExportCall, Seen }
 import tasks
-import test_tabs { css }
+import test_tabs { BrowserTab, css }
 import server/scenarios { anonymous, kill, start, wait }
 import ../share/vocabulary { Heading, Title, Urgency }
 import ./acknowledgments { read_and_acknowledge, reading_of }
@@ -214,5 +214,237 @@ test "an edit that arrives while someone is marking a problem fixed is shown, an
     expect monday.problem(pump).is_open
     tab.click("Mark fixed")
     expect not monday.problem(pump).is_open
+  })
+}
+
+// ## Through the form
+
+const title_field = "What's wrong?"
+const longest_title: Title = "é".repeat(120)
+
+fn choose(tab: BrowserTab, urgency: Urgency) { tab.click(css("[value={urgency.name}]")) }
+
+fn form_holds(tab: BrowserTab, title: Str, urgency: Urgency) -> Bool {
+  tab.value(title_field) == title and tab.is_checked(css("[value={urgency.name}]"))
+}
+
+test "a new title and urgency are on every screen at once, and after a restart" with test_tabs {
+  play(() => {
+    Monday { town, .. } = Monday()
+    (briefing, stations) = (town.ann.open_tab("/"), town.olga.open_tab("/stations"))
+    log = town.bo.open_tab("/vehicles/{town.engine}")
+    log.click("Edit: Brakes squeal")
+    expect form_holds(log, "Brakes squeal", :minor)
+    log.type(title_field, "Brakes fade when hot")
+    choose(log, :safety)
+    log.click("Save")
+    expect log.count(css("dialog form")) == 0
+    wait(5s)
+    if each(false, true) {
+      kill()
+      start([])
+      for tab in [briefing, stations, log] { tab.reload() }
+    }
+
+    expect log.texts(css(headings)) == ["Brakes fade when hot", "Safety", "Pump slow", "Important"]
+    expect briefing.texts(css(sections))
+      == ["3", "Brakes fade when hot", "Bay 1 door sticks", "Pump slow", "0", "0"]
+    expect briefing.texts(css(".urgency-safety h3")) == ["Brakes fade when hot"]
+    expect stations.texts(css(tallies))
+      == ["Harbor", "1 open", "Engine 1", "1 safety", "2 open", "Hilltop", "Ladder 2"]
+  })
+}
+
+test "an officer changes only the urgency of a problem that has been edited" with test_tabs {
+  play(() => {
+    Monday { town, brakes, .. } = Monday()
+    tab = town.olga.open_tab("/vehicles/{town.engine}")
+    town.bo.send(editing(brakes, "Brakes fade when hot", :safety))
+    wait(5s)
+    tab.click("Edit: Brakes fade when hot")
+    expect form_holds(tab, "Brakes fade when hot", :safety)
+    choose(tab, :minor)
+    tab.click("Save")
+    expect tab.texts(css(headings)) == ["Pump slow", "Important", "Brakes fade when hot", "Minor"]
+  })
+}
+
+test "a title is corrected from a briefing, and its editor isn't then stopped from fixing it"
+    with test_tabs {
+  play(() => {
+    Monday { town, .. } = Monday()
+    tab = town.ann.open_tab("/")
+    tab.click("Edit: Bay 1 door sticks")
+    tab.type(title_field, "Bay 2 door sticks")
+    tab.click("Save")
+    expect glance(town.bo, "/stations/{town.harbor}", headings)
+      == ["Bay 2 door sticks", "Important"]
+    tab.click("Mark fixed: Bay 2 door sticks")
+    tab.click("Mark fixed")
+    expect tab.texts(css("#fixed h3")) == ["Bay 2 door sticks"]
+  })
+}
+
+test "the form refuses a blank title, one that's too long, and no change" with test_tabs {
+  play(() => {
+    monday = Monday()
+    tab = monday.town.ann.open_tab("/")
+    tab.click("Edit: Pump slow")
+    for (title, reason) in [
+      ("   ", "Say what's wrong, in up to 120 characters."),
+      ("Pump slow", "That would change nothing."),
+      ("{longest_title}é", "Say what's wrong, in up to 120 characters."),
+    ] {
+      tab.type(title_field, title)
+      tab.click("Save")
+      expect tab.is_visible(reason) and monday.problem(monday.pump).entries.size == 1
+    }
+
+    tab.type(title_field, longest_title)
+    tab.click("Save")
+    expect monday.problem(monday.pump).title == longest_title
+  })
+}
+
+type Timing = before_she_types | after_she_types | while_hers_is_sent
+
+test "a colleague's edit stops a save once, and saving again doesn't undo it" with test_tabs {
+  play(() => {
+    monday = Monday()
+    Monday { town, pump, .. } = monday
+    timing = each(Timing.before_she_types, :after_she_types, :while_hers_is_sent)
+    (ann, bo) = (
+      town.ann.open_tab(each("/", "/vehicles/{town.engine}")),
+      town.bo.open_tab("/vehicles/{town.engine}"),
+    )
+    for tab in [ann, bo] { tab.click("Edit: Pump slow") }
+    choose(bo, :safety)
+    if timing != :before_she_types { ann.type(title_field, "Pump primer slow") }
+    if timing is :while_hers_is_sent {
+      ann.set_network(:late_request(3s))
+      ann.click("Save")
+    }
+
+    bo.click("Save")
+    ann.set_network(:ok)
+    wait(10s)
+    if timing is :before_she_types { ann.type(title_field, "Pump primer slow") }
+    if timing != :while_hers_is_sent { ann.click("Save") }
+    expect ann.has_text(css("dialog"), "changed")
+    expect ann.is_visible("bo: Urgency changed from Important to Safety.")
+    expect form_holds(ann, "Pump primer slow", :safety)
+    expect monday.problem(pump).title == "Pump slow" and monday.problem(pump).urgency is :safety
+
+    ann.click("Save")
+    expect monday.problem(pump).title == "Pump primer slow"
+    expect monday.problem(pump).urgency is :safety
+  })
+}
+
+test "what's typed stays through a colleague's update, title or fix, and isn't saved"
+    with test_tabs {
+  play(() => {
+    monday = Monday()
+    Monday { town, pump, .. } = monday
+    tab = town.ann.open_tab(each("/", "/vehicles/{town.engine}"))
+    tab.click("Edit: Pump slow")
+    tab.type(title_field, "Pump primer slow")
+    choose(tab, :minor)
+    town.bo.send(
+      each(
+        Server.problems.add_update(pump, "Worse now"),
+        editing(pump, "Pump dead", :safety),
+        Server.problems.mark_fixed(pump, Seen.of(1), ""),
+      )
+    )
+    wait(5s)
+    tab.click("Save")
+    expect form_holds(tab, "Pump primer slow", :minor) and monday.problem(pump).entries.size == 2
+  })
+}
+
+test "when two people change the title, the second is asked which to keep" with test_tabs {
+  play(() => {
+    monday = Monday()
+    Monday { town, pump, .. } = monday
+    tab = town.ann.open_tab("/")
+    tab.click("Edit: Pump slow")
+    tab.type(title_field, "Pump primer slow")
+    town.bo.send(editing(pump, "Pump dead", :safety))
+    wait(5s)
+    tab.click("Save")
+    tab.click("Keep mine")
+    tab.click("Save")
+    expect monday.problem(pump).title == "Pump primer slow"
+    expect monday.problem(pump).urgency is :safety
+  })
+}
+
+test "a fixed problem can't be edited until it's reopened" with test_tabs {
+  play(() => {
+    monday = Monday()
+    Monday { town, pump, .. } = monday
+    town.fix(pump)
+    tab = town.bo.open_tab("/vehicles/{town.engine}")
+    expect tab.texts(css("#fixed button")) == ["Reopen"]
+    expect glance(town.ann, "/", "#fixed button") == ["Reopen"]
+    for revision in [1, 2] {
+      expect refusal(town.ann, editing(pump, "Pump slow", :safety, revision))
+        == "This has been marked fixed. To edit it, reopen it."
+    }
+
+    tab.click("Reopen: Pump slow")
+    tab.type("What's still wrong?", "Slow again")
+    tab.click("Reopen")
+    tab.click("Edit: Pump slow")
+    choose(tab, :safety)
+    tab.click("Save")
+    expect tab.texts(css(headings)) == ["Pump slow", "Safety", "Brakes squeal", "Minor"]
+  })
+}
+
+test "an edit that's being typed stays open through a swap, and saves where it was begun"
+    with test_tabs {
+  play(() => {
+    monday = Monday()
+    Monday { town, pump, .. } = monday
+    tab = town.ann.open_tab("/")
+    tab.click("Edit: Pump slow")
+    tab.type(title_field, "Pump primer slow")
+    choose(tab, :safety)
+    town.take_out(town.engine, each(some(town.ladder), none))
+    wait(5s)
+    expect tab.texts(css(".problem h3")) == ["Bay 1 door sticks"]
+    if each(false, true) { town.put_back(town.engine) }
+    wait(5s)
+    tab.click("Save")
+    expect glance(town.bo, "/vehicles/{town.engine}", headings)
+      == ["Pump primer slow", "Safety", "Brakes squeal", "Minor"]
+  })
+}
+
+test "an edit is saved once, whatever the network does" with test_tabs {
+  play(() => {
+    monday = Monday()
+    tab = monday.town.ann.open_tab("/")
+    tab.click("Edit: Pump slow")
+    choose(tab, :safety)
+    tab.set_network(each(:lost_request(1), :lost_reply(1), :repeat(5s)))
+    tab.click("Save")
+    wait(45s)
+    expect tab.count(css("dialog form")) == 0 and monday.problem(monday.pump).entries.size == 2
+  })
+}
+
+// This needs Chromium, to lay the page out.
+test "a card's buttons, the longest title and its edit all fit on a small phone" with test_tabs {
+  set_time_limit(2m)
+  play(() => {
+    Monday { town, pump, .. } = Monday()
+    town.bo.send(editing(pump, longest_title, :safety))
+    tab = town.ann.open_tab("/")
+    tab.resize(320, 800)
+    tab.click("Edit: {longest_title}")
+    expect not tab.overflows_horizontally(css("html, .problem, dialog:modal"))
   })
 }

@@ -9,7 +9,7 @@ import ../../src/problems { Problem }
 import ./briefing_context { Colleagues, OutageNotice, PlaceCard, UpcomingShifts }
 import ./layout { Shell }
 import ./problem_card { ProblemCard }
-import ./problem_forms { ReportDialog }
+import ./problem_forms { EditDialog, ReportDialog }
 import ./receipts
 import ./rides
 import ./sign_off { SignOff }
@@ -143,6 +143,7 @@ view BriefingSection(briefing: Briefing, section: Section, opened: Reading) {
   // The item whose dialog is open. Its card is kept if it leaves the section, as it does at a swap,
   // and goes on following its problem, so that a colleague's note still reaches the writer.
   var writing_in: Item? = none
+  var being_edited: Problem? = none
 
   items = briefing.items.filter(item => item.section == section)
   kept: List<Item> = match @writing_in {
@@ -169,9 +170,13 @@ view BriefingSection(briefing: Briefing, section: Section, opened: Reading) {
         has_just_arrived={briefing.is_own and receipts.has_just_arrived(opened, item)}
         is_listed={i < items.size}
         on.writing={@writing_in = if value { item } else { none }}
+        on.editing={@being_edited = item.problem}
       />
     }
   </section>
+  if @being_edited is some(problem) {
+    <EditDialog opened={problem} on.close={@being_edited = none}/>
+  }
 }
 
 // Draws nothing, and passes on the problem whenever the server's copy changes.

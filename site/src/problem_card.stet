@@ -9,7 +9,7 @@ import ./problem_forms { Step, StepDialog }
 import ./symbols { UrgencyBadge }
 
 // Only a briefing passes the parameters that have defaults. A card that isn't listed draws just its
-// dialog, and `on.writing` says when that opens and closes.
+// dialog, and `on.writing` says when that opens and closes. `on.editing` asks for an EditDialog.
 pub view ProblemCard(
   problem: Problem,
   subject_name: Text? = none,
@@ -17,6 +17,7 @@ pub view ProblemCard(
   has_just_arrived: Bool = false,
   is_listed: Bool = true,
   on.writing: Bool,
+  on.editing,
 ) {
   live decision = calls.deciding_on(problem.entries.size)
   live steps: List<Step> = if problem.is_open { [:update, :fix] } else { [:reopen] }
@@ -67,6 +68,11 @@ pub view ProblemCard(
         }
       </ol>
       <div class="problem-steps">
+        if problem.is_open {
+          <button class="ghost small" aria-label="Edit: {problem.title}" on.click={on.editing()}>
+            <Icon name={icons.pencil}/>"Edit"
+          </button>
+        }
         for step in @steps {
           <button
             class="ghost small"

@@ -1,7 +1,9 @@
 // The forms that write in a log.
+import calls
+import editing { Draft }
 import icons { Icon }
 import widgets/toasts
-import ../../share/vocabulary { Remark, Subject, Urgency }
+import ../../share/vocabulary { Heading, Remark, Subject, Urgency }
 import ../../src/problems { Problem }
 import ./entries
 import ./forms { Field, FormButtons, FormDialog }
@@ -50,14 +52,60 @@ view ReportForm(subject: Subject, on.close) {
     <fieldset class="urgencies" name="urgency">
       <legend>"How much does it matter?"</legend>
       for urgency in Urgency.all {
-        <label>
+        <UrgencyChoice urgency={urgency}>
           <input type="radio" name="urgency" value={urgency.name} checked={urgency is :important}/>
-          <strong>{urgency.label}</strong>
-          <span class="muted">{urgency.hint}</span>
-        </label>
+        </UrgencyChoice>
       }
     </fieldset>
     <FormButtons submit="Post" on.cancel={on.close()}/>
+  </form>
+}
+
+view UrgencyChoice(urgency: Urgency, children: view()) {
+  <label>
+    children()
+    <strong>{urgency.label}</strong>
+    <span class="muted">{urgency.hint}</span>
+  </label>
+}
+
+// A list draws this apart from its cards, and it follows the problem by itself. So it stays open if
+// a colleague's fix or a swap takes the card away. `opened` is the problem as that card had it.
+pub view EditDialog(opened: Problem, on.close) {
+  live latest = Server.problems.one(opened.id)
+
+  problem = @latest else opened
+
+  <ProblemDialog problem={problem} key={problem.id} on.close={on.close()}>
+    <EditForm problem={problem} on.close={on.close()}/>
+  </ProblemDialog>
+}
+
+view EditForm(problem: Problem, on.close) {
+  live decision = calls.deciding_on(problem.entries.size)
+
+  // A field that they haven't touched takes a colleague's change, so saving doesn't undo it.
+  // allow(unchecked-edit): the call takes a Seen, which a colleague's edit or update stops.
+  var draft = Draft.of(Heading { title: problem.title, urgency: problem.urgency })
+
+  <form
+    edits={edit @draft}
+    key={problem.id}
+    on.submit={
+      await Server.problems.edit_heading(problem.id, @decision.seen, form)
+      on.close()
+    }
+  >
+    <Field label="What's wrong?" value={edit @draft.title} required autocomplete="off"/>
+    <fieldset class="urgencies">
+      <legend>"How much does it matter?"</legend>
+      for urgency in Urgency.all {
+        <UrgencyChoice urgency={urgency}>
+          <input type="radio" value={urgency.name} checked={edit @draft.urgency}/>
+        </UrgencyChoice>
+      }
+    </fieldset>
+    <FormButtons submit="Save" on.cancel={on.close()}/>
   </form>
 }
 
@@ -68,8 +116,19 @@ pub table Step | label: Str   | question: Str {
   reopen       | "Reopen"     | "What's still wrong?"
 }
 
-// This repeats the latest entry and each that arrives while it's open, since it may cover them.
 pub view StepDialog(step: Step, problem: Problem, on.save: Remark, on.close) {
+  <ProblemDialog problem={problem} key={problem.id} on.close={on.close()}>
+    <StepForm
+      step={step}
+      key={(problem.id, step)}
+      on.save={await on.save(value)}
+      on.close={on.close()}
+    />
+  </ProblemDialog>
+}
+
+// This repeats the latest entry and each that arrives while it's open, since it may cover them.
+view ProblemDialog(problem: Problem, on.close, children: view()) {
   var first_repeated = problem.entries.size - 1
 
   <FormDialog title={problem.title} on.close={on.close()}>
@@ -78,12 +137,7 @@ pub view StepDialog(step: Step, problem: Problem, on.save: Remark, on.close) {
       text = entries.text_of(problem, i)
       if not text.is_blank() { <p class="muted latest-entry">"{entry.author}: {text}"</p> }
     }
-    <StepForm
-      step={step}
-      key={(problem.id, step)}
-      on.save={await on.save(value)}
-      on.close={on.close()}
-    />
+    children()
   </FormDialog>
 }
 
