@@ -3,7 +3,7 @@ import sim
 import tasks
 import test_tabs { css }
 import server/scenarios { TestClient, kill, start, wait }
-import ../share/vocabulary { Remark, Section, Subject, Title }
+import ../share/vocabulary { Heading, Remark, Section, Subject, Title }
 import ./briefings { Briefing }
 import ./helpers { Department, posting, refusal }
 import ./main { play }
@@ -390,7 +390,15 @@ test "on a phone or a desk, no entry is cut off, and the button comes after them
 
 type Writer = ann | bo
 type Fault = door | pump
-type Action = add_to(Fault, Writer) | toggle(Fault, Writer) | press_button | reload | move_engine
+
+type Action =
+  | add_to(Fault, Writer)
+  | toggle(Fault, Writer)
+  | change_urgency(Fault, Writer)
+  | press_button
+  | reload
+  | move_engine
+
 type Actions = List<Action> where it.size <= 16
 data Note { fault: Fault, text: Remark, is_fix: Bool, is_unread: Bool, was_shown: Bool = false }
 
@@ -418,7 +426,7 @@ fn write_note(
     return note
   }
 
-  id = briefing_of(town.ann).items.filter(item => item.problem.title == fault.name)[0].problem.id
+  id = id_of(town, fault)
   seen = Seen.of(Int(earlier.size))
   client.send(match (last.is_fix, may_fix) {
     (true, _) => Server.problems.reopen(id, seen, text)
@@ -427,6 +435,37 @@ fn write_note(
   })
 
   Note { ..note, is_fix: may_fix and not last.is_fix }
+}
+
+const raised: Remark = "Urgency changed from Minor to Safety."
+const lowered: Remark = "Urgency changed from Safety to Minor."
+
+fn is_raised(notes: [Note], fault: Fault) -> Bool {
+  notes.last_where(it => it.fault == fault and [raised, lowered].has(it.text))?.text == raised
+}
+
+// Edits the fault from Minor to Safety or back, if it's open.
+fn edit_note(town: Department, notes: [Note], fault: Fault, writer: Writer) -> Note? {
+  earlier = notes.filter(it => it.fault == fault)
+  if (try earlier.last()).is_fix { return none }
+  was_raised = is_raised(notes, fault)
+  heading = Heading {
+    title: Title.of(fault.name) else panic("a case has a short name"),
+    urgency: if was_raised { :minor } else { :safety },
+  }
+
+  client = if writer is :ann { town.ann } else { town.bo }
+  client.send(Server.problems.edit_heading(id_of(town, fault), Seen.of(Int(earlier.size)), heading))
+  Note {
+    fault,
+    text: if was_raised { lowered } else { raised },
+    is_fix: false,
+    is_unread: writer is :bo,
+  }
+}
+
+fn id_of(town: Department, fault: Fault) -> Text {
+  briefing_of(town.ann).items.filter(item => item.problem.title == fault.name)[0].problem.id
 }
 
 fn button_for(notes: [Note], has_signed: Bool) -> List<Text> {
@@ -448,6 +487,9 @@ test "Ann's screen and her officer's agree with a plain list of notes" (actions:
       match action {
         :add_to(fault, writer) => notes.push(write_note(town, notes, fault, writer, may_fix: false))
         :toggle(fault, writer) => notes.push(write_note(town, notes, fault, writer, may_fix: true))
+        :change_urgency(fault, writer) => if edit_note(town, notes, fault, writer) is some(note) {
+          notes.push(note)
+        }
         :press_button => for label in button_for(notes, has_signed) {
           tab.click(label)
           has_signed = true
@@ -471,8 +513,11 @@ test "Ann's screen and her officer's agree with a plain list of notes" (actions:
 
       wait(5s)
       unread_notes = notes.filter(note => note.is_unread)
-      expect tab.texts(css(".history p")).sorted() == notes.map(note => note.text)
-      expect tab.texts(css(".history .unread p")).sorted() == unread_notes.map(note => note.text)
+      expect tab.texts(css(".history p")).sorted() == notes.map(note => note.text).sorted()
+      expect tab.texts(css(".history .unread p")).sorted()
+        == unread_notes.map(note => note.text).sorted()
+      expect tab.texts(css(".urgency-safety h3")).sorted()
+        == Fault.all.filter(fault => is_raised(notes, fault)).map(fault => Text(fault.name))
       expect tab.texts(css(".sign-off button")) == button_for(notes, has_signed)
       expect tab.count(css(".flag", text: "Just in")) == Fault.all.count(
         fault => unread_notes.any(note => note.fault == fault and not note.was_shown)

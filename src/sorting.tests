@@ -1,6 +1,6 @@
 import sim
 import server/saved_state
-import ../share/vocabulary { EntryKind, Receipt }
+import ../share/vocabulary { EntryKind, Heading, Receipt }
 import ./records { Entry, Outage, ServiceChange, ServiceLog }
 
 fn hour(number: Int) -> Moment { Moment.epoch() + 1h * number }
@@ -111,6 +111,7 @@ type Step =
   | report_vehicle(Rig, Writer)
   | toggle(u8, Writer)
   | update(u8, Writer)
+  | edit_heading(u8, Writer)
   | acknowledge(u8)
   | change_service(EngineService)
 
@@ -180,7 +181,7 @@ fn Model.follow(edit self, step: Step) {
       fact.has_changed_since_return = true
       if fact.is_open { fact.add_bad_news(writer) }
     }
-    :update(number, writer) => if not @facts.is_empty() {
+    :update(number, writer) | :edit_heading(number, writer) => if not @facts.is_empty() {
       edit fact = @facts[Int(number) % @facts.size]
       if fact.is_open { fact.add_bad_news(writer) }
     }
@@ -226,6 +227,10 @@ fn recorded(steps: [Step]) -> State {
       })
       :update(number, writer) => _ = db.problems.update(id_for(db, number), problem => {
         if problem.is_open() { problem.entries.push(entry(:updated, writer, time)) }
+      })
+      :edit_heading(number, writer) => _ = db.problems.update(id_for(db, number), problem => {
+        heading = Heading { title: "Worse leak", urgency: :safety }
+        if problem.is_open() { problem.entries.push(entry(:edited(heading), writer, time)) }
       })
       :acknowledge(number) => if db.problems.get(id_for(db, number)) is some(problem) {
         receipt = Receipt { problem_id: id_for(db, number), entries: problem.entries.size }
