@@ -158,6 +158,9 @@ fn items_for(db: State, pass: ReadingPass, shift: records.Shift, now: Moment) ->
 fn most_pressing_first(take lines: List<sorting.Line>) -> List<sorting.Line> {
   claim is_permutation(result, old lines)
   claim result.all_distinct(line => line.id) == (old lines).all_distinct(line => line.id)
+  claim every i in 1..result.size {
+    Int(result[i - 1].problem.heading().urgency) <= Int(result[i].problem.heading().urgency)
+  }
 
   lines.sort_by(line => (Int(line.problem.heading().urgency), -line.problem.latest().at.micros()))
   lines
@@ -211,11 +214,18 @@ spec fn are_right_items(items: [Item], db: State, shift: records.Shift, now: Mom
     }
   }
 
-  misses_none and items.all_distinct(item => item.problem.id) and every item in items {
-    db.problems.row(item.problem.id) is some(saved)
-      and promises.section_in(db, shift, item.problem.id, saved, now) == item.section
-      and shows(item, db, shift.person_id, saved)
+  is_by_urgency = every i in 1..items.size {
+    Int(items[i - 1].problem.urgency) <= Int(items[i].problem.urgency)
   }
+
+  misses_none
+    and is_by_urgency
+    and items.all_distinct(item => item.problem.id)
+    and every item in items {
+      db.problems.row(item.problem.id) is some(saved)
+        and promises.section_in(db, shift, item.problem.id, saved, now) == item.section
+        and shows(item, db, shift.person_id, saved)
+    }
 }
 
 spec fn shows(item: Item, db: State, reader_id: Str, saved: records.Problem) -> Bool {

@@ -66,6 +66,10 @@ pub spec fn is_true_copy(problem: Problem, db: State, saved: records.Problem) ->
     }
 }
 
+spec fn are_most_urgent_first(listed: [Problem]) -> Bool {
+  every i in 1..listed.size { Int(listed[i - 1].urgency) <= Int(listed[i].urgency) }
+}
+
 // Returns the id of the station that the subject is at now, and fails if there's no such subject.
 fn station_of(db: State, subject: Subject) -> Text {
   match subject {
@@ -82,27 +86,40 @@ fn station_of(db: State, subject: Subject) -> Text {
 // Gives the open problems by urgency and then newest first, and the latest fixes first.
 export query logbook(_user: User, db: State, subject: Subject, before: Text?) -> Logbook {
   _ = station_of(db, subject)
-  open = db.problems
-    .all_with_key(it => it.open, subject.id())
-    .reversed()
-    .to_list()
-    .map(((id, saved)) => shown(db, id, saved))
   fixed = db.problems
     .all_by(it => it.fixed)
     .under(subject.id())
     .reversed()
     .page(before else "", page_size, (id, saved) => shown(db, id, saved))
-  Logbook {
-    open: open.sorted_by(problem => Int(problem.urgency)),
-    fixed: fixed.items,
-    older: fixed.next,
+  Logbook { open: open_with(db, subject.id()), fixed: fixed.items, older: fixed.next }
+}
+
+fn open_with(db: State, subject_id: Str) -> List<Problem> {
+  claim if succeeds {
+    are_most_urgent_first(result) and every problem in result {
+      db.problems.row(problem.id) is some(saved) and is_true_copy(problem, db, saved)
+    }
   }
+
+  db.problems
+    .all_with_key(it => it.open, subject_id)
+    .reversed()
+    .to_list()
+    .map(((id, saved)) => shown(db, id, saved))
+    .sorted_by(problem => Int(problem.urgency))
 }
 
 export query one(_user: User, db: State, id: Text) -> Problem { shown(db, id, db.problem(id)) }
 
 // Counts the open problems of every station and vehicle.
 export query tallies(_user: User, db: State) -> List<Tally> {
+  claim if succeeds {
+    every tally in result {
+      open = db.problems.all_with_key(it => it.open, tally.subject_id).values()
+      tally.safety == open.count(problem => promises.latest_heading(problem).urgency is :safety)
+    }
+  }
+
   (db.stations.all().keys() + db.vehicles.all().keys()).map(subject_id => {
     open = db.problems.all_with_key(it => it.open, subject_id).values()
     safety = open.count(problem => problem.heading().urgency is :safety)
@@ -181,6 +198,33 @@ export mutation edit_heading(
   seen: Seen<Int>,
   heading: Heading,
 ) {
+  claim succeeds
+    == ((old db).problems.row(id) is some(was)
+      and was.is_open()
+      and seen.value == was.entries.size
+      and heading != promises.latest_heading(was))
+
+  // Rule 17.
+  claim if fails { identical(db, old db) }
+  claim db.problems.differs_only_at((old db).problems, id)
+  claim if succeeds {
+    db.problems.row(id) is some(edited)
+      and edited.is_open()
+      and promises.latest_heading(edited) == heading
+  }
+
+  // It stays in its section of every briefing, unless the clock has been set back.
+  claim if (old db).problems.row(id) is some(was)
+      and db.problems.row(id) is some(edited)
+      and was.latest().at <= tx.now {
+    every shift: records.Shift {
+      every now: Moment {
+        promises.section_in(db, shift, id, edited, now)
+          == promises.section_in(old db, shift, id, was, now)
+      }
+    }
+  }
+
   problem = db.problem(id)
   if not problem.is_open() {
     fail calls.invalid("This has been marked fixed. To edit it, reopen it.")

@@ -4,6 +4,7 @@ import ../share/postings { Posting, longest_shift }
 import ../share/vocabulary {
   EntryKind, Heading, Name, Reason, Remark, Subject, Title, Urgency, VehicleKind,
 }
+import ./promises
 import ./spelling
 
 pub data Station { name: Name }
@@ -62,6 +63,8 @@ pub fn Problem.is_open(self) -> Bool { @latest().kind != :fixed }
 
 // Returns its latest title and urgency.
 pub fn Problem.heading(self) -> Heading {
+  claim result == promises.latest_heading(self)
+
   for entry in reverse @entries {
     if entry.kind is :edited(heading) { return heading }
   }

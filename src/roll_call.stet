@@ -3,6 +3,7 @@ import server/backend { Now, Staff, User }
 import ../share/postings { acknowledging_opens }
 import ../share/status { Status, status_of }
 import ./promises
+import ./records
 import ./riding
 import ./roster
 import ./sorting
@@ -73,6 +74,25 @@ fn row_for(db: State, officer: User, shift: roster.Shift, now: Moment) -> Row {
   acknowledged_at = db.acknowledged_at(pass, shift.id)
   unread = sorting.lines_for(db, pass, saved, now)
     .filter(line => db.unread_entries(pass, line.id, line.problem).has(true))
+  prove every line in unread {
+    identical(db.problems.row(line.id), some(line.problem))
+      and promises.section_in(db, saved, line.id, line.problem, now) is not none
+      and promises.has_unread(db, saved.person_id, line.id, line.problem)
+  }
+
+  prove every id: Text {
+    if db.problems.row(id) is some(problem)
+        and promises.section_in(db, saved, id, problem, now) is not none
+        and promises.has_unread(db, saved.person_id, id, problem) {
+      any line in unread { line.id == id }
+    }
+  }
+
+  unread_safety = unread.count(line => line.problem.heading().urgency is :safety)
+  prove (unread_safety > 0)
+    == any line in unread { promises.latest_heading(line.problem).urgency is :safety }
+
+  prove (unread_safety > 0) == is_behind_on_safety(db, saved, now)
   history = sorting.history_of(db, saved.person_id)
   Row {
     shift,
@@ -83,7 +103,7 @@ fn row_for(db: State, officer: User, shift: roster.Shift, now: Moment) -> Row {
     ),
     acknowledged_at,
     unread: unread.size,
-    unread_safety: unread.count(line => line.problem.heading().urgency is :safety),
+    unread_safety,
     has_started: saved.posting.starts <= now,
     is_first_time: riding.last_stretch(db.service, saved.posting).subjects().any(subject => {
       back = sorting.returned_at(db.service, saved.posting, subject)
@@ -116,10 +136,20 @@ spec fn is_right(row: Row, db: State, now: Moment) -> Bool {
       and promises.has_unread(db, shift.person_id, id, problem)
   }
 
-  row.has_started == (shift.posting.starts <= now)
+  (row.unread_safety > 0) == is_behind_on_safety(db, shift, now)
+    and row.has_started == (shift.posting.starts <= now)
     and row.acknowledged_at == promises.acknowledged_at(db, row.shift.id)
     and row.status
       == if row.acknowledged_at is none { :missing } else if is_behind { :behind } else { :done }
+}
+
+spec fn is_behind_on_safety(db: State, shift: records.Shift, now: Moment) -> Bool {
+  any id: Text {
+    db.problems.row(id) is some(problem)
+      and promises.section_in(db, shift, id, problem, now) is not none
+      and promises.has_unread(db, shift.person_id, id, problem)
+      and promises.latest_heading(problem).urgency is :safety
+  }
 }
 
 spec fn are_just_those_missed(shifts: [roster.Shift], db: State, now: Moment) -> Bool {
