@@ -23,7 +23,6 @@ pub fn State.problems_read(self, pass: ReadingPass) -> List<Text> {
   claim result.strictly_sorted((a, b) => a < b)
 
   ids = @entries_seen.keys_in(:under(pass.person_id)).map(((_, id)) => id)
-  prove every i in 1..ids.size { ids[i - 1] < ids[i] }
   prove every j in 0..ids.size {
     every i in 0..j { ids[i] < ids[j] }
   }
