@@ -73,6 +73,24 @@ test "an edit that changes nothing, or is a visitor's, is refused and saves noth
   })
 }
 
+test "the server refuses a title that the form wouldn't send" {
+  play(() => {
+    monday = Monday()
+    titles: List<Text> = ["   ", "{longest_title}é", longest_title]
+    for title in titles {
+      body = `{"id":"`
+        + monday.pump
+        + `","seen":1,"heading":{"urgency":"minor","title":"`
+        + title
+        + `"}}`
+      reply = monday.town.ann.post("/_calls/problems/edit_heading", body)
+      is_valid = title == longest_title
+      expect reply.status() == if is_valid { 200 } else { 400 }
+      expect monday.problem(monday.pump).title == if is_valid { title } else { "Pump slow" }
+    }
+  })
+}
+
 test "a screen from before an edit can't edit the problem or fix it, even if it was changed back" {
   play(() => {
     monday = Monday()
