@@ -1,6 +1,6 @@
 # Start of Shift Briefing
 
-A fire station log. Crews post problems with a station or a vehicle and mark them fixed, and officers keep the roster. From those, each firefighter gets a briefing of what's new, what still stands and what was fixed since they last worked at that station or on that vehicle. They acknowledge it, and a roll call shows officers who hasn't. When an officer takes a vehicle out of service, its crews ride its stand-in, and their briefings follow. NOTES.md has the rules.
+A fire station log. Crews post problems with a station or a vehicle, edit their titles and urgencies, and mark them fixed, and officers keep the roster. From those, each firefighter gets a briefing of what's new, what still stands and what was fixed since they last worked at that station or on that vehicle. They acknowledge it, and a roll call shows officers who hasn't. When an officer takes a vehicle out of service, its crews ride its stand-in, and their briefings follow. NOTES.md has the rules.
 
 ## Starting it
 
@@ -17,7 +17,7 @@ The numbers are those of the rules in NOTES.md.
 
 | Rule | Proved | Only tested |
 |-|-|-|
-| A briefing has what's new, what still stands and what was fixed (1 to 5) | Whatever the roster, the logs, the histories of service and the acknowledgments hold, a briefing that the server sends has each problem that belongs, once, in the right section and with all its entries, and has no other. If you wrote or acknowledged that something was broken while you were away, and it was fixed later, it's listed as fixed. One that came and went without that is left out. Its vehicle is the one that's ridden, and only time ridden counts as worked on it. Where a vehicle has been makes no difference, and a swap makes none to the station's part | That the page draws it all, which is tried with 101 problems in each section and over 100 entries in one. The names of its station and vehicle, the order within a section, and the notices, cards and lists around it. That a form stays open through a swap |
+| A briefing has what's new, what still stands and what was fixed (1 to 5) | Whatever the roster, the logs, the histories of service and the acknowledgments hold, a briefing that the server sends has each problem that belongs, once, in the right section and with all its entries, and has no other. If you wrote or acknowledged that something was broken while you were away, and it was fixed later, it's listed as fixed. One that came and went without that is left out. Its vehicle is the one that's ridden, and only time ridden counts as worked on it. Where a vehicle has been makes no difference, and a swap makes none to the station's part | That the page draws it all, which is tried with 101 problems in each section and over 100 entries in one. The names of its station and vehicle, the order among equally urgent problems, and the notices, cards and lists around it. That a form stays open through a swap |
 | An acknowledgment covers only what was on your screen (6) | The receipts that the page makes from a briefing are for just its entries. The server marks those and no others, and no mutation marks an entry before it's written. A colleague's entry is sent as unread until it's marked, whatever you write after it. The function that says when you're up to date never does while a note is unread | That the button sends the receipts of the briefing as it was opened or last asked for, and that the marks are drawn. Both are compared with a plain model |
 | An acknowledgment is accepted, and counts for its own shift and vehicle (14) | The server accepts one just if it's for your own shift, which is due and has the same station, rostered vehicle and start, and it's for the vehicle that you ride, and its receipts are for entries in those logs. A shift shows as acknowledged just if its own person's latest acknowledgment of it was for that station, rostered vehicle and start, and for what they ride now or rode last | That it outlasts a restart or a lost reply |
 | Officers see who hasn't acknowledged | A roll call that the server sends has every shift that's due or was missed in the last day, and no other. Each that's due has the right status, and says when it was acknowledged | That no shift is listed twice. The order, the counts of unread notes, "First time", the names of stations and vehicles, and drawing it |
@@ -29,14 +29,16 @@ The numbers are those of the rules in NOTES.md.
 | Only officers and admins give or change a name (12) | For every mutation | That an officer can rename only firefighters |
 | Nobody rides a vehicle while it's out of service, and no change of service alters who rode what before it (13) | For every mutation, at every moment, and for any shift that's recorded later. A briefing's own shift, and each in the roll call, is sent with the id of the vehicle that's ridden now, or will be, or was last | The names and marks that are shown, the roster, and a briefing's lists of shifts. Each vehicle's hours are compared with a plain model |
 | Only officers and admins change a vehicle's service, and its history is only added to, under their own account and at the server's time (15) | For every mutation, as is that a stand-in is another vehicle that's in service and covers only one. A change that's accepted was made on the latest service, and takes effect at once, for that vehicle alone | That it saves the reason that was typed, the words of each refusal, and drawing the history |
+| A problem is headed, sorted and counted by its latest title and urgency (16) | Each problem in a briefing, and each open one in a log, is sent with its latest title and urgency, and the most urgent come first. The counts of safety problems for the Stations screen go by the latest urgency. The roll call counts unread safety problems for someone just if they have one | A log's fixed problems, that a log has the right problems, how many the roll call counts, and all that's drawn, including what the history says that an edit changed |
+| An edit changes only that problem's title and urgency (17) | The server accepts one just if the problem is open, has nothing newer than its sender was shown, and would change. It then has that title and urgency, is still open, and stays in its section of every briefing. No other problem changes, and one that's refused changes nothing. It's an entry like any other, so the proofs of rules 3, 6 and 11 cover it | That a visitor or a bad title is refused. That the form keeps what was typed, and that saving it again doesn't undo a colleague's change |
 | Only officers and admins are told who is disabled | The roster's list of shifts to mark "Disabled" is empty for a firefighter | That no other reply tells a firefighter, and that officers see the right shifts marked |
 
 Where the proofs stop:
-- That a briefing or a roll call is sent at all, and not refused, is only tested. So is that any mutation but an acknowledgment accepts a valid request.
+- That a briefing or a roll call is sent at all, and not refused, is only tested. So is that any mutation but an acknowledgment or an edit accepts a valid request.
 - They take Stet's store and sign-in on trust, including that a mutation's user is the one that its change is saved for.
 - The rules that are proved for every mutation are about changes, so they say nothing of rows that another release saved. All but rule 13 are also checked at run time. That no station or vehicle takes another's name is only checked at run time.
 - An entry is proved to be under its writer's account, but readers see only that account's name. That nobody is given a colleague's is only tested. An officer can still give a name that only looks like another, as with a Cyrillic "о", since the app doesn't guess at letters that look alike.
-- The proofs go by the times that were saved. If the server's clock is set back, so that a fix seems to come before its reader's last shift ended, it's left out. A briefing also goes by a change of service that then seems to be in the future, if it's before the shift's end.
+- The proofs go by the times that were saved. If the server's clock is set back, so that a fix seems to come before its reader's last shift ended, it's left out. An edit that seems to come before its problem's last entry may likewise move it from "New" to "Still stands". A briefing also goes by a change of service that then seems to be in the future, if it's before the shift's end.
 - Nothing hides how long a reply takes, or that open pages are told when something has been saved.
 - The server can't know that someone really read what they acknowledged.
 
@@ -48,7 +50,7 @@ Start at src/riding.stet, which decides who rides what, at src/sorting.stet, whi
 The page uses Stet's look, data table, dialogs, menus, toasts, MultiSelect, relative times, avatars and icons. It leaves out tabs, since a briefing must have nothing hidden when it's acknowledged, and the roster's days are links with addresses of their own. It leaves out extra/sortable too, since moving someone takes a station, a vehicle and hours, and not just a position. The ladder truck's icon is drawn by hand, since Stet's only ladder is a swimming pool's. A history of service is a plain list, since it's read in order.
 
 ## What a very long problem costs
-There's no quota on writing, and a log is never trimmed. Each update saves its whole problem again, so twice as many updates cost four times as much, and a restart reads all that was saved since the store last compacted its files. In a department with 400 people and 192,000 shifts, one problem with 1,000 of the longest updates added 10 to 15 seconds to a restart, and took up 7.5 GB of disk. In an empty one, it added about a second.
+There's no quota on writing, and a log is never trimmed. Each update saves its whole problem again, so twice as many updates cost four times as much, and a restart reads all that was saved since the store last compacted its files. In a department with 400 people and 192,000 shifts, one problem with 1,000 of the longest updates added 10 to 15 seconds to a restart, and took up 7.5 GB of disk. In an empty one, it added about a second. An edit costs as a short update does: the 2,000th edit of one problem, with the longest title, took 6 ms.
 
 ## What a long history of service costs
 Each change saves that vehicle's whole history again, and a shift is sent with all of its swaps. In that large department, a roll call takes about 0.1 seconds. With 500 changes to each of 40 vehicles, all within one shift, it took 0.3 seconds and sent 9 MB, and the changes took up 110 MB of disk.
