@@ -31,3 +31,24 @@ README.md, NOTES.md or the claims allow each of these. I saw each, and it could 
 - **A clock that ran ahead blocks changes of service.** Engine 1 was taken out while the clock was a day fast. Once that was put right, it couldn't be returned to service, and the refusal said to wait for the clock to catch up.
 - **An officer can invite "bо", with a Cyrillic о,** who then reads as Bo in every log.
 - **Some dialogs close while someone is typing.** In a log, "Add update" does if a colleague fixes that problem. On a briefing, "Edit" does when the shift ends, unless it's the first screen and there's a next shift. The page quotes what was typed, but it isn't posted.
+
+## 2027-01-08, a second look at the same code
+
+I tried the built server, by HTTP and in Chromium, where the review above didn't. That covered Back, a reload and a slow script on a briefing that's scrolled; a shared browser, and nine tabs; an upgrade from the release before edits, with tabs open, and going back to it; invitations, roles, passwords, ADMIN_EMAIL, and admins who disable each other at once; a mail relay that's down, stalls or refuses; the roster's forms in five time zones, through an outage and an ended session; paging; and long names on a phone. With 300 people and 72,000 shifts, the briefing, roster, roll call and People screen each came in under a second. I didn't try backups or the Docker image, or repeat the two bugs above.
+
+### One bug
+
+**After Back or a reload, an acknowledgment covers a safety note that was never in view, or a vehicle whose briefing was never read.**
+- Input: Ann is on duty at Harbor on Engine 1, and Harbor has eight Important problems. On a phone (390 by 800), she reads down to "Acknowledge briefing", and taps "Roster". Bo reports "Brakes failed" (Safety) on Engine 1. She presses the browser's Back, which returns her to the bottom of the briefing, and presses "Acknowledge briefing".
+- Right answer: "Brakes failed" stays unread, and the roll call has her with "1 unread" and "1 safety". SPEC.md and rule 6 say that an acknowledgment "covers only what was on the reader's screen, so a note that a colleague posted meanwhile still shows as unread". That's what happens if she stays on the briefing. NOTES.md lets a note count once the reader "opens the briefing again", but the "Briefing" link starts her at the top, and Back puts her below the note with no word of it.
+- What it did: the panel said only "Read everything above? Your officer will see that you have", and then **"You're up to date". The roll call had her as acknowledged, with nothing unread.** The note's heading was 870 pixels above the window, and wasn't in it in any frame. Three problems were enough on a phone, and eight at 1280 by 800.
+- The same happens if the note comes while she's still on the briefing, and she then reloads, or leaves and goes Back. The warning "1 note came in after you opened this, and will stay unread" had been showing, and is gone.
+- It also gets past a change of vehicle. "Brakes failed" is open on Reserve 9, and while she's on the roster, Olga takes Engine 1 out with Reserve 9 standing in, or changes her shift to Reserve 9. After Back, one press acknowledged **Reserve 9's briefing, though she had read only Engine 1's**, and marked its safety problem as read. So did a reload after that swap. If she stays on the briefing through the swap, she gets "Your vehicle has changed" and "Read from the top".
+
+### For the owner to decide
+I saw each of these. No rule forbids it, but it could hurt someone.
+- **A swap that's undone at once still changes briefings for good.** Before Ann had read hers, Olga took Engine 1 out by mistake, with Reserve 9 standing in, and returned it 2 seconds later. An unread fix left Ann's briefing, and an unread safety problem moved from "New" to "Still stands". Her first real shift on Reserve 9 no longer counted as her first, and had its safety problem under "Still stands".
+- **A tab that's left open over a deploy can go on saying "You're up to date".** After the upgrade that added edits, the first edit stopped Ann's old page from updating, and it said "This page is out of date. Please reload it." Once she dismissed that, it didn't come back. Two minutes later she was still "up to date", and the roll call had her with "2 safety". Following a link put it right.
+- **A tap just outside a report's dialog throws away what was typed.** It doesn't ask or quote it, and the form is empty when it's opened again.
+- **A name that's typed in a new crew, but not picked, is left off with no warning.** Olga picked Bo, typed "Ann", tabbed on and pressed "Add". "Ann" was still in the field, and only Bo got the shift.
+- **Inviting someone again resets their role.** That's the only way offered to replace an expired invitation, and the form starts at "Firefighter". An admin who left it so made an invited officer a firefighter.
