@@ -1,12 +1,14 @@
 // Opening a briefing again. These need Chromium, to scroll.
 import test_tabs { BrowserTab, css }
 import server/scenarios { wait }
+import ./acknowledgments { reading_of }
 import ./helpers { Department, glance, posting }
 import ./main { play }
 
 with scenarios
 
 const window_height = 800
+const sign_off = css(".briefing-sections > .sign-off")
 
 // Ann is on duty on Engine 1 at Harbor, whose eight problems are more than fit on her phone.
 fn with_long_briefing() -> Department {
@@ -22,7 +24,8 @@ fn open_on_phone(town: Department) -> BrowserTab {
   tab
 }
 
-fn scroll_to_end(tab: BrowserTab) { tab.hover("Acknowledge briefing") }
+// On a phone, the list of colleagues is just below the button.
+fn scroll_to_end(tab: BrowserTab) { tab.hover(css("#colleagues p")) }
 
 fn is_in_view(tab: BrowserTab, target: Str) -> Bool {
   box = tab.bounding_box(target)
@@ -30,7 +33,7 @@ fn is_in_view(tab: BrowserTab, target: Str) -> Bool {
 }
 
 fn is_at_top(tab: BrowserTab) -> Bool {
-  is_in_view(tab, css("h1")) and not is_in_view(tab, "Acknowledge briefing")
+  is_in_view(tab, css("h1")) and not is_in_view(tab, sign_off)
 }
 
 fn roll_call(town: Department) -> List<Text> { glance(town.olga, "/roll-call", ".cell > *") }
@@ -88,4 +91,95 @@ test "someone who stays on their briefing isn't moved, and a new note stays unre
     tab.click("Acknowledge briefing")
     expect roll_call(town) == ["ann", "First time", "1 unread", "1 safety"]
   })
+}
+
+// ## Every way of returning
+// Opening a briefing takes in all that it then holds, so that has to be ahead of the reader.
+
+type Way =
+  | stay
+  | back
+  | forward
+  | reload
+  | link
+  | link_to_a_section
+  | back_from_another_page
+  | back_from_another_briefing
+  | back_while_offline
+
+type News = nothing | report | swap
+data Trip { way: Way, news: News }
+type Trips = List<Trip> where 1 <= it.size <= 3
+
+// Goes from the end of a briefing, and back to it. `meanwhile` runs while she's away.
+fn travel(tab: BrowserTab, way: Way, meanwhile: fn()) {
+  path = Text(tab.address().cut('#').0)
+  if way is :forward {
+    tab.click("Roster")
+    tab.click("Briefing")
+  }
+
+  scroll_to_end(tab)
+  match way {
+    :stay | :reload => {}
+    :back | :link | :back_while_offline => tab.click("Roster")
+    :forward => tab.back()
+    :link_to_a_section | :back_from_another_page => tab.visit("/stations")
+    :back_from_another_briefing => tab.click(css("#upcoming a"))
+  }
+
+  if way is :back_while_offline { tab.set_network(:offline) }
+  meanwhile()
+  wait(5s)
+  match way {
+    :stay => {}
+    :back | :back_from_another_page | :back_from_another_briefing => tab.back()
+    :forward => tab.forward()
+    :reload => tab.reload()
+    :link => tab.click("Briefing")
+    :link_to_a_section => tab.visit("{path}#fixed")
+    :back_while_offline => {
+      tab.back()
+      wait(5s)
+      tab.set_network(:ok)
+    }
+  }
+
+  wait(10s)
+}
+
+fn check_trips(trips: [Trip], is_by_its_own_address: Bool) {
+  town = with_long_briefing()
+  _ = town.assign(town.ann_id, posting(town.harbor, none, 48h, 60h))
+  tab = open_on_phone(town)
+  if is_by_its_own_address { tab.visit("/briefings/{reading_of(town.ann).shift_id}") }
+  var is_out = false
+  for Trip { way, news } in trips {
+    travel(tab, way, () => match news {
+      :nothing => {}
+      :report => _ = town.report(town.harbor, "Smell of gas", :safety)
+      :swap => {
+        if is_out { town.put_back(town.engine) } else { town.take_out(town.engine, town.ladder) }
+        is_out = not is_out
+      }
+    })
+
+    expect is_at_top(tab) == (way != :stay)
+    expect is_in_view(tab, sign_off) == (way is :stay)
+  }
+}
+
+test "each way of returning to a briefing leads to its top" with test_tabs {
+  set_time_limit(5m)
+  play(() => {
+    check_trips(Way.all.map(way => Trip { way, news: :report }), each(false, true))
+  })
+}
+
+test "whatever has happened meanwhile, returning leads to the top, and staying moves nobody" (
+  trips: Trips,
+  is_by_its_own_address: Bool,
+) with test_tabs {
+  set_time_limit(5m)
+  play(() => check_trips(trips, is_by_its_own_address))
 }
