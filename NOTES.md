@@ -1,7 +1,7 @@
 # Notes
 
 ## Open questions
-- Should an edit count as an update in rule 3? The ticket doesn't say. It does for now, since someone who edits a problem while away would otherwise go on thinking that it's broken.
+None.
 
 ## Who may do what
 - A **visitor** sees only the sign-in form. People get in by invitation.
@@ -27,6 +27,7 @@
 15. Only officers and admins change a vehicle's service. Its history is only added to, with each change's real author and time.
 16. Every screen heads, sorts and counts a problem by its latest title and urgency.
 17. An edit never fixes or reopens a problem, or changes any other, and one that's refused saves nothing.
+18. No way of returning to my briefing puts me past a note that my acknowledgment would cover and I wasn't shown.
 
 ## Other rules
 - Two stations can't share a name, nor two vehicles a call sign, whatever their case, spacing or invisible characters. Neither can be deleted, since logs and shifts refer to them.
@@ -63,6 +64,7 @@
 - After a swap, an open briefing says that it has changed, until its reader starts it again. A report, an update, an edit, a fix or a reopening that's being typed there stays open, and saves where it was begun. It also stays open if a colleague fixes or reopens that problem, and saving then says so.
 - A colleague's update, edit, fix or reopening makes a problem unread again, and your own doesn't. What's unread stays so from one shift to the next, for as long as it's in your briefing.
 - A note that arrives while a briefing is open shows at once as "Just in". Acknowledging leaves it unread until the reader presses "Show me", or opens the briefing again.
+- A briefing that's opened again, by Back, Forward, a reload or any link, starts at its top. Other screens return to where they were left.
 - The roll call lists those on duty and those who start within 12 hours. A shift that ended with no acknowledgment stays there for a day, and an acknowledged one leaves when it ends.
 - Names are changed on the People screen, and old entries then show the new one. "Your account" says who can change yours.
 - A renaming or an invitation is refused if the name has an invisible character, or is someone else's, whatever its case or spacing. Invited and disabled people's names count. Letters that only look alike still differ.

@@ -41,7 +41,7 @@ Where the proofs stop:
 - An entry is proved to be under its writer's account, but readers see only that account's name. That nobody is given a colleague's is only tested. An officer can still give a name that only looks like another, as with a Cyrillic "о".
 - The proofs go by the times that were saved, so setting the server's clock back can make a briefing wrong. A fix that seems to come before your last shift ended is left out, and an edit may move a problem from "New" to "Still stands". A change of service that then seems to be in the future is taken as already made, if it's before the shift's end.
 - Nothing hides how long a reply takes, or that open pages are told when something has been saved.
-- The server can't know that someone really read what they acknowledged. The compiler does check that only the panel at the end of a briefing sends an acknowledgment, and that nothing else on the server saves one.
+- A briefing starts at its top whenever it's opened (18), which is only tested, in Chromium. The app can't tell what's read from there on, so someone can still scroll past a note and acknowledge it. The compiler does check that only the panel at the end of a briefing sends an acknowledgment, and that nothing else on the server saves one.
 
 ## What a very long problem costs
 There's no quota on writing, and a log is never trimmed. Each update saves its whole problem again, so twice as many updates cost four times as much, and a restart reads all that was saved since the store last compacted its files. In a department with 400 people and 192,000 shifts, one problem with 1,000 of the longest updates added 10 to 15 seconds to a restart, and took up 7.5 GB of disk. In an empty one, it added about a second. An edit costs as a short update does: the 2,000th edit of one problem, with the longest title, took 6 ms.

@@ -16,6 +16,8 @@
 /* The briefing */
 .eyebrow { color: var(--muted-foreground); font-size: .75rem; font-weight: 600; letter-spacing: .06em; text-transform: uppercase }
 #briefing-top { outline: none; scroll-margin-block-start: 6rem }
+/* A link to a part of a briefing leads to its top too, even before the script has come. */
+#briefing-top ~ :target, #briefing-top ~ * :target { scroll-margin-block-start: 10000000px }
 .places { display: grid; grid-template-columns: repeat(auto-fit, minmax(min(100%, 24rem), 1fr)); gap: .75rem }
 .place { display: grid; grid-template-columns: auto minmax(0, 1fr) auto; align-items: center; align-content: start; gap: .125rem .625rem; padding: .75rem 1rem; overflow-wrap: anywhere }
 .place > svg { box-sizing: content-box; width: 1.25rem; height: 1.25rem; padding: .375rem; border-radius: var(--radius); background: var(--selected); color: var(--primary-text) }

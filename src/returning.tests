@@ -50,7 +50,6 @@ test "after Back or a reload, a briefing is at its top, above a note that came m
     _ = town.report(town.engine, "Brakes failed", :safety)
     wait(5s)
     if has_left { tab.back() } else { tab.reload() }
-    wait(5s)
     expect is_at_top(tab)
     expect tab.texts(css("#new .problem:first-of-type :is(h3, .flag)"))
       == ["Brakes failed", "Unread"]
@@ -69,11 +68,9 @@ test "after a swap, Back and a reload each lead to the top of the stand-in's bri
     tab.click("Roster")
     town.take_out(town.engine, reserve)
     tab.back()
-    wait(5s)
     expect is_at_top(tab) and tab.texts(css("h1")) == ["Reserve 9 for Engine 1 at Harbor"]
     scroll_to_end(tab)
     tab.reload()
-    wait(5s)
     expect is_at_top(tab) and tab.texts(css("h1")) == ["Reserve 9 for Engine 1 at Harbor"]
     expect roll_call(town).has("Not acknowledged")
   })
@@ -182,4 +179,55 @@ test "whatever has happened meanwhile, returning leads to the top, and staying m
 ) with test_tabs {
   set_time_limit(5m)
   play(() => check_trips(trips, is_by_its_own_address))
+}
+
+// The router goes on trying for a place that the page is too short to reach.
+test "a briefing that has shrunk is at its top too, and stays there as it grows" with test_tabs {
+  set_time_limit(2m)
+  play(() => {
+    town = with_long_briefing()
+    for i in 0..4 { _ = town.report(town.engine, "Leak {i}") }
+    tab = open_on_phone(town)
+    travel(tab, each(Way.back, :reload), () => town.take_out(town.engine, town.ladder))
+    expect is_at_top(tab)
+    town.put_back(town.engine)
+    wait(5s)
+    expect is_at_top(tab)
+  })
+}
+
+// The briefing stays on the screen throughout, since the roster can't be fetched.
+test "going back from a briefing to an earlier visit to it leads to its top" with test_tabs {
+  set_time_limit(2m)
+  play(() => {
+    town = with_long_briefing()
+    tab = open_on_phone(town)
+    scroll_to_end(tab)
+    tab.click("Roster")
+    _ = town.report(town.engine, "Brakes failed", :safety)
+    tab.click("Briefing")
+    tab.set_network(:offline)
+    wait(6m)
+    for _ in 0..2 { tab.back() }
+    tab.set_network(:ok)
+    wait(10s)
+    expect is_at_top(tab)
+  })
+}
+
+test "Back from a briefing still returns someone to their place in a log" with test_tabs {
+  set_time_limit(2m)
+  play(() => {
+    town = with_long_briefing()
+    tab = open_on_phone(town)
+    tab.click("Harbor")
+    tab.hover(css("#fixed p"))
+    tab.click("Briefing")
+
+    // After five minutes, the briefing stays on the screen until the log has been fetched.
+    wait(each(1s, 6m))
+    tab.back()
+    wait(5s)
+    expect is_in_view(tab, css("#fixed p")) and not is_in_view(tab, css("h1"))
+  })
 }

@@ -13,6 +13,7 @@ import ./problem_forms { EditDialog, ReportDialog }
 import ./receipts
 import ./rides
 import ./sign_off { SignOff }
+import ./start_at_top { StartAtTop }
 import ./symbols { StatusBadge }
 import ./times
 
@@ -63,6 +64,8 @@ view BriefingSheet(briefing: Briefing) {
 
   shift = briefing.shift
 
+  // `opened` takes in all that's here, so none of it may be behind the reader.
+  <StartAtTop/>
   <BriefingHeader briefing={briefing}/>
   <SwapNotice
     key={(shift.id, shift.posting.vehicle_id, shift.posting.starts, @opened.ridden_id)}
