@@ -1,7 +1,7 @@
 // A colleague's entry stops the first save of an edit, a fix or a reopening that was already begun.
 import calls { Seen }
 import test_tabs { BrowserTab, css }
-import server/scenarios { wait }
+import server/scenarios { kill, start, wait }
 import ../share/vocabulary { Heading, Urgency }
 import ./account { sign_in_by_form }
 import ./helpers { Department, posting }
@@ -133,4 +133,145 @@ test "a warning that comes while she's offline through a swap stops a fix once" 
     watch.reconnect()
     watch.check_fix_is_stopped_once()
   })
+}
+
+// ## Whatever her connection does
+// She's stopped exactly when the log has more than her card did as she pressed its button.
+
+table Form | opener: Str             | submit: Str {
+  retitle  | "Edit: Pump slow"       | "Save"
+  lower    | "Edit: Pump slow"       | "Save"
+  fix      | "Mark fixed: Pump slow" | "Mark fixed"
+  reopen   | "Reopen: Pump slow"     | "Reopen"
+}
+
+type Trouble = no_trouble | offline | silent_stream | slow_acknowledgment | server_restart
+type Event = note | edit_urgency | swap | pause | trouble(Trouble) | note_while_signed_out
+type Events = List<Event> where it.size <= 4
+
+data Story {
+  form: Form,
+  is_in_log: Bool,
+  has_earlier_note: Bool,
+  opening: Trouble,
+  events: Events,
+  is_hasty: Bool,  // She presses as soon as she's connected, before the page has caught up.
+}
+
+// Has Bo write in the problem, and leaves it as open or as fixed as it was.
+fn Watch.write_note(self) {
+  Problem { is_open, entries, .. } = @problem()
+  if is_open { return @warn() }
+  @town.bo.send(Server.problems.reopen(@pump, Seen.of(Int(entries.size)), "Worse: no pressure"))
+  @town.fix(@pump, revision: entries.size + 1)
+}
+
+fn Watch.edit_urgency(self) {
+  Problem { is_open, urgency, entries, .. } = @problem()
+  if not is_open { return }
+  heading = Heading {
+    title: "Pump slow",
+    urgency: if urgency is :safety { :important } else { :safety },
+  }
+
+  @town.bo.send(Server.problems.edit_heading(@pump, Seen.of(Int(entries.size)), heading))
+}
+
+fn Watch.have(self, trouble: Trouble) {
+  match trouble {
+    :no_trouble => @tab.set_network(:ok)
+    :offline => @tab.set_network(:offline, optional: true)
+    :silent_stream => @tab.set_network(:hold_streams, optional: true)
+    :slow_acknowledgment => if @tab.count(css("dialog form")) == 0
+        and @tab.count(css(".sign-off button")) == 1 {
+      @tab.set_network(:late_request(6s))
+      @tab.click("Acknowledge briefing")
+    }
+    :server_restart => {
+      kill()
+      start([])
+    }
+  }
+}
+
+fn check_story(story: Story) {
+  watch = Watch(story.is_in_log)
+  (town, tab, form) = (watch.town, watch.tab, story.form)
+  if form is :reopen { town.fix(watch.pump) }
+  if story.has_earlier_note { watch.write_note() }
+  wait(5s)
+  watch.have(story.opening)
+  shown = tab.count(css(".history li"))
+  tab.click(form.opener)
+  match form {
+    :retitle => tab.type("What's wrong?", "Pump primer slow")
+    :lower => tab.click(css("[value=minor]"))
+    :fix | :reopen => tab.type(css("textarea"), "Her words")
+  }
+
+  var is_out = false
+  for event in story.events {
+    match event {
+      :note => watch.write_note()
+      :edit_urgency => watch.edit_urgency()
+      :swap => {
+        if is_out { town.put_back(town.engine) } else { town.take_out(town.engine, town.ladder) }
+        is_out = not is_out
+      }
+      :pause => wait(40s)
+      :trouble(trouble) => watch.have(trouble)
+      :note_while_signed_out => {
+        watch.reconnect()
+        watch.while_signed_out(() => watch.write_note())
+      }
+    }
+  }
+
+  before = watch.problem()
+  if story.is_hasty { tab.set_network(:ok) } else { watch.reconnect() }
+  tab.click(form.submit)
+  wait(10s)
+  if before.entries.size > shown {
+    expect watch.problem() == before and tab.has_text(css("dialog"), "has changed")
+    expect tab.count(css(".latest-entry")) >= before.entries.size - shown
+    is_clash = form is :lower and before.urgency is :safety
+    expect tab.is_visible("Keep mine") == is_clash
+    if is_clash { tab.click("Keep mine") }
+    tab.click(form.submit)
+  }
+
+  saved = watch.problem()
+  expect saved.entries.size == before.entries.size + 1 and saved.entries.last()?.author == "ann"
+  expect saved.title == if form is :retitle { "Pump primer slow" } else { "Pump slow" }
+  expect saved.urgency == if form is :lower { :minor } else { before.urgency }
+}
+
+test "a first save is stopped exactly when a colleague has written since its form opened" (
+  story: Story,
+) with test_tabs {
+  set_time_limit(5m)
+  play(() => check_story(story))
+}
+
+test "each form is stopped once, whatever trouble it was opened in" with test_tabs {
+  set_time_limit(5m)
+  play(() => check_story(Story {
+    form: each(Form.retitle, :lower, :fix, :reopen),
+    is_in_log: false,
+    has_earlier_note: false,
+    opening: each(Trouble.offline, :silent_stream, :slow_acknowledgment, :server_restart),
+    events: [:edit_urgency, :note],
+    is_hasty: each(false, true),
+  }))
+}
+
+test "no form is stopped by a note that was on its card when it opened" with test_tabs {
+  play(() => check_story(Story {
+    form: each(Form.retitle, :fix, :reopen),
+    is_in_log: each(false, true),
+    has_earlier_note: true,
+    opening: :no_trouble,
+    events: [],
+    is_hasty: false,
+  }))
 }
