@@ -28,15 +28,16 @@ None.
 16. Every screen heads, sorts and counts a problem by its latest title and urgency.
 17. An edit never fixes or reopens a problem, or changes any other, and one that's refused saves nothing.
 18. No way of returning to my briefing puts me past a note that my acknowledgment would cover and I wasn't shown.
+19. My first save of an edit, a fix or a reopening never goes through over a colleague's entry that came after I opened the form, whatever my connection does.
 
 ## Other rules
 - Two stations can't share a name, nor two vehicles a call sign, whatever their case, spacing or invisible characters. Neither can be deleted, since logs and shifts refer to them.
 - An edit changes an open problem's title, its urgency or both, at once and with no reason. The title has a report's limits. The problem stays with its station or vehicle, and in its section of each briefing.
 - By rule 11, an edit is one more entry in the problem's history, which says what it was before and what it became. Among equally urgent problems, a briefing counts it as the latest news, and a log still goes by when they were reported.
-- An edit is refused if it changes nothing, where even a title's case or spacing counts as a change, or if the problem is fixed. It's stopped once if someone has edited the problem or added to it since the form opened, even if it has changed back.
+- An edit is refused if it changes nothing, where even a title's case or spacing counts as a change, or if the problem is fixed.
 - The form for an edit stays open with what was typed, whatever a colleague does to the problem. It repeats what they've added, and a field that hasn't been touched takes their change, so saving again doesn't undo it. If both have changed a field, it asks which to keep.
 - An update and a reopening need a few words, and a fix doesn't. A fixed problem takes no updates until it's reopened.
-- Marking a problem fixed, or reopening it, is refused if someone has added to it or edited it since it was shown.
+- An edit, a fix and a reopening go by the problem as the screen had it when the form opened. If someone has added to it or edited it since, even if it has changed back, the next save is stopped, and the form shows what came. Saving again goes through, unless more has come. If nothing came, nobody is stopped.
 - A shift lasts at most 96 hours, even when the clocks change, and starts within two years of today. Past shifts can be recorded and corrected, which changes when someone last worked somewhere.
 - A shift may have no vehicle, or one that's based at another station. That doesn't move the vehicle.
 - A vehicle is taken out of service with a reason of up to 120 characters, and a stand-in or none. The stand-in can be changed or removed later, and the reason can't. Fixing a problem returns nothing to service.

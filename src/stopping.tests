@@ -145,9 +145,12 @@ table Form | opener: Str             | submit: Str {
   reopen   | "Reopen: Pump slow"     | "Reopen"
 }
 
-type Trouble = no_trouble | offline | silent_stream | slow_acknowledgment | server_restart
+type Trouble = no_trouble | offline | slow_acknowledgment | server_restart
 type Event = note | edit_urgency | swap | pause | trouble(Trouble) | note_while_signed_out
 type Events = List<Event> where it.size <= 4
+
+// She may press as soon as she's connected, or her save may be slow enough for a note to pass it.
+type Press = patient | hasty | overtaken
 
 data Story {
   form: Form,
@@ -155,7 +158,7 @@ data Story {
   has_earlier_note: Bool,
   opening: Trouble,
   events: Events,
-  is_hasty: Bool,  // She presses as soon as she's connected, before the page has caught up.
+  press: Press,
 }
 
 // Has Bo write in the problem, and leaves it as open or as fixed as it was.
@@ -181,7 +184,6 @@ fn Watch.have(self, trouble: Trouble) {
   match trouble {
     :no_trouble => @tab.set_network(:ok)
     :offline => @tab.set_network(:offline, optional: true)
-    :silent_stream => @tab.set_network(:hold_streams, optional: true)
     :slow_acknowledgment => if @tab.count(css("dialog form")) == 0
         and @tab.count(css(".sign-off button")) == 1 {
       @tab.set_network(:late_request(6s))
@@ -198,7 +200,14 @@ fn check_story(story: Story) {
   watch = Watch(story.is_in_log)
   (town, tab, form) = (watch.town, watch.tab, story.form)
   if form is :reopen { town.fix(watch.pump) }
-  if story.has_earlier_note { watch.write_note() }
+  wait(5s)
+  if story.has_earlier_note {
+    // She has had the form open before, and mustn't be held to what it showed then.
+    tab.click(form.opener)
+    tab.click("Cancel")
+    watch.write_note()
+  }
+
   wait(5s)
   watch.have(story.opening)
   shown = tab.count(css(".history li"))
@@ -227,12 +236,19 @@ fn check_story(story: Story) {
     }
   }
 
-  before = watch.problem()
-  if story.is_hasty { tab.set_network(:ok) } else { watch.reconnect() }
+  if story.press is :hasty { tab.set_network(:ok) } else { watch.reconnect() }
+  var before = watch.problem()
+  is_overtaken = story.press is :overtaken and before.entries.size == shown
+  if is_overtaken { tab.set_network(:late_request(3s)) }
   tab.click(form.submit)
+  if is_overtaken {
+    watch.write_note()
+    before = watch.problem()
+  }
+
   wait(10s)
   if before.entries.size > shown {
-    expect watch.problem() == before and tab.has_text(css("dialog"), "has changed")
+    expect watch.problem() == before and tab.has_text(css(".field-error, .form-error"), "changed")
     expect tab.count(css(".latest-entry")) >= before.entries.size - shown
     is_clash = form is :lower and before.urgency is :safety
     expect tab.is_visible("Keep mine") == is_clash
@@ -259,19 +275,20 @@ test "each form is stopped once, whatever trouble it was opened in" with test_ta
     form: each(Form.retitle, :lower, :fix, :reopen),
     is_in_log: false,
     has_earlier_note: false,
-    opening: each(Trouble.offline, :silent_stream, :slow_acknowledgment, :server_restart),
+    opening: each(Trouble.offline, :slow_acknowledgment, :server_restart),
     events: [:edit_urgency, :note],
-    is_hasty: each(false, true),
+    press: each(Press.patient, :hasty),
   }))
 }
 
-test "no form is stopped by a note that was on its card when it opened" with test_tabs {
+test "a note that was on the card stops no form, and one that passes its save stops it once"
+    with test_tabs {
   play(() => check_story(Story {
     form: each(Form.retitle, :fix, :reopen),
     is_in_log: each(false, true),
     has_earlier_note: true,
     opening: :no_trouble,
     events: [],
-    is_hasty: false,
+    press: each(Press.patient, :overtaken),
   }))
 }

@@ -143,8 +143,7 @@ view SwapNotice(briefing: Briefing, on.dismiss) {
 }
 
 view BriefingSection(briefing: Briefing, section: Section, opened: Reading) {
-  // The item whose dialog is open. Its card is kept if it leaves the section, as it does at a swap,
-  // and goes on following its problem, so that a colleague's note still reaches the writer.
+  // The item whose dialog is open. Its card is kept if it leaves the section, as it does at a swap.
   var writing_in: Item? = none
   var being_edited: Problem? = none
 
@@ -154,12 +153,6 @@ view BriefingSection(briefing: Briefing, section: Section, opened: Reading) {
     else => []
   }
 
-  if @writing_in is some(held) {
-    <ProblemFollower
-      id={held.problem.id}
-      on.change={@writing_in = Item { ..held, problem: value }}
-    />
-  }
   <section id={section.name} class="problems">
     <h2>
       <SectionIcon section={section}/>{section.title}<span class="count">"{items.size}"</span>
@@ -179,17 +172,6 @@ view BriefingSection(briefing: Briefing, section: Section, opened: Reading) {
   </section>
   if @being_edited is some(problem) {
     <EditDialog opened={problem} on.close={@being_edited = none}/>
-  }
-}
-
-// Draws nothing, and passes on the problem whenever the server's copy changes.
-view ProblemFollower(id: Text, on.change: Problem) {
-  live latest = Server.problems.one(id)
-
-  task pass_on {
-    restart on @latest
-
-    if @latest is some(problem) { on.change(problem) }
   }
 }
 

@@ -1,8 +1,7 @@
 // A problem with its history, as it's shown in a log or a briefing.
-import calls
 import icons { Icon }
 import widgets/relative_time { RelativeTime }
-import ../../share/vocabulary { EntryKind, Remark }
+import ../../share/vocabulary { EntryKind }
 import ../../src/problems { Entry, Problem }
 import ./entries
 import ./problem_forms { Step, StepDialog }
@@ -19,21 +18,12 @@ pub view ProblemCard(
   on.writing: Bool,
   on.editing,
 ) {
-  live decision = calls.deciding_on(problem.entries.size)
   live steps: List<Step> = if problem.is_open { [:update, :fix] } else { [:reopen] }
   var chosen: Step? = none
 
   fn choose(step: Step?) {
     @chosen = step
     on.writing(step is not none)
-  }
-
-  fn save(step: Step, text: Remark) {
-    match step {
-      :update => await Server.problems.add_update(problem.id, text)
-      :fix => await Server.problems.mark_fixed(problem.id, @decision.seen, text)
-      :reopen => await Server.problems.reopen(problem.id, @decision.seen, text)
-    }
   }
 
   if is_listed {
@@ -86,12 +76,7 @@ pub view ProblemCard(
     </article>
   }
   if @chosen is some(step) {
-    <StepDialog
-      step={step}
-      problem={problem}
-      on.save={await save(step, value)}
-      on.close={choose(none)}
-    />
+    <StepDialog step={step} opened={problem} on.close={choose(none)}/>
   }
 }
 

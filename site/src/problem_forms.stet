@@ -6,7 +6,7 @@ import widgets/toasts
 import ../../share/vocabulary { Heading, Remark, Subject, Urgency }
 import ../../src/problems { Problem }
 import ./entries
-import ./forms { Field, FormButtons, FormDialog }
+import ./forms { Field, FormButtons, FormDialog, stopping_once }
 
 pub view ReportButton(subject: Subject, subject_name: Str, ...button) {
   var is_reporting = false
@@ -72,27 +72,38 @@ view UrgencyChoice(urgency: Urgency, children: view()) {
 // A list draws this apart from its cards, and it follows the problem by itself. So it stays open if
 // a colleague's fix or a swap takes the card away. `opened` is the problem as that card had it.
 pub view EditDialog(opened: Problem, on.close) {
-  live latest = Server.problems.one(opened.id)
+  live followed = following(opened)
 
-  problem = @latest else opened
-
-  <ProblemDialog problem={problem} key={problem.id} on.close={on.close()}>
-    <EditForm problem={problem} on.close={on.close()}/>
+  <ProblemDialog problem={@followed.problem} key={opened.id} on.close={on.close()}>
+    <EditForm followed={@followed} on.close={on.close()}/>
   </ProblemDialog>
 }
 
-view EditForm(problem: Problem, on.close) {
-  live decision = calls.deciding_on(problem.entries.size)
+helper following(opened: Problem) {
+  live answer = Server.problems.one(opened.id)
+  live latest = calls.keep_previous(@answer)
+  pub live problem = @latest.value else opened
+  pub live is_loading = @answer is none and @answer.failure is none
+}
+
+view EditForm(followed: following, on.close) {
+  live problem = followed.problem
+  live stop = stopping_once(@problem.entries.size)
 
   // A field that they haven't touched takes a colleague's change, so saving doesn't undo it.
   // allow(unchecked-edit): the call takes a Seen, which a colleague's edit or update stops.
-  var draft = Draft.of(Heading { title: problem.title, urgency: problem.urgency })
+  var draft = Draft.of(Heading { title: @problem.title, urgency: @problem.urgency })
 
   <form
     edits={edit @draft}
-    key={problem.id}
+    key={@problem.id}
     on.submit={
-      await Server.problems.edit_heading(problem.id, @decision.seen, form)
+      // Stet won't send a draft while a query is loading, as one may be behind a slow save.
+      await until not followed.is_loading
+      await Server.problems.edit_heading(@problem.id, @stop.seen, form) catch error {
+        @stop.note_refusal(error)
+        fail error
+      }
       on.close()
     }
   >
@@ -116,14 +127,11 @@ pub table Step | label: Str   | question: Str {
   reopen       | "Reopen"     | "What's still wrong?"
 }
 
-pub view StepDialog(step: Step, problem: Problem, on.save: Remark, on.close) {
-  <ProblemDialog problem={problem} key={problem.id} on.close={on.close()}>
-    <StepForm
-      step={step}
-      key={(problem.id, step)}
-      on.save={await on.save(value)}
-      on.close={on.close()}
-    />
+pub view StepDialog(step: Step, opened: Problem, on.close) {
+  live followed = following(opened)
+
+  <ProblemDialog problem={@followed.problem} key={opened.id} on.close={on.close()}>
+    <StepForm step={step} problem={@followed.problem} key={(opened.id, step)} on.close={on.close()}/>
   </ProblemDialog>
 }
 
@@ -135,15 +143,31 @@ view ProblemDialog(problem: Problem, on.close, children: view()) {
     for i, entry in problem.entries key i {
       if i < @first_repeated { continue }
       text = entries.text_of(problem, i)
-      if not text.is_blank() { <p class="muted latest-entry">"{entry.author}: {text}"</p> }
+      if not text.is_blank() {
+        <p class="muted latest-entry">"{entry.author}: {text}"</p>
+      } else if i > @first_repeated and entry.kind is :fixed {
+        <p class="muted latest-entry">"{entry.author} marked this fixed."</p>
+      }
     }
     children()
   </FormDialog>
 }
 
-view StepForm(step: Step, on.save: Remark, on.close) {
+view StepForm(step: Step, problem: Problem, on.close) {
+  live stop = stopping_once(problem.entries.size)
+
   fn send(text: Remark) {
-    await on.save(text)
+    {
+      match step {
+        :update => await Server.problems.add_update(problem.id, text)
+        :fix => await Server.problems.mark_fixed(problem.id, @stop.seen, text)
+        :reopen => await Server.problems.reopen(problem.id, @stop.seen, text)
+      }
+    } catch error {
+      @stop.note_refusal(error)
+      fail error
+    }
+
     on.close()
   }
 
