@@ -1,7 +1,7 @@
 import tasks
-import test_tabs { css, open_tab }
+import test_tabs { BrowserTab, css, open_tab }
 import server/scenarios { TestClient, anonymous, checkpoint, wait }
-import ./account { mailed_code, signed_in }
+import ./account { mailed_code, sign_in_by_form, signed_in }
 import ./helpers { Department, refusal }
 import ./main { play }
 import ./old_data { invited_namesake, play_with_old_data }
@@ -20,6 +20,19 @@ pub fn invited(name: Str, role: Role = :firefighter) -> (TestClient, Text) {
 pub fn id_of(staff: TestClient, name: Str) -> Text {
   everyone = staff.send(Server.people.list())
   copy (everyone.first_where(it => it.email == "{name}@example.com") else panic("not listed")).id
+}
+
+// Ends the session that this person has in `tab`, and signs them in there again afterward.
+pub fn while_signed_out(tab: BrowserTab, name: Str, meanwhile: fn()) {
+  admin = signed_in("admin")
+  for is_disabled in [true, false] {
+    admin.send(Server.people.set_disabled(id_of(admin, name), is_disabled))
+  }
+
+  wait(1m)
+  meanwhile()
+  sign_in_by_form(tab, name, "a-password")
+  wait(5s)
 }
 
 test "an admin invites someone as an officer, demotes them, and disables them"

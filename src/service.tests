@@ -4,6 +4,7 @@ import server/scenarios { kill, move_clock, start, wait }
 import ./account { signed_in }
 import ./helpers { Department, refusal }
 import ./main { play }
+import ./people { invited, while_signed_out }
 
 with scenarios
 
@@ -200,6 +201,39 @@ test "a form for taking a vehicle out saves nothing once a colleague has done so
     tab.click("Take out")
     expect tab.has_text(css("dialog"), "Engine 1 is already out of service.")
     expect history_of(town, town.engine) == ["olga: Pump repair, Ladder 2"]
+  })
+}
+
+test "a colleague's change that comes while an officer's session has ended stops their form once"
+    with test_tabs {
+  play(() => {
+    town = Department()
+    reserve = town.add_reserve()
+    is_out = each(true, false)
+    if is_out { town.take_out(town.engine, none) }
+    (opener, submit) = if is_out {
+      ("Change stand-in", "Save")
+    } else {
+      ("Take out of service", "Take out")
+    }
+
+    tab = invited("cy", :officer).0.open_tab("/vehicles/{town.engine}")
+    tab.click(opener)
+    if not is_out { tab.type("Reason", "Pump repair") }
+    tab.type("Stand-in", reserve)
+    while_signed_out(tab, "cy", () => {
+      if is_out {
+        town.set_stand_in(town.engine, town.ladder)
+      } else {
+        town.take_out(town.engine, none)
+        town.put_back(town.engine)
+      }
+    })
+
+    tab.click(submit)
+    expect history_of(town, town.engine).size == 2 and tab.has_text(css(".form-error"), "changed")
+    tab.click(submit)
+    expect history_of(town, town.engine)[2] == "cy: Pump repair, Reserve 9"
   })
 }
 

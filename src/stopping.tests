@@ -3,10 +3,9 @@ import calls { Seen }
 import test_tabs { BrowserTab, css }
 import server/scenarios { kill, start, wait }
 import ../share/vocabulary { Heading, Urgency }
-import ./account { sign_in_by_form }
 import ./helpers { Department, posting }
 import ./main { play }
-import ./people
+import ./people { while_signed_out }
 import ./problems { Problem }
 
 with scenarios
@@ -43,16 +42,7 @@ fn Watch.reconnect(self) {
   wait(12s)
 }
 
-fn Watch.while_signed_out(self, meanwhile: fn()) {
-  for is_disabled in [true, false] {
-    @town.olga.send(Server.people.set_disabled(@town.ann_id, is_disabled))
-  }
-
-  wait(1m)
-  meanwhile()
-  sign_in_by_form(@tab, "ann", "a-password")
-  wait(5s)
-}
+fn Watch.while_signed_out(self, meanwhile: fn()) { while_signed_out(@tab, "ann", meanwhile) }
 
 test "an edit that's begun offline asks which to keep if a colleague has changed the same field"
     with test_tabs {
