@@ -41,7 +41,7 @@ None.
 - A shift lasts at most 96 hours, even when the clocks change, and starts within two years of today. Past shifts can be recorded and corrected, which changes when someone last worked somewhere.
 - A shift may have no vehicle, or one that's based at another station. That doesn't move the vehicle.
 - A vehicle is taken out of service with a reason of up to 120 characters, and a stand-in or none. The stand-in can be changed or removed later, and the reason can't. Fixing a problem returns nothing to service.
-- A change of service takes effect at once. It's refused if that vehicle's service has changed since it was shown, even if it has changed back, or if it would change nothing.
+- A change of service takes effect at once. It's stopped once if that vehicle's service has changed since its form opened, even if it has changed back. A return to service has no form, and goes by when the vehicle was shown. A change is refused if it would change nothing.
 - If the server's clock is set back to before the last change of any vehicle's service, more changes are refused until it has caught up, since they would break rule 13.
 - A stand-in is another vehicle that's in service and isn't already standing in. It keeps its base and any crew of its own, and can't be taken out of service meanwhile. Standing in is in the history of the vehicle that it covers, and not in its own.
 - At each moment, someone rostered on a vehicle rides it if it's in service, and otherwise its stand-in, or nothing. That goes for shifts that are recorded or corrected later too. For time to come, things are taken to stay as they are. A change at the very moment that one shift ends and another starts belongs to the second.

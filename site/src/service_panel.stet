@@ -5,23 +5,13 @@ import locale
 import ../../share/vocabulary { Reason }
 import ../../src/service { Change }
 import ../../src/vehicles { Link, Vehicle }
-import ./forms { Field, FormButtons, FormDialog }
+import ./forms { Field, FormButtons, FormDialog, stopping_once }
 
 type ServiceForm = take_out | stand_in
 
 pub view ServicePanel(vehicle: Vehicle, fleet: List<Vehicle>, is_officer: Bool) {
   live decision = calls.deciding_on(vehicle.service_revision)
   var open_form: ServiceForm? = none
-
-  fn take_out(reason: Reason, stand_in_id: Text?) {
-    await Server.service.take_out(vehicle.id, @decision.seen, reason, stand_in_id)
-    @open_form = none
-  }
-
-  fn set_stand_in(stand_in_id: Text?) {
-    await Server.service.set_stand_in(vehicle.id, @decision.seen, stand_in_id)
-    @open_form = none
-  }
 
   <div id="service" class="service" class.out={vehicle.outage is not none}>
     <Standing vehicle={vehicle}/>
@@ -36,23 +26,49 @@ pub view ServicePanel(vehicle: Vehicle, fleet: List<Vehicle>, is_officer: Bool) 
       </button>
     }
   </div>
-  if @open_form is some(:take_out) {
-    <FormDialog title="Take {vehicle.details.name} out of service" on.close={@open_form = none}>
+  if @open_form is some(kind) {
+    <ServiceDialog kind={kind} vehicle={vehicle} fleet={fleet} on.close={@open_form = none}/>
+  }
+}
+
+view ServiceDialog(kind: ServiceForm, vehicle: Vehicle, fleet: List<Vehicle>, on.close) {
+  live stop = stopping_once(vehicle.service_revision)
+
+  fn take_out(reason: Reason, stand_in_id: Text?) {
+    await Server.service.take_out(vehicle.id, @stop.seen, reason, stand_in_id) catch error {
+      @stop.note_refusal(error)
+      fail error
+    }
+
+    on.close()
+  }
+
+  fn set_stand_in(stand_in_id: Text?) {
+    await Server.service.set_stand_in(vehicle.id, @stop.seen, stand_in_id) catch error {
+      @stop.note_refusal(error)
+      fail error
+    }
+
+    on.close()
+  }
+
+  if kind is :take_out {
+    <FormDialog title="Take {vehicle.details.name} out of service" on.close={on.close()}>
       <Standing vehicle={vehicle}/>
       // allow(unchecked-edit): the call takes a Seen, which a colleague's change stops.
       <form key={vehicle.id} on.submit={await take_out(form)}>
         <Field label="Reason" name="reason" placeholder="Pump repair" required autocomplete="off"/>
         <StandInPicker vehicle={vehicle} fleet={fleet}/>
-        <FormButtons submit="Take out" on.cancel={@open_form = none}/>
+        <FormButtons submit="Take out" on.cancel={on.close()}/>
       </form>
     </FormDialog>
-  } else if @open_form is some(:stand_in) {
-    <FormDialog title="Stand-in for {vehicle.details.name}" on.close={@open_form = none}>
+  } else {
+    <FormDialog title="Stand-in for {vehicle.details.name}" on.close={on.close()}>
       <Standing vehicle={vehicle}/>
       // allow(unchecked-edit): the call takes a Seen, which a colleague's change stops.
       <form key={vehicle.id} on.submit={await set_stand_in(form)}>
         <StandInPicker vehicle={vehicle} fleet={fleet}/>
-        <FormButtons submit="Save" on.cancel={@open_form = none}/>
+        <FormButtons submit="Save" on.cancel={on.close()}/>
       </form>
     </FormDialog>
   }
