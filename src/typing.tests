@@ -1,10 +1,14 @@
 // Neither a colleague nor the clock closes a form about a problem.
-import calls { Seen }
+import calls { Edit, Seen }
 import test_tabs { css }
 import server/scenarios { wait }
-import ./helpers { Department, glance, posting }
+import ../share/postings { Posting }
+import ../share/vocabulary { Heading }
+import ./helpers { Department, glance, posting, scene_time }
 import ./main { play }
-import ./problems
+import ./problems { Problem }
+import ./roster
+import ./vehicles
 
 with scenarios
 
@@ -46,5 +50,146 @@ test "a report stays open past the end of someone's only shift, and is then post
     expect tab.is_visible("You have no shift coming up") and tab.count(css("dialog form")) == 0
     expect glance(town.bo, "/vehicles/{town.engine}", ".problem-heading > *, .history small")
       == ["Brakes failed", "Safety", "Reported by ann · now"]
+  })
+}
+
+// ## Any form, on any screen
+
+table Form | opener: Str                      | field: Str                  | submit: Str {
+  report   | "Report a problem with Engine 1" | "What's wrong?"             | "Post"
+  update   | "Add update: Pump slow"          | "What has changed?"         | "Add update"
+  retitle  | "Edit: Pump slow"                | "What's wrong?"             | "Save"
+  fix      | "Mark fixed: Pump slow"          | "What was done? (optional)" | "Mark fixed"
+  reopen   | "Reopen: Pump slow"              | "What's still wrong?"       | "Reopen"
+}
+
+type Screen = log | first_screen | own_briefing | colleagues_briefing
+
+type Event =
+  | fix_or_reopen
+  | change_urgency
+  | fill_a_page_with_fixes
+  | swap
+  | shift_ends
+  | shift_moves
+  | shift_is_removed
+  | shift_is_added
+
+type Events = List<Event> where it.size <= 4
+
+const words = "Half a thought"
+
+fn happen(town: Department, pump: Str, event: Event) {
+  Problem { is_open, urgency, entries, .. } = town.bo.send(Server.problems.one(pump))
+  seen = Seen.of(Int(entries.size))
+  now = Clock.now()
+  shifts = town.olga.send(Server.roster.between(now, now + 1h))
+  match event {
+    :fix_or_reopen if is_open => town.fix(pump, revision: entries.size)
+    :fix_or_reopen => town.bo.send(Server.problems.reopen(pump, seen, "Slow again"))
+    :change_urgency => if is_open {
+      heading = Heading {
+        title: "Pump slow",
+        urgency: if urgency is :safety { :minor } else { :safety },
+      }
+
+      town.bo.send(Server.problems.edit_heading(pump, seen, heading))
+    }
+    :fill_a_page_with_fixes => for _ in 0..20 { town.fix(town.report(town.engine, "Bulb out")) }
+    :swap if town.bo.send(Server.vehicles.one(town.engine)).outage is none =>
+      town.take_out(town.engine, town.ladder)
+    :swap => town.put_back(town.engine)
+    :shift_ends => wait(12m)
+    :shift_moves => for shift in shifts {
+      moved = Posting { ..shift.posting, station_id: town.hilltop, vehicle_id: none }
+      _ = town.olga.send(Server.roster.update(shift.id, Edit.of(shift.posting, moved)))
+    }
+    :shift_is_removed => for shift in shifts {
+      town.olga.send(Server.roster.remove(Seen.of(shift), false))
+    }
+    :shift_is_added => if shifts.is_empty() {
+      starts = now - scene_time(0h)
+      _ = town.assign(town.ann_id, posting(town.hilltop, none, starts, starts + 10m))
+    }
+  }
+}
+
+fn check_form(form: Form, screen: Screen, events: [Event]) {
+  town = Department()
+  shift = town.assign(town.ann_id, posting(town.harbor, town.engine, -1h, 10m))
+  pump = town.report(town.engine, "Pump slow")
+  if form is :reopen { town.fix(pump) }
+  tab = match screen {
+    :log => town.ann.open_tab("/vehicles/{town.engine}")
+    :first_screen => town.ann.open_tab("/")
+    :own_briefing => town.ann.open_tab("/briefings/{shift.id}")
+    :colleagues_briefing => town.olga.open_tab("/briefings/{shift.id}")
+  }
+
+  opened = town.bo.send(Server.problems.one(pump))
+  tab.click(form.opener)
+  tab.type(form.field, words)
+  for event in events {
+    happen(town, pump, event)
+    wait(5s)
+    expect tab.count(css("dialog form")) == 1
+    expect tab.value(form.field) == words and tab.is_focused(form.field)
+  }
+
+  before = town.bo.send(Server.problems.one(pump))
+  tab.click(form.submit)
+  if form != :report and before.is_open == (form is :reopen) {
+    expect tab.has_text(css(".form-error"), if before.is_open { "already open" } else { "fixed" })
+    expect tab.value(form.field) == words and town.bo.send(Server.problems.one(pump)) == before
+    return
+  }
+
+  if form is :retitle | :fix | :reopen and before != opened { tab.click(form.submit) }
+  expect tab.count(css("dialog form")) == 0
+  log = town.bo.send(Server.problems.logbook(:vehicle(town.engine), none))
+  saved = if form is :report {
+    log.open.filter(it => it.id != pump)[0]
+  } else {
+    town.bo.send(Server.problems.one(pump))
+  }
+
+  expect words
+    == if form is :report | :retitle { saved.title } else { saved.entries.last()?.text else "" }
+  expect saved.entries.last()?.author == if screen is :colleagues_briefing { "olga" } else { "ann" }
+}
+
+test "a form keeps what it holds whatever happens, and saves where it was begun or says why not" (
+  form: Form,
+  screen: Screen,
+  events: Events,
+) with test_tabs {
+  set_time_limit(5m)
+  play(() => check_form(form, screen, events))
+}
+
+test "each form outlasts its card and its shift, on each screen" with test_tabs {
+  set_time_limit(5m)
+  play(
+    () => check_form(
+      each(Form.report, :update, :retitle, :fix, :reopen),
+      each(Screen.log, :first_screen, :own_briefing),
+      [:change_urgency, :shift_is_removed, :fix_or_reopen],
+    )
+  )
+}
+
+test "Back closes a form, and Forward quotes what was typed in it" with test_tabs {
+  play(() => {
+    town = Department()
+    _ = town.report(town.engine, "Pump slow")
+    form = each(Form.report, :update, :retitle)
+    tab = town.ann.open_tab("/stations")
+    tab.click("Engine 1")
+    tab.click(form.opener)
+    tab.type(form.field, words)
+    tab.back()
+    expect tab.count(css("dialog form")) == 0
+    tab.forward()
+    expect tab.count(css("dialog form")) == 0 and tab.has_text(css("#notices"), words)
   })
 }
