@@ -29,13 +29,15 @@ None.
 17. An edit never fixes or reopens a problem, or changes any other, and one that's refused saves nothing.
 18. No way of returning to my briefing puts me past a note that my acknowledgment would cover and I wasn't shown.
 19. My first save of an edit, a fix or a reopening never goes through over a colleague's entry that came after I opened the form, whatever my connection does.
+20. Neither a colleague nor the clock closes a form in which I'm writing about a problem.
 
 ## Other rules
 - Two stations can't share a name, nor two vehicles a call sign, whatever their case, spacing or invisible characters. Neither can be deleted, since logs and shifts refer to them.
 - An edit changes an open problem's title, its urgency or both, at once and with no reason. The title has a report's limits. The problem stays with its station or vehicle, and in its section of each briefing.
 - By rule 11, an edit is one more entry in the problem's history, which says what it was before and what it became. Among equally urgent problems, a briefing counts it as the latest news, and a log still goes by when they were reported.
 - An edit is refused if it changes nothing, where even a title's case or spacing counts as a change, or if the problem is fixed.
-- The form for an edit stays open with what was typed, whatever a colleague does to the problem. It repeats what they've added, and a field that hasn't been touched takes their change, so saving again doesn't undo it. If both have changed a field, it asks which to keep.
+- A report, an update, an edit, a fix or a reopening stays open with all that it holds, in a log or on any briefing, whatever a colleague does to the problem, and when a vehicle is swapped or the shift ends, changes or is removed. It saves where it was begun. If the problem's state now rules it out, saving says so and keeps the text. Going Back to another screen closes it.
+- A form repeats what colleagues add to its problem. In an edit, a field that hasn't been touched takes their change, so saving again doesn't undo it. If both have changed a field, it asks which to keep.
 - An update and a reopening need a few words, and a fix doesn't. A fixed problem takes no updates until it's reopened.
 - An edit, a fix and a reopening go by the problem as the screen had it when the form opened. If someone has added to it or edited it since, even if it has changed back, the next save is stopped, and the form shows what came. Saving again goes through, unless more has come. If nothing came, nobody is stopped.
 - A shift lasts at most 96 hours, even when the clocks change, and starts within two years of today. Past shifts can be recorded and corrected, which changes when someone last worked somewhere.
@@ -62,7 +64,7 @@ None.
 - A problem that was fixed when you left, and has been reopened since, is new.
 - A briefing can be acknowledged from 12 hours before its shift until that ends. Each shift needs its own acknowledgment, even if its briefing is empty.
 - An acknowledgment stops counting if an officer changes the shift's station, vehicle or start, or if what you ride changes. Rostering you on the stand-in that you already ride is such a change. It counts again if that changes back before another is given, and whatever was posted meanwhile is unread. One that's sent for the previous vehicle is refused. A shift that has ended is judged by what was ridden last.
-- After a swap, an open briefing says that it has changed, until its reader starts it again. A report, an update, an edit, a fix or a reopening that's being typed there stays open, and saves where it was begun. It also stays open if a colleague fixes or reopens that problem, and saving then says so.
+- After a swap, an open briefing says that it has changed, until its reader starts it again.
 - A colleague's update, edit, fix or reopening makes a problem unread again, and your own doesn't. What's unread stays so from one shift to the next, for as long as it's in your briefing.
 - A note that arrives while a briefing is open shows at once as "Just in". Acknowledging leaves it unread until the reader presses "Show me", or opens the briefing again.
 - A briefing that's opened again, by Back, Forward, a reload or any link, starts at its top. Other screens return to where they were left.

@@ -178,6 +178,28 @@ test "each form outlasts its card and its shift, on each screen" with test_tabs 
   )
 }
 
+// After Back, a screen has its last results at first, and starts over if they turn out to be old.
+test "a form that's opened just after Back outlasts the news that then comes" with test_tabs {
+  play(() => {
+    town = Department()
+    _ = town.assign(town.ann_id, posting(town.harbor, town.engine, 0h, 1h))
+    pump = town.report(town.engine, "Pump slow")
+    tab = town.ann.open_tab("/")
+    tab.click("Roster")
+    town.bo.send(Server.problems.add_update(pump, "Worse: no pressure"))
+    tab.set_network(:late_reply(1s), only: "/briefings/current")
+    tab.back()
+    tab.click(Form.fix.opener)
+    expect tab.count(css(".history li")) == 1
+    tab.type(Form.fix.field, words)
+    wait(5s)
+    expect tab.value(Form.fix.field) == words
+    tab.click(Form.fix.submit)
+    expect tab.is_visible("bo: Worse: no pressure")
+    expect town.bo.send(Server.problems.one(pump)).is_open
+  })
+}
+
 test "Back closes a form, and Forward quotes what was typed in it" with test_tabs {
   play(() => {
     town = Department()

@@ -3,7 +3,7 @@ import avatar { Avatar }
 import locale
 import ../../src/briefings { Briefing, Place }
 import ../../src/roster { Shift }
-import ./problem_forms { ReportOpener }
+import ./problem_forms { ReportButton }
 import ./rides
 import ./symbols { SubjectIcon }
 import ./times
@@ -26,14 +26,14 @@ pub view OutageNotice(briefing: Briefing) {
   </div>
 }
 
-pub view PlaceCard(place: Place, shift: Shift, on.report) {
+pub view PlaceCard(place: Place, shift: Shift) {
   <div class="card place" class.unfamiliar={place.last_worked is none}>
     <SubjectIcon kind={place.vehicle?.details.kind}/>
     match place.subject {
       :station(id) => <a href="/stations/{id}">{place.name}</a>
       :vehicle(id) => <a href="/vehicles/{id}">{place.name}</a>
     }
-    <ReportOpener class="small" subject_name={place.name} on.click={on.report()}/>
+    <ReportButton class="small" subject={place.subject} subject_name={place.name}/>
     <p>{familiarity(place, shift)}</p>
     if whereabouts(place, shift) is some(text) { <p>{text}</p> }
   </div>

@@ -4,12 +4,10 @@ import ../../share/status { status_of }
 import ../../share/vocabulary { Section }
 import ../../src/account
 import ../../src/acknowledgments { Reading }
-import ../../src/briefings { Briefing, Item, Place }
-import ../../src/problems { Problem }
+import ../../src/briefings { Briefing }
 import ./briefing_context { Colleagues, OutageNotice, PlaceCard, UpcomingShifts }
 import ./layout { Shell }
 import ./problem_card { ProblemCard }
-import ./problem_forms { EditDialog, ReportDialog }
 import ./receipts
 import ./rides
 import ./sign_off { SignOff }
@@ -59,9 +57,6 @@ view NoShift(is_officer: Bool) {
 view BriefingSheet(briefing: Briefing) {
   var opened = receipts.reading_of(briefing)
 
-  // A swap takes a vehicle's card away, and would take a form of its own with it.
-  var reporting_on: Place? = none
-
   shift = briefing.shift
 
   // `opened` takes in all that's here, so none of it may be behind the reader.
@@ -75,7 +70,7 @@ view BriefingSheet(briefing: Briefing) {
   <OutageNotice briefing={briefing}/>
   <div class="places">
     for place in briefing.places key place.subject.id() {
-      <PlaceCard place={place} shift={briefing.shift} on.report={@reporting_on = place}/>
+      <PlaceCard place={place} shift={briefing.shift}/>
     }
   </div>
   <div class="briefing">
@@ -90,13 +85,6 @@ view BriefingSheet(briefing: Briefing) {
       <UpcomingShifts shifts={briefing.upcoming} current_id={briefing.shift.id}/>
     </aside>
   </div>
-  if @reporting_on is some(place) {
-    <ReportDialog
-      subject={place.subject}
-      subject_name={place.name}
-      on.close={@reporting_on = none}
-    />
-  }
 }
 
 view BriefingHeader(briefing: Briefing) {
@@ -143,36 +131,22 @@ view SwapNotice(briefing: Briefing, on.dismiss) {
 }
 
 view BriefingSection(briefing: Briefing, section: Section, opened: Reading) {
-  // The item whose dialog is open. Its card is kept if it leaves the section, as it does at a swap.
-  var writing_in: Item? = none
-  var being_edited: Problem? = none
-
   items = briefing.items.filter(item => item.section == section)
-  kept: List<Item> = match @writing_in {
-    some(held) if not items.any(item => item.problem.id == held.problem.id) => [held]
-    else => []
-  }
 
   <section id={section.name} class="problems">
     <h2>
       <SectionIcon section={section}/>{section.title}<span class="count">"{items.size}"</span>
     </h2>
     if items.is_empty() { <p class="nothing">{when_empty(section)}</p> }
-    for i, item in items + kept key item.problem.id {
+    for item in items key item.problem.id {
       <ProblemCard
         problem={item.problem}
         subject_name={item.subject_name}
         unread={item.unread}
         has_just_arrived={briefing.is_own and receipts.has_just_arrived(opened, item)}
-        is_listed={i < items.size}
-        on.writing={@writing_in = if value { item } else { none }}
-        on.editing={@being_edited = item.problem}
       />
     }
   </section>
-  if @being_edited is some(problem) {
-    <EditDialog opened={problem} on.close={@being_edited = none}/>
-  }
 }
 
 view SectionIcon(section: Section) {

@@ -26,6 +26,8 @@ pub view FormButtons(submit: Str, on.cancel) {
 pub helper stopping_once(revision: Int) {
   var known = revision
   var was_stopped = false
+
+  // allow(unchecked-edit): a refresh doesn't change `known` until they've been stopped.
   pub live seen = Seen.of(@known)
 
   pub fn note_refusal(error: CallError) {

@@ -1,16 +1,13 @@
 // A station's or a vehicle's problems, both open and fixed.
-import ../../src/problems { Logbook, Problem }
+import ../../src/problems { Logbook }
 import ./problem_card { ProblemCard }
-import ./problem_forms { EditDialog }
 
 pub view LogbookSections(logbook: Logbook, is_first_page: Bool) {
-  var being_edited: Problem? = none
-
   <section id="open" class="problems">
     <h2>"Open" <span class="count">"{logbook.open.size}"</span></h2>
     if logbook.open.is_empty() { <p class="nothing">"There are no open problems."</p> }
     for problem in logbook.open {
-      <ProblemCard problem={problem} on.editing={@being_edited = problem}/>
+      <ProblemCard problem={problem}/>
     }
   </section>
   <section id="fixed" class="problems">
@@ -26,7 +23,4 @@ pub view LogbookSections(logbook: Logbook, is_first_page: Bool) {
       }
     </nav>
   </section>
-  if @being_edited is some(problem) {
-    <EditDialog opened={problem} on.close={@being_edited = none}/>
-  }
 }

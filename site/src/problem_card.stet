@@ -4,80 +4,69 @@ import widgets/relative_time { RelativeTime }
 import ../../share/vocabulary { EntryKind }
 import ../../src/problems { Entry, Problem }
 import ./entries
-import ./problem_forms { Step, StepDialog }
+import ./problem_forms { Step, begin }
 import ./symbols { UrgencyBadge }
 
-// Only a briefing passes the parameters that have defaults. A card that isn't listed draws just its
-// dialog, and `on.writing` says when that opens and closes. `on.editing` asks for an EditDialog.
+// Only a briefing passes the parameters that have defaults.
 pub view ProblemCard(
   problem: Problem,
   subject_name: Text? = none,
   unread: List<Bool> = [],
   has_just_arrived: Bool = false,
-  is_listed: Bool = true,
-  on.writing: Bool,
-  on.editing,
 ) {
   live steps: List<Step> = if problem.is_open { [:update, :fix] } else { [:reopen] }
-  var chosen: Step? = none
 
-  fn choose(step: Step?) {
-    @chosen = step
-    on.writing(step is not none)
-  }
-
-  if is_listed {
-    <article
-      id="problem-{problem.id}"
-      tabindex="-1"
-      class="card problem urgency-{problem.urgency.name}"
-      class.is-fixed={not problem.is_open}
-    >
-      <div class="problem-heading">
-        <h3>{problem.title}</h3>
-        if unread.has(true) {
-          <span class="badge flag">
-            if has_just_arrived { "Just in" } else { "Unread" }
-          </span>
-        }
-        if subject_name is some(name) { <span class="badge subject">{name}</span> }
-        if problem.is_open {
-          <UrgencyBadge urgency={problem.urgency}/>
-        } else {
-          <span class="badge success"><Icon name={icons.check}/>"Fixed"</span>
-        }
-      </div>
-      <ol class="history">
-        for i, entry in problem.entries key i {
-          <HistoryEntry
-            entry={entry}
-            text={entries.text_of(problem, i)}
-            is_unread={unread.get(i) == true}
-            earlier_station={if i == 0 { problem.earlier_station } else { none }}
-          />
-        }
-      </ol>
-      <div class="problem-steps">
-        if problem.is_open {
-          <button class="ghost small" aria-label="Edit: {problem.title}" on.click={on.editing()}>
-            <Icon name={icons.pencil}/>"Edit"
-          </button>
-        }
-        for step in @steps {
-          <button
-            class="ghost small"
-            aria-label="{step.label}: {problem.title}"
-            on.click={choose(step)}
-          >
-            <StepIcon step={step}/>{step.label}
-          </button>
-        }
-      </div>
-    </article>
-  }
-  if @chosen is some(step) {
-    <StepDialog step={step} opened={problem} on.close={choose(none)}/>
-  }
+  <article
+    id="problem-{problem.id}"
+    tabindex="-1"
+    class="card problem urgency-{problem.urgency.name}"
+    class.is-fixed={not problem.is_open}
+  >
+    <div class="problem-heading">
+      <h3>{problem.title}</h3>
+      if unread.has(true) {
+        <span class="badge flag">
+          if has_just_arrived { "Just in" } else { "Unread" }
+        </span>
+      }
+      if subject_name is some(name) { <span class="badge subject">{name}</span> }
+      if problem.is_open {
+        <UrgencyBadge urgency={problem.urgency}/>
+      } else {
+        <span class="badge success"><Icon name={icons.check}/>"Fixed"</span>
+      }
+    </div>
+    <ol class="history">
+      for i, entry in problem.entries key i {
+        <HistoryEntry
+          entry={entry}
+          text={entries.text_of(problem, i)}
+          is_unread={unread.get(i) == true}
+          earlier_station={if i == 0 { problem.earlier_station } else { none }}
+        />
+      }
+    </ol>
+    <div class="problem-steps">
+      if problem.is_open {
+        <button
+          class="ghost small"
+          aria-label="Edit: {problem.title}"
+          on.click={begin(:heading(problem))}
+        >
+          <Icon name={icons.pencil}/>"Edit"
+        </button>
+      }
+      for step in @steps {
+        <button
+          class="ghost small"
+          aria-label="{step.label}: {problem.title}"
+          on.click={begin(:step(step, problem))}
+        >
+          <StepIcon step={step}/>{step.label}
+        </button>
+      }
+    </div>
+  </article>
 }
 
 view HistoryEntry(entry: Entry, text: Str, is_unread: Bool, earlier_station: Text?) {

@@ -2,29 +2,65 @@
 import calls
 import editing { Draft }
 import icons { Icon }
+import router
 import widgets/toasts
 import ../../share/vocabulary { Heading, Remark, Subject, Urgency }
 import ../../src/problems { Problem }
 import ./entries
 import ./forms { Field, FormButtons, FormDialog, stopping_once }
 
-pub view ReportButton(subject: Subject, subject_name: Str, ...button) {
-  var is_reporting = false
+// Each case has what the screen showed as its form was opened.
+pub type Writing =
+  | report(subject: Subject, subject_name: Text)
+  | heading(Problem)
+  | step(Step, Problem)
 
-  <ReportOpener subject_name={subject_name} on.click={@is_reporting = true} .../>
-  if @is_reporting {
-    <ReportDialog subject={subject} subject_name={subject_name} on.close={@is_reporting = false}/>
+var writing: Writing? = none
+
+pub fn begin(take chosen: Writing) { @writing = chosen }
+
+fn close() { @writing = none }
+
+// The layout draws this, since a colleague or the clock can take away a card, a briefing or a whole
+// screen. Only its writer closes a form, as they also do by going to another screen.
+pub view OpenProblemForm() {
+  live path = Text(router.shown_url().cut('#').0.cut('?').0)
+
+  task close_on_leaving {
+    restart on @path
+
+    close()
+  }
+
+  begun = @writing else return
+
+  match begun {
+    :report(subject, subject_name) => <ReportDialog
+      subject={subject}
+      subject_name={subject_name}
+      on.close={close()}
+    />
+    :heading(problem) => <EditDialog opened={problem} key={problem.id} on.close={close()}/>
+    :step(step, problem) => <StepDialog
+      step={step}
+      opened={problem}
+      key={(problem.id, step)}
+      on.close={close()}
+    />
   }
 }
 
-// A screen whose button may go draws these two apart.
-pub view ReportOpener(subject_name: Str, ...button) {
-  <button aria-label="Report a problem with {subject_name}" ...>
+pub view ReportButton(subject: Subject, subject_name: Str, ...button) {
+  <button
+    aria-label="Report a problem with {subject_name}"
+    on.click={begin(:report(subject, subject_name))}
+    ...
+  >
     <Icon name={icons.plus}/>"Report a problem"
   </button>
 }
 
-pub view ReportDialog(subject: Subject, subject_name: Str, on.close) {
+view ReportDialog(subject: Subject, subject_name: Str, on.close) {
   <FormDialog title="New problem with {subject_name}" on.close={on.close()}>
     <ReportForm subject={subject} on.close={on.close()}/>
   </FormDialog>
@@ -69,16 +105,7 @@ view UrgencyChoice(urgency: Urgency, children: view()) {
   </label>
 }
 
-// A list draws this apart from its cards, and it follows the problem by itself. So it stays open if
-// a colleague's fix or a swap takes the card away. `opened` is the problem as that card had it.
-pub view EditDialog(opened: Problem, on.close) {
-  live followed = following(opened)
-
-  <ProblemDialog problem={@followed.problem} key={opened.id} on.close={on.close()}>
-    <EditForm followed={@followed} on.close={on.close()}/>
-  </ProblemDialog>
-}
-
+// The card that had `opened` may have gone, so a dialog follows its problem by itself.
 helper following(opened: Problem) {
   live answer = Server.problems.one(opened.id)
   live latest = calls.keep_previous(@answer)
@@ -86,38 +113,41 @@ helper following(opened: Problem) {
   pub live is_loading = @answer is none and @answer.failure is none
 }
 
-view EditForm(followed: following, on.close) {
-  live problem = followed.problem
+view EditDialog(opened: Problem, on.close) {
+  live followed = following(opened)
+  live problem = @followed.problem
   live stop = stopping_once(@problem.entries.size)
 
   // A field that they haven't touched takes a colleague's change, so saving doesn't undo it.
   // allow(unchecked-edit): the call takes a Seen, which a colleague's edit or update stops.
   var draft = Draft.of(Heading { title: @problem.title, urgency: @problem.urgency })
 
-  <form
-    edits={edit @draft}
-    key={@problem.id}
-    on.submit={
-      // Stet won't send a draft while a query is loading, as one may be behind a slow save.
-      await until not followed.is_loading
-      await Server.problems.edit_heading(@problem.id, @stop.seen, form) catch error {
-        @stop.note_refusal(error)
-        fail error
+  <ProblemDialog problem={@problem} key={opened.id} on.close={on.close()}>
+    <form
+      edits={edit @draft}
+      key={opened.id}
+      on.submit={
+        // Stet won't send a draft while a query is loading, as one may be behind a slow save.
+        await until not @followed.is_loading
+        await Server.problems.edit_heading(opened.id, @stop.seen, form) catch error {
+          @stop.note_refusal(error)
+          fail error
+        }
+        on.close()
       }
-      on.close()
-    }
-  >
-    <Field label="What's wrong?" value={edit @draft.title} required autocomplete="off"/>
-    <fieldset class="urgencies">
-      <legend>"How much does it matter?"</legend>
-      for urgency in Urgency.all {
-        <UrgencyChoice urgency={urgency}>
-          <input type="radio" value={urgency.name} checked={edit @draft.urgency}/>
-        </UrgencyChoice>
-      }
-    </fieldset>
-    <FormButtons submit="Save" on.cancel={on.close()}/>
-  </form>
+    >
+      <Field label="What's wrong?" value={edit @draft.title} required autocomplete="off"/>
+      <fieldset class="urgencies">
+        <legend>"How much does it matter?"</legend>
+        for urgency in Urgency.all {
+          <UrgencyChoice urgency={urgency}>
+            <input type="radio" value={urgency.name} checked={edit @draft.urgency}/>
+          </UrgencyChoice>
+        }
+      </fieldset>
+      <FormButtons submit="Save" on.cancel={on.close()}/>
+    </form>
+  </ProblemDialog>
 }
 
 // What can be done next with a problem that has been reported.
@@ -127,11 +157,16 @@ pub table Step | label: Str   | question: Str {
   reopen       | "Reopen"     | "What's still wrong?"
 }
 
-pub view StepDialog(step: Step, opened: Problem, on.close) {
+view StepDialog(step: Step, opened: Problem, on.close) {
   live followed = following(opened)
 
   <ProblemDialog problem={@followed.problem} key={opened.id} on.close={on.close()}>
-    <StepForm step={step} problem={@followed.problem} key={(opened.id, step)} on.close={on.close()}/>
+    <StepForm
+      step={step}
+      problem={@followed.problem}
+      key={(opened.id, step)}
+      on.close={on.close()}
+    />
   </ProblemDialog>
 }
 
