@@ -217,6 +217,33 @@ test "an officer can tell two people with one name apart, and give the right one
   })
 }
 
+const pick_or_clear = "Pick this name from the list, or clear it."
+
+test "a name that's typed but not picked stops a crew from being added" with test_tabs {
+  play(() => {
+    town = Department()
+    tab = town.olga.open_tab("/roster")
+    start_crew(tab, "Harbor", ["bo"])
+    tab.type("Vehicle", town.ladder)
+    tab.type("Ends", "2027-03-01T19:00")
+    tab.type(css("#crew"), "Ann")
+    tab.press("tab")
+    tab.click("Add")
+    expect this_week(town).is_empty()
+    expect tab.texts(css(".crew-picker .field-error")) == [pick_or_clear]
+    expect tab.has_text(css(".crew-picker"), "bo") and tab.value(css("#crew")) == "Ann"
+    expect tab.value("Vehicle") == town.ladder and tab.value("Ends") == "2027-03-01T19:00"
+
+    is_picked = each(true, false)
+    tab.type(css("#crew"), if is_picked { "Ann" } else { "" })
+    if is_picked { tab.click(role(:option, "ann")) }
+    tab.press("tab")
+    tab.click("Add")
+    expect this_week(town).map(shift => shift.person).sorted()
+      == if is_picked { ["ann", "bo"] } else { ["bo"] }
+  })
+}
+
 test "a vehicle that arrives while a crew is being entered doesn't become theirs" with test_tabs {
   play(() => {
     town = Department()
