@@ -244,6 +244,55 @@ test "a name that's typed but not picked stops a crew from being added" with tes
   })
 }
 
+type Typed = name | part_of_a_name | stranger | spaces | nothing
+
+type Keystroke = write(Typed) | click_first_option | choose_by_keys | escape | backspace | tab_on
+
+type Keystrokes = List<Keystroke> where it.size <= 6
+
+table text_of(typed: Typed) -> Str {
+  :name           => "ann"
+  :part_of_a_name => "o"
+  :stranger       => "Zed"
+  :spaces         => "  "
+  :nothing        => ""
+}
+
+test "a crew is added exactly when People holds only picked names, and has just those" (
+  keystrokes: Keystrokes,
+  has_bo: Bool,
+) with test_tabs {
+  set_time_limit(2m)
+  play(() => {
+    town = Department()
+    (tab, field) = (town.olga.open_tab("/roster"), css("#crew"))
+    start_crew(tab, "Harbor", if has_bo { ["bo"] } else { [] })
+    for keystroke in keystrokes {
+      is_offering = tab.is_visible(css("[role=option]"))
+      match keystroke {
+        :write(typed) => tab.type(field, text_of(typed))
+        :click_first_option => if is_offering {
+          tab.click(role(:option, tab.texts(css("[role=option]"))[0]))
+        }
+        :choose_by_keys => if is_offering {
+          for key in ["down", "enter"] { tab.press_in(field, key) }
+        }
+        :escape => if is_offering { tab.press_in(field, "escape") }
+        :backspace => tab.press_in(field, "backspace")
+        :tab_on => tab.press_in(field, "tab")
+      }
+    }
+
+    left = tab.value(field)
+    picked = ["Admin", "ann", "bo", "olga"].filter(name => tab.count(css(".chip"), name) == 1)
+    tab.press_in("Ends", "enter")
+    expect this_week(town).map(shift => shift.person).sorted()
+      == if left.is_blank() { picked.map(name => Text(name)) } else { [] }
+    expect tab.is_visible(pick_or_clear) == not left.is_blank()
+    if not left.is_blank() { expect tab.value(field) == left }
+  })
+}
+
 test "a vehicle that arrives while a crew is being entered doesn't become theirs" with test_tabs {
   play(() => {
     town = Department()
