@@ -51,6 +51,7 @@ None.
 - Lists of shifts name what's ridden now, or will be, or was ridden last, as in "Reserve 9 for Engine 1" or "Out of service". The roster also gives each vehicle's hours in a shift with a swap.
 - A vehicle that's out or standing in is marked in the lists of vehicles, in the roster's picker and on its page. One that's out never reads "All clear". It can still be put on the roster, and its log works as usual.
 - When an officer picks a crew, people who share a name are listed with their email addresses.
+- A crew isn't added while People holds text that hasn't been picked, other than spaces. The form stays as it is, and says beside that field to pick the name or clear it.
 - Up to 20 people can be given up to 60 shifts at a time. If one of those clashes, none is saved.
 - Someone who is disabled can't be given a shift, and keeps those that they have, which an officer can change or remove. Withdrawing an invitation removes that person's shifts.
 - Officers and admins see "Disabled" beside such a person on the roster and in every part of the roll call, until they're enabled again. Firefighters aren't told.

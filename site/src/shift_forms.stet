@@ -14,6 +14,9 @@ import ./times
 type ShiftCount = Int where 1 <= it <= 60, "Enter a number from 1 to 60."
 type DaysApart = Int where 1 <= it <= 28, "Enter a number from 1 to 28."
 
+// Text in People that hasn't been picked would be left off the crew, so the form refuses it.
+type Unpicked = Text where it.is_blank(), "Pick this name from the list, or clear it."
+
 const usual_start_hour = 7
 
 pub view NewCrewDialog(station: Station, day: time.Date, on.close) {
@@ -34,7 +37,13 @@ view NewCrewForm(station_id: Text, day: time.Date, fleet: List<Vehicle>, on.clos
   var usual_vehicle = fleet.first_where(it => it.station_id == station_id)?.id else ""
   var is_repeated = false
 
-  fn save(crew: Crew, first: Posting, count: ShiftCount = 1, days_apart: DaysApart = 1) {
+  fn save(
+    _unpicked: Unpicked,
+    crew: Crew,
+    first: Posting,
+    count: ShiftCount = 1,
+    days_apart: DaysApart = 1,
+  ) {
     await Server.roster.add(crew, repeated(first, count, days_apart))
     on.close()
   }
@@ -94,7 +103,7 @@ view CrewPicker() {
       .map(person => combobox.Option { value: person.id, label: label_for(person) })
   )
 
-  <div class="crew-picker">
+  <fieldset class="crew-picker" name="unpicked">
     <label for="crew">"People"</label>
     <combobox.MultiSelect
       id="crew"
@@ -105,7 +114,8 @@ view CrewPicker() {
       on.search={@typed = value}
       on.change={@chosen = value}
     />
-  </div>
+    <input type="hidden" name="unpicked" value={@typed}/>
+  </fieldset>
 }
 
 fn label_for(person: Person) -> Text {
