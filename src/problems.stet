@@ -167,6 +167,9 @@ export mutation mark_fixed(
   seen: Seen<Int>,
   text: Remark,
 ) {
+  claim succeeds
+    == ((old db).problems.row(id) is some(was) and was.is_open() and seen.value == was.entries.size)
+
   problem = db.problem(id)
   if not problem.is_open() { fail calls.invalid("Someone has already marked this fixed.") }
   seen.check_unchanged(problem.entries.size)
@@ -181,6 +184,12 @@ export mutation reopen(
   seen: Seen<Int>,
   text: Remark,
 ) {
+  claim succeeds
+    == ((old db).problems.row(id) is some(was)
+      and not was.is_open()
+      and seen.value == was.entries.size
+      and not text.is_blank())
+
   if text.is_blank() { fail calls.invalid("Say what's still wrong.", field: "text") }
   problem = db.problem(id)
   if problem.is_open() { fail calls.invalid("This problem is already open.") }
