@@ -9,7 +9,7 @@ A fire station log. Crews post problems with a station or a vehicle, edit their 
 
 Sign in at http://127.0.0.1:8080. Add stations and vehicles, invite people, and put them on the roster. Nobody can join uninvited, and `SMTP=log` prints each invitation's link in place of mailing it. Officers rename firefighters on the People screen. Admins rename anyone, give out roles, and can demote or disable each other.
 
-To check a change, run `stet prove --thorough` and `stet test --thorough --scripts`. The tests need Node 22.15 or later, and one needs Chromium.
+To check a change, run `stet prove --thorough` and `stet test --thorough --scripts`. The tests need Node 22.15 or later, and some need Chromium.
 
 ## What's proved and what's tested
 
@@ -31,11 +31,12 @@ The numbers are those of the rules in NOTES.md. "Always" means for every change 
 | Only officers and admins change a vehicle's service, and its history is only added to, under their own account and at the server's time (15) | Always. A stand-in is another vehicle that's in service, and covers only one. A change takes effect at once, for that vehicle alone | That it saves the reason that was typed, and the words of each refusal |
 | A problem is headed, sorted and counted by its latest title and urgency (16) | Each problem in a briefing, and each in a log's list of open ones, has its latest title and urgency, and the most urgent come first. The Stations screen's safety counts go by the latest urgency. The roll call gives someone a safety count exactly when their briefing has an unread safety problem, open or fixed | That the right problems are in a log and in the Stations screen's counts, that a log is sent with that list as it is, and a log's fixed problems. The size of the roll call's count. What the history says that an edit changed |
 | An edit never fixes or reopens a problem, or changes any other, and one that's refused saves nothing (17) | All of that. The problem takes the new title and urgency, and stays in its section of every briefing. The server accepts an edit exactly when the problem is open, the edit changes something, and the page has the problem's latest entry. Rules 3, 6 and 11 are proved of edits too | That a visitor or a bad title is refused |
+| A colleague's entry stops the first save of an edit, a fix or a reopening (19) | The server accepts none of those unless it comes with the problem's current number of entries. With that, it accepts a fix exactly when the problem is open, and a reopening exactly when it's fixed and some words are given | That a form sends the number from when it opened, until it has been stopped and has shown what came. Tests draw outages, slow saves, restarts, ended sessions and swaps |
 
 Where the proofs stop:
-- **Nothing that the page draws is proved,** nor are the names of stations and vehicles, nor that a form stays open with what was typed. Tests open the page for several people at once and read it back, with over 100 problems in a section, lost replies, screens that are out of date, and restarts.
-- **It isn't proved that a colleague's change stops a form that's already open.** For an edit or a change of service, the server is proved to refuse a page that's behind. But an open page catches up by itself, and then has to stop the save on its own, which is only tested. REVIEWS.md has cases where it doesn't, so that an edit undoes a colleague's, or a problem is marked fixed after a new warning.
-- It's only tested that a briefing or a roll call is sent at all, and that a valid save is accepted, apart from an acknowledgment or an edit.
+- **Nothing that the page draws is proved,** nor are the names of stations and vehicles, nor that a form stays open with what was typed (20), nor that a crew is refused while a name is unpicked. Tests open the page for several people at once and read it back, with over 100 problems in a section, lost replies, screens that are out of date, and restarts.
+- **It isn't proved that a colleague's change stops a form that's already open.** For an edit, a fix, a reopening or a change of service, the server is proved to refuse a save that says it's behind. That the form says so is only tested.
+- It's only tested that a briefing or a roll call is sent at all, and that a valid save is accepted, apart from an acknowledgment, an edit, a fix or a reopening.
 - The proofs take Stet's store and sign-in on trust, including that a change is saved for the user who made it.
 - "Always" says nothing of data that another release saved. Those rules, apart from 13, are also checked on every save. That no station or vehicle takes another's name is checked on every save, and isn't proved.
 - An entry is proved to be under its writer's account, but readers see only that account's name. That nobody is given a colleague's is only tested. An officer can still give a name that only looks like another, as with a Cyrillic "о".
