@@ -201,10 +201,13 @@ test "going back from a briefing to an earlier visit to it leads to its top" wit
   set_time_limit(2m)
   play(() => {
     town = with_long_briefing()
+    for i in 0..4 { _ = town.report(town.engine, "Leak {i}") }
     tab = open_on_phone(town)
     scroll_to_end(tab)
     tab.click("Roster")
-    _ = town.report(town.engine, "Brakes failed", :safety)
+    _ = town.report(town.harbor, "Smell of gas", :safety)
+    has_shrunk = each(false, true)
+    if has_shrunk { town.take_out(town.engine, town.ladder) }
     tab.click("Briefing")
     tab.set_network(:offline)
     wait(6m)
