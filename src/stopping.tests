@@ -139,8 +139,11 @@ type Trouble = no_trouble | offline | slow_acknowledgment | server_restart
 type Event = note | edit_urgency | swap | pause | trouble(Trouble) | note_while_signed_out
 type Events = List<Event> where it.size <= 4
 
-// She may press as soon as she's connected, or her save may be slow enough for a note to pass it.
-type Press = patient | hasty | overtaken
+type Press =
+  | patient
+  | hasty        // She presses as soon as she's connected, before the page has caught up.
+  | unconnected  // She presses just before her connection comes back.
+  | overtaken    // Her save is slow enough for a note to pass it.
 
 data Story {
   form: Form,
@@ -226,7 +229,12 @@ fn check_story(story: Story) {
     }
   }
 
-  if story.press is :hasty { tab.set_network(:ok) } else { watch.reconnect() }
+  match story.press {
+    :patient | :overtaken => watch.reconnect()
+    :hasty => tab.set_network(:ok)
+    :unconnected => tab.set_network(:offline)
+  }
+
   var before = watch.problem()
   is_overtaken = story.press is :overtaken and before.entries.size == shown
   if is_overtaken { tab.set_network(:late_request(3s)) }
@@ -236,7 +244,8 @@ fn check_story(story: Story) {
     before = watch.problem()
   }
 
-  wait(10s)
+  wait(5s)
+  watch.reconnect()
   if before.entries.size > shown {
     expect watch.problem() == before and tab.has_text(css(".field-error, .form-error"), "changed")
     expect tab.count(css(".latest-entry")) >= before.entries.size - shown
@@ -267,7 +276,7 @@ test "each form is stopped once, whatever trouble it was opened in" with test_ta
     has_earlier_note: false,
     opening: each(Trouble.offline, :slow_acknowledgment, :server_restart),
     events: [:edit_urgency, :note],
-    press: each(Press.patient, :hasty),
+    press: each(Press.patient, :hasty, :unconnected),
   }))
 }
 

@@ -110,7 +110,7 @@ helper following(opened: Problem) {
   live answer = Server.problems.one(opened.id)
   live latest = calls.keep_previous(@answer)
   pub live problem = @latest.value else opened
-  pub live is_loading = @answer is none and @answer.failure is none
+  pub live has_loaded = @answer is not none
 }
 
 view EditDialog(opened: Problem, on.close) {
@@ -127,8 +127,8 @@ view EditDialog(opened: Problem, on.close) {
       edits={edit @draft}
       key={opened.id}
       on.submit={
-        // Stet won't send a draft while a query is loading, as one may be behind a slow save.
-        await until not @followed.is_loading
+        // Stet won't send a draft before its query is answered, so wait as long as a save would.
+        await race(() => await until @followed.has_loaded, () => await sleep(30s))
         await Server.problems.edit_heading(opened.id, @stop.seen, form) catch error {
           @stop.note_refusal(error)
           fail error
