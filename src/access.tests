@@ -3,11 +3,10 @@ import server/access_test { Customer }
 import server/scenarios { anonymous }
 import server/two_worlds
 import ../share/vocabulary { Name, VehicleKind }
-import ./account { joined, signed_in }
-import ./acknowledgments { read_and_acknowledge, reading_of }
-import ./helpers { Department, posting }
+import ./acknowledgments
+import ./helpers { Department, invited, posting, read_and_acknowledge, reading_of, signed_in }
 import ./main { play }
-import ./people { invited }
+import ./people
 import ./problems { Report }
 import ./roster
 import ./stations
@@ -92,7 +91,8 @@ const only_for_admins = """
 // This is called for each of two users, on one server. If the test can't make an export work, it
 // prints a line to add here, and a release waits for that.
 fn set_up_users(name: Str) -> Customer {
-  ((user, user_id), signed_out, admin) = (invited(name), joined("old-{name}"), signed_in("admin"))
+  ((user, user_id), signed_out, admin) =
+    (invited(name), invited("old-{name}").0, signed_in("admin"))
   expect signed_out.post("/_calls/sign_out", "").status() == 204
   ((clerk, _), (leaver, leaver_id)) =
     (invited("clerk-{name}", :officer), invited("left-{name}", :officer))

@@ -4,8 +4,7 @@ import tasks
 import test_tabs { css }
 import server/scenarios { TestClient, kill, start, wait }
 import ../share/vocabulary { Heading, Remark, Section, Subject, Title }
-import ./briefings { Briefing }
-import ./helpers { Department, posting, refusal }
+import ./helpers { Department, briefing_of, posting, read_and_acknowledge, reading_of, refusal }
 import ./main { play }
 import ./problems
 import ./roster
@@ -13,22 +12,6 @@ import ./roll_call
 import ./service
 
 with scenarios
-
-fn briefing_of(person: TestClient) -> Briefing {
-  person.send(Server.briefings.current()) else panic("they have a shift")
-}
-
-// Returns what would be on their screen if they opened their briefing now.
-pub fn reading_of(person: TestClient) -> Reading {
-  Briefing { shift, items, .. } = briefing_of(person)
-  receipts =
-    items.map(item => Receipt { problem_id: item.problem.id, entries: item.problem.entries.size })
-  Reading { shift_id: shift.id, posting: shift.posting, ridden_id: shift.ride.vehicle_id, receipts }
-}
-
-pub fn read_and_acknowledge(person: TestClient) {
-  person.send(Server.acknowledgments.acknowledge(reading_of(person)))
-}
 
 fn unread(person: TestClient) -> List<Text> {
   briefing_of(person).items

@@ -1,10 +1,8 @@
 import calls { Seen }
 import test_tabs { BrowserTab, css }
 import server/scenarios { TestClient, anonymous, kill, start, wait }
-import ./acknowledgments { read_and_acknowledge }
-import ./helpers { Department, posting, refusal }
+import ./helpers { Department, briefing_of, invited, posting, read_and_acknowledge, refusal }
 import ./main { play }
-import ./people { invited }
 import ./problems { Report }
 
 with scenarios
@@ -136,8 +134,7 @@ test "a briefing leaves out a move that its reader was there for, and people who
 // ## A fix reaches those who knew of the problem
 
 fn fixed_meanwhile(person: TestClient) -> List<Text> {
-  briefing = person.send(Server.briefings.current()) else panic("they have a shift")
-  briefing.items.filter(item => item.section is :fixed).map(item => item.problem.title)
+  briefing_of(person).items.filter(item => item.section is :fixed).map(item => item.problem.title)
 }
 
 test "an overnight fix reaches someone who acknowledged the problem, and not one who only looked"

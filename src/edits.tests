@@ -4,8 +4,8 @@ import tasks
 import test_tabs { BrowserTab, css }
 import server/scenarios { anonymous, kill, start, wait }
 import ../share/vocabulary { Heading, Title, Urgency }
-import ./acknowledgments { read_and_acknowledge, reading_of }
-import ./helpers { Department, glance, posting, refusal }
+import ./acknowledgments
+import ./helpers { Department, glance, posting, read_and_acknowledge, reading_of, refusal }
 import ./main { play }
 import ./problems { Problem }
 import ./roll_call

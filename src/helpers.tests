@@ -1,16 +1,103 @@
-// A small department, which most scenes start from.
+// The helpers that several files of tests share. One that only a single file needs stays there.
+//
+// `Server.FILE.NAME(…)` makes the call that the page would. A client's `send` sends it and returns
+// the result, or fails as it would on the page. `post_call` returns the whole reply.
 import calls { ExportCall, Seen }
-import test_tabs { css }
+import test_tabs { BrowserTab, css }
 import time
-import server/scenarios { TestClient }
+import server/scenarios {
+  Checkpoint, TestClient, anonymous, as_user, becomes_true, checkpoint, last_as_reply, wait,
+}
 import ../share/postings { Posting }
-import ../share/vocabulary { Reason, Subject, Title, Urgency }
-import ./people { invited }
+import ../share/vocabulary { Reason, Receipt, Subject, Title, Urgency }
+import ./account
+import ./acknowledgments { Reading }
+import ./briefings { Briefing }
+import ./people
 import ./problems
+import ./reset
+import ./roles { Role }
 import ./roster
 import ./service
 import ./stations
 import ./vehicles
+
+// ## Reading an answer
+
+// Returns what the person is told when this call is refused.
+pub fn refusal<T: Owned>(person: TestClient, call: ExportCall<T>) -> Text {
+  _ = person.send(call) catch error { return error.message }
+  "It wasn't refused."
+}
+
+// Opens a screen for just long enough to read it, so that it doesn't refresh all week.
+pub fn glance(person: TestClient, address: Str, selector: Str) -> List<Text> {
+  tab = person.open_tab(address)
+  texts = tab.texts(css(selector))
+  tab.close()
+  texts
+}
+
+// ## Time
+
+// Returns the moment this long after a scene begins, which is at 09:00 UTC on Monday, March 1.
+pub fn scene_time(offset: Duration) -> Moment {
+  (time.parse("2027-03-01T09:00:00Z") else panic("that's a valid time")) + offset
+}
+
+// For a test that has no scene, and builds its rows by hand.
+pub fn hour(number: Int) -> Moment { Moment.epoch() + 1h * number }
+
+// ## Accounts
+
+// The settings in `play` add an admin, who is `signed_in("admin")`.
+pub fn signed_in(name: Str) -> TestClient {
+  signing_in = Server.account.sign_in("{name}@example.com", "a-password")
+  as_user(name).with_login(anonymous().post_call(signing_in))
+}
+
+// Returns someone whom the admin has invited, and their account's id.
+pub fn invited(name: Str, role: Role = :firefighter) -> (TestClient, Text) {
+  (admin, since) = (signed_in("admin"), checkpoint())
+  admin.send(Server.people.invite(name, "{name}@example.com", role))
+  anonymous().send(Server.reset.set_password(mailed_code(name, since), "a-password"))
+  (signed_in(name), id_of(admin, name))
+}
+
+pub fn id_of(staff: TestClient, name: Str) -> Text {
+  everyone = staff.send(Server.people.list())
+  copy (everyone.first_where(it => it.email == "{name}@example.com") else panic("not listed")).id
+}
+
+// Returns the code in the newest mail to them, which starts with that or with a link that ends in
+// it.
+pub fn mailed_code(name: Str, since: Checkpoint) -> Text {
+  to_them: Text = "MAIL {name.lower_ascii()}@example.com"
+  expect becomes_true(20s, () => not since.outgoing_calls(to_them).is_empty())
+  line = copy last_as_reply(since.outgoing_calls(to_them)).body.lines()[0]
+  Text(line.cut('#').1 else line)
+}
+
+pub fn sign_in_by_form(tab: BrowserTab, name: Str, password: Str) {
+  tab.type("Email", "{name}@example.com")
+  tab.type("Password", password)
+  tab.click("Sign in")
+}
+
+// Ends the session that this person has in `tab`, and signs them in there again afterward.
+pub fn while_signed_out(tab: BrowserTab, name: Str, meanwhile: fn()) {
+  admin = signed_in("admin")
+  for is_disabled in [true, false] {
+    admin.send(Server.people.set_disabled(id_of(admin, name), is_disabled))
+  }
+
+  wait(1m)
+  meanwhile()
+  sign_in_by_form(tab, name, "a-password")
+  wait(5s)
+}
+
+// ## The department, which most scenes start from
 
 // Olga is an officer, and Ann and Bo are firefighters. The rest are ids. Engine 1 is based at
 // Harbor, and Ladder 2 at Hilltop.
@@ -38,6 +125,21 @@ pub fn Department.new() -> Department {
   Department { olga, ann, bo, ann_id, bo_id, harbor, hilltop, engine, ladder }
 }
 
+// ## Shifts
+
+pub fn posting(station_id: Str, vehicle_id: Text?, starts: Duration, ends: Duration) -> Posting {
+  Posting { station_id, vehicle_id, starts: scene_time(starts), ends: scene_time(ends) }
+}
+
+// Has Olga record a shift, and returns it as the roster shows it.
+pub fn Department.assign(self, person_id: Str, wanted: Posting) -> roster.Shift {
+  @olga.send(Server.roster.add([person_id], [wanted]))
+  shifts = @olga.send(Server.roster.between(wanted.starts, wanted.ends))
+  copy (shifts.max_by(shift => shift.id) else panic("it has just been added"))
+}
+
+// ## Vehicles
+
 pub fn Department.move(self, vehicle_id: Str, station_id: Str) {
   seen = Seen.of(@olga.send(Server.vehicles.one(vehicle_id)))
   @olga.send(Server.vehicles.move(seen, station_id))
@@ -64,6 +166,8 @@ pub fn Department.put_back(self, id: Str) {
   @olga.send(Server.service.put_back(id, @service_seen(id)))
 }
 
+// ## Problems
+
 // Has Bo report a problem with the station or the vehicle that has this id.
 pub fn Department.report(
   self,
@@ -81,32 +185,20 @@ pub fn Department.fix(self, problem_id: Str, revision: Int = 1) {
   @bo.send(Server.problems.mark_fixed(problem_id, Seen.of(revision), ""))
 }
 
-// Returns what the person is told when this call is refused.
-pub fn refusal<T: Owned>(person: TestClient, call: ExportCall<T>) -> Text {
-  _ = person.send(call) catch error { return error.message }
-  "It wasn't refused."
+// ## Briefings
+
+pub fn briefing_of(person: TestClient) -> Briefing {
+  person.send(Server.briefings.current()) else panic("they have a shift")
 }
 
-// Opens a screen for just long enough to read it, so that it doesn't refresh all week.
-pub fn glance(person: TestClient, address: Str, selector: Str) -> List<Text> {
-  tab = person.open_tab(address)
-  texts = tab.texts(css(selector))
-  tab.close()
-  texts
+// Returns what would be on their screen if they opened their briefing now.
+pub fn reading_of(person: TestClient) -> Reading {
+  Briefing { shift, items, .. } = briefing_of(person)
+  receipts =
+    items.map(item => Receipt { problem_id: item.problem.id, entries: item.problem.entries.size })
+  Reading { shift_id: shift.id, posting: shift.posting, ridden_id: shift.ride.vehicle_id, receipts }
 }
 
-// Returns the moment this long after a scene begins, which is at 09:00 UTC on Monday, March 1.
-pub fn scene_time(offset: Duration) -> Moment {
-  (time.parse("2027-03-01T09:00:00Z") else panic("that's a valid time")) + offset
-}
-
-pub fn posting(station_id: Str, vehicle_id: Text?, starts: Duration, ends: Duration) -> Posting {
-  Posting { station_id, vehicle_id, starts: scene_time(starts), ends: scene_time(ends) }
-}
-
-// Has Olga record a shift, and returns it as the roster shows it.
-pub fn Department.assign(self, person_id: Str, wanted: Posting) -> roster.Shift {
-  @olga.send(Server.roster.add([person_id], [wanted]))
-  shifts = @olga.send(Server.roster.between(wanted.starts, wanted.ends))
-  copy (shifts.max_by(shift => shift.id) else panic("it has just been added"))
+pub fn read_and_acknowledge(person: TestClient) {
+  person.send(Server.acknowledgments.acknowledge(reading_of(person)))
 }

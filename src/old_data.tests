@@ -2,8 +2,9 @@
 import server/members
 import server/saved_state
 import server/scenarios { TestClient, start }
+import ./helpers { id_of }
 import ./main { play_on }
-import ./people { id_of }
+import ./people
 import ./roles { Role }
 import ./state { database, UserName }
 

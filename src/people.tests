@@ -1,39 +1,13 @@
 import tasks
-import test_tabs { BrowserTab, css, open_tab }
-import server/scenarios { TestClient, anonymous, checkpoint, wait }
-import ./account { mailed_code, sign_in_by_form, signed_in }
-import ./helpers { Department, refusal }
+import test_tabs { css }
+import server/scenarios { anonymous, checkpoint, wait }
+import ./account
+import ./helpers { Department, id_of, invited, mailed_code, refusal, signed_in }
 import ./main { play }
 import ./old_data { invited_namesake, play_with_old_data }
 import ./people
 import ./reset
 import ./roles { Role }
-
-// Returns someone whom the admin has invited, and their account's id.
-pub fn invited(name: Str, role: Role = :firefighter) -> (TestClient, Text) {
-  (admin, since) = (signed_in("admin"), checkpoint())
-  admin.send(Server.people.invite(name, "{name}@example.com", role))
-  anonymous().send(Server.reset.set_password(mailed_code(name, since), "a-password"))
-  (signed_in(name), id_of(admin, name))
-}
-
-pub fn id_of(staff: TestClient, name: Str) -> Text {
-  everyone = staff.send(Server.people.list())
-  copy (everyone.first_where(it => it.email == "{name}@example.com") else panic("not listed")).id
-}
-
-// Ends the session that this person has in `tab`, and signs them in there again afterward.
-pub fn while_signed_out(tab: BrowserTab, name: Str, meanwhile: fn()) {
-  admin = signed_in("admin")
-  for is_disabled in [true, false] {
-    admin.send(Server.people.set_disabled(id_of(admin, name), is_disabled))
-  }
-
-  wait(1m)
-  meanwhile()
-  sign_in_by_form(tab, name, "a-password")
-  wait(5s)
-}
 
 test "an admin invites someone as an officer, demotes them, and disables them"
     with scenarios, test_tabs {
@@ -83,7 +57,7 @@ test "an admin can disable another, even the first, but not themselves" with sce
 // ## Names
 
 // Returns the call that the People screen would make.
-pub fn renaming(id: Str, name: UserName) -> calls.ExportCall<UserName> {
+fn renaming(id: Str, name: UserName) -> calls.ExportCall<UserName> {
   person = signed_in("admin").send(Server.people.list()).filter(it => it.id == id)[0]
   Server.people.rename(id, Edit.of(person.name, name))
 }

@@ -1,8 +1,7 @@
 // Opening a briefing again. These need Chromium, to scroll.
 import test_tabs { BrowserTab, css }
 import server/scenarios { wait }
-import ./acknowledgments { reading_of }
-import ./helpers { Department, glance, posting }
+import ./helpers { Department, glance, posting, reading_of }
 import ./main { play }
 
 with scenarios

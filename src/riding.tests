@@ -1,7 +1,6 @@
 import server/store
+import ./helpers { hour }
 import ./records { ServiceLog }
-
-fn hour(number: Int) -> Moment { Moment.epoch() + 1h * number }
 
 // ## Against a plain model
 // The model has no history. It goes through the hours, and notes what the engine's crew is on.

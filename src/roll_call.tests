@@ -1,8 +1,6 @@
 import test_tabs { css }
 import server/scenarios { wait }
-import ./account { signed_in }
-import ./acknowledgments { read_and_acknowledge }
-import ./helpers { Department, posting, refusal, scene_time }
+import ./helpers { Department, posting, read_and_acknowledge, refusal, scene_time, signed_in }
 import ./main { play }
 import ./records { Shift, Station }
 import ./state { UserName }

@@ -3,8 +3,7 @@ import test_tabs { BrowserTab, css, open_blank_tab, role }
 import time
 import server/scenarios { kill, move_clock, start, wait }
 import ../share/vocabulary { Name }
-import ./account { sign_in_by_form }
-import ./helpers { Department, posting, refusal, scene_time }
+import ./helpers { Department, posting, refusal, scene_time, sign_in_by_form }
 import ./main { play }
 import ./old_data { invited_namesake, play_with_old_data }
 import ./people

@@ -1,10 +1,8 @@
 import tasks
 import test_tabs { css }
 import server/scenarios { kill, move_clock, start, wait }
-import ./account { signed_in }
-import ./helpers { Department, refusal }
+import ./helpers { Department, invited, refusal, signed_in, while_signed_out }
 import ./main { play }
-import ./people { invited, while_signed_out }
 
 with scenarios
 

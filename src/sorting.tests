@@ -1,9 +1,8 @@
 import sim
 import server/saved_state
 import ../share/vocabulary { EntryKind, Heading, Receipt }
+import ./helpers { hour }
 import ./records { Entry, Outage, ServiceChange, ServiceLog }
-
-fn hour(number: Int) -> Moment { Moment.epoch() + 1h * number }
 
 // Returns a problem that was reported at the first hour, and then fixed and reopened in turn.
 fn toggled_at(hours: [Int]) -> Problem {

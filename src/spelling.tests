@@ -3,10 +3,10 @@ import test_tabs { css }
 import server/scenarios
 import ../share/vocabulary { Name }
 import ./account
-import ./helpers { Department, refusal }
+import ./helpers { Department, invited, refusal }
 import ./main { play }
 import ./old_data { invited_namesake, play_with_old_data }
-import ./people { invited }
+import ./people
 import ./stations
 import ./vehicles { Details }
 

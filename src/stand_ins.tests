@@ -1,12 +1,13 @@
 // A week in which Engine 1 goes to the shop, as its crews and their officer see it.
 import calls { Seen }
-import test_tabs { BrowserTab, css }
+import test_tabs { css }
 import server/scenarios { TestClient, kill, start, wait }
 import ../share/postings { Posting }
-import ./acknowledgments { read_and_acknowledge, reading_of }
-import ./helpers { Department, glance, refusal, scene_time }
+import ./acknowledgments
+import ./helpers {
+  Department, glance, invited, read_and_acknowledge, reading_of, refusal, scene_time,
+}
 import ./main { play }
-import ./people { invited }
 import ./problems { Problem, Report }
 import ./roll_call
 import ./service

@@ -1,7 +1,7 @@
 import test_tabs { css }
 import server/scenarios
+import ./helpers { invited }
 import ./main { play }
-import ./people { invited }
 
 with scenarios
 

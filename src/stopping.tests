@@ -3,9 +3,8 @@ import calls { Seen }
 import test_tabs { BrowserTab, css }
 import server/scenarios { kill, start, wait }
 import ../share/vocabulary { Heading, Urgency }
-import ./helpers { Department, posting }
+import ./helpers { Department, posting, while_signed_out }
 import ./main { play }
-import ./people { while_signed_out }
 import ./problems { Problem }
 
 with scenarios
