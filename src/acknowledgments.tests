@@ -4,7 +4,9 @@ import tasks
 import test_tabs { css }
 import server/scenarios { TestClient, kill, start, wait }
 import ../share/vocabulary { Heading, Remark, Section, Subject, Title }
-import ./helpers { Department, briefing_of, posting, read_and_acknowledge, reading_of, refusal }
+import ./helpers {
+  Department, briefing_of, posting, read_and_acknowledge, reading_of, refusal, with_ann_on_duty,
+}
 import ./main { play }
 import ./problems
 import ./roster
@@ -20,16 +22,9 @@ fn unread(person: TestClient) -> List<Text> {
     .sorted()
 }
 
-// Ann is on Engine 1 at Harbor for the next hour.
-fn with_ann_on_duty() -> Department {
-  town = Department()
-  _ = town.assign(town.ann_id, posting(town.harbor, town.engine, 0h, 1h))
-  town
-}
-
 test "a report, an update or a fix that wasn't on the screen stays unread, even after a restart" {
   play(() => {
-    town = with_ann_on_duty()
+    town = with_ann_on_duty(until: 1h)
     _ = town.report(town.harbor, "Door")
     (pump, radio) = (town.report(town.engine, "Pump"), town.report(town.engine, "Radio"))
     on_screen = reading_of(town.ann)
@@ -51,7 +46,7 @@ test "a report, an update or a fix that wasn't on the screen stays unread, even 
 
 test "someone's own update, fix or reopening doesn't hide a colleague's note" with test_tabs {
   play(() => {
-    town = with_ann_on_duty()
+    town = with_ann_on_duty(until: 1h)
     pump = town.report(town.engine, "Pump")
     read_and_acknowledge(town.ann)
     town.bo.send(Server.problems.add_update(pump, "Worse now"))
@@ -70,7 +65,7 @@ test "someone's own update, fix or reopening doesn't hide a colleague's note" wi
 
 test "an update that races with an acknowledgment stays unread, whichever is saved first" {
   play(() => {
-    town = with_ann_on_duty()
+    town = with_ann_on_duty(until: 1h)
     pump = town.report(town.engine, "Pump")
     racers = [
       (town.ann, Server.acknowledgments.acknowledge(reading_of(town.ann))),
@@ -86,7 +81,7 @@ test "an update that races with an acknowledgment stays unread, whichever is sav
 
 test "nobody acknowledges for someone else, in advance, or once the shift is over" {
   play(() => {
-    town = with_ann_on_duty()
+    town = with_ann_on_duty(until: 1h)
     (pump, ramp) = (town.report(town.engine, "Pump"), town.report(town.hilltop, "Ramp"))
     reading = reading_of(town.ann)
     for other in [town.bo, town.olga] {
@@ -114,7 +109,7 @@ test "nobody acknowledges for someone else, in advance, or once the shift is ove
 
 test "an acknowledgment outlasts a change to a shift's end, but to nothing else" {
   play(() => {
-    town = with_ann_on_duty()
+    town = with_ann_on_duty(until: 1h)
     reading = reading_of(town.ann)
     read_and_acknowledge(town.ann)
     for (changed, still_counts) in [
@@ -134,7 +129,7 @@ test "an acknowledgment outlasts a change to a shift's end, but to nothing else"
 
 test "an acknowledgment counts again if its shift is changed back, without what came meanwhile" {
   play(() => {
-    town = with_ann_on_duty()
+    town = with_ann_on_duty(until: 1h)
     Reading { shift_id, posting: usual, .. } = reading_of(town.ann)
     read_and_acknowledge(town.ann)
     elsewhere = posting(town.hilltop, none, 0h, 1h)
@@ -147,7 +142,7 @@ test "an acknowledgment counts again if its shift is changed back, without what 
 
 test "an acknowledgment that races with a swap never counts for the stand-in" {
   play(() => {
-    town = with_ann_on_duty()
+    town = with_ann_on_duty(until: 1h)
     racers = [
       (town.ann, Server.acknowledgments.acknowledge(reading_of(town.ann))),
       (town.olga, Server.service.take_out(town.engine, Seen.of(0), "Pump", town.ladder)),
@@ -163,7 +158,7 @@ test "an acknowledgment that races with a swap never counts for the stand-in" {
 
 test "each shift needs its own acknowledgment, and what was missed last time is still unread" {
   play(() => {
-    town = with_ann_on_duty()
+    town = with_ann_on_duty(until: 1h)
     _ = town.report(town.engine, "Pump")
     read_and_acknowledge(town.ann)
     _ = town.report(town.engine, "Radio")
@@ -178,7 +173,7 @@ test "each shift needs its own acknowledgment, and what was missed last time is 
 // Every other save waits for an acknowledgment, and its sender chooses how many receipts it has.
 test "a receipt costs no more to check when its problem has a long history" {
   play(() => {
-    town = with_ann_on_duty()
+    town = with_ann_on_duty(until: 1h)
     (door, pump) = (town.report(town.harbor, "Door"), town.report(town.engine, "Pump"))
     for _ in 0..50 {
       town.bo.send(Server.problems.add_update(pump, longest_remark))
@@ -200,7 +195,7 @@ test "a receipt costs no more to check when its problem has a long history" {
 test "a note that's posted while someone reads is shown, but isn't acknowledged with the rest"
     with test_tabs {
   play(() => {
-    town = with_ann_on_duty()
+    town = with_ann_on_duty(until: 1h)
     _ = town.report(town.harbor, "Door")
     pump = town.report(town.engine, "Pump")
     tab = town.ann.open_tab("/")
@@ -226,7 +221,7 @@ test "a note that's posted while someone reads is shown, but isn't acknowledged 
 
 test "an acknowledgment that's slow, or sent again, doesn't take in a later note" with test_tabs {
   play(() => {
-    town = with_ann_on_duty()
+    town = with_ann_on_duty(until: 1h)
     _ = town.report(town.harbor, "Door")
     tab = town.ann.open_tab("/")
     tab.set_network(each(:late_request(5s), :lost_request(1), :lost_reply(1)))
@@ -239,7 +234,7 @@ test "an acknowledgment that's slow, or sent again, doesn't take in a later note
 
 test "someone who is put on another vehicle while they read has to start again" with test_tabs {
   play(() => {
-    town = with_ann_on_duty()
+    town = with_ann_on_duty(until: 1h)
     _ = town.report(town.ladder, "Outrigger")
     (tab, reading) = (town.ann.open_tab("/"), reading_of(town.ann))
     swap = Edit.of(reading.posting, posting(town.harbor, town.ladder, 0h, 1h))
@@ -254,7 +249,7 @@ test "someone who is put on another vehicle while they read has to start again" 
 
 test "there's no button on a preview, or on someone else's briefing" with test_tabs {
   play(() => {
-    town = with_ann_on_duty()
+    town = with_ann_on_duty(until: 1h)
     _ = town.assign(town.ann_id, posting(town.harbor, none, 48h, 60h))
     tab = town.ann.open_tab("/")
     tab.click("Wed, Mar 3")
@@ -272,7 +267,7 @@ test "there's no button on a preview, or on someone else's briefing" with test_t
 
 // Gives Ann a shift with this many problems in each section, such as "standing 0", newest first.
 fn with_full_sections(count: Size) -> Department {
-  town = with_ann_on_duty()
+  town = with_ann_on_duty(until: 1h)
   _ = report_several(town, :standing, count)
   to_fix = report_several(town, :fixed, count)
   wait(2h)
@@ -317,7 +312,7 @@ test "every entry that's signed for is on the screen in full, however many there
     with test_tabs {
   set_time_limit(2m)
   play(() => {
-    town = with_ann_on_duty()
+    town = with_ann_on_duty(until: 1h)
     pump = town.report(town.engine, "Pump")
     notes: List<Remark> =
       List.filled_by(101, i => if i == 50 { longest_remark } else { "Note {i}" })
@@ -463,7 +458,7 @@ test "Ann's screen and her officer's agree with a plain list of notes" (actions:
     with test_tabs {
   set_time_limit(5m)
   play(() => {
-    town = with_ann_on_duty()
+    town = with_ann_on_duty(until: 1h)
     (tab, office) = (town.ann.open_tab("/"), town.olga.open_tab("/roll-call"))
     var notes = List<Note>(), has_signed = false, is_engine_away = false
     for action in actions {

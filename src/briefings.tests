@@ -1,7 +1,9 @@
 import calls { Seen }
 import test_tabs { BrowserTab, css }
 import server/scenarios { TestClient, anonymous, kill, start, wait }
-import ./helpers { Department, briefing_of, invited, posting, read_and_acknowledge, refusal }
+import ./helpers {
+  Department, briefing_of, invited, posting, read_and_acknowledge, refusal, with_ann_on_duty,
+}
 import ./main { play }
 import ./problems { Report }
 
@@ -14,8 +16,7 @@ fn sections(tab: BrowserTab) -> List<Text> {
 
 test "a briefing sorts what happened while its reader was away" with test_tabs {
   play(() => {
-    town = Department()
-    _ = town.assign(town.ann_id, posting(town.harbor, town.engine, 0h, 1h))
+    town = with_ann_on_duty(until: 1h)
     _ = town.report(town.harbor, "Door sticks")
     radio = town.report(town.engine, "Radio hums")
     town.fix(town.report(town.engine, "Fixed before she left"))

@@ -5,7 +5,9 @@ import test_tabs { BrowserTab, css }
 import server/scenarios { anonymous, kill, start, wait }
 import ../share/vocabulary { Heading, Title, Urgency }
 import ./acknowledgments
-import ./helpers { Department, glance, posting, read_and_acknowledge, reading_of, refusal }
+import ./helpers {
+  Department, glance, posting, read_and_acknowledge, reading_of, refusal, with_ann_on_duty,
+}
 import ./main { play }
 import ./problems { Problem }
 import ./roll_call
@@ -17,15 +19,12 @@ data Monday { town: Department, brakes: Text, pump: Text, door: Text }
 
 // Ann is on duty until Tuesday at Harbor, on Engine 1, for the first time.
 fn Monday.new() -> Monday {
-  town = Department()
-  _ = town.assign(town.ann_id, posting(town.harbor, town.engine, 0h, 24h))
+  town = with_ann_on_duty()
   brakes = town.report(town.engine, "Brakes squeal", :minor)
   pump = town.report(town.engine, "Pump slow")
   door = town.report(town.harbor, "Bay 1 door sticks")
   Monday { town, brakes, pump, door }
 }
-
-fn Monday.problem(self, id: Str) -> Problem { @town.olga.send(Server.problems.one(id)) }
 
 // `revision` is how many entries its sender was shown.
 fn editing(id: Str, title: Title, urgency: Urgency, revision: Int = 1) -> ExportCall<()> {
@@ -57,13 +56,12 @@ test "a second edit lowers the urgency, and every screen goes by that one" with 
 
 test "an edit that changes nothing, or is a visitor's, is refused and saves nothing" {
   play(() => {
-    monday = Monday()
-    Monday { town, pump, .. } = monday
-    before = monday.problem(pump)
+    Monday { town, pump, .. } = Monday()
+    before = town.problem(pump)
     expect refusal(town.ann, editing(pump, "Pump slow", :important)) == "That would change nothing."
     expect anonymous().send(editing(pump, "Pump dead", :safety)) fails e and e.kind is :signed_out
     expect refusal(town.ann, editing("unreported", "Leak", :minor)) == "There's no such problem."
-    expect monday.problem(pump) == before
+    expect town.problem(pump) == before
 
     // It's compared with the latest heading, and not with the report's.
     town.ann.send(editing(pump, "Pump dead", :safety))
@@ -75,32 +73,27 @@ test "an edit that changes nothing, or is a visitor's, is refused and saves noth
 
 test "the server refuses a title that the form wouldn't send" {
   play(() => {
-    monday = Monday()
+    Monday { town, pump, .. } = Monday()
     titles: List<Text> = ["   ", "{longest_title}é", longest_title]
     for title in titles {
-      body = `{"id":"`
-        + monday.pump
-        + `","seen":1,"heading":{"urgency":"minor","title":"`
-        + title
-        + `"}}`
-      reply = monday.town.ann.post("/_calls/problems/edit_heading", body)
+      body = `{"id":"` + pump + `","seen":1,"heading":{"urgency":"minor","title":"` + title + `"}}`
+      reply = town.ann.post("/_calls/problems/edit_heading", body)
       is_valid = title == longest_title
       expect reply.status() == if is_valid { 200 } else { 400 }
-      expect monday.problem(monday.pump).title == if is_valid { title } else { "Pump slow" }
+      expect town.problem(pump).title == if is_valid { title } else { "Pump slow" }
     }
   })
 }
 
 test "a screen from before an edit can't edit the problem or fix it, even if it was changed back" {
   play(() => {
-    monday = Monday()
-    Monday { town, pump, .. } = monday
+    Monday { town, pump, .. } = Monday()
     town.bo.send(editing(pump, "Pump slow", :safety))
     if each(false, true) {
       town.bo.send(editing(pump, "Pump slow", :important, revision: 2))
     }
 
-    before = monday.problem(pump)
+    before = town.problem(pump)
     for late in [
       editing(pump, "Pump primer slow", :important),
       Server.problems.mark_fixed(pump, Seen.of(1), ""),
@@ -108,14 +101,13 @@ test "a screen from before an edit can't edit the problem or fix it, even if it 
       expect refusal(town.ann, late).contains("changed since you saw it")
     }
 
-    expect monday.problem(pump) == before
+    expect town.problem(pump) == before
   })
 }
 
 test "of an edit, another edit and a fix that race, just one is saved" {
   play(() => {
-    monday = Monday()
-    Monday { town, pump, .. } = monday
+    Monday { town, pump, .. } = Monday()
     racers = [
       (town.ann, editing(pump, "Pump primer slow", :important)),
       (town.bo, editing(pump, "Pump slow", :safety)),
@@ -125,7 +117,7 @@ test "of an edit, another edit and a fix that race, just one is saved" {
       _ = tasks.map_index(3, i => racers[i].0.post_call(racers[i].1))
     })
 
-    Problem { title, urgency, is_open, entries, .. } = monday.problem(pump)
+    Problem { title, urgency, is_open, entries, .. } = town.problem(pump)
     expect entries.size == 2
     expect (title, urgency, is_open) == match entries[1].author {
       "ann" => ("Pump primer slow", :important, true)
@@ -221,17 +213,16 @@ test "an edit that arrives while someone reads is just in, and isn't acknowledge
 test "an edit that arrives while someone is marking a problem fixed is shown, and stops them once"
     with test_tabs {
   play(() => {
-    monday = Monday()
-    Monday { town, pump, .. } = monday
+    Monday { town, pump, .. } = Monday()
     tab = town.ann.open_tab("/vehicles/{town.engine}")
     tab.click("Mark fixed: Pump slow")
     town.bo.send(editing(pump, "Pump slow", :safety))
     wait(5s)
     tab.click("Mark fixed")
     expect tab.is_visible("bo: Urgency changed from Important to Safety.")
-    expect monday.problem(pump).is_open
+    expect town.problem(pump).is_open
     tab.click("Mark fixed")
-    expect not monday.problem(pump).is_open
+    expect not town.problem(pump).is_open
   })
 }
 
@@ -305,8 +296,8 @@ test "a title is corrected from a briefing, and its editor isn't then stopped fr
 
 test "the form refuses a blank title, one that's too long, and no change" with test_tabs {
   play(() => {
-    monday = Monday()
-    tab = monday.town.ann.open_tab("/")
+    Monday { town, pump, .. } = Monday()
+    tab = town.ann.open_tab("/")
     tab.click("Edit: Pump slow")
     for (title, reason) in [
       ("   ", "Say what's wrong, in up to 120 characters."),
@@ -315,12 +306,12 @@ test "the form refuses a blank title, one that's too long, and no change" with t
     ] {
       tab.type(title_field, title)
       tab.click("Save")
-      expect tab.is_visible(reason) and monday.problem(monday.pump).entries.size == 1
+      expect tab.is_visible(reason) and town.problem(pump).entries.size == 1
     }
 
     tab.type(title_field, longest_title)
     tab.click("Save")
-    expect monday.problem(monday.pump).title == longest_title
+    expect town.problem(pump).title == longest_title
   })
 }
 
@@ -328,8 +319,7 @@ type Timing = before_she_types | after_she_types | while_hers_is_sent
 
 test "a colleague's edit stops a save once, and saving again doesn't undo it" with test_tabs {
   play(() => {
-    monday = Monday()
-    Monday { town, pump, .. } = monday
+    Monday { town, pump, .. } = Monday()
     timing = each(Timing.before_she_types, :after_she_types, :while_hers_is_sent)
     (ann, bo) = (
       town.ann.open_tab(each("/", "/vehicles/{town.engine}")),
@@ -351,19 +341,18 @@ test "a colleague's edit stops a save once, and saving again doesn't undo it" wi
     expect ann.has_text(css("dialog"), "changed")
     expect ann.is_visible("bo: Urgency changed from Important to Safety.")
     expect form_holds(ann, "Pump primer slow", :safety)
-    expect monday.problem(pump).title == "Pump slow" and monday.problem(pump).urgency is :safety
+    expect town.problem(pump).title == "Pump slow" and town.problem(pump).urgency is :safety
 
     ann.click("Save")
-    expect monday.problem(pump).title == "Pump primer slow"
-    expect monday.problem(pump).urgency is :safety
+    expect town.problem(pump).title == "Pump primer slow"
+    expect town.problem(pump).urgency is :safety
   })
 }
 
 test "what's typed stays through a colleague's update, title or fix, and isn't saved"
     with test_tabs {
   play(() => {
-    monday = Monday()
-    Monday { town, pump, .. } = monday
+    Monday { town, pump, .. } = Monday()
     tab = town.ann.open_tab(each("/", "/vehicles/{town.engine}"))
     tab.click("Edit: Pump slow")
     tab.type(title_field, "Pump primer slow")
@@ -377,14 +366,13 @@ test "what's typed stays through a colleague's update, title or fix, and isn't s
     )
     wait(5s)
     tab.click("Save")
-    expect form_holds(tab, "Pump primer slow", :minor) and monday.problem(pump).entries.size == 2
+    expect form_holds(tab, "Pump primer slow", :minor) and town.problem(pump).entries.size == 2
   })
 }
 
 test "when two people change the title, the second is asked which to keep" with test_tabs {
   play(() => {
-    monday = Monday()
-    Monday { town, pump, .. } = monday
+    Monday { town, pump, .. } = Monday()
     tab = town.ann.open_tab("/")
     tab.click("Edit: Pump slow")
     tab.type(title_field, "Pump primer slow")
@@ -393,15 +381,14 @@ test "when two people change the title, the second is asked which to keep" with 
     tab.click("Save")
     tab.click("Keep mine")
     tab.click("Save")
-    expect monday.problem(pump).title == "Pump primer slow"
-    expect monday.problem(pump).urgency is :safety
+    expect town.problem(pump).title == "Pump primer slow"
+    expect town.problem(pump).urgency is :safety
   })
 }
 
 test "a fixed problem can't be edited until it's reopened" with test_tabs {
   play(() => {
-    monday = Monday()
-    Monday { town, pump, .. } = monday
+    Monday { town, pump, .. } = Monday()
     town.fix(pump)
     tab = town.bo.open_tab("/vehicles/{town.engine}")
     expect tab.texts(css("#fixed button")) == ["Reopen"]
@@ -424,8 +411,7 @@ test "a fixed problem can't be edited until it's reopened" with test_tabs {
 test "an edit that's being typed stays open through a swap, and saves where it was begun"
     with test_tabs {
   play(() => {
-    monday = Monday()
-    Monday { town, pump, .. } = monday
+    Monday { town, pump, .. } = Monday()
     tab = town.ann.open_tab("/")
     tab.click("Edit: Pump slow")
     tab.type(title_field, "Pump primer slow")
@@ -443,14 +429,14 @@ test "an edit that's being typed stays open through a swap, and saves where it w
 
 test "an edit is saved once, whatever the network does" with test_tabs {
   play(() => {
-    monday = Monday()
-    tab = monday.town.ann.open_tab("/")
+    Monday { town, pump, .. } = Monday()
+    tab = town.ann.open_tab("/")
     tab.click("Edit: Pump slow")
     choose(tab, :safety)
     tab.set_network(each(:lost_request(1), :lost_reply(1), :repeat(5s)))
     tab.click("Save")
     wait(45s)
-    expect tab.count(css("dialog form")) == 0 and monday.problem(monday.pump).entries.size == 2
+    expect tab.count(css("dialog form")) == 0 and town.problem(pump).entries.size == 2
   })
 }
 

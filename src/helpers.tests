@@ -14,7 +14,7 @@ import ./account
 import ./acknowledgments { Reading }
 import ./briefings { Briefing }
 import ./people
-import ./problems
+import ./problems { Logbook, Problem }
 import ./reset
 import ./roles { Role }
 import ./roster
@@ -138,6 +138,13 @@ pub fn Department.assign(self, person_id: Str, wanted: Posting) -> roster.Shift 
   copy (shifts.max_by(shift => shift.id) else panic("it has just been added"))
 }
 
+// Returns a department in which Ann has a shift at Harbor, on Engine 1.
+pub fn with_ann_on_duty(from: Duration = 0h, until: Duration = 24h) -> Department {
+  town = Department()
+  _ = town.assign(town.ann_id, posting(town.harbor, town.engine, from, until))
+  town
+}
+
 // ## Vehicles
 
 pub fn Department.move(self, vehicle_id: Str, station_id: Str) {
@@ -166,7 +173,19 @@ pub fn Department.put_back(self, id: Str) {
   @olga.send(Server.service.put_back(id, @service_seen(id)))
 }
 
+// Has Ladder 2 stand in for Engine 1, or returns Engine 1 to service if it's out.
+pub fn Department.toggle_swap(self) {
+  is_out = @olga.send(Server.vehicles.one(@engine)).outage is not none
+  if is_out { @put_back(@engine) } else { @take_out(@engine, @ladder) }
+}
+
 // ## Problems
+
+pub fn Department.problem(self, id: Str) -> Problem { @olga.send(Server.problems.one(id)) }
+
+pub fn Department.engine_log(self, before: Text? = none) -> Logbook {
+  @ann.send(Server.problems.logbook(:vehicle(@engine), before))
+}
 
 // Has Bo report a problem with the station or the vehicle that has this id.
 pub fn Department.report(

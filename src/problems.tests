@@ -1,14 +1,10 @@
 import tasks
 import test_tabs { css }
 import server/scenarios { anonymous, kill, start, wait }
-import ./helpers { Department, posting, refusal }
+import ./helpers { Department, refusal, with_ann_on_duty }
 import ./main { play }
 
 with scenarios
-
-fn engine_log(town: Department, before: Text? = none) -> Logbook {
-  town.ann.send(Server.problems.logbook(:vehicle(town.engine), before))
-}
 
 test "a problem keeps its whole history, with each entry's author" {
   play(() => {
@@ -16,11 +12,11 @@ test "a problem keeps its whole history, with each entry's author" {
     pump = town.report(town.engine, "Pump leaks")
     town.ann.send(Server.problems.add_update(pump, "Seal ordered"))
     town.fix(pump, revision: 2)
-    expect engine_log(town).open.is_empty()
+    expect town.engine_log().open.is_empty()
     town.olga.send(Server.problems.reopen(pump, Seen.of(3), "Still drips"))
 
-    expect engine_log(town).fixed.is_empty()
-    expect engine_log(town).open[0].entries.map(it => (it.author, it.kind, it.text)) == [
+    expect town.engine_log().fixed.is_empty()
+    expect town.engine_log().open[0].entries.map(it => (it.author, it.kind, it.text)) == [
       ("bo", :reported, ""),
       ("ann", :updated, "Seal ordered"),
       ("bo", :fixed, ""),
@@ -63,7 +59,7 @@ test "of three people who mark a problem fixed at once, just one does" {
       expect replies.count(reply => reply.contains("Someone has already marked this fixed.")) == 2
     })
 
-    expect engine_log(town).fixed[0].entries.size == 2
+    expect town.engine_log().fixed[0].entries.size == 2
   })
 }
 
@@ -81,7 +77,7 @@ test "a report is saved once, even if the server crashes or its disk fails" {
     id = same_call.send(reporting)
     kill()
     start([])
-    expect engine_log(town).open.map(problem => problem.id) == [id]
+    expect town.engine_log().open.map(problem => problem.id) == [id]
   })
 }
 
@@ -94,9 +90,9 @@ test "fixed problems come a page at a time, with the latest fix first" with test
       town.fix(id)
     }
 
-    first = engine_log(town)
+    first = town.engine_log()
     expect first.fixed.size == 20 and first.fixed[0].title == "Fault 0"
-    expect engine_log(town, first.older).fixed.map(it => it.title) == ["Fault 20", "Fault 21"]
+    expect town.engine_log(first.older).fixed.map(it => it.title) == ["Fault 20", "Fault 21"]
 
     tab = town.ann.open_tab("/vehicles/{town.engine}")
     tab.click("Older fixes")
@@ -166,9 +162,9 @@ test "an update that arrives while someone is marking a problem fixed stops them
     town.bo.send(Server.problems.add_update(pump, "The other side too"))
     wait(5s)
     tab.click("Mark fixed")
-    expect tab.is_visible("bo: The other side too") and engine_log(town).fixed.is_empty()
+    expect tab.is_visible("bo: The other side too") and town.engine_log().fixed.is_empty()
     tab.click("Mark fixed")
-    expect engine_log(town).open.is_empty()
+    expect town.engine_log().open.is_empty()
   })
 }
 
@@ -189,8 +185,7 @@ test "a warning isn't hidden from someone who is marking a problem fixed by the 
 test "a dialog has the last note from before it opened, and each one since" with test_tabs {
   set_time_limit(2m)
   play(() => {
-    town = Department()
-    _ = town.assign(town.ann_id, posting(town.harbor, town.engine, 0h, 1h))
+    town = with_ann_on_duty(until: 1h)
     pump = town.report(town.engine, "Pump leaks")
     tab = town.ann.open_tab(each("/", "/vehicles/{town.engine}"))
     earlier = each(0, 2)
@@ -212,8 +207,7 @@ test "a dialog has the last note from before it opened, and each one since" with
 
 test "an update that's being typed on a briefing outlasts a colleague's fix" with test_tabs {
   play(() => {
-    town = Department()
-    _ = town.assign(town.ann_id, posting(town.harbor, town.engine, 0h, 1h))
+    town = with_ann_on_duty(until: 1h)
     pump = town.report(town.engine, "Pump leaks")
     tab = town.ann.open_tab("/")
     tab.click("Add update: Pump leaks")
@@ -231,8 +225,7 @@ test "an update that's being typed on a briefing outlasts a colleague's fix" wit
 test "on a briefing or a log, an empty box is as wide as a card" with test_tabs {
   set_time_limit(2m)
   play(() => {
-    town = Department()
-    _ = town.assign(town.ann_id, posting(town.harbor, town.engine, 0h, 1h))
+    town = with_ann_on_duty(until: 1h)
     _ = town.report(town.engine, "Pump leaks")
     tab = town.ann.open_tab(each("/", "/vehicles/{town.engine}"))
     tab.resize(1280, 800)

@@ -1,7 +1,7 @@
 // Opening a briefing again. These need Chromium, to scroll.
 import test_tabs { BrowserTab, css }
 import server/scenarios { wait }
-import ./helpers { Department, glance, posting, reading_of }
+import ./helpers { Department, glance, posting, reading_of, with_ann_on_duty }
 import ./main { play }
 
 with scenarios
@@ -11,8 +11,7 @@ const sign_off = css(".briefing-sections > .sign-off")
 
 // Ann is on duty on Engine 1 at Harbor, whose eight problems are more than fit on her phone.
 fn with_long_briefing() -> Department {
-  town = Department()
-  _ = town.assign(town.ann_id, posting(town.harbor, town.engine, 0h, 24h))
+  town = with_ann_on_duty()
   for i in 0..8 { _ = town.report(town.harbor, "Fault {i}") }
   town
 }
@@ -149,15 +148,11 @@ fn check_trips(trips: [Trip], is_by_its_own_address: Bool) {
   _ = town.assign(town.ann_id, posting(town.harbor, none, 48h, 60h))
   tab = open_on_phone(town)
   if is_by_its_own_address { tab.visit("/briefings/{reading_of(town.ann).shift_id}") }
-  var is_out = false
   for Trip { way, news } in trips {
     travel(tab, way, () => match news {
       :nothing => {}
       :report => _ = town.report(town.harbor, "Smell of gas", :safety)
-      :swap => {
-        if is_out { town.put_back(town.engine) } else { town.take_out(town.engine, town.ladder) }
-        is_out = not is_out
-      }
+      :swap => town.toggle_swap()
     })
 
     expect is_at_top(tab) == (way != :stay)

@@ -3,7 +3,9 @@ import test_tabs { BrowserTab, css, open_blank_tab, role }
 import time
 import server/scenarios { kill, move_clock, start, wait }
 import ../share/vocabulary { Name }
-import ./helpers { Department, posting, refusal, scene_time, sign_in_by_form }
+import ./helpers {
+  Department, briefing_of, posting, refusal, scene_time, sign_in_by_form, with_ann_on_duty,
+}
 import ./main { play }
 import ./old_data { invited_namesake, play_with_old_data }
 import ./people
@@ -17,8 +19,7 @@ fn this_week(town: Department) -> List<Shift> {
 
 test "nobody is given two shifts at once, though one may follow straight on from another" {
   play(() => {
-    town = Department()
-    _ = town.assign(town.ann_id, posting(town.harbor, town.engine, 0h, 24h))
+    town = with_ann_on_duty()
     clash = "ann already has a shift at Harbor that overlaps this."
     for (starts, ends) in [(23h, 30h), (-5h, 1h), (2h, 3h), (-1h, 25h)] {
       adding =
@@ -85,8 +86,8 @@ test "a shift that makes no sense is refused with a reason" {
 
 test "the roster isn't changed by a firefighter, or from a screen that's behind" {
   play(() => {
-    town = Department()
-    shift = town.assign(town.ann_id, posting(town.harbor, town.engine, 0h, 24h))
+    town = with_ann_on_duty()
+    shift = briefing_of(town.ann).shift
     moving =
       Server.roster.update(shift.id, Edit.of(shift.posting, posting(town.hilltop, none, 0h, 24h)))
     removing = Server.roster.remove(Seen.of(shift), false)
@@ -362,9 +363,8 @@ fn send_across_town(town: Department, vehicle_id: Str) {
 test "the roster gives each vehicle's hours in a shift with a swap, and keeps them afterward"
     with test_tabs {
   play(() => {
-    town = Department()
+    town = with_ann_on_duty(from: -2h, until: 22h)
     reserve = town.add_reserve()
-    _ = town.assign(town.ann_id, posting(town.harbor, town.engine, -2h, 22h))
     _ = town.assign(town.bo_id, posting(town.harbor, town.engine, 22h, 46h))
     wait(4h)
     town.take_out(town.engine, none)
@@ -440,8 +440,7 @@ test "a crew that's being entered at midnight is saved for the day that the form
 
 test "a shift that's being changed at midnight keeps the end that was typed" with test_tabs {
   play(() => {
-    town = Department()
-    _ = town.assign(town.ann_id, posting(town.harbor, town.engine, -2h, 10h))
+    town = with_ann_on_duty(from: -2h, until: 10h)
     wait(until_three_to_midnight)
     tab = town.olga.open_tab("/roster")
     tab.click("Options for ann")
@@ -457,8 +456,8 @@ test "a shift that's being changed at midnight keeps the end that was typed" wit
 test "a shift that's being changed stays open when a colleague puts it in another crew"
     with test_tabs {
   play(() => {
-    town = Department()
-    shift = town.assign(town.ann_id, posting(town.harbor, town.engine, -2h, 10h))
+    town = with_ann_on_duty(from: -2h, until: 10h)
+    shift = briefing_of(town.ann).shift
     tab = town.olga.open_tab("/roster")
     tab.click("Options for ann")
     tab.click("Change this shift")
@@ -478,8 +477,8 @@ test "a shift that's being changed stays open when a colleague puts it in anothe
 
 test "a form whose shift a colleague has removed stays open, and says so" with test_tabs {
   play(() => {
-    town = Department()
-    shift = town.assign(town.ann_id, posting(town.harbor, town.engine, -2h, 10h))
+    town = with_ann_on_duty(from: -2h, until: 10h)
+    shift = briefing_of(town.ann).shift
     tab = town.olga.open_tab("/roster")
     tab.click("Options for ann")
     tab.click("Change this shift")
@@ -560,8 +559,7 @@ test "whatever happens to the roster behind a form, it keeps what it holds and s
 
 test "with no form open, the roster moves on to the new day" with test_tabs {
   play(() => {
-    town = Department()
-    _ = town.assign(town.ann_id, posting(town.harbor, town.engine, -2h, 10h))
+    town = with_ann_on_duty(from: -2h, until: 10h)
     _ = town.assign(town.bo_id, posting(town.harbor, town.engine, 22h, 34h))
     wait(until_three_to_midnight)
     tab = town.olga.open_tab("/roster")

@@ -8,7 +8,7 @@ import ./helpers {
   Department, glance, invited, read_and_acknowledge, reading_of, refusal, scene_time,
 }
 import ./main { play }
-import ./problems { Problem, Report }
+import ./problems { Report }
 import ./roll_call
 import ./service
 
@@ -290,12 +290,6 @@ test "an open briefing says that it has changed, and has to be read again" with 
   })
 }
 
-// Returns the problems in Engine 1's log.
-fn engine_problems(town: Department) -> List<Problem> {
-  log = town.bo.send(Server.problems.logbook(:vehicle(town.engine), none))
-  log.open + log.fixed
-}
-
 table Writing | opener: Str                      | field: Str                  | submit: Str {
   report      | "Report a problem with Engine 1" | "Details"                   | "Post"
   update      | "Add update: Pump out"           | "What has changed?"         | "Add update"
@@ -326,7 +320,8 @@ test "what's being typed stays open through a swap, and saves where it was begun
     expect tab.value(writing.field) == "Half a thought"
     tab.click(writing.submit)
     expect tab.count(css("dialog form")) == 0
-    saved = engine_problems(town)[0]
+    log = town.engine_log()
+    saved = (log.open + log.fixed)[0]
     expect saved.title == if writing is :report { "Hose chafed" } else { "Pump out" }
     expect saved.entries.last()?.text == "Half a thought" and saved.is_open == (writing != :fix)
   })
@@ -344,9 +339,9 @@ test "a note that arrives after the swap still stops someone who is marking that
     town.bo.send(Server.problems.add_update(week.pump, "The other side too"))
     wait(5s)
     tab.click("Mark fixed")
-    expect tab.is_visible("bo: The other side too") and engine_problems(town)[0].is_open
+    expect tab.is_visible("bo: The other side too") and town.problem(week.pump).is_open
     tab.click("Mark fixed")
-    expect not engine_problems(town)[0].is_open
+    expect not town.problem(week.pump).is_open
   })
 }
 

@@ -3,7 +3,7 @@ import calls { Seen }
 import test_tabs { BrowserTab, css }
 import server/scenarios { kill, start, wait }
 import ../share/vocabulary { Heading, Urgency }
-import ./helpers { Department, posting, while_signed_out }
+import ./helpers { Department, while_signed_out, with_ann_on_duty }
 import ./main { play }
 import ./problems { Problem }
 
@@ -13,17 +13,14 @@ with scenarios
 data Watch { town: Department, pump: Text, tab: BrowserTab }
 
 fn Watch.new(is_in_log: Bool = false) -> Watch {
-  town = Department()
-  _ = town.assign(town.ann_id, posting(town.harbor, town.engine, 0h, 24h))
+  town = with_ann_on_duty()
   pump = town.report(town.engine, "Pump slow")
   tab = town.ann.open_tab(if is_in_log { "/vehicles/{town.engine}" } else { "/" })
   Watch { town, pump, tab }
 }
 
-fn Watch.problem(self) -> Problem { @town.olga.send(Server.problems.one(@pump)) }
-
 fn Watch.heading(self) -> (Text, Urgency) {
-  Problem { title, urgency, .. } = @problem()
+  Problem { title, urgency, .. } = @town.problem(@pump)
   (title, urgency)
 }
 
@@ -54,7 +51,8 @@ test "an edit that's begun offline asks which to keep if a colleague has changed
     watch.raise()
     watch.reconnect()
     tab.click("Save")
-    expect watch.heading() == ("Pump slow", :safety) and watch.problem().entries.size == 2
+    expect watch.heading() == ("Pump slow", :safety)
+      and watch.town.problem(watch.pump).entries.size == 2
     expect tab.is_visible("Keep mine") and tab.is_visible("Use theirs")
     tab.click("Keep mine")
     tab.click("Save")
@@ -84,9 +82,9 @@ test "an edit that's begun offline is stopped once by another, and then keeps bo
 
 fn Watch.check_fix_is_stopped_once(self) {
   @tab.click("Mark fixed")
-  expect @problem().is_open and @tab.is_visible("bo: Worse: no pressure")
+  expect @town.problem(@pump).is_open and @tab.is_visible("bo: Worse: no pressure")
   @tab.click("Mark fixed")
-  expect not @problem().is_open
+  expect not @town.problem(@pump).is_open
 }
 
 test "a warning that comes during a slow acknowledgment stops a fix once" with test_tabs {
@@ -99,7 +97,7 @@ test "a warning that comes during a slow acknowledgment stops a fix once" with t
     if is_warned { watch.warn() }
     wait(10s)
     if is_warned { watch.check_fix_is_stopped_once() } else { watch.tab.click("Mark fixed") }
-    expect not watch.problem().is_open
+    expect not watch.town.problem(watch.pump).is_open
   })
 }
 
@@ -155,14 +153,14 @@ data Story {
 
 // Has Bo write in the problem, and leaves it as open or as fixed as it was.
 fn Watch.write_note(self) {
-  Problem { is_open, entries, .. } = @problem()
+  Problem { is_open, entries, .. } = @town.problem(@pump)
   if is_open { return @warn() }
   @town.bo.send(Server.problems.reopen(@pump, Seen.of(Int(entries.size)), "Worse: no pressure"))
   @town.fix(@pump, revision: entries.size + 1)
 }
 
 fn Watch.edit_urgency(self) {
-  Problem { is_open, urgency, entries, .. } = @problem()
+  Problem { is_open, urgency, entries, .. } = @town.problem(@pump)
   if not is_open { return }
   heading = Heading {
     title: "Pump slow",
@@ -210,15 +208,11 @@ fn check_story(story: Story) {
     :fix | :reopen => tab.type(css("textarea"), "Her words")
   }
 
-  var is_out = false
   for event in story.events {
     match event {
       :note => watch.write_note()
       :edit_urgency => watch.edit_urgency()
-      :swap => {
-        if is_out { town.put_back(town.engine) } else { town.take_out(town.engine, town.ladder) }
-        is_out = not is_out
-      }
+      :swap => town.toggle_swap()
       :pause => wait(40s)
       :trouble(trouble) => watch.have(trouble)
       :note_while_signed_out => {
@@ -234,19 +228,20 @@ fn check_story(story: Story) {
     :unconnected => tab.set_network(:offline)
   }
 
-  var before = watch.problem()
+  var before = watch.town.problem(watch.pump)
   is_overtaken = story.press is :overtaken and before.entries.size == shown
   if is_overtaken { tab.set_network(:late_request(3s)) }
   tab.click(form.submit)
   if is_overtaken {
     watch.write_note()
-    before = watch.problem()
+    before = watch.town.problem(watch.pump)
   }
 
   wait(5s)
   watch.reconnect()
   if before.entries.size > shown {
-    expect watch.problem() == before and tab.has_text(css(".field-error, .form-error"), "changed")
+    expect watch.town.problem(watch.pump) == before
+      and tab.has_text(css(".field-error, .form-error"), "changed")
     expect tab.count(css(".latest-entry")) >= before.entries.size - shown
     is_clash = form is :lower and before.urgency is :safety
     expect tab.is_visible("Keep mine") == is_clash
@@ -254,7 +249,7 @@ fn check_story(story: Story) {
     tab.click(form.submit)
   }
 
-  saved = watch.problem()
+  saved = watch.town.problem(watch.pump)
   expect saved.entries.size == before.entries.size + 1 and saved.entries.last()?.author == "ann"
   expect saved.title == if form is :retitle { "Pump primer slow" } else { "Pump slow" }
   expect saved.urgency == if form is :lower { :minor } else { before.urgency }

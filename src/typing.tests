@@ -4,11 +4,10 @@ import test_tabs { css }
 import server/scenarios { wait }
 import ../share/postings { Posting }
 import ../share/vocabulary { Heading }
-import ./helpers { Department, glance, posting, scene_time }
+import ./helpers { Department, briefing_of, glance, posting, scene_time, with_ann_on_duty }
 import ./main { play }
 import ./problems { Problem }
 import ./roster
-import ./vehicles
 
 with scenarios
 
@@ -26,7 +25,7 @@ test "an update in a log stays open through a colleague's fix, and saves once th
     tab.click("Add update")
     expect tab.has_text(css(".form-error"), "This has been marked fixed.")
     expect tab.value("What has changed?") == "Still slow at 150 psi"
-    expect town.bo.send(Server.problems.one(pump)).entries.size == 2
+    expect town.problem(pump).entries.size == 2
 
     town.bo.send(Server.problems.reopen(pump, Seen.of(2), "Slow again"))
     wait(5s)
@@ -37,8 +36,7 @@ test "an update in a log stays open through a colleague's fix, and saves once th
 
 test "a report stays open past the end of someone's only shift, and is then posted" with test_tabs {
   play(() => {
-    town = Department()
-    _ = town.assign(town.ann_id, posting(town.harbor, town.engine, -1h, 10m))
+    town = with_ann_on_duty(from: -1h, until: 10m)
     tab = town.ann.open_tab("/")
     tab.click("Report a problem with Engine 1")
     tab.type("What's wrong?", "Brakes failed")
@@ -80,7 +78,7 @@ type Events = List<Event> where it.size <= 4
 const words = "Half a thought"
 
 fn happen(town: Department, pump: Str, event: Event) {
-  Problem { is_open, urgency, entries, .. } = town.bo.send(Server.problems.one(pump))
+  Problem { is_open, urgency, entries, .. } = town.problem(pump)
   seen = Seen.of(Int(entries.size))
   now = Clock.now()
   shifts = town.olga.send(Server.roster.between(now, now + 1h))
@@ -96,9 +94,7 @@ fn happen(town: Department, pump: Str, event: Event) {
       town.bo.send(Server.problems.edit_heading(pump, seen, heading))
     }
     :fill_a_page_with_fixes => for _ in 0..20 { town.fix(town.report(town.engine, "Bulb out")) }
-    :swap if town.bo.send(Server.vehicles.one(town.engine)).outage is none =>
-      town.take_out(town.engine, town.ladder)
-    :swap => town.put_back(town.engine)
+    :swap => town.toggle_swap()
     :shift_ends => wait(12m)
     :shift_moves => for shift in shifts {
       moved = Posting { ..shift.posting, station_id: town.hilltop, vehicle_id: none }
@@ -115,8 +111,8 @@ fn happen(town: Department, pump: Str, event: Event) {
 }
 
 fn check_form(form: Form, screen: Screen, events: [Event]) {
-  town = Department()
-  shift = town.assign(town.ann_id, posting(town.harbor, town.engine, -1h, 10m))
+  town = with_ann_on_duty(from: -1h, until: 10m)
+  shift = briefing_of(town.ann).shift
   pump = town.report(town.engine, "Pump slow")
   if form is :reopen { town.fix(pump) }
   tab = match screen {
@@ -126,7 +122,7 @@ fn check_form(form: Form, screen: Screen, events: [Event]) {
     :colleagues_briefing => town.olga.open_tab("/briefings/{shift.id}")
   }
 
-  opened = town.bo.send(Server.problems.one(pump))
+  opened = town.problem(pump)
   tab.click(form.opener)
   tab.type(form.field, words)
   for event in events {
@@ -136,22 +132,18 @@ fn check_form(form: Form, screen: Screen, events: [Event]) {
     expect tab.value(form.field) == words and tab.is_focused(form.field)
   }
 
-  before = town.bo.send(Server.problems.one(pump))
+  before = town.problem(pump)
   tab.click(form.submit)
   if form != :report and before.is_open == (form is :reopen) {
     expect tab.has_text(css(".form-error"), if before.is_open { "already open" } else { "fixed" })
-    expect tab.value(form.field) == words and town.bo.send(Server.problems.one(pump)) == before
+    expect tab.value(form.field) == words and town.problem(pump) == before
     return
   }
 
   if form is :retitle | :fix | :reopen and before != opened { tab.click(form.submit) }
   expect tab.count(css("dialog form")) == 0
-  log = town.bo.send(Server.problems.logbook(:vehicle(town.engine), none))
-  saved = if form is :report {
-    log.open.filter(it => it.id != pump)[0]
-  } else {
-    town.bo.send(Server.problems.one(pump))
-  }
+  log = town.engine_log()
+  saved = if form is :report { log.open.filter(it => it.id != pump)[0] } else { town.problem(pump) }
 
   expect words
     == if form is :report | :retitle { saved.title } else { saved.entries.last()?.text else "" }
@@ -181,8 +173,7 @@ test "each form outlasts its card and its shift, on each screen" with test_tabs 
 // After Back, a screen has its last results at first, and starts over if they turn out to be old.
 test "a form that's opened just after Back outlasts the news that then comes" with test_tabs {
   play(() => {
-    town = Department()
-    _ = town.assign(town.ann_id, posting(town.harbor, town.engine, 0h, 1h))
+    town = with_ann_on_duty(until: 1h)
     pump = town.report(town.engine, "Pump slow")
     tab = town.ann.open_tab("/")
     tab.click("Roster")
@@ -196,7 +187,7 @@ test "a form that's opened just after Back outlasts the news that then comes" wi
     expect tab.value(Form.fix.field) == words
     tab.click(Form.fix.submit)
     expect tab.is_visible("bo: Worse: no pressure")
-    expect town.bo.send(Server.problems.one(pump)).is_open
+    expect town.problem(pump).is_open
   })
 }
 
