@@ -1,12 +1,13 @@
 // Editing a problem's title or urgency.
-import calls { ExportCall, Seen }
+import calls { Seen }
 import tasks
-import test_tabs { BrowserTab, css }
+import test_tabs { css }
 import server/scenarios { anonymous, kill, start, wait }
-import ../share/vocabulary { Heading, Title, Urgency }
+import ../share/vocabulary { Title, Urgency }
 import ./acknowledgments
 import ./helpers {
-  Department, glance, posting, read_and_acknowledge, reading_of, refusal, with_ann_on_duty,
+  Department, Form, choose, editing, form_holds, glance, posting, read_and_acknowledge, reading_of,
+  refusal, with_ann_on_duty,
 }
 import ./main { play }
 import ./problems { Problem }
@@ -24,11 +25,6 @@ fn Monday.new() -> Monday {
   pump = town.report(town.engine, "Pump slow")
   door = town.report(town.harbor, "Bay 1 door sticks")
   Monday { town, brakes, pump, door }
-}
-
-// `revision` is how many entries its sender was shown.
-fn editing(id: Str, title: Title, urgency: Urgency, revision: Int = 1) -> ExportCall<()> {
-  Server.problems.edit_heading(id, Seen.of(revision), Heading { title, urgency })
 }
 
 const headings = ".problem h3, .problem-heading > :last-child"
@@ -228,14 +224,8 @@ test "an edit that arrives while someone is marking a problem fixed is shown, an
 
 // ## Through the form
 
-const title_field = "What's wrong?"
+const title_field = Form.edit_heading.field
 const longest_title: Title = "é".repeat(120)
-
-fn choose(tab: BrowserTab, urgency: Urgency) { tab.click(css("[value={urgency.name}]")) }
-
-fn form_holds(tab: BrowserTab, title: Str, urgency: Urgency) -> Bool {
-  tab.value(title_field) == title and tab.is_checked(css("[value={urgency.name}]"))
-}
 
 test "a new title and urgency are on every screen at once, and after a restart" with test_tabs {
   play(() => {
@@ -349,27 +339,6 @@ test "a colleague's edit stops a save once, and saving again doesn't undo it" wi
   })
 }
 
-test "what's typed stays through a colleague's update, title or fix, and isn't saved"
-    with test_tabs {
-  play(() => {
-    Monday { town, pump, .. } = Monday()
-    tab = town.ann.open_tab(each("/", "/vehicles/{town.engine}"))
-    tab.click("Edit: Pump slow")
-    tab.type(title_field, "Pump primer slow")
-    choose(tab, :minor)
-    town.bo.send(
-      each(
-        Server.problems.add_update(pump, "Worse now"),
-        editing(pump, "Pump dead", :safety),
-        Server.problems.mark_fixed(pump, Seen.of(1), ""),
-      )
-    )
-    wait(5s)
-    tab.click("Save")
-    expect form_holds(tab, "Pump primer slow", :minor) and town.problem(pump).entries.size == 2
-  })
-}
-
 test "when two people change the title, the second is asked which to keep" with test_tabs {
   play(() => {
     Monday { town, pump, .. } = Monday()
@@ -405,25 +374,6 @@ test "a fixed problem can't be edited until it's reopened" with test_tabs {
     choose(tab, :safety)
     tab.click("Save")
     expect tab.texts(css(headings)) == ["Pump slow", "Safety", "Brakes squeal", "Minor"]
-  })
-}
-
-test "an edit that's being typed stays open through a swap, and saves where it was begun"
-    with test_tabs {
-  play(() => {
-    Monday { town, pump, .. } = Monday()
-    tab = town.ann.open_tab("/")
-    tab.click("Edit: Pump slow")
-    tab.type(title_field, "Pump primer slow")
-    choose(tab, :safety)
-    town.take_out(town.engine, each(some(town.ladder), none))
-    wait(5s)
-    expect tab.texts(css(".problem h3")) == ["Bay 1 door sticks"]
-    if each(false, true) { town.put_back(town.engine) }
-    wait(5s)
-    tab.click("Save")
-    expect glance(town.bo, "/vehicles/{town.engine}", headings)
-      == ["Pump primer slow", "Safety", "Brakes squeal", "Minor"]
   })
 }
 

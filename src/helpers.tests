@@ -9,7 +9,7 @@ import server/scenarios {
   Checkpoint, TestClient, anonymous, as_user, becomes_true, checkpoint, last_as_reply, wait,
 }
 import ../share/postings { Posting }
-import ../share/vocabulary { Reason, Receipt, Subject, Title, Urgency }
+import ../share/vocabulary { Heading, Reason, Receipt, Remark, Subject, Title, Urgency }
 import ./account
 import ./acknowledgments { Reading }
 import ./briefings { Briefing }
@@ -204,6 +204,11 @@ pub fn Department.fix(self, problem_id: Str, revision: Int = 1) {
   @bo.send(Server.problems.mark_fixed(problem_id, Seen.of(revision), ""))
 }
 
+// `revision` is how many entries its sender was shown.
+pub fn editing(id: Str, title: Title, urgency: Urgency, revision: Int = 1) -> ExportCall<()> {
+  Server.problems.edit_heading(id, Seen.of(revision), Heading { title, urgency })
+}
+
 // ## Briefings
 
 pub fn briefing_of(person: TestClient) -> Briefing {
@@ -220,4 +225,65 @@ pub fn reading_of(person: TestClient) -> Reading {
 
 pub fn read_and_acknowledge(person: TestClient) {
   person.send(Server.acknowledgments.acknowledge(reading_of(person)))
+}
+
+// ## Forms about a problem
+
+// The problem is "Pump slow", on Engine 1. `field` is the one that has the focus at first.
+pub table Form | opener: Str                      | field: Str                  | submit: Str {
+  report       | "Report a problem with Engine 1" | "What's wrong?"             | "Post"
+  update       | "Add update: Pump slow"          | "What has changed?"         | "Add update"
+  edit_heading | "Edit: Pump slow"                | "What's wrong?"             | "Save"
+  fix          | "Mark fixed: Pump slow"          | "What was done? (optional)" | "Mark fixed"
+  reopen       | "Reopen: Pump slow"              | "What's still wrong?"       | "Reopen"
+}
+
+pub fn choose(tab: BrowserTab, urgency: Urgency) { tab.click(css("[value={urgency.name}]")) }
+
+// For a report or an edit.
+pub fn form_holds(tab: BrowserTab, title: Str, urgency: Urgency) -> Bool {
+  tab.value(Form.edit_heading.field) == title and tab.is_checked(css("[value={urgency.name}]"))
+}
+
+// The last is Ann's briefing as Olga sees it, and Ann has the others.
+pub type Screen = log | first_screen | own_briefing | colleagues_briefing
+
+// Ann is on duty, and Bo has reported "Pump slow" on Engine 1 and "Door sticks" at Harbor.
+pub data Watch { town: Department, pump: Text, tab: BrowserTab }
+
+// Opens a screen that has this form's button. For a reopening, Bo first marks the pump fixed.
+pub fn Watch.new(form: Form, screen: Screen = :first_screen, until: Duration = 24h) -> Watch {
+  town = with_ann_on_duty(from: -1h, until: until)
+  pump = town.report(town.engine, "Pump slow")
+  _ = town.report(town.harbor, "Door sticks")
+  if form is :reopen { town.fix(pump) }
+  shift_id = briefing_of(town.ann).shift.id
+  tab = match screen {
+    :log => town.ann.open_tab("/vehicles/{town.engine}")
+    :first_screen => town.ann.open_tab("/")
+    :own_briefing => town.ann.open_tab("/briefings/{shift_id}")
+    :colleagues_briefing => town.olga.open_tab("/briefings/{shift_id}")
+  }
+
+  Watch { town, pump, tab }
+}
+
+// In each of these, Bo writes in the pump's history.
+pub const warning: Remark = "Worse: no pressure"
+
+pub fn Watch.warn(self) { @town.bo.send(Server.problems.add_update(@pump, warning)) }
+
+pub fn Watch.fix_or_reopen(self) {
+  Problem { is_open, entries, .. } = @town.problem(@pump)
+  if is_open { return @town.fix(@pump, revision: entries.size) }
+  @town.bo.send(Server.problems.reopen(@pump, Seen.of(Int(entries.size)), warning))
+}
+
+// Edits it from Important to Safety or back, if it's open.
+pub fn Watch.change_urgency(self) {
+  Problem { is_open, urgency, entries, .. } = @town.problem(@pump)
+  other: Urgency = if urgency is :safety { :important } else { :safety }
+  if is_open {
+    @town.bo.send(editing(@pump, "Pump slow", other, revision: entries.size))
+  }
 }

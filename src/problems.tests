@@ -205,23 +205,6 @@ test "a dialog has the last note from before it opened, and each one since" with
   })
 }
 
-test "an update that's being typed on a briefing outlasts a colleague's fix" with test_tabs {
-  play(() => {
-    town = with_ann_on_duty(until: 1h)
-    pump = town.report(town.engine, "Pump leaks")
-    tab = town.ann.open_tab("/")
-    tab.click("Add update: Pump leaks")
-    tab.type("What has changed?", "Worse now")
-    town.fix(pump)
-    wait(5s)
-    tab.click("Add update")
-    expect tab.has_text(css("dialog"), "This has been marked fixed.")
-    expect tab.value("What has changed?") == "Worse now"
-    tab.click("Cancel")
-    expect tab.texts(css("#new h3, dialog h2")).is_empty() and tab.count(css("#fixed h3")) == 1
-  })
-}
-
 test "on a briefing or a log, an empty box is as wide as a card" with test_tabs {
   set_time_limit(2m)
   play(() => {

@@ -290,43 +290,6 @@ test "an open briefing says that it has changed, and has to be read again" with 
   })
 }
 
-table Writing | opener: Str                      | field: Str                  | submit: Str {
-  report      | "Report a problem with Engine 1" | "Details"                   | "Post"
-  update      | "Add update: Pump out"           | "What has changed?"         | "Add update"
-  fix         | "Mark fixed: Pump out"           | "What was done? (optional)" | "Mark fixed"
-  reopening   | "Reopen: Pump out"               | "What's still wrong?"       | "Reopen"
-}
-
-test "what's being typed stays open through a swap, and saves where it was begun" with test_tabs {
-  set_time_limit(5m)
-  play(() => {
-    week = Week()
-    town = week.town
-    writing = each(Writing.report, :update, :fix, :reopening)
-    if writing is :reopening { town.fix(week.pump) }
-    tab = town.ann.open_tab("/")
-    tab.click(writing.opener)
-    if writing is :report { tab.type("What's wrong?", "Hose chafed") }
-    tab.type(writing.field, "Half a thought")
-    wait(1m)
-    town.take_out(town.engine, each(some(week.reserve), none))
-    wait(5s)
-    expect tab.is_visible("Your briefing has changed")
-    expect not tab.texts(css(".problem h3")).has("Pump out")
-
-    // The problem then comes back in another section.
-    if each(false, true) { town.put_back(town.engine) }
-    wait(5s)
-    expect tab.value(writing.field) == "Half a thought"
-    tab.click(writing.submit)
-    expect tab.count(css("dialog form")) == 0
-    log = town.engine_log()
-    saved = (log.open + log.fixed)[0]
-    expect saved.title == if writing is :report { "Hose chafed" } else { "Pump out" }
-    expect saved.entries.last()?.text == "Half a thought" and saved.is_open == (writing != :fix)
-  })
-}
-
 test "a note that arrives after the swap still stops someone who is marking that problem fixed"
     with test_tabs {
   play(() => {
@@ -342,21 +305,5 @@ test "a note that arrives after the swap still stops someone who is marking that
     expect tab.is_visible("bo: The other side too") and town.problem(week.pump).is_open
     tab.click("Mark fixed")
     expect not town.problem(week.pump).is_open
-  })
-}
-
-// This needs Chromium, where a dialog that's moved among the cards could lose the keyboard.
-test "a dialog keeps its place and its focus through a swap" with test_tabs {
-  set_time_limit(2m)
-  play(() => {
-    week = Week()
-    _ = week.town.report(week.town.harbor, "Kettle leaks", :minor)
-    tab = week.town.ann.open_tab("/")
-    tab.click("Add update: Pump out")
-    tab.type("What has changed?", "Half a thought")
-    box = tab.bounding_box(css("dialog:modal"))
-    week.swap_at_one()
-    wait(5s)
-    expect tab.bounding_box(css("dialog:modal")) == box and tab.is_focused("What has changed?")
   })
 }
