@@ -206,23 +206,8 @@ test "an edit that arrives while someone reads is just in, and isn't acknowledge
   })
 }
 
-test "an edit that arrives while someone is marking a problem fixed is shown, and stops them once"
-    with test_tabs {
-  play(() => {
-    Monday { town, pump, .. } = Monday()
-    tab = town.ann.open_tab("/vehicles/{town.engine}")
-    tab.click("Mark fixed: Pump slow")
-    town.bo.send(editing(pump, "Pump slow", :safety))
-    wait(5s)
-    tab.click("Mark fixed")
-    expect tab.is_visible("bo: Urgency changed from Important to Safety.")
-    expect town.problem(pump).is_open
-    tab.click("Mark fixed")
-    expect not town.problem(pump).is_open
-  })
-}
-
 // ## Through the form
+// What happens to it while it's open is in form_stays_open.tests and form_stops_once.tests.
 
 const title_field = Form.edit_heading.field
 const longest_title: Title = "é".repeat(120)
@@ -268,22 +253,6 @@ test "an officer changes only the urgency of a problem that has been edited" wit
   })
 }
 
-test "a title is corrected from a briefing, and its editor isn't then stopped from fixing it"
-    with test_tabs {
-  play(() => {
-    Monday { town, .. } = Monday()
-    tab = town.ann.open_tab("/")
-    tab.click("Edit: Bay 1 door sticks")
-    tab.type(title_field, "Bay 2 door sticks")
-    tab.click("Save")
-    expect glance(town.bo, "/stations/{town.harbor}", headings)
-      == ["Bay 2 door sticks", "Important"]
-    tab.click("Mark fixed: Bay 2 door sticks")
-    tab.click("Mark fixed")
-    expect tab.texts(css("#fixed h3")) == ["Bay 2 door sticks"]
-  })
-}
-
 test "the form refuses a blank title, one that's too long, and no change" with test_tabs {
   play(() => {
     Monday { town, pump, .. } = Monday()
@@ -302,56 +271,6 @@ test "the form refuses a blank title, one that's too long, and no change" with t
     tab.type(title_field, longest_title)
     tab.click("Save")
     expect town.problem(pump).title == longest_title
-  })
-}
-
-type Timing = before_she_types | after_she_types | while_hers_is_sent
-
-test "a colleague's edit stops a save once, and saving again doesn't undo it" with test_tabs {
-  play(() => {
-    Monday { town, pump, .. } = Monday()
-    timing = each(Timing.before_she_types, :after_she_types, :while_hers_is_sent)
-    (ann, bo) = (
-      town.ann.open_tab(each("/", "/vehicles/{town.engine}")),
-      town.bo.open_tab("/vehicles/{town.engine}"),
-    )
-    for tab in [ann, bo] { tab.click("Edit: Pump slow") }
-    choose(bo, :safety)
-    if timing != :before_she_types { ann.type(title_field, "Pump primer slow") }
-    if timing is :while_hers_is_sent {
-      ann.set_network(:late_request(3s))
-      ann.click("Save")
-    }
-
-    bo.click("Save")
-    ann.set_network(:ok)
-    wait(10s)
-    if timing is :before_she_types { ann.type(title_field, "Pump primer slow") }
-    if timing != :while_hers_is_sent { ann.click("Save") }
-    expect ann.has_text(css("dialog"), "changed")
-    expect ann.is_visible("bo: Urgency changed from Important to Safety.")
-    expect form_holds(ann, "Pump primer slow", :safety)
-    expect town.problem(pump).title == "Pump slow" and town.problem(pump).urgency is :safety
-
-    ann.click("Save")
-    expect town.problem(pump).title == "Pump primer slow"
-    expect town.problem(pump).urgency is :safety
-  })
-}
-
-test "when two people change the title, the second is asked which to keep" with test_tabs {
-  play(() => {
-    Monday { town, pump, .. } = Monday()
-    tab = town.ann.open_tab("/")
-    tab.click("Edit: Pump slow")
-    tab.type(title_field, "Pump primer slow")
-    town.bo.send(editing(pump, "Pump dead", :safety))
-    wait(5s)
-    tab.click("Save")
-    tab.click("Keep mine")
-    tab.click("Save")
-    expect town.problem(pump).title == "Pump primer slow"
-    expect town.problem(pump).urgency is :safety
   })
 }
 

@@ -103,6 +103,7 @@ test "fixed problems come a page at a time, with the latest fix first" with test
 }
 
 // ## Through the page
+// What happens to a form while it's open is in form_stays_open.tests and form_stops_once.tests.
 
 test "a firefighter reports a problem, updates it, fixes it and reopens it" with test_tabs {
   play(() => {
@@ -149,59 +150,6 @@ test "a report is posted once, whatever the network does" with test_tabs {
     tab.click("Post")
     wait(45s)
     expect tab.texts(css("#open h3")) == ["Pump leaks"]
-  })
-}
-
-test "an update that arrives while someone is marking a problem fixed stops them once"
-    with test_tabs {
-  play(() => {
-    town = Department()
-    pump = town.report(town.engine, "Pump leaks")
-    tab = town.ann.open_tab("/vehicles/{town.engine}")
-    tab.click("Mark fixed: Pump leaks")
-    town.bo.send(Server.problems.add_update(pump, "The other side too"))
-    wait(5s)
-    tab.click("Mark fixed")
-    expect tab.is_visible("bo: The other side too") and town.engine_log().fixed.is_empty()
-    tab.click("Mark fixed")
-    expect town.engine_log().open.is_empty()
-  })
-}
-
-test "a warning isn't hidden from someone who is marking a problem fixed by the note after it"
-    with test_tabs {
-  play(() => {
-    town = Department()
-    pump = town.report(town.engine, "Pump leaks")
-    tab = town.ann.open_tab("/vehicles/{town.engine}")
-    tab.click("Mark fixed: Pump leaks")
-    town.bo.send(Server.problems.add_update(pump, "The other side too"))
-    town.olga.send(Server.problems.add_update(pump, "Thanks"))
-    wait(5s)
-    expect tab.texts(css("dialog .latest-entry")) == ["bo: The other side too", "olga: Thanks"]
-  })
-}
-
-test "a dialog has the last note from before it opened, and each one since" with test_tabs {
-  set_time_limit(2m)
-  play(() => {
-    town = with_ann_on_duty(until: 1h)
-    pump = town.report(town.engine, "Pump leaks")
-    tab = town.ann.open_tab(each("/", "/vehicles/{town.engine}"))
-    earlier = each(0, 2)
-    for i in 0..earlier {
-      town.bo.send(Server.problems.add_update(pump, "Earlier {i}"))
-    }
-
-    wait(5s)
-    tab.click("{each("Mark fixed", "Add update")}: Pump leaks")
-    var notes: List<Text> = if earlier > 0 { ["bo: Earlier 1"] } else { [] }
-    for i in 0..6 {
-      expect tab.texts(css("dialog .latest-entry")) == notes
-      town.bo.send(Server.problems.add_update(pump, "Later {i}"))
-      notes.push("bo: Later {i}")
-      wait(5s)
-    }
   })
 }
 

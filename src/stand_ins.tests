@@ -289,21 +289,3 @@ test "an open briefing says that it has changed, and has to be read again" with 
     expect office.count(css("#swapped")) == 0
   })
 }
-
-test "a note that arrives after the swap still stops someone who is marking that problem fixed"
-    with test_tabs {
-  play(() => {
-    week = Week()
-    town = week.town
-    tab = town.ann.open_tab("/")
-    tab.click("Mark fixed: Pump out")
-    week.swap_at_one()
-    wait(5s)
-    town.bo.send(Server.problems.add_update(week.pump, "The other side too"))
-    wait(5s)
-    tab.click("Mark fixed")
-    expect tab.is_visible("bo: The other side too") and town.problem(week.pump).is_open
-    tab.click("Mark fixed")
-    expect not town.problem(week.pump).is_open
-  })
-}
