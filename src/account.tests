@@ -1,6 +1,6 @@
 import calls { Edit }
 import test_tabs { css, open_tab }
-import server/scenarios { Reply, anonymous, checkpoint }
+import server/scenarios { Reply, anonymous, checkpoint, wait }
 import ./helpers { Department, invited, mailed_code, sign_in_by_form, signed_in }
 import ./main { play }
 import ./people
@@ -31,6 +31,28 @@ test "nobody joins without the code that was mailed to their address" with scena
     code = if anyone_may_join { mailed_code("ann", since) } else { "" }
     reason = if anyone_may_join { "That code is wrong" } else { "You need an invitation" }
     expect post_join("bo", code).contains(reason)
+    expect anonymous().send(Server.account.sign_in("bo@example.com", "a-password")) fails _
+  })
+}
+
+test "a visitor is offered no way to create an account, and a call to join is refused"
+    with scenarios, test_tabs {
+  play(() => {
+    tab = open_tab("/")
+    expect tab.texts(css(".sign-in :is(button, a, small)"))
+      == ["Sign in", "Forgot your password?", "New here? Ask an officer to invite you."]
+    expect tab.count(css("form")) == 1 and tab.count(css("input")) == 2
+
+    since = checkpoint()
+    for code in [none, some(Text("")), some(Text("123456"))] {
+      joining = Server.account.join("bo", "bo@example.com", "a-password", code)
+      expect anonymous().send(joining) fails e
+        and e.kind is :forbidden
+        and e.message == "You need an invitation to join."
+    }
+
+    wait(1m)
+    expect since.outgoing_calls("MAIL bo@example.com").is_empty()
     expect anonymous().send(Server.account.sign_in("bo@example.com", "a-password")) fails _
   })
 }

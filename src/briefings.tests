@@ -2,7 +2,8 @@ import calls { Seen }
 import test_tabs { BrowserTab, css }
 import server/scenarios { TestClient, anonymous, kill, start, wait }
 import ./helpers {
-  Department, briefing_of, invited, posting, read_and_acknowledge, refusal, with_ann_on_duty,
+  Department, briefing_of, glance, invited, posting, read_and_acknowledge, refusal,
+  with_ann_on_duty,
 }
 import ./main { play }
 import ./problems { Report }
@@ -102,6 +103,17 @@ test "a briefing lists the station's crew, and gives way to the next when its sh
     wait(7m)
     expect tab.texts(css("h1")) == ["Station duties at Hilltop"]
     expect tab.is_visible("Nobody else is on the roster.")
+  })
+}
+
+test "a briefing lists the next four shifts, however many follow" with test_tabs {
+  play(() => {
+    town = Department()
+    week =
+      List.filled_by(7, day => posting(town.harbor, town.engine, 24h * day - 2h, 24h * day + 10h))
+    town.olga.send(Server.roster.add([town.ann_id], week))
+    expect glance(town.ann, "/", "#upcoming h2, #upcoming a")
+      == ["Other shifts", "Tue, Mar 2", "Wed, Mar 3", "Thu, Mar 4", "Fri, Mar 5"]
   })
 }
 

@@ -6,8 +6,8 @@ import server/scenarios { anonymous, kill, start, wait }
 import ../share/vocabulary { Title, Urgency }
 import ./acknowledgments
 import ./helpers {
-  Department, Form, choose, editing, form_holds, glance, posting, read_and_acknowledge, reading_of,
-  refusal, with_ann_on_duty,
+  Department, Form, Watch, choose, editing, form_holds, glance, posting, read_and_acknowledge,
+  reading_of, refusal, with_ann_on_duty,
 }
 import ./main { play }
 import ./problems { Problem }
@@ -306,6 +306,27 @@ test "an edit is saved once, whatever the network does" with test_tabs {
     tab.click("Save")
     wait(45s)
     expect tab.count(css("dialog form")) == 0 and town.problem(pump).entries.size == 2
+  })
+}
+
+test "an edit that's begun and saved offline waits 30 seconds for the connection" with test_tabs {
+  play(() => {
+    Watch { town, pump, tab } = Watch(:edit_heading)
+    tab.set_network(:offline)
+    tab.click("Edit: Pump slow")
+    tab.type(title_field, "Pump primer slow")
+    tab.click("Save")
+    is_too_long = each(false, true)
+    wait(if is_too_long { 40s } else { 10s })
+    expect tab.is_visible("This form hasn't finished loading. Please try again.") == is_too_long
+    tab.set_network(:ok)
+    wait(15s)
+    if is_too_long {
+      expect tab.value(title_field) == "Pump primer slow" and town.problem(pump).entries.size == 1
+      tab.click("Save")
+    }
+
+    expect town.problem(pump).title == "Pump primer slow" and tab.count(css("dialog form")) == 0
   })
 }
 

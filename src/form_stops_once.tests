@@ -313,3 +313,22 @@ test "a warning isn't hidden by another person's note that arrives with it" with
     expect tab.texts(css("dialog .latest-entry")) == ["bo: {warning}", "olga: Thanks"]
   })
 }
+
+test "a dialog follows the title and a fix with no words, and the next one starts afresh"
+    with test_tabs {
+  play(() => {
+    Watch { town, pump, tab } = Watch(:update, :log)
+    dialog = css("dialog h2, dialog .latest-entry")
+    tab.click(Form.update.opener)
+    town.bo.send(editing(pump, "Pump dead", :important))
+    wait(5s)
+    retitled = "bo: Title changed from “Pump slow” to “Pump dead”."
+    expect tab.texts(dialog) == ["Pump dead", retitled]
+    town.fix(pump, revision: 2)
+    wait(5s)
+    expect tab.texts(dialog) == ["Pump dead", retitled, "bo marked this fixed."]
+    tab.click("Cancel")
+    tab.click("Reopen: Pump dead")
+    expect tab.texts(dialog) == ["Pump dead"]
+  })
+}

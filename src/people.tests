@@ -2,7 +2,7 @@ import tasks
 import test_tabs { css }
 import server/scenarios { anonymous, checkpoint, wait }
 import ./account
-import ./helpers { Department, id_of, invited, mailed_code, refusal, signed_in }
+import ./helpers { Department, glance, id_of, invited, mailed_code, posting, refusal, signed_in }
 import ./main { play }
 import ./old_data { invited_namesake, play_with_old_data }
 import ./people
@@ -51,6 +51,25 @@ test "an admin can disable another, even the first, but not themselves" with sce
     ann.send(Server.people.set_disabled(id_of(ann, "admin"), true))
     expect first.send(Server.people.list()) fails e and e.kind is :signed_out
     expect ann.send(Server.people.set_disabled(ann_id, true)) fails e and e.kind is :forbidden
+  })
+}
+
+test "an officer is asked before an invitation is withdrawn, along with its shifts"
+    with scenarios, test_tabs {
+  play(() => {
+    town = Department()
+    town.olga.send(Server.people.invite("Cy", "cy@example.com", :firefighter))
+    _ = town.assign(id_of(town.olga, "cy"), posting(town.harbor, none, 0h, 8h))
+    tab = town.olga.open_tab("/people")
+    for (answer, is_kept) in [("Cancel", true), ("Withdraw", false)] {
+      tab.click("Options for cy@example.com")
+      tab.click("Withdraw invitation")
+      expect tab.is_visible("Withdraw Cy's invitation?")
+      expect tab.is_visible("Their shifts are removed too.")
+      tab.click(answer)
+      expect tab.is_visible("cy@example.com") == is_kept
+      expect glance(town.olga, "/roster", ".person") == if is_kept { ["Cy"] } else { [] }
+    }
   })
 }
 

@@ -202,6 +202,25 @@ test "a rotation keeps its hours when the clocks change, and can be ended partwa
   })
 }
 
+test "a rotation starts at 10 shifts, 3 days apart, and its limits are 60 and 28" with test_tabs {
+  play(() => {
+    town = Department()
+    tab = town.olga.open_tab("/roster")
+    (days, shifts) = ("Days from one start to the next", "Shifts in all")
+    start_crew(tab, "Harbor", ["bo"])
+    tab.click("Repeat as a rotation")
+    expect tab.value(days) == "3" and tab.value(shifts) == "10"
+    tab.type(days, "29")
+    tab.click("Add")
+    expect tab.texts(css(".field-error")) == ["Enter a number from 1 to 28."]
+    tab.type(days, "28")
+    tab.type(shifts, "61")
+    tab.click("Add")
+    expect tab.texts(css(".field-error")) == ["Enter a number from 1 to 60."]
+    expect this_week(town).is_empty()
+  })
+}
+
 test "an officer can tell two people with one name apart, and give the right one a shift"
     with test_tabs {
   play_with_old_data(() => {

@@ -235,6 +235,23 @@ test "a colleague's change that comes while an officer's session has ended stops
   })
 }
 
+test "a return to service that a colleague's change passes is stopped once" with test_tabs {
+  play(() => {
+    town = Department()
+    town.take_out(town.engine, none)
+    tab = town.olga.open_tab("/vehicles/{town.engine}")
+    tab.set_network(:late_request(3s))
+    tab.click("Return to service")
+    town.set_stand_in(town.engine, town.ladder)
+    wait(10s)
+    expect tab.has_text(css("#notices"), "changed since you saw it")
+    expect tab.texts(css("#service p > *"))
+      == ["Out of service: Pump repair", "Ladder 2 is standing in."]
+    tab.click("Return to service")
+    expect tab.texts(css("#service p")) == ["In service"]
+  })
+}
+
 test "only free vehicles are offered, and one that's taken after it was picked is refused"
     with test_tabs {
   play(() => {

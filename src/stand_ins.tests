@@ -6,6 +6,7 @@ import ../share/postings { Posting }
 import ./acknowledgments
 import ./helpers {
   Department, glance, invited, read_and_acknowledge, reading_of, refusal, scene_time,
+  with_ann_on_duty,
 }
 import ./main { play }
 import ./problems { Report }
@@ -172,6 +173,20 @@ test "a shift that's recorded afterward counts on the vehicle that was ridden th
       shift = town.assign(town.bo_id, full_day(town.harbor, vehicle_id, at(day, 7h)))
       expect glance(town.bo, "/briefings/{shift.id}", ".place:last-child p")[0] == familiarity
     }
+  })
+}
+
+test "a swap in someone's first shift is time away from the vehicle, and not from the station"
+    with test_tabs {
+  play(() => {
+    town = with_ann_on_duty(from: -2h, until: 22h)
+    wait(4h)
+    town.take_out(town.engine, town.add_reserve())
+    wait(3h)
+    town.put_back(town.engine)
+    expect glance(town.ann, "/", ".place > a, .place > p")
+      == ["Harbor", "First shift here", "Engine 1", "Last worked on it Mar 1, 2027, until 1:00 PM"]
+    expect glance(town.olga, "/roll-call", ".cell > *") == ["ann", "First time", "Not acknowledged"]
   })
 }
 
