@@ -7,7 +7,8 @@ import widgets/toasts
 import ../../share/vocabulary { Heading, Remark, Subject, Urgency }
 import ../../src/problems { Problem }
 import ./entries
-import ./forms { Field, FormButtons, FormDialog, stopping_once }
+import ./forms { Field, FormButtons, FormDialog }
+import ./stopping { stopping_by_hand, stopping_once }
 
 // Each case has what the screen showed as its form was opened.
 pub type Writing =
@@ -116,7 +117,7 @@ helper following(opened: Problem) {
 view EditDialog(opened: Problem, on.close) {
   live followed = following(opened)
   live problem = @followed.problem
-  live stop = stopping_once(@problem.entries.size)
+  live stop = stopping_by_hand(@problem.entries.size)
 
   // A field that they haven't touched takes a colleague's change, so saving doesn't undo it.
   // allow(unchecked-edit): the call takes a Seen, which a colleague's edit or update stops.
@@ -130,8 +131,7 @@ view EditDialog(opened: Problem, on.close) {
         // Stet won't send a draft before its query is answered, so wait as long as a save would.
         await race(() => await until @followed.has_loaded, () => await sleep(30s))
         await Server.problems.edit_heading(opened.id, @stop.seen, form) catch error {
-          @stop.note_refusal(error)
-          fail error
+          @stop.pass_on(error)
         }
         on.close()
       }
@@ -192,15 +192,10 @@ view StepForm(step: Step, problem: Problem, on.close) {
   live stop = stopping_once(problem.entries.size)
 
   fn send(text: Remark) {
-    {
-      match step {
-        :update => await Server.problems.add_update(problem.id, text)
-        :fix => await Server.problems.mark_fixed(problem.id, @stop.seen, text)
-        :reopen => await Server.problems.reopen(problem.id, @stop.seen, text)
-      }
-    } catch error {
-      @stop.note_refusal(error)
-      fail error
+    match step {
+      :update => await Server.problems.add_update(problem.id, text)
+      :fix => await @stop.send(seen => await Server.problems.mark_fixed(problem.id, seen, text))
+      :reopen => await @stop.send(seen => await Server.problems.reopen(problem.id, seen, text))
     }
 
     on.close()

@@ -77,6 +77,7 @@ fn crews(shifts: [Shift]) -> List<List<Shift>> {
 }
 
 view CrewMember(shift: Shift, is_officer: Bool, is_disabled: Bool, on.change) {
+  // This is for a button with no form, so it needn't be `stopping_once`. stopping.stet says why.
   live decision = calls.deciding_on(shift)
 
   fn remove(with_repeats: Bool) {

@@ -5,11 +5,13 @@ import locale
 import ../../share/vocabulary { Reason }
 import ../../src/service { Change }
 import ../../src/vehicles { Link, Vehicle }
-import ./forms { Field, FormButtons, FormDialog, stopping_once }
+import ./forms { Field, FormButtons, FormDialog }
+import ./stopping { stopping_once }
 
 type ServiceForm = take_out | stand_in
 
 pub view ServicePanel(vehicle: Vehicle, fleet: List<Vehicle>, is_officer: Bool) {
+  // This is for a button with no form, so it needn't be `stopping_once`. stopping.stet says why.
   live decision = calls.deciding_on(vehicle.service_revision)
   var open_form: ServiceForm? = none
 
@@ -35,20 +37,12 @@ view ServiceDialog(kind: ServiceForm, vehicle: Vehicle, fleet: List<Vehicle>, on
   live stop = stopping_once(vehicle.service_revision)
 
   fn take_out(reason: Reason, stand_in_id: Text?) {
-    await Server.service.take_out(vehicle.id, @stop.seen, reason, stand_in_id) catch error {
-      @stop.note_refusal(error)
-      fail error
-    }
-
+    await @stop.send(seen => await Server.service.take_out(vehicle.id, seen, reason, stand_in_id))
     on.close()
   }
 
   fn set_stand_in(stand_in_id: Text?) {
-    await Server.service.set_stand_in(vehicle.id, @stop.seen, stand_in_id) catch error {
-      @stop.note_refusal(error)
-      fail error
-    }
-
+    await @stop.send(seen => await Server.service.set_stand_in(vehicle.id, seen, stand_in_id))
     on.close()
   }
 

@@ -21,6 +21,8 @@ view VehicleScreen(id: Text, before: Text? = none) at "/vehicles/{id}" in Shell 
   live log = await Server.problems.logbook(:vehicle(id), before)
   live service_changes = await Server.service.history(id)
   live is_officer = await Server.account.is_officer()
+
+  // This is for a button with no form, so it needn't be `stopping_once`. stopping.stet says why.
   live decision = calls.deciding_on(@vehicle)
   var is_editing = false
 
