@@ -3,7 +3,7 @@ import avatar { Avatar }
 import locale
 import ../../src/briefings { Briefing, Place }
 import ../../src/roster { Shift }
-import ./problem_forms { ReportButton }
+import ./report_button { ReportButton }
 import ./rides
 import ./symbols { SubjectIcon }
 import ./times

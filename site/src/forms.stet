@@ -1,5 +1,6 @@
 // The pieces that the forms share.
 import widgets/dialog
+import ../../share/vocabulary { Urgency }
 
 // An input and its label. If what's typed is refused, Stet puts the reason after the label, inside
 // the div.
@@ -17,4 +18,13 @@ pub view FormButtons(submit: Str, on.cancel) {
     <button type="button" on.click={on.cancel()}>"Cancel"</button>
     <button class="primary">{submit}</button>
   </footer>
+}
+
+// One urgency in a report or an edit, around its radio button.
+pub view UrgencyChoice(urgency: Urgency, children: view()) {
+  <label>
+    children()
+    <strong>{urgency.label}</strong>
+    <span class="muted">{urgency.hint}</span>
+  </label>
 }

@@ -6,7 +6,7 @@ import widgets/dialog
 import widgets/menus
 import widgets/toasts
 import ../../src/account
-import ./problem_forms { OpenProblemForm }
+import ./open_form { OpenProblemForm }
 import ./sign_in { SignInAgain }
 
 // Goes around every screen, including those that a visitor sees.

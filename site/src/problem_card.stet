@@ -4,7 +4,8 @@ import widgets/relative_time { RelativeTime }
 import ../../share/vocabulary { EntryKind }
 import ../../src/problems { Entry, Problem }
 import ./entries
-import ./problem_forms { Step, begin }
+import ./open_form
+import ./step_dialog { Step }
 import ./symbols { UrgencyBadge }
 
 // Only a briefing passes the parameters that have defaults.
@@ -51,7 +52,7 @@ pub view ProblemCard(
         <button
           class="ghost small"
           aria-label="Edit: {problem.title}"
-          on.click={begin(:heading(problem))}
+          on.click={open_form.begin(:heading(problem))}
         >
           <Icon name={icons.pencil}/>"Edit"
         </button>
@@ -60,7 +61,7 @@ pub view ProblemCard(
         <button
           class="ghost small"
           aria-label="{step.label}: {problem.title}"
-          on.click={begin(:step(step, problem))}
+          on.click={open_form.begin(:step(step, problem))}
         >
           <StepIcon step={step}/>{step.label}
         </button>

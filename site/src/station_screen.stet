@@ -5,7 +5,7 @@ import ../../src/problems
 import ../../src/stations
 import ./layout { Shell }
 import ./logbook { LogbookSections }
-import ./problem_forms { ReportButton }
+import ./report_button { ReportButton }
 import ./station_forms { RenameStationDialog }
 
 view StationScreen(id: Text, before: Text? = none) at "/stations/{id}" in Shell {

@@ -10,7 +10,7 @@ import ../../src/stations
 import ../../src/vehicles
 import ./layout { Shell }
 import ./logbook { LogbookSections }
-import ./problem_forms { ReportButton }
+import ./report_button { ReportButton }
 import ./service_panel { ServiceHistory, ServicePanel }
 import ./vehicle_forms { EditVehicleDialog }
 
