@@ -1,13 +1,12 @@
 // Where and when a shift is worked.
-import ./vocabulary { Subject }
 
 pub const longest_shift = 96h
 
 // How long before a shift its briefing can first be acknowledged.
 pub const acknowledging_opens = 12h
 
-// A shift includes the moment that it starts, but not the one that it ends. Someone who is on
-// station duties has no vehicle.
+// A shift includes the moment that it starts, but not the one that it ends. `vehicle_id` is the one
+// that's rostered, which may not be ridden, and someone who is on station duties has none.
 pub data Posting { station_id: Text, vehicle_id: Text?, starts: Moment, ends: Moment }
 
 pub fn Posting.overlaps(self, other: Posting) -> Bool {
@@ -16,21 +15,6 @@ pub fn Posting.overlaps(self, other: Posting) -> Bool {
   }
 
   @starts < other.ends and other.starts < @ends
-}
-
-pub fn Posting.involves(self, subject: Subject) -> Bool {
-  match subject {
-    :station(id) => @station_id == id
-    :vehicle(id) => @vehicle_id == id
-  }
-}
-
-pub fn Posting.subjects(self) -> List<Subject> {
-  claim every subject: Subject { result.has(subject) == @involves(subject) }
-
-  var subjects: List<Subject> = [:station(@station_id)]
-  if @vehicle_id is some(id) { subjects.push(:vehicle(id)) }
-  subjects
 }
 
 // Changing only when a shift ends leaves its briefing as it was.

@@ -2,7 +2,7 @@ import calls { Seen }
 import server/access_test { Customer }
 import server/scenarios { anonymous }
 import server/two_worlds
-import ../share/vocabulary { Name, VehicleKind }
+import ../share/vocabulary { Name, Subject, VehicleKind }
 import ./acknowledgments
 import ./helpers { Department, invited, posting, read_and_acknowledge, reading_of, signed_in }
 import ./main { play }
@@ -107,7 +107,7 @@ fn set_up_users(name: Str) -> Customer {
   // Their acknowledgment then has a vehicle and two receipts.
   shift = posting(station, fleet[0], 0h, 96h)
   admin.send(Server.roster.add([user_id, leaver_id], [shift]))
-  for subject in shift.subjects() {
+  for subject in [Subject.station(station), :vehicle(fleet[0])] {
     _ = clerk.send(Server.problems.report(subject, Report {
       title: "Leak",
       details: "",

@@ -2,7 +2,7 @@
 import calls
 import server/backend { Tx, User }
 import ../share/postings { Posting, acknowledging_opens }
-import ../share/vocabulary { Receipt }
+import ../share/vocabulary { Receipt, Subject }
 import ./promises
 import ./riding
 import ./state { State }
@@ -54,13 +54,14 @@ export mutation acknowledge(user: User, edit db: State, edit tx: Tx, reading: Re
     fail calls.invalid("You can acknowledge a briefing from 12 hours before its shift.")
   }
 
-  ride = riding.last_stretch(db.service, posting)
-  if ride.vehicle_id != reading.ridden_id {
+  ridden_id = riding.last_ridden(db.service, posting)
+  if ridden_id != reading.ridden_id {
     fail calls.invalid("Your vehicle has changed, so read your briefing again.")
   }
 
-  for receipt in reading.receipts { check_receipt(db, ride, receipt) }
-  db.acknowledge(tx, reading.shift_id, posting, ride.vehicle_id, reading.receipts)
+  subjects = riding.subjects(db.service, posting)
+  for receipt in reading.receipts { check_receipt(db, subjects, receipt) }
+  db.acknowledge(tx, reading.shift_id, posting, ridden_id, reading.receipts)
 }
 
 spec fn is_valid(db: State, user_id: Str, reading: Reading, now: Moment) -> Bool {
@@ -77,10 +78,10 @@ spec fn is_valid(db: State, user_id: Str, reading: Reading, now: Moment) -> Bool
 }
 
 // Keeps anyone from signing in advance for what hasn't been written yet.
-fn check_receipt(db: State, ride: Posting, receipt: Receipt) {
+fn check_receipt(db: State, subjects: [Subject], receipt: Receipt) {
   // `get` would copy the problem's whole history for each receipt, while every other save waits.
   is_in_log = db.problems.read(receipt.problem_id, problem => {
-    ride.involves(problem.subject) and receipt.entries <= problem.entries.size
+    subjects.has(problem.subject) and receipt.entries <= problem.entries.size
   })
 
   if is_in_log != true {

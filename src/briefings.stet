@@ -102,7 +102,7 @@ fn assemble(
     is_due: posting.starts - acknowledging_opens <= now,
     acknowledged_at,
     outage_reason: riding.last_outage(db.service, posting).map(outage => Text(outage.reason)),
-    places: riding.last_stretch(db.service, posting).subjects().map(subject => {
+    places: riding.subjects(db.service, posting).map(subject => {
       back = sorting.returned_at(db.service, posting, subject)
       place(db, subject, sorting.last_worked(db.service, history, subject, back, now), now)
     }),

@@ -1,17 +1,31 @@
-// Works out who rides what, from a shift and the history of its vehicle's service. A stretch is a
-// part of a shift that's spent on one vehicle or on none, as a Posting for the one that's ridden.
+// Works out who rides what, from a shift and the history of its vehicle's service.
 //
 // Nothing here needs the time. No change is dated in the future, so a shift's last stretch is the
 // one that's under way, or will be, or was when the shift ended.
 import ../share/postings { Posting }
+import ../share/vocabulary { Subject }
 import ./promises
 import ./records { Outage, ServiceChange, ServiceLogs }
+
+// A part of a shift that's spent on one vehicle, or on none.
+pub data Stretch { ridden_id: Text?, starts: Moment, ends: Moment }
 
 pub fn last_ridden(logs: ServiceLogs, posting: Posting) -> Text? {
   claim result == promises.last_ridden(logs, posting)
 
   rostered_id = try posting.vehicle_id
   vehicle_during(last_outage(logs, posting), rostered_id)
+}
+
+// Returns what this shift's briefing is about: its station, and then any vehicle that's ridden.
+pub fn subjects(logs: ServiceLogs, posting: Posting) -> List<Subject> {
+  claim every subject: Subject {
+    result.has(subject) == promises.is_with(logs, posting, subject)
+  }
+
+  var found: List<Subject> = [:station(posting.station_id)]
+  if last_ridden(logs, posting) is some(id) { found.push(:vehicle(id)) }
+  found
 }
 
 // What was ridden last is what's ridden from now on, or from the start of a shift to come.
@@ -35,19 +49,19 @@ fn vehicle_during(outage: Outage?, rostered_id: Str) -> Text? {
   if outage is some(out) { out.stand_in_id } else { rostered_id }
 }
 
-pub fn last_stretch(logs: ServiceLogs, posting: Posting) -> Posting {
+pub fn last_stretch(logs: ServiceLogs, posting: Posting) -> Stretch {
   claim is_stretch_of(result, logs, posting) and result.ends == posting.ends
 
-  vehicle_id = last_ridden(logs, posting)
-  starts = last_moment(logs, posting, posting.ends, vehicle_id, is_on_it: false) else posting.starts
-  Posting { ..posting, vehicle_id, starts }
+  ridden_id = last_ridden(logs, posting)
+  starts = last_moment(logs, posting, posting.ends, ridden_id, is_on_it: false) else posting.starts
+  Stretch { ridden_id, starts, ends: posting.ends }
 }
 
 // Returns the stretches in order. There's just one unless the shift had a swap.
-pub fn stretches(logs: ServiceLogs, posting: Posting) -> List<Posting> {
+pub fn stretches(logs: ServiceLogs, posting: Posting) -> List<Stretch> {
   claim every stretch in result { is_stretch_of(stretch, logs, posting) }
 
-  var found = List<Posting>(), rest = copy posting
+  var found = List<Stretch>(), rest = copy posting
   while rest.starts < rest.ends {
     stretch = last_stretch(logs, rest)
     rest.ends = stretch.starts
@@ -130,15 +144,14 @@ fn last_moment_in(
 }
 
 // Whether that vehicle was ridden all through it, and not just before it in the same shift.
-spec fn is_stretch_of(stretch: Posting, logs: ServiceLogs, posting: Posting) -> Bool {
-  stretch.station_id == posting.station_id
-    and stretch.vehicle_id == promises.ridden_before(logs, posting, stretch.ends)
+spec fn is_stretch_of(stretch: Stretch, logs: ServiceLogs, posting: Posting) -> Bool {
+  stretch.ridden_id == promises.ridden_before(logs, posting, stretch.ends)
     and (stretch.starts == posting.starts
       or (posting.starts < stretch.starts < stretch.ends
-        and promises.ridden_before(logs, posting, stretch.starts) != stretch.vehicle_id))
+        and promises.ridden_before(logs, posting, stretch.starts) != stretch.ridden_id))
     and every moment: Moment {
       if stretch.starts < moment <= stretch.ends {
-        promises.ridden_before(logs, posting, moment) == stretch.vehicle_id
+        promises.ridden_before(logs, posting, moment) == stretch.ridden_id
       }
     }
 }

@@ -47,12 +47,12 @@ test "a shift's stretches are its hours, grouped by what the crew was on" (
     ends: hour(first + hours),
   }
 
-  var expected = List<Posting>()
+  var expected = List<Stretch>()
   for i in first..first + hours {
     if i > first and by_hour[i] == by_hour[i - 1] {
       expected[expected.size - 1].ends = hour(i + 1)
     } else {
-      expected.push(Posting { ..shift, vehicle_id: by_hour[i], starts: hour(i), ends: hour(i + 1) })
+      expected.push(Stretch { ridden_id: by_hour[i], starts: hour(i), ends: hour(i + 1) })
     }
   }
 
@@ -61,6 +61,7 @@ test "a shift's stretches are its hours, grouped by what the crew was on" (
   expect stretches(logs, shift) == expected
   for other_id in [none, some(Text("spare"))] {
     other = Posting { ..shift, vehicle_id: other_id }
-    expect stretches(logs, other) == [other]
+    expect stretches(logs, other)
+      == [Stretch { ridden_id: other_id, starts: shift.starts, ends: shift.ends }]
   }
 }

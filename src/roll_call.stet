@@ -105,7 +105,7 @@ fn row_for(db: State, officer: User, shift: roster.Shift, now: Moment) -> Row {
     unread: unread.size,
     unread_safety,
     has_started: saved.posting.starts <= now,
-    is_first_time: riding.last_stretch(db.service, saved.posting).subjects().any(subject => {
+    is_first_time: riding.subjects(db.service, saved.posting).any(subject => {
       back = sorting.returned_at(db.service, saved.posting, subject)
       sorting.last_worked(db.service, history, subject, back, now) is none
     }),

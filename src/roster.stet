@@ -10,8 +10,8 @@ import ./riding
 import ./roles { Role }
 import ./state { database, State }
 
-// A part of a shift, and the vehicle that's ridden in it, if any.
-pub data Stretch { vehicle_id: Text?, vehicle: Text?, starts: Moment, ends: Moment }
+// A riding.Stretch as the page is sent it, with the name of the vehicle that's ridden.
+pub data Ride { vehicle_id: Text?, vehicle: Text?, starts: Moment, ends: Moment }
 
 // `vehicle` is the one that they're rostered on. `ride` is what they ride now, or will, or rode
 // last, and `earlier_rides` is empty unless there has been a swap. `later_repeats` is how many more
@@ -22,8 +22,8 @@ pub data Shift {
   station: Text,
   vehicle: Text?,
   posting: Posting,
-  ride: Stretch,
-  earlier_rides: List<Stretch>,
+  ride: Ride,
+  earlier_rides: List<Ride>,
   later_repeats: Int,
 }
 
@@ -38,26 +38,26 @@ pub fn shown(db: State, id: Str) -> Shift {
   claim if succeeds { result.id == id and is_true_copy(result, db) }
 
   saved = db.shift(id)
-  ride = riding.last_stretch(db.service, saved.posting)
-  earlier_rides = riding.stretches(db.service, Posting { ..saved.posting, ends: ride.starts })
+  last = riding.last_stretch(db.service, saved.posting)
+  earlier = riding.stretches(db.service, Posting { ..saved.posting, ends: last.starts })
   Shift {
     id,
     person: account.name_of(db, saved.person_id),
     station: db.station(saved.posting.station_id).name,
-    vehicle: vehicle_name(db, saved.posting),
+    vehicle: vehicle_name(db, saved.posting.vehicle_id),
     posting: saved.posting,
-    ride: shown_stretch(db, ride),
-    earlier_rides: earlier_rides.map(stretch => shown_stretch(db, stretch)),
+    ride: ride_for(db, last),
+    earlier_rides: earlier.map(stretch => ride_for(db, stretch)),
     later_repeats: later_in_series(db, saved).size,
   }
 }
 
-fn shown_stretch(db: State, stretch: Posting) -> Stretch {
-  Posting { vehicle_id, starts, ends, .. } = stretch
-  Stretch { vehicle_id, vehicle: vehicle_name(db, stretch), starts, ends }
+fn ride_for(db: State, stretch: riding.Stretch) -> Ride {
+  riding.Stretch { ridden_id, starts, ends } = stretch
+  Ride { vehicle_id: ridden_id, vehicle: vehicle_name(db, ridden_id), starts, ends }
 }
 
-fn vehicle_name(db: State, posting: Posting) -> Text? { db.vehicle(try posting.vehicle_id).name }
+fn vehicle_name(db: State, id: Text?) -> Text? { db.vehicle(try id).name }
 
 pub spec fn is_true_copy(shift: Shift, db: State) -> Bool {
   db.shifts.row(shift.id) is some(saved)

@@ -56,10 +56,10 @@ view Rides(shift: Shift) {
   }
   if shift.earlier_rides.is_empty() { return }
   <dl class="rides">
-    for stretch in shift.earlier_rides + [shift.ride] key stretch.starts {
+    for ride in shift.earlier_rides + [shift.ride] key ride.starts {
       <div>
-        <dt>{rides.label_during(shift, stretch)}</dt>
-        <dd>{times.span(stretch.starts, stretch.ends)}</dd>
+        <dt>{rides.label_during(shift, ride)}</dt>
+        <dd>{times.span(ride.starts, ride.ends)}</dd>
       </div>
     }
   </dl>
