@@ -3,6 +3,7 @@ import calls
 import server/backend { Now, User }
 import ../share/postings { acknowledging_opens }
 import ../share/vocabulary { Section, Subject }
+import ./absences { Absence }
 import ./problems
 import ./promises
 import ./records
@@ -92,7 +93,6 @@ fn assemble(
 ) -> Briefing {
   shift = db.shift(id)
   posting = shift.posting
-  history = sorting.history_of(db, shift.person_id)
   var upcoming = unfinished_shifts(db, shift.person_id, now)
   upcoming.truncate(upcoming_shown)
   Briefing {
@@ -102,10 +102,7 @@ fn assemble(
     is_due: posting.starts - acknowledging_opens <= now,
     acknowledged_at,
     outage_reason: riding.last_outage(db.service, posting).map(outage => Text(outage.reason)),
-    places: riding.subjects(db.service, posting).map(subject => {
-      back = sorting.returned_at(db.service, posting, subject)
-      place(db, subject, sorting.last_worked(db.service, history, subject, back, now), now)
-    }),
+    places: absences.for_shift(db, shift, now).map(absence => place(db, absence, now)),
     items,
     colleagues: roster.shifts_between(db, max(posting.starts, now), posting.ends)
       .filter(other => other.id != id and other.posting.station_id == posting.station_id),
@@ -123,12 +120,13 @@ fn unfinished_shifts(db: State, person_id: Str, now: Moment) -> List<Text> {
     .map(((id, _)) => id)
 }
 
-fn place(db: State, subject: Subject, last: sorting.Visit?, now: Moment) -> Place {
+fn place(db: State, absence: Absence, now: Moment) -> Place {
+  subject = absence.subject
   Place {
     subject,
     name: name_of(db, subject),
     vehicle: if subject is :vehicle(id) { vehicles.shown(db, id) } else { none },
-    last_worked: last.map(past => LastWorked {
+    last_worked: absence.last_visit.map(past => LastWorked {
       station: db.station(past.station_id).name,
       ends: past.ends,
       is_under_way: past.ends > now,

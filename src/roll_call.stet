@@ -2,9 +2,9 @@
 import server/backend { Now, Staff, User }
 import ../share/postings { acknowledging_opens }
 import ../share/status { Status, status_of }
+import ./absences
 import ./promises
 import ./records
-import ./riding
 import ./roster
 import ./sorting
 import ./state { State }
@@ -93,7 +93,6 @@ fn row_for(db: State, officer: User, shift: roster.Shift, now: Moment) -> Row {
     == any line in unread { promises.latest_heading(line.problem).urgency is :safety }
 
   prove (unread_safety > 0) == is_behind_on_safety(db, saved, now)
-  history = sorting.history_of(db, saved.person_id)
   Row {
     shift,
     status: status_of(
@@ -105,10 +104,7 @@ fn row_for(db: State, officer: User, shift: roster.Shift, now: Moment) -> Row {
     unread: unread.size,
     unread_safety,
     has_started: saved.posting.starts <= now,
-    is_first_time: riding.subjects(db.service, saved.posting).any(subject => {
-      back = sorting.returned_at(db.service, saved.posting, subject)
-      sorting.last_worked(db.service, history, subject, back, now) is none
-    }),
+    is_first_time: absences.for_shift(db, saved, now).any(absence => absence.last_visit is none),
   }
 }
 

@@ -1,17 +1,9 @@
-// Works out what belongs in a briefing: when its reader last worked at the station and on the
-// vehicle that they ride, and so which section each problem goes in.
-import ../share/postings { Posting }
-import ../share/vocabulary { Section, Subject }
+// Works out what belongs in a briefing, and which section each problem goes in.
+import ../share/vocabulary { Section }
+import ./absences { Absence }
 import ./promises
-import ./records { Problem, ServiceLogs, Shift }
-import ./riding
+import ./records { Problem, Shift }
 import ./state { ReadingPass, State }
-
-// Time that someone spent with a station or a vehicle. A swap may cut it short of its shift's end.
-pub data Visit { station_id: Text, ends: Moment, was_cut_short: Bool }
-
-// Someone's time away from one station or vehicle. `left` is none if they've never worked with it.
-data Absence { left: Moment?, back: Moment }
 
 // `was_heard_of` says whether the reader has had word of it since they left.
 data Candidate { problem: Problem, was_heard_of: Bool }
@@ -74,24 +66,32 @@ pub fn lines_for(db: State, pass: ReadingPass, shift: Shift, now: Moment) -> Lis
   claim identical(result, gather(db, pass, shift, now))
 
   lines = gather(db, pass, shift, now)
-  spec history = history_of(db, shift.person_id)
-  prove every subject: Subject {
-    every at: Moment {
-      back = returned_at(db.service, shift.posting, subject)
-      away = Absence { left: last_worked(db.service, history, subject, back, now)?.ends, back }
-      away.began_by(at) == promises.is_after_leaving(db, shift, subject, now, at)
-        or not promises.is_with(db.service, shift.posting, subject)
+  spec all_away = absences.for_shift(db, shift, now)
+  proof none_twice(db, pass, all_away)
+  prove every away in all_away {
+    every id: Text {
+      if db.problems.row(id) is some(problem) and problem.subject == away.subject {
+        section_for(problem, away, has_heard(db, pass, id, problem, away))
+          == promises.section_in(db, shift, id, problem, now)
+      }
     }
   }
 
+  prove every away in all_away {
+    every line in lines_about(db, pass, away) {
+      any kept in lines { kept.id == line.id }
+    }
+  }
+
+  prove every line in lines {
+    identical(db.problems.row(line.id), some(line.problem))
+      and promises.section_in(db, shift, line.id, line.problem, now) == line.section
+  }
+
   prove every id: Text {
-    if db.problems.row(id) is some(problem) {
-      back = returned_at(db.service, shift.posting, problem.subject)
-      left = last_worked(db.service, history, problem.subject, back, now)?.ends
-      away = Absence { left, back }
-      section_for(problem, away, has_heard(db, pass, id, problem, away))
-          == promises.section_in(db, shift, id, problem, now)
-        or not promises.is_with(db.service, shift.posting, problem.subject)
+    if db.problems.row(id) is some(problem)
+        and promises.section_in(db, shift, id, problem, now) is not none {
+      any line in lines { line.id == id }
     }
   }
 
@@ -99,103 +99,27 @@ pub fn lines_for(db: State, pass: ReadingPass, shift: Shift, now: Moment) -> Lis
 }
 
 fn gather(db: State, pass: ReadingPass, shift: Shift, now: Moment) -> List<Line> {
-  history = history_of(db, shift.person_id)
-  station: Subject = :station(shift.posting.station_id)
-  came = returned_at(db.service, shift.posting, station)
-  station_lines = lines_about(db, pass, station, history, came, now)
-  vehicle: Subject =
-    :vehicle(riding.last_ridden(db.service, shift.posting) else return station_lines)
-  got_on = returned_at(db.service, shift.posting, vehicle)
-  station_lines + lines_about(db, pass, vehicle, history, got_on, now)
+  absences.for_shift(db, shift, now).flat_map(absence => lines_about(db, pass, absence))
 }
 
-pub fn history_of(db: State, person_id: Str) -> List<Posting> {
-  claim every id: Text {
-    if db.shifts.row(id) is some(shift) and shift.person_id == person_id {
-      result.has(shift.posting)
-    }
-  }
+// A problem has one subject, so two absences never give a line for the same one.
+proof fn none_twice(db: State, pass: ReadingPass, all_away: [Absence]) {
+  require all_away.all_distinct(away => away.subject)
+  claim all_away.flat_map(away => lines_about(db, pass, away)).all_distinct(line => line.id)
 
-  claim every posting in result {
-    any id: Text {
-      db.shifts.row(id) is some(shift) and shift.person_id == person_id and shift.posting == posting
-    }
-  }
-
-  db.shifts.all_with_key(it => it.person, person_id).to_list().map(((_, shift)) => shift.posting)
-}
-
-// Returns when they came to the station, or got on the vehicle this time.
-pub fn returned_at(logs: ServiceLogs, posting: Posting, subject: Subject) -> Moment {
-  claim if promises.is_with(logs, posting, subject) {
-    every at: Moment {
-      (result <= at) == promises.is_after_return(logs, posting, subject, at)
-    }
-  }
-
-  match subject {
-    :station(_) => posting.starts
-    :vehicle(_) => riding.last_stretch(logs, posting).starts
+  if all_away.is_empty() { return }
+  (earlier, last) = (all_away[..all_away.size - 1], all_away[all_away.size - 1])
+  none_twice(db, pass, earlier)
+  prove every line in earlier.flat_map(away => lines_about(db, pass, away)) {
+    db.problems.row(line.id) is some(problem) and problem.subject != last.subject
   }
 }
 
-// Returns their latest time with this subject before they return. A shift that's only planned
-// doesn't count, since they haven't been there yet.
-pub fn last_worked(
-  logs: ServiceLogs,
-  history: [Posting],
-  subject: Subject,
-  back: Moment,
-  now: Moment,
-) -> Visit? {
-  claim if result is some(last) {
-    last.ends <= back and any past in history {
-      past.starts <= now
-        and past.starts < last.ends <= past.ends
-        and promises.was_with(logs, past, subject, last.ends)
-    }
-  }
-
-  claim every past in history {
-    every until: Moment {
-      if past.starts <= now
-          and past.starts < until <= min(past.ends, back)
-          and promises.was_with(logs, past, subject, until) {
-        result is some(last) and until <= last.ends
-      }
-    }
-  }
-
-  visits = history.filter_map(past => {
-    if past.starts > now { return none }
-    ends = try left_at(logs, past, subject, min(past.ends, back))
-    Visit { station_id: past.station_id, ends, was_cut_short: ends < past.ends }
-  })
-
-  visits.max_by(visit => visit.ends)
-}
-
-// Returns the end of their time with this subject, in the part of a shift that's before `until`.
-fn left_at(logs: ServiceLogs, past: Posting, subject: Subject, until: Moment) -> Moment? {
-  match subject {
-    :station(id) => if past.station_id == id and past.starts < until { until } else { none }
-    :vehicle(id) => riding.last_moment(logs, past, until, id, is_on_it: true)
-  }
-}
-
-fn lines_about(
-  db: State,
-  pass: ReadingPass,
-  subject: Subject,
-  history: [Posting],
-  back: Moment,
-  now: Moment,
-) -> List<Line> {
-  spec away = Absence { left: last_worked(db.service, history, subject, back, now)?.ends, back }
+fn lines_about(db: State, pass: ReadingPass, absence: Absence) -> List<Line> {
   claim every id: Text {
     if db.problems.row(id) is some(problem)
-        and problem.subject == subject
-        and section_for(problem, away, has_heard(db, pass, id, problem, away)) is not none {
+        and problem.subject == absence.subject
+        and section_for(problem, absence, has_heard(db, pass, id, problem, absence)) is not none {
       any line in result { line.id == id }
     }
   }
@@ -203,40 +127,35 @@ fn lines_about(
   claim result.all_distinct(line => line.id)
   claim every line in result {
     identical(db.problems.row(line.id), some(line.problem))
-      and line.problem.subject == subject
-      and section_for(line.problem, away, has_heard(db, pass, line.id, line.problem, away))
+      and line.problem.subject == absence.subject
+      and section_for(line.problem, absence, has_heard(db, pass, line.id, line.problem, absence))
         == line.section
   }
 
   // `same_lines` can't see inside a function that has claims like those above.
-  claim identical(result, into_lines(candidates_about(db, pass, subject, away), subject, away))
+  claim identical(result, into_lines(candidates_about(db, pass, absence), absence))
 
-  absence = Absence { left: last_worked(db.service, history, subject, back, now)?.ends, back }
-  candidates = candidates_about(db, pass, subject, absence)
+  candidates = candidates_about(db, pass, absence)
   prove every id: Text {
     if db.problems.row(id) is some(problem)
-        and problem.subject == subject
-        and section_for(problem, away, has_heard(db, pass, id, problem, away)) is not none {
+        and problem.subject == absence.subject
+        and section_for(problem, absence, has_heard(db, pass, id, problem, absence)) is not none {
       candidates.has(id)
     }
   }
 
-  into_lines(candidates, subject, absence)
+  into_lines(candidates, absence)
 }
 
-fn candidates_about(
-  db: State,
-  pass: ReadingPass,
-  subject: Subject,
-  absence: Absence,
-) -> Map<Text, Candidate> {
-  open = open_problems(db, subject.id())
+fn candidates_about(db: State, pass: ReadingPass, absence: Absence) -> Map<Text, Candidate> {
+  subject_id = absence.subject.id()
+  open = open_problems(db, subject_id)
 
   // No earlier fix can matter, so a log that goes back years costs nothing. On a first visit one
   // can, but only in a problem that they've read or written in.
-  fixed = fixed_since(db, subject.id(), min(absence.left else absence.back, absence.back))
-  familiar = if absence.left is none {
-    read_or_written(db, subject.id(), pass.person_id, db.problems_read(pass))
+  fixed = fixed_since(db, subject_id, min(absence.left() else absence.back, absence.back))
+  familiar = if absence.left() is none {
+    read_or_written(db, subject_id, pass.person_id, db.problems_read(pass))
   } else {
     []
   }
@@ -318,11 +237,9 @@ fn has_heard(db: State, pass: ReadingPass, id: Str, problem: Problem, absence: A
   has_heard_entry.has(true) and absence.began_by(problem.latest().at)
 }
 
-fn Absence.began_by(self, moment: Moment) -> Bool { (@left else moment) <= moment }
-
-fn into_lines(candidates: Map<Text, Candidate>, subject: Subject, absence: Absence) -> List<Line> {
+fn into_lines(candidates: Map<Text, Candidate>, absence: Absence) -> List<Line> {
   claim every id, found in candidates {
-    if found.problem.subject == subject
+    if found.problem.subject == absence.subject
         and section_for(found.problem, absence, found.was_heard_of) is not none {
       any line in result { line.id == id }
     }
@@ -332,7 +249,7 @@ fn into_lines(candidates: Map<Text, Candidate>, subject: Subject, absence: Absen
   claim every line in result {
     candidates.get(line.id) is some(found)
       and identical(found.problem, line.problem)
-      and line.problem.subject == subject
+      and line.problem.subject == absence.subject
       and section_for(line.problem, absence, found.was_heard_of) == line.section
   }
 
@@ -341,7 +258,7 @@ fn into_lines(candidates: Map<Text, Candidate>, subject: Subject, absence: Absen
     Candidate { problem, was_heard_of } = found
 
     // The indexes go by id alone, and no rule keeps a station's from being a vehicle's too.
-    if problem.subject != subject { continue }
+    if problem.subject != absence.subject { continue }
     section = section_for(problem, absence, was_heard_of) else continue
     lines.push(Line { id, problem, section })
   }
@@ -351,7 +268,7 @@ fn into_lines(candidates: Map<Text, Candidate>, subject: Subject, absence: Absen
 
 // Returns none for a problem that's left out.
 fn section_for(problem: Problem, absence: Absence, was_heard_of: Bool) -> Section? {
-  spec knew_of_it = absence.left is some(left) and promises.was_open_before(problem, left)
+  spec knew_of_it = absence.left() is some(left) and promises.was_open_before(problem, left)
   spec is_since_return = problem.entries[problem.entries.size - 1].at >= absence.back
   claim result == promises.section(problem, knew_of_it, was_heard_of, is_since_return)
 
@@ -365,12 +282,12 @@ fn section_for(problem: Problem, absence: Absence, was_heard_of: Bool) -> Sectio
   // A problem that came and went while they were away is left out, unless they had word of it.
   spec was_all_while_away = every entry in problem.entries {
     entry.at < absence.back
-      and (absence.left is none or (absence.left is some(left) and left <= entry.at))
+      and (absence.left() is none or (absence.left() is some(left) and left <= entry.at))
   }
 
   claim if is_fixed and was_all_while_away { (result is none) == not was_heard_of }
 
-  was_known = absence.left is some(left) and was_open_before(problem, left)
+  was_known = absence.left() is some(left) and was_open_before(problem, left)
   section_rules(
     problem.is_open(),
     was_known,
@@ -409,12 +326,7 @@ pub proof fn same_lines(one: State, other: State, pass: ReadingPass, shift: Shif
   claim identical(lines_for(one, pass, shift, now), lines_for(other, pass, shift, now))
 
   state.same_problems_read(one, other, pass)
-  prove every subject: Subject {
-    every absence: Absence {
-      identical(
-        candidates_about(one, pass, subject, absence),
-        candidates_about(other, pass, subject, absence),
-      )
-    }
+  prove every absence: Absence {
+    identical(candidates_about(one, pass, absence), candidates_about(other, pass, absence))
   }
 }

@@ -1,6 +1,8 @@
 import sim
 import server/saved_state
-import ../share/vocabulary { EntryKind, Heading, Receipt }
+import ../share/postings { Posting }
+import ../share/vocabulary { EntryKind, Heading, Receipt, Subject }
+import ./absences { Visit }
 import ./helpers { hour }
 import ./records { Entry, Outage, ServiceChange, ServiceLog }
 
@@ -20,9 +22,15 @@ fn toggled_at(hours: [Int]) -> Problem {
   }
 }
 
+// The reader comes back to the engine at hour 20.
+fn away_since(left: Moment?) -> Absence {
+  last_visit = left.map(ends => Visit { station_id: "harbor", ends, was_cut_short: false })
+  Absence { subject: :vehicle("engine"), last_visit, back: hour(20) }
+}
+
 // The reader is away from hour 10 until hour 20.
 fn section_of(hours: [Int]) -> Section? {
-  section_for(toggled_at(hours), Absence { left: hour(10), back: hour(20) }, was_heard_of: false)
+  section_for(toggled_at(hours), away_since(hour(10)), was_heard_of: false)
 }
 
 test "an open problem is new unless it was open when they left" {
@@ -42,23 +50,9 @@ test "a fix is mentioned only if the problem was open when they left, or since t
 }
 
 test "on a first visit everything that's open is new, and earlier fixes are left out" {
-  first_visit = Absence { left: none, back: hour(20) }
+  first_visit = away_since(none)
   expect section_for(toggled_at([1]), first_visit, was_heard_of: false) == :new
   expect section_for(toggled_at([1, 19]), first_visit, was_heard_of: false) is none
-}
-
-test "a shift that's only planned isn't one that they've worked" {
-  history = [30, 0, 10].map(start => Posting {
-    station_id: "harbor",
-    vehicle_id: none,
-    starts: hour(start),
-    ends: hour(start + 5),
-  })
-
-  logs = state.empty_state().service
-  expect last_worked(logs, history, :station("harbor"), hour(40), now: hour(29))?.ends == hour(15)
-  expect last_worked(logs, history, :station("harbor"), hour(40), now: hour(30))?.ends == hour(35)
-  expect last_worked(logs, history, :station("harbor"), hour(30), now: hour(31))?.ends == hour(15)
 }
 
 test "a vehicle that had a station's id wouldn't share its problems" {
