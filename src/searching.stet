@@ -83,7 +83,13 @@ fn read_or_written(
 }
 
 // Whether they wrote or acknowledged anything but a fix from after they left.
-pub fn has_heard(db: State, pass: ReadingPass, id: Str, problem: Problem, absence: Absence) -> Bool {
+pub fn has_heard(
+  db: State,
+  pass: ReadingPass,
+  id: Str,
+  problem: Problem,
+  absence: Absence,
+) -> Bool {
   claim result
     == (absence.began_by(problem.latest().at) and any i, entry in problem.entries {
       entry.kind != :fixed
