@@ -16,8 +16,6 @@
 /* The briefing */
 .eyebrow { color: var(--muted-foreground); font-size: .75rem; font-weight: 600; letter-spacing: .06em; text-transform: uppercase }
 #briefing-top { outline: none; scroll-margin-block-start: 6rem }
-/* A link to a part of a briefing leads to its top too, even before the script has come. */
-#briefing-top ~ :target, #briefing-top ~ * :target { scroll-margin-block-start: 10000000px }
 .places { display: grid; grid-template-columns: repeat(auto-fit, minmax(min(100%, 24rem), 1fr)); gap: .75rem }
 .place { display: grid; grid-template-columns: auto minmax(0, 1fr) auto; align-items: center; align-content: start; gap: .125rem .625rem; padding: .75rem 1rem; overflow-wrap: anywhere }
 .place > svg { box-sizing: content-box; width: 1.25rem; height: 1.25rem; padding: .375rem; border-radius: var(--radius); background: var(--selected); color: var(--primary-text) }
@@ -40,6 +38,13 @@
 .sign-off > div { flex: 99 1 14rem }
 .sign-off > svg { width: 2rem; height: 2rem }
 .sign-off button { flex: 1 0 auto; min-height: 3rem; padding-inline: 1.25rem }
+
+/* Starting a briefing at its top, with src/start_at_top.stet */
+:root { --taller-than-any-briefing: 10000000px }
+.room-to-scroll { position: absolute; width: 1px; height: var(--taller-than-any-briefing) }
+/* For a link to a section, the browser scrolls to its margin, and this one reaches the page's top.
+   Without it the section would show until the script scrolled back, which no test would notice. */
+#briefing-top ~ :target, #briefing-top ~ * :target { scroll-margin-block-start: var(--taller-than-any-briefing) }
 
 /* Stations */
 .station-grid { display: grid; grid-template-columns: repeat(auto-fill, minmax(min(100%, 20rem), 1fr)); gap: 1rem; align-items: start }

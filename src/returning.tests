@@ -1,4 +1,5 @@
-// Opening a briefing again. These need Chromium, to scroll.
+// Rule 18: opening a briefing again, which site/src/start_at_top.stet handles. These need Chromium,
+// to scroll.
 import test_tabs { BrowserTab, css }
 import server/scenarios { wait }
 import ./helpers { Department, glance, posting, reading_of, with_ann_on_duty }
