@@ -18,13 +18,15 @@ export query is_admin(user: User) -> Bool { user.role >= Role.admin.rank() }
 // People only get in by invitation, so the page never calls this. Any other caller is told why.
 export mutation join(
   edit _session: Session,
-  _name: UserName,
-  _email: Text,
-  _password: Password,
-  _code: Text?,
+  name: UserName,
+  email: Text,
+  password: Password,
+  code: Text?,
 ) by anyone {
   safe to repeat
 
+  // A caller sends these by name, so marking one as unused with `_` would change the refusal.
+  _ = (name, email, password, code)
   fail calls.forbidden("You need an invitation to join.")
 }
 

@@ -28,12 +28,12 @@ test "a visitor is offered no way to create an account, and a call to join is re
       == ["Sign in", "Forgot your password?", "New here? Ask an officer to invite you."]
     expect tab.count(css("form")) == 1 and tab.count(css("input")) == 2
 
+    // The call is written out, since `Server.account.join` would follow a renamed parameter.
     since = checkpoint()
-    for code in [none, some(Text("")), some(Text("123456"))] {
-      joining = Server.account.join("bo", "bo@example.com", "a-password", code)
-      expect anonymous().send(joining) fails e
-        and e.kind is :forbidden
-        and e.message == "You need an invitation to join."
+    for code in ["null", `""`, `"123456"`] {
+      body = `{"name":"bo","email":"bo@example.com","password":"a-password","code":` + code + "}"
+      reply = anonymous().post("/_calls/account/join", body)
+      expect reply.status() == 403 and reply.text_at("message") == "You need an invitation to join."
     }
 
     wait(1m)
